@@ -1,0 +1,63 @@
+// One line of a log, and how its cells are read.
+import time
+import zone
+import ./address { Address }
+
+// Milliseconds since 1970 began in UTC, up to the end of the year 9999.
+pub type Millis = Int where 0 <= it <= time.max_millis
+
+pub data Entry {
+  at: Millis,
+  address: Address,
+  // This is none for a seed, which the crawler was given and didn't find.
+  referrer: Address?,
+  // This is none if the fetch brought no content, as with an error or a redirect.
+  fingerprint: Text?,
+  worker: Text,
+}
+
+// The cells of a line as they were written. Those that the log lacks are empty.
+pub data Cells { time: Str, url: Str, referrer: Str, fingerprint: Str, worker: Str, status: Str }
+
+pub table Flaw | message: Str {
+  malformed    | "isn't a whole row"
+  bad_time     | "has a time that can't be read"
+  bad_url      | "has an address that isn't a whole http or https URL"
+  bad_referrer | "has a referrer that isn't a whole http or https URL"
+}
+
+pub fn Entry.read(cells: Cells) -> Entry {
+  at = read_time(cells.time.trim()) else fail Flaw.bad_time
+  address = Address.read(cells.url) else fail Flaw.bad_url
+  var referrer: Address? = none
+  if filled(cells.referrer) is some(written) {
+    referrer = Address.read(written) else fail Flaw.bad_referrer
+  }
+
+  // An error page has a fingerprint too, but it's no find.
+  has_failed = cells.status.trim().to_int() is some(code) and not 200 <= code < 300
+  fingerprint = if has_failed { none } else { filled(cells.fingerprint) }
+  Entry { at, address, referrer, fingerprint, worker: filled(cells.worker) else "" }
+}
+
+// Logs have several ways to write "nothing".
+fn filled(cell: Str) -> Text? {
+  text = cell.trim()
+  if text is "" | "-" | "null" | "NULL" | "None" { none } else { text }
+}
+
+// As seconds this would be in the year 5138, and as milliseconds it's in 1973.
+const least_unix_millis = 1e11
+
+// Reads ISO 8601, which is in UTC unless it has an offset, or Unix seconds or milliseconds.
+fn read_time(text: Str) -> Millis? {
+  if text.to_float() is some(number) {
+    millis = if number < least_unix_millis { number * 1000.0 } else { number }
+    return Millis.of(try millis.round().to_int())
+  }
+
+  parsed = try zone.parse_iso8601(text)
+  clock = parsed.local_time()
+  moment = parsed.moment() else clock.date.at(clock.time)
+  Millis.of(moment.ms())
+}

@@ -1,0 +1,34 @@
+const plain = Cells {
+  time: "2027-01-04T09:30:00.250Z",
+  url: "https://moss.example/ferns",
+  referrer: "https://moss.example/",
+  fingerprint: "ab12",
+  worker: "w1",
+  status: "",
+}
+
+test "the usual ways to write a time agree" {
+  written = each(
+    "2027-01-04T09:30:00.250Z",
+    "2027-01-04T10:30:00.25+01:00",
+    "2027-01-04 09:30:00,250",
+    "1799055000.25",
+    "1799055000250",
+  )
+  expect Entry.read(Cells { ..plain, time: written }).at == 1_799_055_000_250
+}
+
+test "a time that makes no sense is refused" {
+  written = each("", "Monday", "-5", "1e300", "NaN", "2027-02-30T00:00:00Z")
+  expect Entry.read(Cells { ..plain, time: written }) fails Flaw.bad_time
+}
+
+test "a blank referrer is a seed, but a garbled one is refused" {
+  expect Entry.read(Cells { ..plain, referrer: each("", " - ", "None") }).referrer is none
+  expect Entry.read(Cells { ..plain, referrer: "/ferns" }) fails Flaw.bad_referrer
+}
+
+test "an error or a redirect brings no content" {
+  expect Entry.read(Cells { ..plain, status: each("", "200", "ok") }).fingerprint == "ab12"
+  expect Entry.read(Cells { ..plain, status: each("0", "301", "404", "503") }).fingerprint is none
+}

@@ -1,0 +1,119 @@
+// Reads a log that has one fetch to a line, as CSV, TSV or JSON Lines.
+import csv
+import json
+import ./entry { Cells, Entry, Flaw }
+
+pub data Skipped { line: Int, flaw: Flaw }
+pub data Reading { entries: List<Entry> = [], skipped: List<Skipped> = [] }
+pub type Refusal = no_fetches | no_column(Text) | all_flawed(Skipped)
+
+pub fn Refusal.message(self) -> Text {
+  match self {
+    :no_fetches => "It has no fetches in it."
+    :no_column(name) => "Its first line doesn't name a “{name}” column."
+    :all_flawed(first) => "No line could be read. Line {first.line} {first.flaw.message}."
+  }
+}
+
+// The names that each column may go by, in lower case and with the likeliest first.
+table Column  | names: Str                                   | is_needed: Bool {
+  time        | "time timestamp ts fetched_at datetime date" | true
+  url         | "url address uri"                            | true
+  referrer    | "referrer referer via parent from"           | true
+  fingerprint | "fingerprint content_hash hash digest checksum simhash" | true
+  worker      | "worker worker_id thread"                    | false
+  status      | "status status_code"                         | false
+}
+
+// A line that can't be read is skipped and reported, so one torn write doesn't lose a week.
+pub fn read(text: Str) -> Reading {
+  content = text.strip_prefix("\u{feff}") else text
+  reading = if content.trim().starts_with("\{") { read_json(content) } else { read_csv(content) }
+  if reading.entries.is_empty() {
+    first = reading.skipped.first() else fail Refusal.no_fetches
+    fail Refusal.all_flawed(first)
+  }
+
+  reading
+}
+
+fn read_csv(text: Str) -> Reading {
+  separator = csv.guess_separator(text)
+  var reading = Reading {}, header: Header? = none
+  for index, line in text.lines() {
+    if line.is_blank() { continue }
+    cells = split_line(line, separator)
+    if header is some(columns) {
+      reading.add(index + 1, () => columns.entry(cells))
+    } else {
+      header = Header.read(cells)
+    }
+  }
+
+  reading
+}
+
+// Returns no cells if the line's quotes don't pair up.
+fn split_line(line: Str, separator: csv.Separator) -> List<Text> {
+  strict = csv.repair(line, separator, csv.Leniency { quotes: :allow_bare })
+  rows = csv.rows(strict, separator) catch _ { return [] }
+  rows.first() else []
+}
+
+// Where each column is in a row, in the order of `Column.all`.
+type Header { places: List<Int?>, width: Int }
+
+fn Header.read(cells: [Text]) -> Header {
+  names = cells.map(cell => cell.trim().lower_ascii())
+  var places = List<Int?>()
+  for column in Column.all {
+    place = column.names.words().list().filter_map(name => names.find("{name}")).first()
+    if place is none and column.is_needed { fail Refusal.no_column(column.name) }
+    places.push(place)
+  }
+
+  Header { places, width: cells.size }
+}
+
+fn Header.entry(self, row: [Text]) -> Entry {
+  // A row of another width was torn, or split at a comma in an address, so its cells have slipped.
+  if row.size != @width { fail Flaw.malformed }
+  entry_from(@places.map(place => if place is some(at) { row[at] } else { "" }))
+}
+
+fn read_json(text: Str) -> Reading {
+  var reading = Reading {}
+  for index, line in text.lines() {
+    if not line.is_blank() { reading.add(index + 1, () => json_entry(line)) }
+  }
+
+  reading
+}
+
+fn json_entry(line: Str) -> Entry {
+  object = json.parse(line) catch _ { fail Flaw.malformed }
+  entry_from(Column.all.map(column => json_cell(object.root(), column)))
+}
+
+fn json_cell(object: json.Node, column: Column) -> Text {
+  for name in column.names.words() {
+    if object.at(name).value() is :text(written) | :number(written) { return written }
+  }
+
+  ""
+}
+
+// `cells` is in the order of `Column.all`.
+fn entry_from(cells: [Text]) -> Entry {
+  [time, url, referrer, fingerprint, worker, status] = cells else panic("there are six columns")
+  Entry.read(Cells { time, url, referrer, fingerprint, worker, status })
+}
+
+fn Reading.add(edit self, line: Int, read_entry: fn() -> Entry fails Flaw) {
+  found = read_entry() catch flaw {
+    @skipped.push(Skipped { line, flaw })
+    return
+  }
+
+  @entries.push(found)
+}
