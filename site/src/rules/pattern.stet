@@ -1,0 +1,126 @@
+// A pattern picks out addresses, as in "moss.example/calendar/{n}/**". A family's shape is one, and
+// so is an exclusion.
+import ../log/address { Address }
+
+// A wildcard stands for a run of bytes. Its `regex` has to mean what `takes` and `may_be_empty` do.
+table Wildcard | regex: Str | may_be_empty: Bool {
+  number       | "[0-9]+"   | false
+  name         | "[^/?]+"   | false
+  value        | "[^&]*"    | true
+  anything     | ".*"       | true
+}
+
+fn Wildcard.takes(self, byte: u8) -> Bool {
+  match self {
+    :number => byte.is_digit()
+    :name => byte != '/' and byte != '?'
+    :value => byte != '&'
+    :anything => true
+  }
+}
+
+type Piece = exact(Text) | wild(Wildcard)
+
+pub type Pattern {
+  pub readonly text: Text,
+  // This is none if the pattern is for every site.
+  site: Text?,
+  pieces: List<Piece>,
+}
+
+// Returns none unless the text starts with a site's name, or with `*` for every site. A site by
+// itself means all of that site.
+pub fn Pattern.read(written: Str) -> Pattern? {
+  text = written.trim()
+  rest = text.strip_prefix("https://") else text.strip_prefix("http://") else text
+  (host, after_host) = rest.cut('/')
+  if host.is_empty() or rest.bytes.any(byte => byte.is_space()) { return none }
+
+  path = "/{after_host else "**"}"
+  if host == "*" {
+    return Pattern { text: "*{path}", site: none, pieces: read_pieces(path) }
+  }
+
+  if host.has('*') or host.has('?') { return none }
+
+  site = (try Address.read("https://{host}/")).site
+  Pattern { text: "{site}{path}", site, pieces: read_pieces(path) }
+}
+
+fn read_pieces(path: Str) -> List<Piece> {
+  var pieces = List<Piece>(), rest = path, is_in_query = false
+  while not rest.is_empty() {
+    if wildcard_at_start(rest, is_in_query) is some((wildcard, size)) {
+      pieces.push(:wild(wildcard))
+      rest = rest[size..]
+      continue
+    }
+
+    end = min(rest.find('*') else rest.size, rest.find_bytes("\{n}") else rest.size)
+    pieces.push(:exact(rest[..end]))
+    if rest[..end].has('?') { is_in_query = true }
+    rest = rest[end..]
+  }
+
+  pieces
+}
+
+fn wildcard_at_start(text: Str, is_in_query: Bool) -> (Wildcard, Int)? {
+  if text.starts_with("**") { return (Wildcard.anything, 2) }
+  if text.starts_with("\{n}") { return (Wildcard.number, 3) }
+  if not text.starts_with("*") { return none }
+  (if is_in_query { Wildcard.value } else { Wildcard.name }, 1)
+}
+
+// This follows every way to match at once, so no pattern can make it backtrack for long.
+pub fn Pattern.matches(self, address: Address) -> Bool {
+  if @site is some(site) and site != address.site { return false }
+  path = address.path.bytes
+  var ends: List<Int> = [0]
+  for piece in @pieces {
+    ends = match piece {
+      :exact(text) => ends.filter(at => path[at..].starts_with(text)).map(at => at + text.size)
+      :wild(wildcard) => wildcard.ends(path, ends)
+    }
+  }
+
+  ends.last() == path.size
+}
+
+// Every place where the wildcard can end, if it begins at one of `starts`. Both lists ascend.
+fn Wildcard.ends(self, path: [u8], starts: [Int]) -> List<Int> {
+  var ends = List<Int>()
+  for start in starts {
+    if @may_be_empty and (ends.last() else -1) < start { ends.push(start) }
+
+    // An earlier start has already covered the run as far as the last end.
+    var at = max(start, ends.last() else 0)
+    while at < path.size and @takes(path[at]) {
+      at += 1
+      ends.push(at)
+    }
+  }
+
+  ends
+}
+
+// A regular expression for the same addresses, to give to a crawler.
+pub fn Pattern.regex(self) -> Text {
+  host = if @site is some(site) { `(www\.)?` + escape(site) + `\.?(:[0-9]+)?` } else { "[^/]+" }
+  path = @pieces.map(piece => match piece {
+    :exact(text) => escape(text)
+    :wild(wildcard) => "{wildcard.regex}"
+  })
+
+  "^https?://{host}{path.join("")}$"
+}
+
+fn escape(text: Str) -> Text {
+  var escaped = ""
+  for char in text.chars {
+    if `\.+*?()[]{}|^$`.contains("{char}") { escaped.push('\\') }
+    escaped.push_char(char)
+  }
+
+  escaped
+}

@@ -1,0 +1,57 @@
+fn is_match(pattern: Str, address: Str) -> Bool {
+  (Pattern.read(pattern) else panic("a pattern")).matches(
+    Address.read(address) else panic("an address")
+  )
+}
+
+expect is_match(`a.example/cal/{n}`, "http://www.a.example:8080/cal/2031")
+expect not is_match(`a.example/cal/{n}`, "https://a.example/cal/2031/5")
+expect not is_match(`a.example/cal/{n}`, "https://b.a.example/cal/2031")
+expect not is_match("a.example/posts/*", "https://a.example/posts/")
+expect not is_match("a.example/posts/*", "https://a.example/posts/ferns?print")
+expect is_match("a.example/in?to=*&id=*", "https://a.example/in?to=/x/y?z&id=")
+expect not is_match("a.example/in?to=*", "https://a.example/in?to=x&id=1")
+expect is_match("*/**sid=**", "https://b.example/forum/view?t=1&sid=9")
+expect is_match("A.example", "https://a.example/any/thing?at=all")
+
+test "a pattern is tidied as an address is" {
+  expect Pattern.read(" https://WWW.A.example/Cal/* ")?.text == "a.example/Cal/*"
+  expect Pattern.read("a.example")?.text == "a.example/**"
+}
+
+test "a pattern has to begin with a site" {
+  expect Pattern.read(each("", "/calendar/*", "*.example/x", "a.example/two words")) is none
+}
+
+test "the regex escapes what isn't a wildcard" {
+  expect Pattern.read(`a.example/c++/{n}/*.php?d=*&**`)?.regex()
+    == `^https?://(www\.)?a\.example\.?(:[0-9]+)?/c\+\+/[0-9]+/[^/?]+\.php\?d=[^&]*&.*$`
+  expect Pattern.read("*/feed")?.regex() == "^https?://[^/]+/feed$"
+}
+
+// The slow and obvious way, which tries every length for each wildcard.
+fn backtracks(pieces: [Piece], path: [u8]) -> Bool {
+  piece = pieces.first() else return path.is_empty()
+  for size in 0..=path.size {
+    fits = match piece {
+      :exact(text) => path[..size] == text.bytes
+      :wild(it) => (size > 0 or it.may_be_empty) and path[..size].all(byte => it.takes(byte))
+    }
+
+    if fits and backtracks(pieces[1..], path[size..]) { return true }
+  }
+
+  false
+}
+
+fn spell(choices: [u8], alphabet: [Str], most: Int) -> Text {
+  choices.first_items(most).map(choice => "{alphabet[Int(choice) % alphabet.size]}").join("")
+}
+
+test "matching agrees with backtracking" (wanted: List<u8>, written: List<u8>) {
+  text = spell(wanted, ["*", "**", `{n}`, "a", "1", "/", "?", "&"], 4)
+  pattern = Pattern.read("*/{text}") else panic("a pattern")
+  path = "/{spell(written, ["a", "1", "1", "/", "?", "&"], 6)}"
+  address = Address { text: "", site: "a.example", path }
+  expect pattern.matches(address) == backtracks(pattern.pieces, path)
+}
