@@ -1,0 +1,71 @@
+import ./pattern { Pattern }
+
+fn addresses_at(paths: [Text]) -> List<Address> {
+  paths.map(path => Address.read("https://a.example{path}") else panic("an address"))
+}
+
+// The different shapes of these paths, without their site.
+fn distinct_shapes(paths: [Text]) -> List<Text> {
+  shapes = shapes_of(addresses_at(paths)).map(shape => shape.replace("a.example", ""))
+  Set.of(shapes).keys()
+}
+
+const plants: List<Text> = ["ash", "box", "elm", "fir", "ivy", "oak", "rue", "yew"]
+
+test "numbers, ids and query values are blanked out" {
+  expect distinct_shapes(["/cal/2031/5", "/cal/1999/12"]) == [`/cal/{n}/{n}`]
+  expect distinct_shapes(["/day-2031-05-01.html"]) == [`/day-{n}-{n}-{n}.html`]
+  expect distinct_shapes(["/a.jsp;sid=0A1B2C3D4E5F6A"]) == ["/a.jsp;sid=*"]
+  expect distinct_shapes(["/v?t=1&sid=x", "/v?t=&sid=/y", "/v?t=1"]) == ["/v?t=*&sid=*", "/v?t=*"]
+}
+
+test "an address that keeps growing keeps one shape" {
+  expect distinct_shapes(["/p/img/img/", "/p/img/img/img/x?y=1"]) == ["/p/img/img/**"]
+  expect distinct_shapes(["/s?tag=a&tag=b", "/s?tag=a&tag=b&tag=c"]) == ["/s?tag=*&**"]
+  expect distinct_shapes(["/a/b/c/d/e/f/g/h", "/a/b/c/d/e/f/g/h/i"]) == ["/a/b/c/d/e/f/g/**"]
+}
+
+test "eight names in one place are a family, but seven aren't, and the index stays apart" {
+  expect distinct_shapes(plants.map(name => "/posts/{name}") + ["/posts/"])
+    == ["/posts/*", "/posts/"]
+  expect distinct_shapes(plants[1..].map(name => "/posts/{name}")).size == 7
+  expect distinct_shapes(plants.map(name => "/{name}/edit?rev=1")) == ["/*/edit?rev=*"]
+}
+
+test "a large folder isn't lumped in with its small neighbors" {
+  paths = plants.map(name => "/{name}/1") + List.filled_by(30, day => "/calendar/{day}")
+  expect distinct_shapes(paths) == [`/*/{n}`, `/calendar/{n}`]
+}
+
+test "sites never share a shape" {
+  addresses = plants.filter_map(name => Address.read("https://{name}.example/{name}"))
+  expect shapes_of(addresses) == plants.map(name => "{name}.example/{name}")
+}
+
+const scraps: List<Text> = [
+  "/",
+  "/",
+  "/",
+  "?",
+  "&",
+  "=",
+  "*",
+  "%20",
+  `{n}`,
+  "7",
+  "é",
+  "a1b2c3d4e5f6",
+  "ash",
+  "box",
+  "-",
+  ".",
+]
+
+test "every address matches its own shape" (spellings: List<List<u8>>) {
+  paths = spellings.map(choices => "/" + choices.map(it => scraps[Int(it) % scraps.size]).join(""))
+  addresses = addresses_at(paths + plants.map(name => "/{name}"))
+  for index, shape in shapes_of(addresses) {
+    pattern = Pattern.read(shape) else panic("a shape is a pattern")
+    expect pattern.text == shape and pattern.matches(addresses[index])
+  }
+}
