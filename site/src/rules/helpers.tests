@@ -1,0 +1,22 @@
+import ../log/reader
+import ./crawl { Crawl }
+
+// Builds a crawl from lines of "seconds address referrer fingerprint worker", where "-" is nothing.
+// An address such as "a/x" stands for "https://a/x", and the worker may be left out.
+pub fn crawl_of(lines: [Text]) -> Crawl {
+  reading = reader.read(csv_of(lines)) catch _ { panic("the lines are a log") }
+  expect reading.skipped.is_empty()
+  Crawl(reading.entries)
+}
+
+pub fn csv_of(lines: [Text]) -> Text {
+  var text = "time,url,referrer,fingerprint,worker\n"
+  for line in lines {
+    [seconds, page, from, fingerprint, ..] = line.words().list() else panic("four words or five")
+    referrer = if from == "-" { "" } else { "https://{from}" }
+    worker = line.words().list().get(4) else "w1"
+    text.add("{seconds},https://{page},{referrer},{fingerprint},{worker}\n")
+  }
+
+  text
+}
