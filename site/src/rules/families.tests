@@ -1,0 +1,43 @@
+import ./helpers { crawl_of }
+
+// Forty numbered pages in a folder, each linked from the one before.
+fn chain(folder: Str, fingerprint_of: fn(Int) -> Text) -> List<Text> {
+  List.filled_by(40, n => "{n + 1} {folder}/{n + 1} {folder}/{n} {fingerprint_of(n)}")
+}
+
+test "a calendar, a diary and an outage have the same shape of address, and one is a trap" {
+  lines = chain("a/calendar", n => if n < 5 { "event{n}" } else { "empty" })
+    + chain("b/diary", n => "entry{n}")
+    + chain("c/down", _ => "-")
+    + ["99 a/calendar/1 - event0"]
+  found = families_of(crawl_of(lines))
+  expect found.map(it => "{it.verdict.name} {it.fetches.size} {it.address_count} {it.new_pages}")
+    == ["trap 41 40 6", "fruitful 40 40 40", "failing 40 40 0"]
+  expect found[0].quarters.map(it => (it.new_addresses, it.new_pages))
+    == [(10, 6), (10, 0), (10, 0), (10, 0)]
+}
+
+fn trail_of(lines: [Text], shape: Str) -> List<Text> {
+  crawl = crawl_of(lines)
+  found = families_of(crawl)
+  family = found.first_where(it => it.shape == shape) else panic("no such family")
+  family.trail(crawl).map(step => crawl.pages[step.page].short())
+}
+
+test "a trail follows the first link to each page, and not a later one" {
+  lines: List<Text> = [
+    "1 a/ - f1",
+    "2 a/links a/ f2",
+    "3 b/cal/1 a/links f3",
+    "4 a/links b/cal/1 f2",
+    "5 b/cal/2 a/ f3",
+  ]
+  expect trail_of(lines, `b/cal/{n}`) == ["a/", "a/links", "b/cal/1"]
+  expect trail_of(lines, "a/") == ["a/"]
+}
+
+test "a trail ends at a page that was never fetched, or where it would go round in a circle" {
+  expect trail_of(["1 a/x b/ring f1"], "a/x") == ["b/ring", "a/x"]
+  expect trail_of(["1 a/x a/y f1", "2 a/y a/x f2"], "a/x") == ["a/y", "a/x"]
+  expect trail_of(["1 a/x a/x f1"], "a/x") == ["a/x"]
+}
