@@ -131,3 +131,10 @@ pub fn Crawl.grouped(self, key_count: Size, key_of: fn(Fetch) -> Size) -> List<L
   for index, fetch in @fetches { groups[key_of(fetch)].push(index) }
   groups
 }
+
+// For each page, the position of its first fetch, or none if it's only ever named as a referrer.
+pub fn Crawl.first_fetches(self) -> List<Size?> {
+  var firsts = List<Size?>.filled(@pages.size, none)
+  for index, fetch in reverse @fetches { firsts[fetch.page] = index }
+  firsts
+}

@@ -62,15 +62,11 @@ pub data Step { page: Size, fetch: Size? }
 // The pages by which the crawler first reached a family, ending with the family's first address. It
 // begins at a seed, or else where the log can't say how the crawler got there.
 pub fn Family.trail(self, crawl: Crawl) -> List<Step> {
-  var first_fetches = Map<Size, Size>()
-  for index, fetch in crawl.fetches {
-    if not first_fetches.has(fetch.page) { first_fetches[fetch.page] = index }
-  }
-
+  first_fetches = crawl.first_fetches()
   var steps = List<Step>(), seen = Set<Size>(), next: Size? = crawl.fetches[@fetches[0]].page
   while next is some(page) and not seen.has(page) {
     seen.add(page)
-    step = Step { page, fetch: first_fetches.get(page) }
+    step = Step { page, fetch: first_fetches[page] }
     next = if step.fetch is some(index) { crawl.fetches[index].referrer } else { none }
     steps.push(step)
   }

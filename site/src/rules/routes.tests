@@ -1,0 +1,29 @@
+import ./helpers { crawl_of }
+
+fn entrance_names(lines: [Text]) -> List<Text> {
+  crawl = crawl_of(lines)
+  Web.of(crawl).entrances.map(page => crawl.pages[page].short()).sorted()
+}
+
+test "seeds are entrances, and so are referrers from before the log began" {
+  expect entrance_names(["1 a/ - f", "2 a/x a/ f", "3 b/x b/never f"]) == ["a/", "b/never"]
+  expect entrance_names(["1 a/x a/old f", "2 a/old a/x f"]) == ["a/old"]
+}
+
+test "a referrer that's logged just after its link, in the same second, is no entrance" {
+  expect entrance_names(["1 a/y a/x f", "1 a/x a/ f", "1 a/ - f"]) == ["a/"]
+}
+
+test "pages that only name each other still have a way in" {
+  expect entrance_names(["1 a/x a/y f", "1 a/y a/x f", "1 a/self a/self f"]) == ["a/self", "a/y"]
+}
+
+test "with nothing blocked, every page has a route" (rows: List<(u8, u8, u8)>) {
+  lines = rows.map(((at, page, from)) => {
+    referrer = if from % 7 == 6 { "-" } else { "a/{from % 7}" }
+    "{at % 3} a/{page % 5} {referrer} f"
+  })
+
+  crawl = crawl_of(lines + ["0 b/ - f"])
+  expect not Web.of(crawl).reach(List.filled(crawl.pages.size, false)).has(false)
+}
