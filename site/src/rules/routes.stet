@@ -18,7 +18,7 @@ pub spec fn is_route_to(web: Web, blocked: [Bool], route: Route, page: Int) -> B
   pages.size > 0
     and web.entrances.has(pages[0])
     and pages[pages.size - 1] == page
-    and every step in pages { step < web.links.size and not blocked[step] }
+    and every step in pages { step < web.links.size and blocked.get(step) == false }
     and every at in 1..pages.size { web.links[pages[at - 1]].has(pages[at]) }
 }
 

@@ -1,0 +1,50 @@
+import ./helpers { crawl_of }
+
+const choir: List<Text> = [
+  "1 a/ - home",
+  "2 a/cal/1 a/ empty",
+  "3 a/cal/2 a/cal/1 empty",
+  "4 a/concert a/cal/1 concert",
+  "5 a/fair a/cal/2 fair",
+  "6 b/ a/concert soloist",
+  "7 a/print a/cal/2 home",
+  "8 a/news a/ news",
+  "9 a/fair a/news fair",
+  "10 a/cal/1 a/ empty",
+]
+
+fn patterns(texts: [Text]) -> List<Pattern> {
+  texts.map(text => Pattern.read(text) else panic("a pattern"))
+}
+
+fn summary(crawl: Crawl, loss: Loss) -> Text {
+  real = loss.real_pages.map(index => crawl.pages[crawl.fetches[index].page].short())
+  "{loss.excluded}+{loss.stranded} pages, {loss.fetches} fetches: {real.join(" ")}"
+}
+
+fn total_of(lines: [Text], texts: [Text]) -> Text {
+  crawl = crawl_of(lines)
+  summary(crawl, total(crawl, Web.of(crawl), patterns(texts)))
+}
+
+test "pages behind an exclusion are stranded, unless another logged link leads to them" {
+  expect total_of(choir, ["a/cal/*"]) == "2+3 pages, 6 fetches: a/cal/1 a/concert b/"
+  expect total_of(choir, ["a/news"]) == "1+0 pages, 1 fetches: a/news"
+  expect total_of(choir, ["c"]) == "0+0 pages, 0 fetches: "
+}
+
+test "two exclusions can strand a page that neither does alone" {
+  crawl = crawl_of(choir)
+  [calendar, news] = patterns(["a/cal/*", "a/news"]) else panic("two patterns")
+  expect summary(crawl, preview(crawl, Web.of(crawl), [calendar], news))
+    == "1+1 pages, 3 fetches: a/fair a/news"
+}
+
+test "pages that link to each other don't keep each other in" {
+  ring: List<Text> = ["1 a/ - f", "2 a/door a/ f", "3 a/x a/door f", "4 a/y a/x f", "5 a/x a/y f"]
+  expect total_of(ring, ["a/door"]) == "1+2 pages, 4 fetches: "
+}
+
+test "a referrer that was never fetched can be excluded, but isn't counted" {
+  expect total_of(["1 a/x b/ring f"], ["b"]) == "0+1 pages, 1 fetches: a/x"
+}
