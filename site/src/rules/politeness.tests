@@ -1,0 +1,33 @@
+import ./helpers { crawl_of }
+
+fn bursts_in(lines: [Text], least_gap: Int) -> List<Text> {
+  crawl = crawl_of(lines)
+  bursts_of(crawl, least_gap).map(it => {
+    blame = if it.is_collision { "together" } else { "alone" }
+    "{crawl.sites[it.site]} {it.start}-{it.end} ×{it.fetch_count} gap {it.shortest_gap}, "
+      + "{it.worker_count} {blame}"
+  })
+}
+
+test "workers that each wait two seconds are impolite together" {
+  lines: List<Text> = ["0 a/1 - f w1", "2 a/2 - f w1", "0.7 www.a/3 - f w2", "1.5 a:8080/4 - f w3"]
+  expect bursts_in(lines, 1000) == ["a 0-2000 ×4 gap 500, 3 together"]
+  expect bursts_in(lines, 700) == ["a 1500-2000 ×2 gap 500, 2 together"]
+  expect bursts_in(lines, 500) == []
+  expect bursts_in(lines, 2001) == ["a 0-2000 ×4 gap 500, 3 alone"]
+}
+
+test "one worker may go quickly from site to site" {
+  expect bursts_in(["0 a/ - f", "0.1 b/ - f", "0.2 c/ - f", "5 a/x - f"], 1000) == []
+}
+
+test "fetches at one instant are a burst, and a pause ends it" {
+  lines: List<Text> = ["0 a/1 - f", "0 a/2 - f", "0.5 b/ - f", "9 a/3 - f", "9.9 a/4 - f"]
+  expect bursts_in(lines, 1000) == ["a 0-0 ×2 gap 0, 1 alone", "a 9000-9900 ×2 gap 900, 1 alone"]
+}
+
+test "the bursts hold every hasty fetch, and one more each" (rows: List<(u8, u8)>) {
+  crawl = crawl_of(rows.map(((at, site)) => "{at % 30} s{site % 3}/ - f") + ["0 s0/ - f"])
+  expect bursts_of(crawl, 2000).sum(burst => burst.fetch_count - 1)
+    == hasty_fetches(crawl, 2000).count(is_hasty => is_hasty)
+}
