@@ -1,8 +1,7 @@
 // The hours of the clock in which the crawler fetched something and found nothing new. An hour
 // with no fetches isn't dry, since the crawler wasn't running.
+import ../words { hour }
 import ./crawl { Crawl }
-
-pub const hour = 3_600_000
 
 // One or more dry hours in a row.
 pub data Spell {
