@@ -46,12 +46,16 @@ pub fn period(start: Int, end: Int) -> Text {
   "{moment(start)} – {if is_one_day { clock(end) } else { moment(end) }}"
 }
 
-// This rounds down, so that a gap just under a limit never reads as the limit itself.
+// Short of days this rounds down, so that a gap just under a limit never reads as the limit itself.
 pub fn length(millis: Int) -> Text {
   if millis < second { return "{millis} ms" }
   if millis < minute { return "{tenths(millis * 10 / second)} s" }
   if millis < hour { return "{millis / minute} min" }
-  if millis < 2 * day { "{tenths(millis * 10 / hour)} h" } else { "{millis / day} days" }
+  if millis < 2 * day {
+    "{tenths(millis * 10 / hour)} h"
+  } else {
+    "{(millis + day / 2) / day} days"
+  }
 }
 
 fn tenths(count: Int) -> Text {

@@ -1,12 +1,18 @@
+import ../log/entry { Entry }
 import ../log/reader
 import ./crawl { Crawl }
+import ./report { Report }
 
 // Builds a crawl from lines of "seconds address referrer fingerprint worker", where "-" is nothing.
 // An address such as "a/x" stands for "https://a/x", and the worker may be left out.
-pub fn crawl_of(lines: [Text]) -> Crawl {
+pub fn crawl_of(lines: [Text]) -> Crawl { Crawl(entries_of(lines)) }
+
+pub fn report_of(lines: [Text]) -> Report { Report(entries_of(lines)) }
+
+fn entries_of(lines: [Text]) -> List<Entry> {
   reading = reader.read(csv_of(lines)) catch _ { panic("the lines are a log") }
   expect reading.skipped.is_empty()
-  Crawl(reading.entries)
+  reading.entries
 }
 
 pub fn csv_of(lines: [Text]) -> Text {

@@ -10,7 +10,7 @@ import ./routes { Web }
 pub table Outcome | label: Str {
   found           | "New page"
   repeated        | "Seen before"
-  empty           | "No content"
+  blank           | "No content"
   trapped         | "Wasted in a trap"
 }
 
@@ -53,7 +53,7 @@ fn outcome_of(crawl: Crawl, all_families: [Family], index: Size) -> Outcome {
   fetch = crawl.fetches[index]
   if crawl.finds[index] { return :found }
   if all_families[fetch.family].verdict == :trap { return :trapped }
-  if fetch.content is none { :empty } else { :repeated }
+  if fetch.content is none { :blank } else { :repeated }
 }
 
 fn lanes_of(crawl: Crawl, all_families: [Family]) -> List<Lane> {

@@ -1,10 +1,9 @@
-import ../log/reader
-import ./helpers { csv_of }
+import ./helpers { report_of }
 
 test "each fetch has one outcome, and a find in a trap is still a find" {
   calendar = List.filled_by(40, day => "{day + 10} b/cal/{day} a/ empty")
   lines = calendar + ["1 a/ - home", "2 a/copy a/ home", "3 a/gone a/ -"]
-  report = Report(reader.read(csv_of(lines)).entries)
+  report = report_of(lines)
   expect Outcome.all.map(outcome => report.count(outcome)) == [2, 1, 1, 39]
   expect report.finds == [0, 3]
   expect report.traps().map(number => report.families[number].shape) == [`b/cal/{n}`]
