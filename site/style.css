@@ -9,6 +9,7 @@
   --paper: light-dark(#fdfbf6, #15171a);
   --panel: light-dark(#f5f1e8, #1c1f23);
   --rule: light-dark(#3a2e1418, #ffffff14);
+  --dry: light-dark(#e9b94430, #e9b9441c);
 }
 
 /* Each kind of thing has a color to paint it with, and one that's dark enough to write in. */
@@ -25,7 +26,4 @@ body { background: var(--paper) }
 .app { display: grid; grid-template: auto minmax(0, 1fr) / minmax(0, 1fr); height: 100dvh }
 .app > main { display: flex; flex-direction: column; min-height: 0; padding: 0 }
 
-.masthead { grid-column: 1 / -1; display: flex; flex-wrap: wrap; align-items: center; gap: 0.4rem 0.75rem; padding: 0.55rem 1.25rem; border-bottom: 1px solid var(--border) }
-.masthead h1 { display: flex; align-items: center; gap: 0.5rem; margin: 0; font-size: 1.2rem }
-.masthead h1 svg { color: var(--primary-text) }
-.source { flex: 1 1 8rem; min-width: 0; margin: 0; overflow: hidden; text-overflow: ellipsis; white-space: nowrap; color: var(--muted-foreground) }
+.app.dropping::after { content: "Drop a log to open it"; position: fixed; inset: 0.75rem; z-index: 9; display: grid; place-items: center; border: 2px dashed var(--primary); border-radius: 1rem; background: color-mix(in srgb, var(--paper) 88%, transparent); font: 1.6rem var(--font-heading); pointer-events: none }

@@ -1,14 +1,11 @@
-import icons { Icon }
-import ./state/log
+import uploads
+import ./views/masthead { Masthead, Notices }
 import ./views/summary { Summary }
 import ./views/timeline { Timeline }
 
 view Page() {
-  <div class="app">
-    <header class="masthead">
-      <h1><Icon name={icons.footprints}/>"Where the Crawler Went"</h1>
-      <p class="source">{log.file_name else "A made-up sample week"}</p>
-    </header>
-    <main><Summary/><Timeline/></main>
-  </div>
+  <uploads.DropZone class="app" on.files={masthead.open_first(value)}>
+    <Masthead/>
+    <main><Notices/><Summary/><Timeline/></main>
+  </uploads.DropZone>
 }

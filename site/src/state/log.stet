@@ -1,7 +1,46 @@
 // The log that's open. The page starts with the sample.
+import ../log/reader { Reading, Skipped }
 import ../rules/report { Report }
+import ../sample/recorder
 import ../sample/week
 
 // This is none while the sample is open.
 pub var file_name: Text? = none
 pub var report = Frozen.of(Report(week.entries()))
+pub var skipped = List<Skipped>()
+
+// Why the latest file couldn't be opened. The log that was open before it stays.
+pub var problem: Text? = none
+
+pub action open(file: File) {
+  restart if running
+
+  name = Files.name(file)
+  @problem = none
+  bytes = await Files.read_bytes(file) else return refuse(name, "The browser couldn't read it.")
+  if bytes.starts_with([0x1f, 0x8b]) { return refuse(name, "It's compressed, so unzip it first.") }
+
+  // One stray byte in an address shouldn't cost the whole log.
+  reading = reader.read(bytes.utf8_lossy()) catch refusal { return refuse(name, refusal.message()) }
+  show(name, reading)
+}
+
+pub fn open_sample() {
+  open.stop()
+  show(none, Reading { entries: week.entries() })
+}
+
+fn show(name: Text?, take reading: Reading) {
+  @file_name = name
+  @problem = none
+  @skipped = reading.skipped
+  @report = Frozen.of(Report(reading.entries))
+}
+
+fn refuse(name: Str, reason: Str) { @problem = "{name} wasn't opened. {reason}" }
+
+pub fn dismiss_problem() { @problem = none }
+
+pub fn download_sample() {
+  Files.download(Files.from_bytes("sample-week.csv", "text/csv", recorder.to_csv(week.entries())))
+}

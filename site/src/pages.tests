@@ -1,0 +1,44 @@
+// What the page tests share: a small log whose every figure can be worked out by hand.
+import test_tabs { BrowserTab, becomes_true, css, open_tab }
+import ./rules/helpers { csv_of }
+
+// It runs for ten hours from the start of 1970, on three sites.
+// - Hour 0 finds the choir's home page and its news.
+// - From hour 1, its calendar has 48 days, 10 minutes apart. They're all the same empty page.
+// - Day 2 links to a concert and day 3 to a fair, but the news links to the fair as well.
+// - In hour 4, the concert leads to a soloist's site, where three workers pile in.
+// - Hour 9 finds a blog, which is a seed of its own, and one of its links is dead.
+pub fn small_log() -> List<Text> {
+  days = List.filled_by(48, day => {
+    from = if day == 0 { "choir/news" } else { "choir/cal/{day}" }
+    "{3600 + day * 600} choir/cal/{day + 1} {from} empty"
+  })
+
+  days + [
+    "0 choir/ - home",
+    "60 choir/news choir/ news",
+    "4500 choir/concert choir/cal/2 concert",
+    "5100 choir/fair choir/cal/3 fair",
+    "5160 choir/fair choir/news fair",
+    "14500 solo/ choir/concert solo w1",
+    "14500.4 solo/a solo/ a w2",
+    "14501 solo/b solo/ b w3",
+    "14503 solo/home solo/ solo w1",
+    "35000 blog/ - blog",
+    "36000 blog/dead blog/ -",
+  ]
+}
+
+pub fn drop_text(tab: BrowserTab, name: Str, text: Str) {
+  tab.add_file(name, "text/csv", text.bytes)
+  tab.drop_files(css(".app"), [name])
+  expect becomes_true(20s, () => not tab.is_visible("Reading the log…"))
+}
+
+pub fn open_log(lines: [Text]) -> BrowserTab {
+  tab = open_tab("/")
+  tab.resize(1400, 900)
+  drop_text(tab, "week.csv", csv_of(lines))
+  expect tab.is_visible("week.csv")
+  tab
+}

@@ -1,0 +1,52 @@
+import extra/code_view
+import widgets/dialog
+import ../state/log
+
+const example = """
+  time,url,referrer,fingerprint,worker
+  2026-10-05T09:00:00Z,https://moss.example/,,9f2c,1
+  2026-10-05T09:00:04Z,https://moss.example/now,https://moss.example/,07be,2
+  """
+
+pub view Help(on.close) {
+  <dialog.Dialog class="help" aria-label="How it works" on.close={on.close()}>
+    <h2 tabindex="-1" autofocus>"How it works"</h2>
+    <h3>"Your log"</h3>
+    <p>
+      "Open or drop a file with one fetch to a line, as CSV, TSV or JSON Lines. It's read in your "
+      "browser, and isn't sent anywhere."
+    </p>
+    <code_view.Code text={example} title="crawl.csv" line_numbers={false}/>
+    <p>
+      "A time is ISO 8601, or Unix seconds or milliseconds. Leave the referrer blank for a seed, and "
+      "the fingerprint blank if there was no content. "
+      <code>"worker"</code>" and "<code>"status"</code>" are optional."
+    </p>
+    <h3>"What the words mean"</h3>
+    <dl>
+      <dt>"New page"</dt>
+      <dd>"A fetch whose fingerprint hadn't been seen before, on any site."</dd>
+      <dt>"Trap"</dt>
+      <dd>
+        "A family is the addresses of one shape. Its fetches are cut into quarters, and it's a trap "
+        "if each of the last two tried at least 10 new addresses, on at least a quarter of its "
+        "fetches, and got no more than one new page for every ten of them."
+      </dd>
+      <dt>"Route in"</dt>
+      <dd>
+        "A chain of logged links from a seed. The log only has the links that the crawler followed, "
+        "so a page may have other routes that it can't show."
+      </dd>
+      <dt>"Burst"</dt>
+      <dd>
+        "Fetches of one site that came closer than your polite gap, whichever workers made them."
+      </dd>
+      <dt>"Dry hour"</dt>
+      <dd>"An hour of the clock that had fetches, and no new page."</dd>
+    </dl>
+    <footer class="row">
+      <button on.click={log.download_sample()}>"Download the sample log"</button>
+      <button class="primary end" on.click={on.close()}>"Close"</button>
+    </footer>
+  </dialog.Dialog>
+}
