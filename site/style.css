@@ -10,6 +10,7 @@
   --panel: light-dark(#f5f1e8, #1c1f23);
   --rule: light-dark(#3a2e1418, #ffffff14);
   --dry: light-dark(#e9b94430, #e9b9441c);
+  --dry-ink: light-dark(#7d5a08, #e3bf68);
 }
 
 /* Each kind of thing has a color to paint it with, and one that's dark enough to write in. */

@@ -20,3 +20,14 @@ svg { display: block; width: 100%; height: 44px }
 path { vector-effect: non-scaling-stroke }
 .rule { fill: none; stroke: var(--rule) }
 .bars { fill: var(--paint) }
+.shade { fill: var(--dry) }
+
+.track { position: relative }
+.curve svg { height: clamp(5rem, 15vh, 8.5rem) }
+.curve .area { fill: var(--paint); opacity: 0.14 }
+.curve .line { fill: none; stroke: var(--paint); stroke-width: 2; stroke-linejoin: round }
+.total { position: absolute; right: calc(100% + 0.4rem); font-size: 0.72rem; color: var(--muted-foreground); font-variant-numeric: tabular-nums }
+.total.high { top: 0 }
+.total.low { bottom: 0 }
+.caption { position: absolute; top: 42%; overflow: hidden; text-align: center; font-size: 0.72rem; line-height: 1.25; color: var(--dry-ink); pointer-events: none }
+.caption b { display: block; font: 700 1.05rem var(--font-heading) }

@@ -1,11 +1,17 @@
-// The chart: a lane for each site, under an axis of time.
+// The chart: a lane for each site, under the curve of new pages and an axis of time.
 import ../chart/columns { lane_height, middle }
+import ../chart/curve
 import ../chart/span { width }
 import ../rules/report { Lane }
 import ../state/log
 import ../state/viewport
 
+// A dry spell has to be this wide in the drawing to hold its caption.
+const least_captioned = 110.0
+
 live ticks = viewport.shown.ticks()
+live bands = curve.bands(log.report.spells, viewport.shown)
+live lane_shade = curve.shade(@bands, lane_height)
 
 // All lanes share a scale, so that their bars can be compared.
 live most = log.report.lanes.map(lane => columns.peak(columns_in(lane))).max() else 0
@@ -17,11 +23,50 @@ fn columns_in(lane: Lane) -> List<columns.Column> {
 
 pub view Timeline() {
   <section class="timeline" aria-label="Timeline">
-    <div class="pinned"><Axis/></div>
+    <div class="pinned"><Curve/><Axis/></div>
     <div id="lanes" class="lanes">
       for lane in log.report.lanes row_height 44 { <SiteLane lane={lane}/> }
     </div>
   </section>
+}
+
+view Curve() {
+  live scale = curve.Scale.of(log.report, log.report.finds, viewport.shown)
+  live line = curve.line(log.report, log.report.finds, viewport.shown, @scale)
+
+  <div class="band curve found">
+    <div class="label">
+      <b>"New pages found"</b>
+      <small>"{(@scale.high - @scale.low).with_commas()} in view"</small>
+    </div>
+    <div class="track">
+      <svg
+        viewBox="0 0 {width} {curve.height}"
+        preserveAspectRatio="none"
+        role="img"
+        aria-label="The running total of new pages"
+      >
+        <path class="shade" d={curve.shade(@bands, curve.height)}/>
+        <path class="area" d="{@line}V{curve.height}H0z"/>
+        <path class="line" d={@line}/>
+      </svg>
+      if @scale.high > @scale.low {
+        <span class="total high">{@scale.high.with_commas()}</span>
+      }
+      <span class="total low">{@scale.low.with_commas()}</span>
+      for band in @bands {
+        if band.right - band.left >= least_captioned {
+          <span
+            class="caption"
+            style.left="{band.left / 10.0}%"
+            style.width="{(band.right - band.left) / 10.0}%"
+          >
+            <b>"{band.hours} h"</b>" of nothing new"
+          </span>
+        }
+      }
+    </div>
+  </div>
 }
 
 view Axis() {
@@ -49,6 +94,7 @@ view SiteLane(lane: Lane) {
       role="img"
       aria-label="Fetches from {@name}"
     >
+      <path class="shade" d={@lane_shade}/>
       <path class="rule" d="M0 {middle}H{width}"/>
       for mark in columns.bars(columns_in(lane), viewport.shown, @most) {
         <path class="bars {mark.outcome.name}" d={mark.path}/>

@@ -1,0 +1,32 @@
+import test_tabs { BrowserTab, css }
+import ../pages { open_log, small_log }
+
+with test_tabs
+
+fn drawing(tab: BrowserTab, site: Str, kind: Str) -> Text {
+  tab.attribute(css("[aria-label='Fetches from {site}'] {kind}"), "d") else ""
+}
+
+// The small log's 10 hours have 0.4% to spare on each side, so second s is at (s + 144) / 36.288.
+test "the curve and the dry hours are drawn from the log" {
+  tab = open_log(small_log())
+  expect tab.texts(css(".curve small")) == ["9 in view"]
+  expect tab.texts(css(".total")) == ["9", "0"]
+  expect tab.attribute(css(".curve .line"), "d")
+    == "M0 118.0H4V105.8H6V93.6H104V81.3H128V69.1H146V56.9H404V20.2H970V8.0H1000"
+
+  // Hours 2 and 3 are dry, as are 5 to 8, and the one fetch of hour 10.
+  expect tab.texts(css(".caption")) == ["2 h of nothing new", "4 h of nothing new"]
+  expect drawing(tab, "blog", ".shade")
+    == "M202.4 0.0h198.4v44.0h-198.4zM500.0 0.0h396.8v44.0h-396.8zM996.0 0.0h4.0v44.0h-4.0z"
+}
+
+// A column is 5 minutes, and the tallest has the soloist's three finds.
+test "each lane draws its own site's fetches, on the one scale" {
+  tab = open_log(small_log())
+  expect drawing(tab, "solo", ".bars.found") == "M400.8 21.5h6.8v-19.0h-6.8z"
+  expect drawing(tab, "solo", ".bars.repeated") == "M400.8 22.5h6.8v11.0h-6.8z"
+  expect drawing(tab, "blog", ".bars.found") == "M963.0 21.5h6.8v-11.0h-6.8z"
+  expect drawing(tab, "blog", ".bars.blank") == "M996.0 22.5h6.8v11.0h-6.8z"
+  expect drawing(tab, "choir", ".bars.trapped").bytes.count(byte => byte == 'M') == 47
+}
