@@ -9,7 +9,7 @@
   --paper: light-dark(#fdfbf6, #15171a);
   --panel: light-dark(#f5f1e8, #1c1f23);
   --rule: light-dark(#3a2e1418, #ffffff14);
-  --dry: light-dark(#e9b94430, #e9b9441c);
+  --dry: light-dark(#faf0d8, #28251d);
   --dry-ink: light-dark(#7d5a08, #e3bf68);
 }
 

@@ -38,7 +38,11 @@ pub fn drop_text(tab: BrowserTab, name: Str, text: Str) {
 pub fn open_log(lines: [Text]) -> BrowserTab {
   tab = open_tab("/")
   tab.resize(1400, 900)
+  tab.set_reduced_motion(true)
   drop_text(tab, "week.csv", csv_of(lines))
   expect tab.is_visible("week.csv")
   tab
 }
+
+// The stretch of time that the chart says it's showing.
+pub fn period(tab: BrowserTab) -> Text { tab.texts(css(".period"))[0] }

@@ -54,6 +54,14 @@ pub fn Span.moved(self, from: F64, to: F64, scale: F64, whole: Span) -> Span {
   Span { start: @start + from * @length - to * length, length }.within(whole)
 }
 
+// The span part of the way to `target`. It zooms at an even pace, about the time that stays put.
+pub fn Span.toward(self, target: Span, progress: F64) -> Span {
+  length = @length * (target.length / @length).pow(progress)
+  change = target.length - @length
+  share = if change.abs() < 1.0 { progress } else { (length - @length) / change }
+  Span { start: @start + (target.start - @start) * share, length }
+}
+
 // Columns begin at round times, so that they don't shimmer as the chart is dragged.
 pub fn Span.column_length(self) -> Int { @step_for(most_columns) }
 

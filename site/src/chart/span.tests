@@ -27,3 +27,10 @@ test "no gestures can lose the log" (gestures: List<(i8, i8, u8)>) {
     expect span.length >= shortest and 1 <= span.ticks().size <= 9
   }
 }
+
+test "a glide begins and ends in the right places" {
+  target = Span.around(monday + day, monday + day + minute, 0.0)
+  expect week.toward(target, 0.0) == week
+  expect week.toward(target, 1.0).first() == monday + day
+  expect week.toward(target, 0.5).length < week.length / 10.0
+}

@@ -3,6 +3,7 @@ import ../log/reader { Reading, Skipped }
 import ../rules/report { Report }
 import ../sample/recorder
 import ../sample/week
+import ./viewport
 
 // This is none while the sample is open.
 pub var file_name: Text? = none
@@ -31,6 +32,7 @@ pub fn open_sample() {
 }
 
 fn show(name: Text?, take reading: Reading) {
+  viewport.reset()
   @file_name = name
   @problem = none
   @skipped = reading.skipped

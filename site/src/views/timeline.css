@@ -22,7 +22,6 @@ path { vector-effect: non-scaling-stroke }
 .bars { fill: var(--paint) }
 .shade { fill: var(--dry) }
 
-.track { position: relative }
 .curve svg { height: clamp(5rem, 15vh, 8.5rem) }
 .curve .area { fill: var(--paint); opacity: 0.14 }
 .curve .line { fill: none; stroke: var(--paint); stroke-width: 2; stroke-linejoin: round }
@@ -31,3 +30,9 @@ path { vector-effect: non-scaling-stroke }
 .total.low { bottom: 0 }
 .caption { position: absolute; top: 42%; overflow: hidden; text-align: center; font-size: 0.72rem; line-height: 1.25; color: var(--dry-ink); pointer-events: none }
 .caption b { display: block; font: 700 1.05rem var(--font-heading) }
+
+.lanes:focus-visible { outline-offset: -2px }
+footer { position: relative; flex: none; display: flex; align-items: center; min-height: 3.25rem; padding: 0.3rem 8.5rem 0.3rem 1.25rem; border-top: 1px solid var(--border) }
+footer p { display: flex; flex-wrap: wrap; gap: 0 0.9rem; margin: 0; font-size: 0.78rem; line-height: 1.45; color: var(--muted-foreground) }
+.period { color: var(--foreground); font-weight: 600; font-variant-numeric: tabular-nums }
+.hint { flex-basis: 100% }
