@@ -2,6 +2,8 @@
 import test_tabs { BrowserTab, becomes_true, css, open_tab }
 import ./rules/helpers { csv_of }
 
+pub const calendar = `choir/cal/{n}`
+
 // It runs for ten hours from the start of 1970, on three sites.
 // - Hour 0 finds the choir's home page and its news.
 // - From hour 1, its calendar has 48 days, 10 minutes apart. They're all the same empty page.

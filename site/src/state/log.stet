@@ -3,12 +3,16 @@ import ../log/reader { Reading, Skipped }
 import ../rules/report { Report }
 import ../sample/recorder
 import ../sample/week
+import ./inspector
 import ./viewport
 
 // This is none while the sample is open.
 pub var file_name: Text? = none
 pub var report = Frozen.of(Report(week.entries()))
 pub var skipped = List<Skipped>()
+
+// A view that has this as its key starts over with each log.
+pub var opened_count = 0
 
 // Why the latest file couldn't be opened. The log that was open before it stays.
 pub var problem: Text? = none
@@ -33,6 +37,8 @@ pub fn open_sample() {
 
 fn show(name: Text?, take reading: Reading) {
   viewport.reset()
+  inspector.reset()
+  @opened_count += 1
   @file_name = name
   @problem = none
   @skipped = reading.skipped

@@ -1,0 +1,34 @@
+// What the panel beside the chart is showing.
+import ../chart/span { Span }
+import ./log
+import ./viewport
+
+// The number of the family that's open.
+pub var family_number: Size? = none
+
+pub live family = if @family_number is some(number) {
+  log.report.families.get(number)
+} else {
+  none
+}
+
+pub fn reset() { @family_number = none }
+
+pub fn open_family(number: Size) {
+  @family_number = number
+  Window.focus("family-title")
+}
+
+pub fn close_family() {
+  number = @family_number else return
+  @family_number = none
+  Window.focus("family-{number}")
+}
+
+pub fn reveal_lane(site: Size) { Window.reveal_row("lanes", "{site}") }
+
+// Brings a stretch of one site's lane into view, with as much again on each side.
+pub fn visit(site: Size, start: Int, end: Int) {
+  reveal_lane(site)
+  viewport.glide_to(Span.around(start, end, 1.0))
+}

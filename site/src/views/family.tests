@@ -1,0 +1,54 @@
+import test_tabs { becomes_true, css }
+import ../pages { calendar, drop_text, open_log, period, small_log }
+import ../rules/helpers { csv_of }
+
+with test_tabs
+
+test "the families are listed with their counts, and a search outlasts a look at one" {
+  tab = open_log(small_log())
+  expect tab.count(css("tbody tr")) == 11
+  expect tab.texts(css("tbody .shape"))[..2] == [`/cal/{n}`, "/fair"]
+  expect tab.texts(css("tbody td:not(:first-child)"))[..4] == ["48", "1", "2", "1"]
+  expect tab.texts(css("tbody .verdict")) == ["Trap"]
+  tab.type("Search the families", "trap")
+  expect becomes_true(2s, () => tab.count(css("tbody tr")) == 1)
+  tab.click(calendar)
+  expect tab.is_focused(css("#family-title"))
+  tab.click("All families")
+  expect tab.count(css("tbody tr")) == 1 and tab.is_focused(calendar)
+}
+
+test "a trap shows its evidence, and the trail to its first link" {
+  tab = open_log(small_log())
+  tab.click(calendar)
+  expect tab.texts(css(".finding")) == [
+    "48 fetches of 48 addresses found 1 new page. "
+      + "Its addresses kept multiplying while new content dried up.",
+  ]
+  expect tab.texts(css(".quarters b")) == ["12", "1", "12", "0", "12", "0", "12", "0"]
+  expect tab.texts(css(".trail .address")) == ["choir/", "choir/news", "choir/cal/1"]
+  expect tab.texts(css(".trail small")) == [
+    "Thu 1 Jan 00:00 · a seed",
+    "Thu 1 Jan 00:01",
+    "Thu 1 Jan 01:00 · the first link into the family",
+  ]
+  tab.click("Thu 1 Jan 01:00")
+  expect period(tab) == "Thu 1 Jan 00:57 – 01:03"
+}
+
+test "a long trail is folded in the middle" {
+  tab = open_log(small_log())
+  tab.click("solo/a")
+  expect tab.texts(css(".trail .address"))
+    == ["choir/", "choir/news", "choir/cal/1", "choir/concert", "solo/", "solo/a"]
+  tab.click("1 more link")
+  expect tab.texts(css(".trail .address"))[2..5] == ["choir/cal/1", "choir/cal/2", "choir/concert"]
+}
+
+test "opening another log closes the family" {
+  tab = open_log(small_log())
+  tab.click(calendar)
+  drop_text(tab, "other.csv", csv_of(["1 a/x elsewhere/ f"]))
+  tab.click("a/x")
+  expect tab.texts(css(".trail small"))[0] == "Never fetched in this log"
+}
