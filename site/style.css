@@ -18,6 +18,7 @@
 .repeated { --paint: light-dark(#b9b3a5, #646a73) }
 .blank { --paint: light-dark(#4c5666, #b4bfd0) }
 .trapped { --paint: light-dark(#9554d4, #b286f5); --ink: light-dark(#7a36bd, #c7a5fb) }
+.hasty { --paint: light-dark(#e0451f, #ff7a59); --ink: light-dark(#bb3412, #ff9b82) }
 
 .paint { background: var(--paint) }
 .swatch { display: inline-block; width: 0.7em; height: 0.7em; margin-inline-end: 0.45em; border-radius: 2px }
@@ -38,3 +39,13 @@ body { background: var(--paper) }
 .lead { margin: 0; font-size: 0.88rem; line-height: 1.45; color: var(--muted-foreground) }
 .under { display: flex; flex-wrap: wrap; align-items: center; gap: 0.1rem 0.5rem; font-size: 0.75rem; color: var(--muted-foreground); overflow-wrap: anywhere }
 .address { font: 0.78rem/1.35 var(--font-address); font-weight: inherit; overflow-wrap: anywhere }
+
+/* The rows of the chart share these. */
+.band { display: grid; grid-template-columns: var(--label-width) minmax(0, 1fr) }
+.label { display: grid; align-content: center; min-width: 0; padding-inline: 1.25rem 0.5rem; font-size: 0.8rem; line-height: 1.3 }
+.label > * { overflow: hidden; text-overflow: ellipsis; white-space: nowrap }
+.label b { font-weight: 600; color: var(--ink, inherit) }
+.label small { font-size: 0.72rem; color: var(--ink, var(--muted-foreground)); font-variant-numeric: tabular-nums }
+.band svg { display: block; width: 100% }
+.band path { vector-effect: non-scaling-stroke }
+.shade { fill: var(--dry) }

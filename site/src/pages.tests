@@ -1,6 +1,7 @@
 // What the page tests share: a small log whose every figure can be worked out by hand.
 import test_tabs { BrowserTab, becomes_true, css, open_tab }
 import ./rules/helpers { csv_of }
+import ./rules/report { Outcome }
 
 pub const calendar = `choir/cal/{n}`
 
@@ -48,3 +49,16 @@ pub fn open_log(lines: [Text]) -> BrowserTab {
 
 // The stretch of time that the chart says it's showing.
 pub fn period(tab: BrowserTab) -> Text { tab.texts(css(".period"))[0] }
+
+pub fn figures(tab: BrowserTab, within: Str) -> List<Text> {
+  tab.texts(css("{within} .figures dd"))
+}
+
+// How many bars one layer of a site's lane has, of every outcome.
+pub fn bar_count(tab: BrowserTab, site: Str, layer: Str) -> Int {
+  Outcome.all.sum(outcome => {
+    target = css("[aria-label='Fetches from {site}'] {layer} .{outcome.name}")
+    path = if tab.count(target) == 0 { "" } else { tab.attribute(target, "d") else "" }
+    path.bytes.count(byte => byte == 'M')
+  })
+}

@@ -56,7 +56,7 @@ pub spec fn have_different_content(fetches: [Fetch], positions: [Size]) -> Bool 
   }
 }
 
-fn kept_content(fetches: [Fetch], fates: [Fate]) -> Set<Size> {
+pub fn kept_content(fetches: [Fetch], fates: [Fate]) -> Set<Size> {
   claim every content: Size { result.has(content) == is_kept(fetches, fates, content) }
 
   var kept = Set<Size>()

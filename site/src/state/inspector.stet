@@ -1,5 +1,6 @@
 // What the panel beside the chart is showing.
 import ../chart/span { Span }
+import ./exclusions
 import ./log
 import ./viewport
 
@@ -16,6 +17,7 @@ pub fn reset() { @family_number = none }
 
 pub fn open_family(number: Size) {
   @family_number = number
+  exclusions.set_family_draft(log.report.families[number].shape)
   Window.focus("family-title")
 }
 

@@ -2,10 +2,12 @@
 import icons { Icon }
 import ../rules/families { Family, Step }
 import ../rules/verdict { Quarter, Verdict }
+import ../state/exclusions
 import ../state/inspector
 import ../state/log
 import ../words
 import ./parts { Shape, VerdictBadge }
+import ./preview { Preview }
 
 table explain(verdict: Verdict) -> Str {
   :trap     => "Its addresses kept multiplying while new content dried up."
@@ -37,6 +39,10 @@ pub view FamilyPanel(family: Family) {
       <Quarters quarters={family.quarters} is_trap={family.verdict == :trap}/>
     }
     <Trail steps={family.trail(log.report.crawl)}/>
+    <section>
+      <h3>"If you excluded it"</h3>
+      <Preview draft={exclusions.family_draft} on.edit={exclusions.set_family_draft(value)}/>
+    </section>
   </article>
 }
 

@@ -1,0 +1,15 @@
+.preview { display: grid; grid-template-columns: minmax(0, 1fr); gap: 0.6rem; max-width: none }
+input { font: 0.82rem var(--font-address) }
+label small { font-size: 0.75rem }
+code { padding: 0; background: none; font-weight: 700 }
+.mistake { margin: 0; font-size: 0.85rem; color: var(--destructive) }
+
+.figures { display: grid; grid-template-columns: repeat(3, auto); justify-content: space-between; gap: 0.75rem; margin: 0 }
+.figures dt { font-size: 0.75rem; font-weight: 400; color: var(--muted-foreground) }
+.figures dd { margin: 0; line-height: 1.1 }
+.figures dt + dd { font: 700 1.5rem/1.2 var(--font-heading); color: var(--ink, inherit); font-variant-numeric: lining-nums }
+.figures small { font-size: 0.72rem; color: var(--muted-foreground) }
+
+.real-pages { max-height: 10.5rem; margin: 0; padding: 0.25rem 0.6rem; overflow-y: auto; border: 1px solid var(--border); border-radius: var(--radius); background: var(--paper); list-style: none }
+.real-pages li { display: flex; align-items: baseline; justify-content: space-between; gap: 0.75rem; margin: 0; padding-block: 0.2rem }
+.real-pages small { flex: none; font-size: 0.72rem; color: var(--muted-foreground) }

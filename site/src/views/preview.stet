@@ -1,0 +1,85 @@
+// A pattern to edit, and what excluding it would save and cost.
+import ../rules/loss { Loss }
+import ../state/exclusions
+import ../state/log
+import ../words
+
+pub view Preview(draft: Str, on.edit: Text) {
+  <form class="preview">
+    <label>
+      <input
+        value={draft}
+        on.input={on.edit(value)}
+        placeholder="example.org/calendar/**"
+        aria-label="Pattern to exclude"
+        spellcheck="false"
+        autocapitalize="off"
+        autocomplete="off"
+      />
+      <small>
+        <code>{`{n}`}</code>
+        " is a number, "
+        <code>"*"</code>
+        " one name or value, and "
+        <code>"**"</code>
+        " anything."
+      </small>
+    </label>
+    if exclusions.preview is some(loss) {
+      <Figures loss={loss}/>
+      <RealPages loss={loss}/>
+    } else if not draft.is_blank() {
+      <p class="mistake" role="status">
+        "Begin with a site's name, or with * for every site, and leave out spaces."
+      </p>
+    }
+  </form>
+}
+
+pub view Figures(loss: Loss) {
+  <dl class="figures">
+    <div>
+      <dt>"Fetches saved"</dt>
+      <dd>{loss.fetches.with_commas()}</dd>
+      <dd>
+        <small>"{words.percent(loss.fetches, log.report.crawl.fetches.size)} of the log"</small>
+      </dd>
+    </div>
+    <div>
+      <dt>"Lose their route"</dt>
+      <dd>{(loss.excluded + loss.stranded).with_commas()}</dd>
+      <dd>
+        <small>
+          "{loss.excluded.with_commas()} matched, {loss.stranded.with_commas()} stranded"
+        </small>
+      </dd>
+    </div>
+    <div class.hasty={not loss.real_pages.is_empty()} class.found={loss.real_pages.is_empty()}>
+      <dt>"Real pages lost"</dt>
+      <dd>{loss.real_pages.size.with_commas()}</dd>
+      <dd><small>"with no copy left"</small></dd>
+    </div>
+  </dl>
+}
+
+// Stranded pages come first, since nobody would guess those from the pattern.
+pub view RealPages(loss: Loss) {
+  live pages = loss.real_pages
+    .map(index => log.report.crawl.fetches[index].page)
+    .sorted_by(page => loss.fates[page] != :stranded)
+
+  if not @pages.is_empty() {
+    <ul class="real-pages" aria-label="Real pages lost" tabindex="0">
+      for at, page in @pages key at row_height 26 {
+        <li>
+          <span class="address">{log.report.crawl.pages[page].short()}</span>
+          if loss.fates[page] == :stranded {
+            <small title="The pattern doesn't match it, but it has no other logged route in.">
+              "stranded"
+            </small>
+          }
+        </li>
+      }
+    </ul>
+  }
+}

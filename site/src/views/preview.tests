@@ -1,0 +1,44 @@
+import test_tabs { css }
+import ../pages { bar_count, calendar, figures, open_log, small_log }
+
+with test_tabs
+
+const field = "Pattern to exclude"
+
+// The fair survives by its link from the news. The soloist's four pages hang on the concert.
+test "a family's preview counts the pages behind it, and lists the real ones" {
+  tab = open_log(small_log())
+  tab.click(calendar)
+  expect tab.value(field) == calendar
+  expect figures(tab, ".preview")
+    == ["53", "90% of the log", "53", "48 matched, 5 stranded", "5", "with no copy left"]
+  expect tab.texts(css(".real-pages .address"))
+    == ["choir/concert", "solo/", "solo/a", "solo/b", "choir/cal/1"]
+  expect tab.count(css(".real-pages small")) == 4
+}
+
+test "the chart lights up what would go, and shows the curve that would be left" {
+  tab = open_log(small_log())
+  expect bar_count(tab, "blog", ".bright") == 2 and tab.count(css(".forecast")) == 0
+  tab.click(calendar)
+  expect bar_count(tab, "blog", ".bright") == 0 and bar_count(tab, "blog", ".faded") == 2
+  expect bar_count(tab, "solo", ".bright") == 2 and bar_count(tab, "choir", ".bright") == 49
+  expect tab.is_visible("╌ 4 in all, if excluded")
+  expect tab.attribute(css(".forecast"), "d") == "M0 118.0H4V105.8H6V93.6H146V81.3H970V69.1H1000"
+  tab.click("All families")
+  expect bar_count(tab, "blog", ".bright") == 2 and tab.count(css(".forecast")) == 0
+}
+
+test "a narrower pattern spares the concert, and a garbled one shows no figures" {
+  tab = open_log(small_log())
+  tab.click(calendar)
+  tab.type(field, `choir/cal/1{n}`)
+  expect figures(tab, ".preview")[..5]
+    == ["39", "66% of the log", "39", "10 matched, 29 stranded", "0"]
+  tab.type(field, "/cal/*")
+  expect figures(tab, ".preview") == [] and tab.count(css(".mistake")) == 1
+  tab.click("All families")
+  tab.click("choir/fair")
+  expect tab.value(field) == "choir/fair"
+  expect figures(tab, ".preview")[..5] == ["2", "3% of the log", "1", "1 matched, 0 stranded", "1"]
+}

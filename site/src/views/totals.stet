@@ -1,0 +1,67 @@
+// The running total of new pages, over the dry hours.
+import ../chart/curve { Band, Scale, height }
+import ../chart/span { width }
+import ../state/exclusions
+import ../state/log
+import ../state/viewport
+import ./track { Track }
+
+// A dry spell has to be this wide in the drawing to hold its caption.
+const least_captioned = 110.0
+
+live surviving = exclusions.spotlight.surviving_finds(log.report)
+
+pub view Curve(bands: List<Band>) {
+  live found = Scale.of(log.report, log.report.finds, viewport.shown)
+  live scale = if @surviving is some(finds) {
+    Scale { ..@found, low: Scale.of(log.report, finds, viewport.shown).low }
+  } else {
+    @found
+  }
+
+  live line = curve.line(log.report, log.report.finds, viewport.shown, @scale)
+
+  <div class="band curve">
+    <div class="label">
+      <b class="found">"New pages found"</b>
+      <small>"{(@found.high - @found.low).with_commas()} in view"</small>
+      if @surviving is some(finds) {
+        <small class="hasty">"╌ {finds.size.with_commas()} in all, if excluded"</small>
+      }
+    </div>
+    <Track wheel_zooms>
+      <svg
+        class="found"
+        viewBox="0 0 {width} {height}"
+        preserveAspectRatio="none"
+        role="img"
+        aria-label="The running total of new pages"
+      >
+        <path class="area" d="{@line}V{height}H0z"/>
+        <path class="shade" d={curve.shade(bands, height)}/>
+        <path class="line" d={@line}/>
+        if @surviving is some(finds) {
+          <path class="forecast hasty" d={curve.line(log.report, finds, viewport.shown, @scale)}/>
+        }
+      </svg>
+      if @scale.high > @scale.low {
+        <span class="total high">{@scale.high.with_commas()}</span>
+      }
+      <span class="total low">{@scale.low.with_commas()}</span>
+      for band in bands {
+        if band.right - band.left >= least_captioned { <Caption band={band}/> }
+      }
+    </Track>
+  </div>
+}
+
+view Caption(band: Band) {
+  <span
+    class="caption"
+    style.left="{band.left / 10.0}%"
+    style.width="{(band.right - band.left) / 10.0}%"
+  >
+    <b>"{band.hours} h"</b>
+    " of nothing new"
+  </span>
+}
