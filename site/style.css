@@ -32,6 +32,10 @@ body { background: var(--paper) }
 
 /* The panels in the sidebar share these. */
 .sidebar { display: flex; flex-direction: column; min-height: 0; border-left: 1px solid var(--border); background: var(--panel) }
+.sidebar [role=tablist] { flex: none; gap: 0 1rem; padding-inline: 1.1rem }
+.sidebar [role=tab] { gap: 0.3em; padding-inline: 0; white-space: nowrap }
+.sidebar [role=tab] small { color: var(--muted-foreground); font-weight: 400 }
+.sidebar [role=tabpanel] { flex: 1; display: flex; flex-direction: column; min-height: 0; margin: 0; padding: 0 }
 .panel { flex: 1; display: grid; grid-template-columns: minmax(0, 1fr); align-content: start; grid-auto-rows: max-content; gap: 0.75rem; min-height: 0; margin: 0; padding: 0.9rem 1.1rem 1.25rem; overflow-y: auto }
 .panel h3 { margin: 0 0 0.6rem; font: 700 1.05rem var(--font-heading) }
 .panel td, .panel th { padding-inline: 0.5rem }

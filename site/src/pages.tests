@@ -62,3 +62,5 @@ pub fn bar_count(tab: BrowserTab, site: Str, layer: Str) -> Int {
     path.bytes.count(byte => byte == 'M')
   })
 }
+
+pub fn show_tab(tab: BrowserTab, name: Str) { tab.click(css("[role=tab]", showing: name)) }

@@ -4,6 +4,13 @@ import ./exclusions
 import ./log
 import ./viewport
 
+pub table Tab | label: Str {
+  families    | "Families"
+  exclusions  | "Exclusions"
+}
+
+pub var tab = Tab.families
+
 // The number of the family that's open.
 pub var family_number: Size? = none
 
@@ -13,9 +20,15 @@ pub live family = if @family_number is some(number) {
   none
 }
 
-pub fn reset() { @family_number = none }
+pub fn reset() {
+  @tab = :families
+  @family_number = none
+}
+
+pub fn select(chosen: Tab) { @tab = chosen }
 
 pub fn open_family(number: Size) {
+  @tab = :families
   @family_number = number
   exclusions.set_family_draft(log.report.families[number].shape)
   Window.focus("family-title")

@@ -5,7 +5,7 @@ import ../state/log
 import ../words
 
 pub view Preview(draft: Str, on.edit: Text) {
-  <form class="preview">
+  <form class="preview" on.submit={exclusions.add_candidate()}>
     <label>
       <input
         value={draft}
@@ -27,6 +27,7 @@ pub view Preview(draft: Str, on.edit: Text) {
     </label>
     if exclusions.preview is some(loss) {
       <Figures loss={loss}/>
+      <Decision/>
       <RealPages loss={loss}/>
     } else if not draft.is_blank() {
       <p class="mistake" role="status">
@@ -34,6 +35,28 @@ pub view Preview(draft: Str, on.edit: Text) {
       </p>
     }
   </form>
+}
+
+view Decision() {
+  <div class="decision">
+    if exclusions.is_candidate_chosen {
+      <p role="status">"It's among your exclusions."</p>
+      <button
+        type="button"
+        class="link"
+        on.click={exclusions.remove(exclusions.candidate?.text else return)}
+      >
+        "Take it out"
+      </button>
+    } else {
+      <button class="primary small">"Add this exclusion"</button>
+    }
+    if not exclusions.others.is_empty() {
+      <small>
+        "The figures are on top of {exclusions.others.size.with_noun("other exclusion", "other exclusions")}."
+      </small>
+    }
+  </div>
 }
 
 pub view Figures(loss: Loss) {

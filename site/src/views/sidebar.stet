@@ -1,19 +1,47 @@
 // The panel beside the chart.
 import extra/data_table { Query }
-import ../state/inspector
+import widgets/tabs
+import ../state/exclusions
+import ../state/inspector { Tab }
+import ../state/log
+import ./exclusion_list { ExclusionList }
 import ./family { FamilyPanel }
 import ./family_list { FamilyList }
+
+fn count_on(tab: Tab) -> Int {
+  match tab {
+    :families => log.report.families.size
+    :exclusions => exclusions.chosen.size
+  }
+}
 
 pub view Sidebar() {
   var family_query = Query {}
 
-  <aside class="sidebar" aria-label="Findings">
-    <div class="panel">
-      if inspector.family is some(family) {
-        <FamilyPanel key={family.shape} family={family}/>
-      } else {
-        <FamilyList query={edit @family_query}/>
+  <aside id="sidebar" class="sidebar" aria-label="Findings">
+    <tabs.Tabs
+      id="findings"
+      aria-label="Findings"
+      items={Tab.all}
+      selected={inspector.tab}
+      on.select={inspector.select(value)}
+    >
+      view label(tab) {
+        "{tab.label} " <small>{count_on(tab).with_commas()}</small>
       }
-    </div>
+    </tabs.Tabs>
+    <tabs.Panel id="findings">
+      // The key scrolls the panel back to its top when it turns to something else.
+      <div class="panel" key={(inspector.tab, inspector.family_number)}>
+        match inspector.tab {
+          :families => if inspector.family is some(family) {
+            <FamilyPanel family={family}/>
+          } else {
+            <FamilyList query={edit @family_query}/>
+          }
+          :exclusions => <ExclusionList/>
+        }
+      </div>
+    </tabs.Panel>
   </aside>
 }
