@@ -3,7 +3,8 @@ import icons { Icon }
 import extra/code_view
 import ../state/exclusions
 import ./parts { Shape }
-import ./preview { Figures, Preview, RealPages }
+import ./preview { Figures, Preview }
+import ./real_pages { RealPages }
 
 pub view ExclusionList() {
   if exclusions.chosen.is_empty() {

@@ -10,10 +10,6 @@ code { padding: 0; background: none; font-weight: 700 }
 .figures dt + dd { font: 700 1.5rem/1.2 var(--font-heading); color: var(--ink, inherit); font-variant-numeric: lining-nums }
 .figures small { font-size: 0.72rem; color: var(--muted-foreground) }
 
-.real-pages { max-height: 10.5rem; margin: 0; padding: 0.25rem 0.6rem; overflow-y: auto; border: 1px solid var(--border); border-radius: var(--radius); background: var(--paper); list-style: none }
-.real-pages li { display: flex; align-items: baseline; justify-content: space-between; gap: 0.75rem; margin: 0; padding-block: 0.2rem }
-.real-pages small { flex: none; font-size: 0.72rem; color: var(--muted-foreground) }
-
 .decision { display: flex; flex-wrap: wrap; align-items: center; gap: 0.2rem 0.75rem; min-height: 2rem; font-size: 0.88rem }
 .decision p { margin: 0; font-weight: 600 }
 .decision small { font-size: 0.75rem; color: var(--muted-foreground) }

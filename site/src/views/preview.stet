@@ -3,6 +3,7 @@ import ../rules/loss { Loss }
 import ../state/exclusions
 import ../state/log
 import ../words
+import ./real_pages { RealPages }
 
 pub view Preview(draft: Str, on.edit: Text) {
   <form class="preview" on.submit={exclusions.add_candidate()}>
@@ -69,7 +70,7 @@ pub view Figures(loss: Loss) {
       </dd>
     </div>
     <div>
-      <dt>"Lose their route"</dt>
+      <dt>"Pages losing their route"</dt>
       <dd>{(loss.excluded + loss.stranded).with_commas()}</dd>
       <dd>
         <small>
@@ -83,26 +84,4 @@ pub view Figures(loss: Loss) {
       <dd><small>"with no copy left"</small></dd>
     </div>
   </dl>
-}
-
-// Stranded pages come first, since nobody would guess those from the pattern.
-pub view RealPages(loss: Loss) {
-  live pages = loss.real_pages
-    .map(index => log.report.crawl.fetches[index].page)
-    .sorted_by(page => loss.fates[page] != :stranded)
-
-  if not @pages.is_empty() {
-    <ul class="real-pages" aria-label="Real pages lost" tabindex="0">
-      for at, page in @pages key at row_height 26 {
-        <li>
-          <span class="address">{log.report.crawl.pages[page].short()}</span>
-          if loss.fates[page] == :stranded {
-            <small title="The pattern doesn't match it, but it has no other logged route in.">
-              "stranded"
-            </small>
-          }
-        </li>
-      }
-    </ul>
-  }
 }

@@ -12,8 +12,8 @@ test "a family's preview counts the pages behind it, and lists the real ones" {
   expect tab.value(field) == calendar
   expect figures(tab, ".preview")
     == ["53", "90% of the log", "53", "48 matched, 5 stranded", "5", "with no copy left"]
-  expect tab.texts(css(".real-pages .address"))
-    == ["choir/concert", "solo/", "solo/a", "solo/b", "choir/cal/1"]
+  expect tab.texts(css(".real-pages .address")) == ["/", "/a", "/b", "/concert", "/cal/1"]
+  expect tab.texts(css(".real-pages .site")) == ["solo · all of it is cut off", "choir"]
   expect tab.count(css(".real-pages small")) == 4
 }
 

@@ -39,10 +39,10 @@ pub view Curve(bands: List<Band>) {
       >
         <path class="area" d="{@line}V{height}H0z"/>
         <path class="shade" d={curve.shade(bands, height)}/>
-        <path class="line" d={@line}/>
         if @surviving is some(finds) {
           <path class="forecast hasty" d={curve.line(log.report, finds, viewport.shown, @scale)}/>
         }
+        <path class="line" d={@line}/>
       </svg>
       if @scale.high > @scale.low {
         <span class="total high">{@scale.high.with_commas()}</span>
