@@ -81,3 +81,9 @@ fn height(count: Int, most: Int) -> F64 { max(reach * (F64(count) / F64(most)).s
 pub fn box(left: F64, top: F64, wide: F64, tall: F64) -> Text {
   "M{left.to_fixed(1)} {top.to_fixed(1)}h{wide.to_fixed(1)}v{tall.to_fixed(1)}h{(-wide).to_fixed(1)}z"
 }
+
+// A dot along the top of the lane, over each of these columns.
+pub fn flags(columns: [Column], span: Span) -> Text {
+  half = span.column_length() / 2
+  columns.map(column => "M{span.x_of(column.start + half).to_fixed(1)} 4h0").join("")
+}

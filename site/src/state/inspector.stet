@@ -6,6 +6,7 @@ import ./viewport
 
 pub table Tab | label: Str {
   families    | "Families"
+  bursts      | "Bursts"
   exclusions  | "Exclusions"
 }
 
@@ -20,7 +21,11 @@ pub live family = if @family_number is some(number) {
   none
 }
 
+// The site whose lane was last pointed out.
+pub var marked_site: Size? = none
+
 pub fn reset() {
+  @marked_site = none
   @tab = :families
   @family_number = none
 }
@@ -37,13 +42,17 @@ pub fn open_family(number: Size) {
 pub fn close_family() {
   number = @family_number else return
   @family_number = none
+  @marked_site = none
   Window.focus("family-{number}")
 }
 
-pub fn reveal_lane(site: Size) { Window.reveal_row("lanes", "{site}") }
+pub fn reveal_lane(site: Size) {
+  @marked_site = site
+  Window.reveal_row("lanes", "{site}")
+}
 
-// Brings a stretch of one site's lane into view, with as much again on each side.
+// Brings a stretch of one site's lane into view, with some room on each side.
 pub fn visit(site: Size, start: Int, end: Int) {
   reveal_lane(site)
-  viewport.glide_to(Span.around(start, end, 1.0))
+  viewport.glide_to(Span.around(start, end, 0.25))
 }

@@ -5,7 +5,7 @@ import ../rules/verdict { Quarter, Verdict }
 import ../state/exclusions
 import ../state/inspector
 import ../state/log
-import ../words
+import ../words { minute }
 import ./parts { Shape, VerdictBadge }
 import ./preview { Preview }
 
@@ -116,7 +116,7 @@ view TrailStep(step: Step, is_start: Bool, is_end: Bool) {
         <button
           class="link"
           title="Show it in the chart"
-          on.click={inspector.visit(fetch.site, fetch.at - words.minute, fetch.at + words.minute)}
+          on.click={inspector.visit(fetch.site, fetch.at - 2 * minute, fetch.at + 2 * minute)}
         >
           {words.moment(fetch.at)}
         </button>

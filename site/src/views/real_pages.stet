@@ -30,7 +30,12 @@ pub view RealPages(loss: Loss) {
       for at, line in @lines key at row_height 22 {
         match line {
           :site(number, is_cut_off) => <li class="site">
-            <button type="button" class="link" title="Show its lane" on.click={inspector.reveal_lane(number)}>
+            <button
+              type="button"
+              class="link"
+              title="Show its lane"
+              on.click={inspector.reveal_lane(number)}
+            >
               {log.report.crawl.sites[number]}
             </button>
             if is_cut_off { <span class="hasty">" · all of it is cut off"</span> }

@@ -4,6 +4,8 @@ import widgets/tabs
 import ../state/exclusions
 import ../state/inspector { Tab }
 import ../state/log
+import ../state/manners
+import ./burst_list { BurstList }
 import ./exclusion_list { ExclusionList }
 import ./family { FamilyPanel }
 import ./family_list { FamilyList }
@@ -11,6 +13,7 @@ import ./family_list { FamilyList }
 fn count_on(tab: Tab) -> Int {
   match tab {
     :families => log.report.families.size
+    :bursts => manners.bursts.size
     :exclusions => exclusions.chosen.size
   }
 }
@@ -39,6 +42,7 @@ pub view Sidebar() {
           } else {
             <FamilyList query={edit @family_query}/>
           }
+          :bursts => <BurstList/>
           :exclusions => <ExclusionList/>
         }
       </div>

@@ -1,6 +1,7 @@
 // The log in a sentence and a bar.
 import ../rules/report { Outcome }
 import ../state/log
+import ../state/manners
 import ../words
 
 pub view Summary() {
@@ -35,6 +36,11 @@ pub view Summary() {
           <b>{@counts[Int(outcome)].with_commas()}</b>
         </li>
       }
+      <li>
+        <span class="swatch round paint hasty"></span>
+        "Too soon "
+        <b>{manners.hasty_count.with_commas()}</b>
+      </li>
     </ul>
   </section>
 }

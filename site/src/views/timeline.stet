@@ -51,8 +51,12 @@ view Footer() {
     <p>
       <b class="period">{@period}</b>
       <span class="scale">
-        "A bar is {words.length(viewport.shown.column_length())}. "
-        "The tallest is {words.fetches(lane.tallest)}, on a square-root scale."
+        if viewport.shown.is_close_up() {
+          "A dot is a fetch, on its worker's row. Red lines are gaps that were too short."
+        } else {
+          "A bar is {words.length(viewport.shown.column_length())}. "
+          "The tallest is {words.fetches(lane.tallest)}, on a square-root scale."
+        }
       </span>
       match exclusions.spotlight {
         :everything => <span class="hint wide-only">

@@ -1,0 +1,3 @@
+.setting { display: flex; align-items: center; gap: 0.6rem }
+.setting select { width: auto }
+.hasty { color: var(--ink) }

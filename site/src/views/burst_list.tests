@@ -1,0 +1,51 @@
+import test_tabs { BrowserTab, css, wait }
+import ../pages { open_log, period, show_tab, small_log }
+
+with test_tabs
+
+const gap = "A polite gap is at least"
+
+fn solo_drawing(tab: BrowserTab, kind: Str) -> Text {
+  tab.attribute(css("[aria-label='Fetches from solo'] {kind}"), "d") else ""
+}
+
+// The soloist's site was fetched at 0, 0.4, 1 and 3 seconds, by workers 1, 2, 3 and 1.
+test "a burst is found across workers, and follows the chosen gap" {
+  tab = open_log(small_log())
+  show_tab(tab, "Bursts")
+  expect tab.texts(css("tbody .under span")) == ["Thu 1 Jan 04:01", "3 workers, each polite alone"]
+  expect tab.texts(css("tbody td:not(:first-child)")) == ["3", "400 ms"]
+  expect solo_drawing(tab, ".flags") == "M404.9 4h0"
+  tab.type(gap, "5 s")
+  expect tab.texts(css("tbody .under span"))[1] == "3 workers"
+  expect tab.texts(css("tbody td:not(:first-child)")) == ["4", "400 ms"]
+  expect tab.is_visible("Too soon 3") and tab.is_visible("Bursts 1")
+  tab.type(gap, "250 ms")
+  expect tab.count(css("table")) == 0 and tab.is_visible("Too soon 0")
+  expect solo_drawing(tab, ".flags") == ""
+}
+
+test "picking a burst shows its fetches on their workers' rows" {
+  tab = open_log(small_log())
+  show_tab(tab, "Bursts")
+  tab.click("solo at Thu 1 Jan 04:01")
+  expect period(tab) == "Thu 1 Jan 04:01:35 – 04:01:45"
+  expect tab.texts(css(".marked b")) == ["solo"]
+  expect solo_drawing(tab, ".dots.found") == "M450.0 10.0h0M490.0 22.0h0M550.0 34.0h0"
+  expect solo_drawing(tab, ".dots.repeated") == "M750.0 10.0h0"
+  expect solo_drawing(tab, ".links") == "M450.0 10.0L490.0 22.0M490.0 22.0L550.0 34.0"
+}
+
+test "a glide arrives, unless the reader takes over" {
+  tab = open_log(small_log())
+  tab.set_reduced_motion(false)
+  show_tab(tab, "Bursts")
+  tab.click("solo at Thu 1 Jan 04:01")
+  wait(1s)
+  expect period(tab) == "Thu 1 Jan 04:01:35 – 04:01:45"
+  tab.click("Show all")
+  tab.click("solo at Thu 1 Jan 04:01")
+  tab.press_in("Lanes", "0")
+  wait(1s)
+  expect period(tab) == "Thu 1 Jan 00:00 – 10:00"
+}
