@@ -15,8 +15,14 @@ test "the page opens on the sample, with the busiest site first" {
 test "a log's totals and lanes are shown, until the sample is asked for again" {
   tab = open_log(small_log())
   expect tab.texts(css(".headline")) == [small_headline]
-  expect tab.texts(css(".summary li"))
-    == ["New page 9", "Seen before 2", "No content 1", "Wasted in a trap 47", "Too soon 2"]
+  expect tab.texts(css(".summary li")) == [
+    "New page 9",
+    "Seen before 2",
+    "No content 1",
+    "Wasted in a trap 47",
+    "Too soon 2",
+    "Dry hours 7",
+  ]
   expect tab.texts(css(".lane b")) == ["choir", "solo", "blog"]
   expect tab.texts(css(".lane small")) == ["5 new of 53", "3 new of 4", "1 new of 2"]
   tab.click("Show the sample")

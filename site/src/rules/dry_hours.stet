@@ -15,6 +15,8 @@ pub data Spell {
 
 pub fn Spell.end(self) -> Int { @start + @hours * hour }
 
+pub fn total_hours(spells: [Spell]) -> Int { spells.sum(spell => Int(spell.hours)) }
+
 // The spells are in order of time.
 pub fn spells_of(crawl: Crawl) -> List<Spell> {
   fetches = crawl.fetches

@@ -7,6 +7,7 @@ import ./viewport
 pub table Tab | label: Str {
   families    | "Families"
   bursts      | "Bursts"
+  dry_hours   | "Dry hours"
   exclusions  | "Exclusions"
 }
 

@@ -1,6 +1,7 @@
 // The panel beside the chart.
 import extra/data_table { Query }
 import widgets/tabs
+import ../rules/dry_hours
 import ../state/exclusions
 import ../state/inspector { Tab }
 import ../state/log
@@ -9,11 +10,13 @@ import ./burst_list { BurstList }
 import ./exclusion_list { ExclusionList }
 import ./family { FamilyPanel }
 import ./family_list { FamilyList }
+import ./spell_list { SpellList }
 
 fn count_on(tab: Tab) -> Int {
   match tab {
     :families => log.report.families.size
     :bursts => manners.bursts.size
+    :dry_hours => dry_hours.total_hours(log.report.spells)
     :exclusions => exclusions.chosen.size
   }
 }
@@ -43,6 +46,7 @@ pub view Sidebar() {
             <FamilyList query={edit @family_query}/>
           }
           :bursts => <BurstList/>
+          :dry_hours => <SpellList/>
           :exclusions => <ExclusionList/>
         }
       </div>

@@ -1,4 +1,5 @@
 // The log in a sentence and a bar.
+import ../rules/dry_hours
 import ../rules/report { Outcome }
 import ../state/log
 import ../state/manners
@@ -40,6 +41,11 @@ pub view Summary() {
         <span class="swatch round paint hasty"></span>
         "Too soon "
         <b>{manners.hasty_count.with_commas()}</b>
+      </li>
+      <li>
+        <span class="swatch dry"></span>
+        "Dry hours "
+        <b>{dry_hours.total_hours(log.report.spells).with_commas()}</b>
       </li>
     </ul>
   </section>
