@@ -22,6 +22,7 @@
 
 .paint { background: var(--paint) }
 .swatch { display: inline-block; width: 0.7em; height: 0.7em; margin-inline-end: 0.45em; border-radius: 2px }
+.swatch.round { border-radius: 50% }
 
 body { background: var(--paper) }
 

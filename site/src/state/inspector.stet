@@ -35,8 +35,12 @@ pub fn select(chosen: Tab) { @tab = chosen }
 
 pub fn open_family(number: Size) {
   @tab = :families
+  if @family_number != number {
+    exclusions.set_family_draft(log.report.families[number].shape)
+  }
+
   @family_number = number
-  exclusions.set_family_draft(log.report.families[number].shape)
+  reveal_lane(log.report.crawl.fetches[log.report.families[number].fetches[0]].site)
   Window.focus("family-title")
 }
 

@@ -4,6 +4,7 @@ import ../rules/report { Report }
 import ../sample/recorder
 import ../sample/week
 import ./inspector
+import ./pointing
 import ./viewport
 
 // This is none while the sample is open.
@@ -38,6 +39,7 @@ pub fn open_sample() {
 fn show(name: Text?, take reading: Reading) {
   viewport.reset()
   inspector.reset()
+  pointing.reset()
   @opened_count += 1
   @file_name = name
   @problem = none

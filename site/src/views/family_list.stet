@@ -27,11 +27,6 @@ fn rows_of(families: [Family]) -> List<Row> {
 
 live rows = rows_of(log.report.families)
 
-fn open(number: Size) {
-  inspector.open_family(number)
-  inspector.reveal_lane(log.report.crawl.fetches[log.report.families[number].fetches[0]].site)
-}
-
 // The caller keeps `query`, so that a search is still there when a family is closed.
 pub view FamilyList(edit query: Query) {
   live columns = [
@@ -65,7 +60,7 @@ view ShapeCell(row: Row) {
     id="family-{row.number}"
     class="plain row-link"
     aria-label={row.shape}
-    on.click={open(row.number)}
+    on.click={inspector.open_family(row.number)}
   >
     <Shape text="/{path else ""}"/>
   </button>

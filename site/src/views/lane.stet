@@ -31,7 +31,7 @@ pub view SiteLane(lane: Lane, shade: Str) {
       <b class.trapped={lane.has_trap} title={@name}>{@name}</b>
       <small>"{lane.new_pages.with_commas()} new of {lane.fetches.size.with_commas()}"</small>
     </div>
-    <Track>
+    <Track site={lane.site}>
       <svg
         viewBox="0 0 {width} {lane_height}"
         preserveAspectRatio="none"

@@ -8,6 +8,7 @@ import ../state/exclusions
 import ../state/log
 import ../state/viewport
 import ../words
+import ./readout { Readout }
 import ./totals { Curve }
 import ./lane { SiteLane }
 
@@ -29,6 +30,7 @@ pub view Timeline() {
       for it in log.report.lanes row_height 44 { <SiteLane lane={it} shade={@lane_shade}/> }
     </div>
     <Footer/>
+    <Readout/>
   </section>
 }
 

@@ -29,7 +29,7 @@ pub view Curve(bands: List<Band>) {
         <small class="hasty">"╌ {finds.size.with_commas()} in all, if excluded"</small>
       }
     </div>
-    <Track wheel_zooms>
+    <Track site={none}>
       <svg
         class="found"
         viewBox="0 0 {width} {height}"

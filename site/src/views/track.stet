@@ -1,5 +1,6 @@
 // The part of a row that shows time. It's dragged to pan, and pinched or wheeled to zoom.
 import extra/gestures
+import ../state/pointing { Spot }
 import ../state/viewport
 
 // These are shared, since the two fingers of a pinch may land on different rows.
@@ -9,13 +10,26 @@ var taps = gestures.Taps.new()
 // Rows share their left edge but not their top, so heights are measured from the window's.
 fn leveled(event: PointerEvent) -> PointerEvent { PointerEvent { ..event, y: event.client_y } }
 
-fn move(event: PointerEvent) {
-  if @pointers.move(leveled(event)) is some(motion) { viewport.follow(motion, event.width) }
+fn spot_of(event: PointerEvent, site: Size?) -> Spot {
+  Spot { site, across: event.x / event.width, x: event.client_x, y: event.client_y }
 }
 
-fn lift(event: PointerEvent) {
-  if @pointers.lift(leveled(event)) and @taps.is_double(leveled(event)) {
+fn move(event: PointerEvent, site: Size?) {
+  if @pointers.move(leveled(event)) is some(motion) {
+    pointing.leave()
+    viewport.follow(motion, event.width)
+  } else if not event.touch {
+    pointing.point_at(spot_of(event, site))
+  }
+}
+
+fn lift(event: PointerEvent, site: Size?) {
+  if not @pointers.lift(leveled(event)) { return }
+  if @taps.is_double(leveled(event)) {
+    pointing.pick.stop()
     viewport.follow(gestures.Motion { x: event.x, y: event.y, scale: 4.0 }, event.width)
+  } else {
+    pointing.pick(spot_of(event, site))
   }
 }
 
@@ -27,16 +41,21 @@ fn turn(event: PointerEvent, wheel_zooms: Bool) {
   viewport.follow(gestures.wheel(event, always_zooms: not is_sideways), event.width)
 }
 
-pub view Track(children: view(), wheel_zooms: Bool = false) {
+// `site` is none for the curve.
+pub view Track(site: Size?, children: view()) {
   <div
     class="track"
     class.zoomed={viewport.is_zoomed}
     on.pointerdown={@pointers.press(leveled(event))}
-    on.pointermove={move(event)}
-    on.pointerup={lift(event)}
+    on.pointermove={move(event, site)}
+    on.pointerup={lift(event, site)}
     on.pointercancel={@pointers.cancel(event)}
-    on.wheel={turn(event, wheel_zooms)}
+    on.pointerleave={pointing.leave()}
+    on.wheel={turn(event, site is none)}
   >
     children()
+    if pointing.spot is some(spot) {
+      <span class="hairline" style.left="{spot.across * 100.0}%"></span>
+    }
   </div>
 }

@@ -1,0 +1,47 @@
+// What's under the pointer in a lane.
+import ../rules/report { Report }
+import ./columns
+import ./span { Span }
+
+// The pointer may miss a mark by this share of the chart's width.
+const slack = 0.008
+
+pub data Probe {
+  // One fetch from close up, and otherwise those of a column. There's at least one.
+  fetches: List<Size>,
+  start: Int,
+  end: Int,
+  // The family that most of them belong to.
+  family: Size,
+}
+
+// `across` runs from 0 at the chart's left edge to 1 at its right.
+pub fn Probe.at(report: Report, lane: [Size], span: Span, across: F64) -> Probe? {
+  all = report.crawl.fetches
+  pointed = span.time_at(across)
+  near = columns.between(report, lane, span.time_at(across - slack), span.time_at(across + slack))
+  nearest = near.min_by(index => (all[index].at - pointed).abs())
+  if span.is_close_up() {
+    index = try nearest
+    return Probe {
+      fetches: [index],
+      start: all[index].at,
+      end: all[index].at,
+      family: all[index].family,
+    }
+  }
+
+  // A bar that's right under the pointer wins over a nearer fetch in the next one.
+  length = span.column_length()
+  column_at(report, lane, pointed, length)
+    else try column_at(report, lane, all[try nearest].at, length)
+}
+
+fn column_at(report: Report, lane: [Size], at: Int, length: Int) -> Probe? {
+  start = at.floor_div(length) * length
+  fetches = columns.between(report, lane, start, start + length)
+  by_family = fetches.group_by(index => report.crawl.fetches[index].family)
+  families = by_family.keys()
+  family = try families.max_by(number => by_family[number].size)
+  Probe { fetches, start, end: start + length, family }
+}

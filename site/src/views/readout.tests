@@ -1,0 +1,51 @@
+import test_tabs { BrowserTab, css, wait }
+import ../pages { calendar, open_log, period, show_tab, small_log }
+
+with test_tabs
+
+// A point in an SVG is given in the drawing's own units.
+fn point(tab: BrowserTab, label: Str, across: F64) {
+  tab.point_at(css("[aria-label='{label}']"), 1000.0 * across, 20.0)
+}
+
+fn readout(tab: BrowserTab) -> List<Text> { tab.texts(css(".readout p")) }
+
+fn click(tab: BrowserTab) {
+  tab.pointer_down()
+  tab.pointer_up()
+}
+
+test "the pointer reads out a bar, or the curve, and nothing where the lane is empty" {
+  tab = open_log(small_log())
+  point(tab, "Fetches from solo", 0.404)
+  expect readout(tab)
+    == ["Thu 1 Jan 04:00 – 04:05", "New page 3", "Seen before 1", "Too soon 2", "solo/"]
+  point(tab, "Fetches from solo", 0.6)
+  expect readout(tab) == []
+  point(tab, "The running total of new pages", 0.6)
+  expect readout(tab)[1] == "8 new pages so far"
+  tab.hover(css("h1"))
+  expect readout(tab) == []
+}
+
+test "from close up it reads out one fetch, with its gap from another worker's" {
+  tab = open_log(small_log())
+  show_tab(tab, "Bursts")
+  tab.click("solo at Thu 1 Jan 04:01")
+  point(tab, "Fetches from solo", 0.49)
+  expect readout(tab)
+    == ["Thu 1 Jan 04:01:40.400 by w2", "solo/a", "New page", "400 ms after the site's last fetch"]
+}
+
+test "a click on a bar opens its family, but a double click only zooms" {
+  tab = open_log(small_log())
+  show_tab(tab, "Bursts")
+  point(tab, "Fetches from choir", 0.5)
+  click(tab)
+  click(tab)
+  wait(1s)
+  expect tab.count(css("#family-title")) == 0 and period(tab) != "Thu 1 Jan 00:00 – 10:00"
+  click(tab)
+  wait(1s)
+  expect tab.value("Pattern to exclude") == calendar
+}
