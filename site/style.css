@@ -6,10 +6,10 @@
   --font-heading: "Iowan Old Style", "Palatino Linotype", Palatino, Charter, Georgia, "Liberation Serif", serif;
   --font-address: ui-monospace, "SF Mono", Menlo, Consolas, "Liberation Mono", monospace;
   --font-size: 14px;
-  --paper: light-dark(#fdfbf6, #15171a);
-  --panel: light-dark(#f5f1e8, #1c1f23);
+  --paper: light-dark(#fdfbf6, #171614);
+  --panel: light-dark(#f5f1e8, #1f1d1a);
   --rule: light-dark(#3a2e1418, #ffffff14);
-  --dry: light-dark(#faf0d8, #28251d);
+  --dry: light-dark(#faf0d8, #2b2619);
   --dry-ink: light-dark(#7d5a08, #e3bf68);
 }
 
@@ -34,11 +34,12 @@ body { background: var(--paper) }
 /* The panels in the sidebar share these. */
 .sidebar { display: flex; flex-direction: column; min-height: 0; border-left: 1px solid var(--border); background: var(--panel) }
 .sidebar [role=tablist] { flex: none; gap: 0 1rem; padding-inline: 1.1rem }
-.sidebar [role=tab] { gap: 0.3em; padding-inline: 0; white-space: nowrap }
+.sidebar [role=tab] { padding-inline: 0; white-space: nowrap }
 .sidebar [role=tab] small { color: var(--muted-foreground); font-weight: 400 }
 .sidebar [role=tabpanel] { flex: 1; display: flex; flex-direction: column; min-height: 0; margin: 0; padding: 0 }
 .panel { flex: 1; display: grid; grid-template-columns: minmax(0, 1fr); align-content: start; grid-auto-rows: max-content; gap: 0.75rem; min-height: 0; margin: 0; padding: 0.9rem 1.1rem 1.25rem; overflow-y: auto }
 .panel h3 { margin: 0 0 0.6rem; font: 700 1.05rem var(--font-heading) }
+.panel table { --row-background: var(--panel) }
 .panel td, .panel th { padding-inline: 0.5rem }
 .panel .row-link { display: block; text-align: start }
 .lead { margin: 0; font-size: 0.88rem; line-height: 1.45; color: var(--muted-foreground) }
@@ -46,7 +47,7 @@ body { background: var(--paper) }
 .address { font: 0.78rem/1.35 var(--font-address); font-weight: inherit; overflow-wrap: anywhere }
 
 /* The rows of the chart share these. */
-.band { display: grid; grid-template-columns: var(--label-width) minmax(0, 1fr) }
+.band { display: grid; grid-template-columns: 12.5rem minmax(0, 1fr) }
 .label { display: grid; align-content: center; min-width: 0; padding-inline: 1.25rem 0.5rem; font-size: 0.8rem; line-height: 1.3 }
 .label > * { overflow: hidden; text-overflow: ellipsis; white-space: nowrap }
 .label b { font-weight: 600; color: var(--ink, inherit) }
@@ -54,3 +55,17 @@ body { background: var(--paper) }
 .band svg { display: block; width: 100% }
 .band path { vector-effect: non-scaling-stroke }
 .shade { fill: var(--dry) }
+
+/* In a narrow window the sidebar goes under the chart, and the whole page scrolls. */
+@media (width < 60rem) {
+  .app { display: block; height: auto }
+  .sidebar { min-height: 80dvh; border-top: 1px solid var(--border); border-left: 0 }
+}
+
+/* On a phone each row's label goes above it. */
+@media (width < 40rem) {
+  .band { grid-template-columns: minmax(0, 1fr) }
+  .label { display: flex; align-items: baseline; gap: 0.5rem; padding: 0.2rem 0.9rem 0 }
+  .sidebar [role=tablist] { gap: 0 0.8rem; padding-inline: 0.9rem }
+  .panel { padding-inline: 0.9rem }
+}

@@ -1,5 +1,5 @@
 import test_tabs { css, open_tab, role }
-import ./pages { drop_text, open_log, small_log }
+import ./pages { calendar, drop_text, open_log, show_tab, small_log }
 import ./rules/helpers { csv_of }
 
 with test_tabs
@@ -58,4 +58,16 @@ test "the sample can be downloaded, and opens to the same figures" {
   tab.click("Close")
   drop_text(tab, "sample-week.csv", tab.downloads()[0].text())
   expect tab.is_visible("sample-week.csv") and tab.texts(css(".summary li")) == figures
+}
+
+test "on a phone nothing overflows, and what's picked scrolls into sight" {
+  tab = open_log(small_log())
+  tab.resize(360, 600)
+  tab.click(calendar)
+  expect 0.0 <= tab.bounding_box(css("#family-title")).y < 600.0
+  show_tab(tab, each("Families", "Bursts", "Dry hours", "Exclusions"))
+  expect not tab.overflows_horizontally(css("html"))
+  show_tab(tab, "Dry hours")
+  tab.click("Thu 1 Jan 10:00")
+  expect -1.0 <= tab.bounding_box(css(".curve")).y < 600.0
 }

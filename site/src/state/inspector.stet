@@ -56,8 +56,14 @@ pub fn reveal_lane(site: Size) {
   Window.reveal_row("lanes", "{site}")
 }
 
-// Brings a stretch of one site's lane into view, with some room on each side.
+// Brings a stretch of time into view, with some room on each side. On a phone, the chart itself may
+// have scrolled away.
+pub fn look_at(start: Int, end: Int) {
+  Window.scroll_into_view("timeline")
+  viewport.glide_to(Span.around(start, end, 0.25))
+}
+
 pub fn visit(site: Size, start: Int, end: Int) {
   reveal_lane(site)
-  viewport.glide_to(Span.around(start, end, 0.25))
+  look_at(start, end)
 }

@@ -11,6 +11,7 @@ h1 :global(svg) { color: var(--primary-text) }
 
 @media (width < 40rem) {
   .masthead { padding-inline: 0.9rem }
-  .source { flex-basis: 100% }
+  h1 { flex-basis: 100% }
+  .source { flex-basis: 5rem; font-size: 0.8rem }
   .notice { margin-inline: 0.9rem }
 }

@@ -1,5 +1,5 @@
 .preview { display: grid; grid-template-columns: minmax(0, 1fr); gap: 0.6rem; max-width: none }
-input { font: 0.82rem var(--font-address) }
+input { font: 0.78rem var(--font-address) }
 label small { font-size: 0.75rem }
 code { padding: 0; background: none; font-weight: 700 }
 .mistake { margin: 0; font-size: 0.85rem; color: var(--destructive) }

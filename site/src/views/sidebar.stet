@@ -33,7 +33,7 @@ pub view Sidebar() {
       on.select={inspector.select(value)}
     >
       view label(tab) {
-        "{tab.label} " <small>{count_on(tab).with_commas()}</small>
+        <span>"{tab.label} " <small>{count_on(tab).with_commas()}</small></span>
       }
     </tabs.Tabs>
     <tabs.Panel id="findings">

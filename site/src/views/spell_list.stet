@@ -1,10 +1,9 @@
 // The dry spells in a table, with the longest first.
 import fields
 import extra/data_table
-import ../chart/span { Span }
 import ../rules/dry_hours { Spell }
+import ../state/inspector
 import ../state/log
-import ../state/viewport
 import ../words
 import ./parts { Shape }
 
@@ -14,7 +13,7 @@ Row is fields.Fields
 pub view SpellList() {
   live spells = log.report.spells
   live columns = [
-    data_table.column("start", "When", cell_class: "wrap"),
+    data_table.column("start", "From", cell_class: "wrap"),
     data_table.column("spell.hours", "Hours"),
     data_table.column("spell.fetch_count", "Fetches"),
   ]
@@ -35,7 +34,7 @@ pub view SpellList() {
     <data_table.Table table={@table} label="Dry spells" cards={false}>
       view cell(row, field) {
         match field {
-          "start" => <WhenCell spell={row.spell}/>
+          "start" => <StartCell spell={row.spell}/>
           "spell.hours" => "{row.spell.hours.with_commas()}"
           else => "{row.spell.fetch_count.with_commas()}"
         }
@@ -45,17 +44,14 @@ pub view SpellList() {
   }
 }
 
-view WhenCell(spell: Spell) {
-  <button
-    class="plain row-link"
-    on.click={viewport.glide_to(Span.around(spell.start, spell.end(), 0.25))}
-  >
-    {words.period(spell.start, spell.end())}
+view StartCell(spell: Spell) {
+  (site, path) = log.report.families[spell.busiest_family].shape.cut('/')
+
+  <button class="plain row-link" on.click={inspector.look_at(spell.start, spell.end())}>
+    {words.moment(spell.start)}
   </button>
   <small class="under">
-    <span>
-      "{words.percent(spell.busiest_count, spell.fetch_count)} went to "
-      <Shape text={log.report.families[spell.busiest_family].shape}/>
-    </span>
+    <span>"{words.percent(spell.busiest_count, spell.fetch_count)} went to {site}"</span>
+    <Shape text="/{path else ""}"/>
   </small>
 }

@@ -9,11 +9,11 @@ test "the dry spells are listed with what they cost, and picking one zooms to it
   expect tab.texts(css(".lead"))
     == ["In 7 hours the crawler ran and found nothing new, at a cost of 37 fetches."]
   expect tab.texts(css("tbody .row-link"))
-    == ["Thu 1 Jan 05:00 – 09:00", "Thu 1 Jan 02:00 – 04:00", "Thu 1 Jan 10:00 – 11:00"]
+    == ["Thu 1 Jan 05:00", "Thu 1 Jan 02:00", "Thu 1 Jan 10:00"]
   expect tab.texts(css("tbody td:not(:first-child)")) == ["4", "24", "2", "12", "1", "1"]
   expect tab.texts(css("tbody .under"))[1..]
-    == [`100% went to choir/cal/{n}`, "100% went to blog/dead"]
-  tab.click("Thu 1 Jan 02:00 – 04:00")
+    == [`100% went to choir /cal/{n}`, "100% went to blog /dead"]
+  tab.click("Thu 1 Jan 02:00")
   expect period(tab) == "Thu 1 Jan 01:30 – 04:30"
 }
 

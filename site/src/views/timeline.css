@@ -1,4 +1,4 @@
-.timeline { --label-width: 12.5rem; display: flex; flex-direction: column; flex: 1; min-height: 0; border-top: 1px solid var(--border) }
+.timeline { display: flex; flex-direction: column; flex: 1; min-height: 0; border-top: 1px solid var(--border) }
 
 /* Both keep room for a scroll bar, so that the lanes line up with the axis. */
 .pinned { flex: none; overflow: hidden; scrollbar-gutter: stable; border-bottom: 1px solid var(--border) }
@@ -6,7 +6,7 @@
 
 .axis { font-size: 0.72rem; color: var(--muted-foreground) }
 .axis .label { font-size: inherit }
-.ticks { position: relative; height: 1.5rem; overflow: hidden }
+.ticks { container-type: inline-size; position: relative; height: 1.5rem; overflow: hidden }
 .ticks span { position: absolute; inset-block: 0; padding-left: 4px; border-left: 1px solid var(--border); line-height: 1.5rem; white-space: nowrap }
 .ticks .midnight { color: var(--foreground); font-weight: 600 }
 
@@ -16,3 +16,16 @@ footer p { display: flex; flex-wrap: wrap; gap: 0 0.9rem; margin: 0; font-size: 
 .period { color: var(--foreground); font-weight: 600; font-variant-numeric: tabular-nums }
 .hint { flex-basis: 100% }
 b.hint { color: var(--foreground); font-weight: 400 }
+
+@container (width < 32rem) {
+  .ticks span:nth-child(even) { color: transparent }
+}
+
+@media (width < 60rem) {
+  .lanes { flex: none; max-height: 22rem }
+}
+
+@media (width < 40rem) {
+  .axis .label { display: none }
+  footer { padding-left: 0.9rem }
+}

@@ -17,7 +17,7 @@ live bands = curve.bands(log.report.spells, viewport.shown)
 live lane_shade = curve.shade(@bands, lane_height)
 
 pub view Timeline() {
-  <section class="timeline" aria-label="Timeline">
+  <section id="timeline" class="timeline" aria-label="Timeline">
     <div class="pinned"><Curve bands={@bands}/><Axis/></div>
     <div
       id="lanes"

@@ -49,15 +49,23 @@ pub view Curve(bands: List<Band>) {
       }
       <span class="total low">{@scale.low.with_commas()}</span>
       for band in bands {
-        if band.right - band.left >= least_captioned { <Caption band={band}/> }
+        if band.right - band.left >= least_captioned {
+          total = curve.total_by(log.report, log.report.finds, band.start)
+          <Caption
+            band={band}
+            is_above={total - @scale.low < @scale.high - total or @scale.high == @scale.low}
+          />
+        }
       }
     </Track>
   </div>
 }
 
-view Caption(band: Band) {
+// A caption keeps out of the way of the curve, which is flat there.
+view Caption(band: Band, is_above: Bool) {
   <span
     class="caption"
+    class.above={is_above}
     style.left="{band.left / 10.0}%"
     style.width="{(band.right - band.left) / 10.0}%"
   >
