@@ -1,4 +1,5 @@
 // The exclusions that have been chosen, and the one that's being tried out.
+import json { Json }
 import storage
 import ../chart/spotlight { Spotlight }
 import ../rules/loss
@@ -6,14 +7,23 @@ import ../rules/pattern { Pattern }
 import ./inspector
 import ./log
 
-// The reader's own list is saved, to try on next week's log. Playing with the sample leaves it
-// alone.
-live saved = storage.slot("exclusions", List<Text>())
-var for_sample = List<Text>()
+data Choices { patterns: List<Text> = [] }
+Choices is Json
 
-pub live chosen = (if log.file_name is none { @for_sample } else { @saved.value }).filter_map(
-  text => Pattern.read(text)
-)
+fn Choices.set(edit self, text: Text, is_chosen: Bool) {
+  if not is_chosen {
+    @patterns.retain(other => other != text)
+  } else if not @patterns.has(text) {
+    @patterns.push(text)
+  }
+}
+
+// The reader's own choices are saved, to try on next week's log. The sample has others.
+live saved = storage.slot("exclusions", Choices {})
+var for_sample = Choices {}
+live choices = if log.file_name is none { @for_sample } else { @saved.value }
+
+pub live chosen = @choices.patterns.filter_map(text => Pattern.read(text))
 
 // The pattern under the open family starts as its shape. The other is in the list of exclusions.
 pub var family_draft = ""
@@ -43,25 +53,17 @@ pub live spotlight = if @preview is some(it) {
 }
 
 pub fn add_candidate() {
-  text = @candidate?.text else return
-  if log.file_name is none {
-    add_once(edit @for_sample, text)
-  } else {
-    @saved.change(texts => add_once(edit texts, text))
-  }
-
+  choose(@candidate?.text else return, true)
   if inspector.tab == :exclusions { @own_draft = "" }
 }
 
-fn add_once(edit texts: List<Text>, text: Str) {
-  if not texts.has("{text}") { texts.push(text) }
-}
+pub fn remove(text: Text) { choose(text, false) }
 
-pub fn remove(text: Text) {
+fn choose(text: Text, is_chosen: Bool) {
   if log.file_name is none {
-    @for_sample.retain(other => other != text)
+    @for_sample.set(text, is_chosen)
   } else {
-    @saved.change(texts => texts.retain(other => other != text))
+    @saved.change(it => it.set(text, is_chosen))
   }
 }
 
