@@ -126,7 +126,12 @@ pub fn first_sightings(keys: [Size?]) -> List<Bool> {
 }
 
 // The positions of the fetches that have each key, such as each site's, in order of time.
-pub fn Crawl.grouped(self, key_count: Size, key_of: fn(Fetch) -> Size) -> List<List<Size>> {
+pub fn Crawl.grouped(self, key_count: Size, key_of: pure fn(Fetch) -> Size) -> List<List<Size>> {
+  claim result.size == key_count
+  claim every number, group in result {
+    group == range_list(0, @fetches.size).filter(index => key_of(@fetches[index]) == number)
+  }
+
   var groups = List.filled(key_count, List<Size>())
   for index, fetch in @fetches { groups[key_of(fetch)].push(index) }
   groups
