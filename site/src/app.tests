@@ -1,5 +1,5 @@
-import test_tabs { css, open_tab, role }
-import ./pages { calendar, drop_text, open_log, show_tab, small_log }
+import test_tabs { becomes_true, css, open_tab, role }
+import ./pages { bar_count, calendar, drop_text, open_log, show_tab, small_log }
 import ./rules/helpers { csv_of }
 
 with test_tabs
@@ -70,4 +70,36 @@ test "on a phone nothing overflows, and what's picked scrolls into sight" {
   show_tab(tab, "Dry hours")
   tab.click("Thu 1 Jan 10:00")
   expect -1.0 <= tab.bounding_box(css(".curve")).y < 600.0
+}
+
+test "a compressed file is refused, and a stray byte costs nothing" {
+  tab = open_tab("/")
+  tab.add_file("week.csv.gz", "application/gzip", [0x1f, 0x8b, 8, 0])
+  tab.drop_files(css(".app"), ["week.csv.gz"])
+  expect becomes_true(
+    5s,
+    () => tab.is_visible("week.csv.gz wasn't opened. It's compressed, so unzip it first."),
+  )
+  tab.add_file("latin.csv", "text/csv", concat([
+    csv_of([]),
+    "1,https://a/caf",
+    [u8(0xe9)],
+    ",,f,w1",
+  ]))
+  tab.drop_files(css(".app"), ["latin.csv"])
+  expect becomes_true(5s, () => tab.texts(css(".lane small")) == ["1 new of 1"])
+  expect tab.count(css(".alert")) == 0
+}
+
+test "times that are centuries apart still draw" {
+  tab = open_log(["0 a/ - f1", "9999-12-31T23:59:59Z a/x a/ f1"])
+  expect tab.texts(css(".lane small")) == ["1 new of 2"] and tab.count(css(".ticks span")) <= 9
+  show_tab(tab, "Dry hours")
+  tab.click("Fri 31 Dec 23:00")
+  expect bar_count(tab, "a", ".bright") == 1
+}
+
+test "clicking and typing at random breaks nothing" {
+  set_time_limit(3m)
+  open_log(small_log()).run_random_steps(60)
 }

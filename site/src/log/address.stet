@@ -19,8 +19,9 @@ pub fn Address.read(written: Str) -> Address? {
 
   written_host = (try parts.raw_host).lower_ascii()
   host = written_host.strip_suffix(".") else written_host[..]
-  site = host.strip_prefix("www.") else host
-  if site.is_empty() { return none }
+  var site = host
+  while site.strip_prefix("www.") is some(rest) { site = rest }
+  if site.is_empty() or site.has('*') or site.ends_with(".") { return none }
 
   var path = if parts.path.is_empty() { "/" } else { "{parts.path}" }
   if parts.query is some(query) { path.add("?{query}") }

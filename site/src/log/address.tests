@@ -17,3 +17,9 @@ test "only whole web addresses are read" {
   written = each("", "/ferns", "moss.example/ferns", "mailto:ann@moss.example", "https:///ferns")
   expect Address.read(written) is none
 }
+
+// A family's shape begins with its site, and is read back as a pattern.
+test "a site's name reads back as itself" {
+  expect Address.read("https://www.www.moss.example/")?.site == "moss.example"
+  expect Address.read(each("https://*/", "https://moss.example../")) is none
+}

@@ -49,9 +49,13 @@ fn filled(cell: Str) -> Text? {
 // As seconds this would be in the year 5138, and as milliseconds it's in 1973.
 const least_unix_millis = 1e11
 
+// Anything larger is in some other unit, or is a date's digits run together.
+const most_unix_millis = 1e13
+
 // Reads ISO 8601, which is in UTC unless it has an offset, or Unix seconds or milliseconds.
 fn read_time(text: Str) -> Millis? {
   if text.to_float() is some(number) {
+    if number > most_unix_millis { return none }
     millis = if number < least_unix_millis { number * 1000.0 } else { number }
     return Millis.of(try millis.round().to_int())
   }

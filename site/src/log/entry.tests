@@ -19,7 +19,7 @@ test "the usual ways to write a time agree" {
 }
 
 test "a time that makes no sense is refused" {
-  written = each("", "Monday", "-5", "1e300", "NaN", "2027-02-30T00:00:00Z")
+  written = each("", "Monday", "-5", "1e300", "20270104093000", "NaN", "2027-02-30T00:00:00Z")
   expect Entry.read(Cells { ..plain, time: written }) fails Flaw.bad_time
 }
 

@@ -41,7 +41,7 @@ pub fn Pattern.read(written: Str) -> Pattern? {
     return Pattern { text: "*{path}", site: none, pieces: read_pieces(path) }
   }
 
-  if host.has('*') or host.has('?') { return none }
+  if host.has('?') or host.has('#') { return none }
 
   site = (try Address.read("https://{host}/")).site
   Pattern { text: "{site}{path}", site, pieces: read_pieces(path) }
@@ -106,7 +106,7 @@ fn Wildcard.ends(self, path: [u8], starts: [Int]) -> List<Int> {
 
 // A regular expression for the same addresses, to give to a crawler.
 pub fn Pattern.regex(self) -> Text {
-  host = if @site is some(site) { `(www\.)?` + escape(site) + `\.?(:[0-9]+)?` } else { "[^/]+" }
+  host = if @site is some(site) { `(www\.)*` + escape(site) + `\.?(:[0-9]+)?` } else { "[^/]+" }
   path = @pieces.map(piece => match piece {
     :exact(text) => escape(text)
     :wild(wildcard) => "{wildcard.regex}"

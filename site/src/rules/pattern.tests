@@ -25,7 +25,7 @@ test "a pattern has to begin with a site" {
 
 test "the regex escapes what isn't a wildcard" {
   expect Pattern.read(`a.example/c++/{n}/*.php?d=*&**`)?.regex()
-    == `^https?://(www\.)?a\.example\.?(:[0-9]+)?/c\+\+/[0-9]+/[^/?]+\.php\?d=[^&]*&.*$`
+    == `^https?://(www\.)*a\.example\.?(:[0-9]+)?/c\+\+/[0-9]+/[^/?]+\.php\?d=[^&]*&.*$`
   expect Pattern.read("*/feed")?.regex() == "^https?://[^/]+/feed$"
 }
 

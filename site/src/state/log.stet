@@ -7,6 +7,9 @@ import ./inspector
 import ./pointing
 import ./viewport
 
+// A log takes over ten times its size in memory, and a tab that runs out just crashes.
+const most_megabytes = 150
+
 // This is none while the sample is open.
 pub var file_name: Text? = none
 pub var report = Frozen.of(Report(week.entries()))
@@ -23,6 +26,10 @@ pub action open(file: File) {
 
   name = Files.name(file)
   @problem = none
+  if Files.size(file) > most_megabytes * 1_000_000 {
+    return refuse(name, "It's over {most_megabytes} MB, so split it into shorter stretches.")
+  }
+
   bytes = await Files.read_bytes(file) else return refuse(name, "The browser couldn't read it.")
   if bytes.starts_with([0x1f, 0x8b]) { return refuse(name, "It's compressed, so unzip it first.") }
 
