@@ -25,6 +25,8 @@ test "a log's totals and lanes are shown, until the sample is asked for again" {
   ]
   expect tab.texts(css(".lane b")) == ["choir", "solo", "blog"]
   expect tab.texts(css(".lane small")) == ["5 new of 53", "3 new of 4", "1 new of 2"]
+  shares = tab.bounding_boxes(css(".shares span")).map(box => box.width)
+  expect shares.map(width => (width / shares.sum() * 59.0).round()) == [9.0, 2.0, 1.0, 47.0]
   tab.click("Show the sample")
   expect tab.is_visible("A made-up sample week") and not tab.is_visible("Show the sample")
 }

@@ -52,3 +52,13 @@ test "opening another log closes the family" {
   tab.click("a/x")
   expect tab.texts(css(".trail small"))[0] == "Never fetched in this log"
 }
+
+test "a trap is listed above a busier family, and its refetches aren't new addresses" {
+  days = List.filled_by(80, number => "{number} a/cal/{number / 2} - empty")
+  posts = List.filled_by(90, number => "{number} a/post/{number} - post{number}")
+  tab = open_log(posts + days)
+  expect tab.texts(css("tbody .verdict")) == ["Trap", "Finding pages"]
+  tab.click(`a/cal/{n}`)
+  expect tab.texts(css(".finding"))[0].starts_with("80 fetches of 40 addresses found 1 new page.")
+  expect tab.texts(css(".quarters b")) == ["10", "1", "10", "0", "10", "0", "10", "0"]
+}

@@ -73,3 +73,14 @@ test "a pinch zooms, and one that's interrupted leaves no finger behind" {
   tab.finger_up()
   expect period(tab) == "Wed 31 Dec 23:57 – Thu 1 Jan 05:00"
 }
+
+test "the wheel zooms over the curve, but over the lanes it only pans sideways" {
+  tab = open_log(small_log())
+  lane = css("[aria-label='Fetches from choir']")
+  tab.scroll_by(lane, 0.0, -200.0)
+  expect period(tab) == whole
+  tab.scroll_by(css(".curve .track"), 0.0, -200.0)
+  zoomed = period(tab)
+  tab.scroll_by(lane, 50.0, 0.0)
+  expect zoomed != whole and period(tab) > zoomed
+}
