@@ -33,7 +33,7 @@ body { background: var(--paper) }
 
 /* The panels in the sidebar share these. */
 .sidebar { display: flex; flex-direction: column; min-height: 0; border-left: 1px solid var(--border); background: var(--panel) }
-.sidebar [role=tablist] { flex: none; gap: 0 1rem; padding-inline: 1.1rem }
+.sidebar [role=tablist] { flex: none; flex-wrap: wrap; gap: 0 1rem; padding-inline: 1.1rem }
 .sidebar [role=tab] { padding-inline: 0; white-space: nowrap }
 .sidebar [role=tab] small { color: var(--muted-foreground); font-weight: 400 }
 .sidebar [role=tabpanel] { flex: 1; display: flex; flex-direction: column; min-height: 0; margin: 0; padding: 0 }
