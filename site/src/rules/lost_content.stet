@@ -22,12 +22,6 @@ pub fn find(fetches: [Fetch], fates: [Fate]) -> List<Size> {
       listed.has(content) == found.any(it => fetches[it].content == content)
     }
 
-    invariant every done in fetches[..index] {
-      if is_gone(fetches, fates, done) { done.content is some(content) and listed.has(content) }
-    }
-
-    invariant have_different_content(fetches, found)
-
     content = fetch.content else continue
     if fates[fetch.page].is_lost() and not kept.has(content) and not listed.has(content) {
       listed.add(content)

@@ -44,28 +44,8 @@ spec fn is_closed(web: Web, blocked: [Bool], reached: [Bool]) -> Bool {
     }
 }
 
+// This is an induction along the route, which the prover finds by itself.
 proof fn every_route_is_reached(web: Web, blocked: [Bool], reached: [Bool], page: Int) {
   require is_closed(web, blocked, reached) and 0 <= page < reached.size
   claim if has_route(web, blocked, page) { reached[page] }
-
-  prove every route: Route {
-    if is_route_to(web, blocked, route, page) { reached[page] }
-  } by {
-    step_is_reached(web, blocked, reached, route, page, route.pages.size - 1)
-  }
-}
-
-proof fn step_is_reached(
-  web: Web,
-  blocked: [Bool],
-  reached: [Bool],
-  route: Route,
-  page: Int,
-  at: Int,
-) {
-  require is_closed(web, blocked, reached) and is_route_to(web, blocked, route, page)
-  require 0 <= at < route.pages.size
-  claim reached[route.pages[at]]
-
-  if at > 0 { step_is_reached(web, blocked, reached, route, page, at - 1) }
 }

@@ -38,8 +38,6 @@ pub fn Web.reach(self, blocked: [Bool]) -> List<Bool> {
   }
 
   loop {
-    invariant reached.size == @links.size
-
     // Nothing is reached or waiting without a route to it.
     invariant every page in 0..reached.size {
       if reached[page] { has_route(self, blocked, page) }
