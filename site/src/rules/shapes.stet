@@ -88,8 +88,7 @@ fn is_id(word: [u8]) -> Bool {
   word.size >= least_id_size and word.any(is_letter) and word.count(byte => byte.is_digit()) >= 3
 }
 
-// Where many drafts differ only in their name at this depth, as a blog's posts do, that becomes
-// `*`.
+// Blanks out the name at this depth where many drafts differ in that alone, as a blog's posts do.
 fn merge_siblings(edit drafts: List<Draft>, address_counts: [Int], depth: Int) {
   var groups = Map<Draft, List<Int>>()
   for number, draft in drafts {

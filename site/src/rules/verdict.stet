@@ -1,6 +1,5 @@
 // The trap rule. A family's fetches are cut into four equal quarters, in order of time. It's a trap
-// only if, in each of the last two, its addresses are still multiplying and new content has dried
-// up.
+// only if its addresses multiply while new content dries up, in each of the last two.
 
 // What one fetch of a family brought.
 pub data Visit { has_content: Bool, is_new_address: Bool, is_new_page: Bool }

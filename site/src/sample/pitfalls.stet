@@ -2,15 +2,17 @@
 import time
 import ./recorder { Recorder, last_hour }
 
-const adjectives: [Str] =
-  "autumn small blue early quiet lost winter second paper slow green odd late".words().list()
+const adjectives = "autumn small blue early quiet lost winter second paper slow green odd late"
 
-const nouns: [Str] = "light river window letters garden evening harbor thread stones morning bridge rain songs attic".words()
-  .list()
+const nouns =
+  "light river window letters garden evening harbor thread stones dawn bridge rain songs attic"
 
-// A different title for each number up to 181.
-pub fn title(number: Int) -> Text {
-  "{adjectives[number % adjectives.size]}-{nouns[number % nouns.size]}"
+// There are 13 adjectives and 14 nouns, so each number up to 181 gets a different title.
+pub fn title(number: Int) -> Text { "{nth_word(adjectives, number)}-{nth_word(nouns, number)}" }
+
+fn nth_word(text: Str, number: Int) -> Text {
+  words = text.words().list()
+  words[number % words.size]
 }
 
 fn date_path(days_from_monday: Int) -> Text {

@@ -2,7 +2,7 @@
 import ../rules/politeness
 import ./log
 
-// In milliseconds.
+// Gaps are in milliseconds.
 pub const gap_choices: List<Int> = [250, 500, 1000, 2000, 5000, 10_000, 30_000, 60_000]
 
 pub var least_gap = 1000

@@ -3,8 +3,23 @@
 .headline strong { color: var(--ink); font-weight: 700 }
 .shares { display: flex; gap: 2px; height: 8px; border-radius: 4px; overflow: hidden }
 .shares span { min-width: 2px }
-.legend { display: flex; flex-wrap: wrap; gap: 0.15rem 1.1rem; margin: 0; padding: 0; list-style: none; font-size: 0.8rem; color: var(--muted-foreground) }
-.dry { background: var(--dry); box-shadow: inset 0 0 0 1px color-mix(in srgb, var(--dry-ink) 45%, transparent) }
+
+.legend {
+  display: flex;
+  flex-wrap: wrap;
+  gap: 0.15rem 1.1rem;
+  margin: 0;
+  padding: 0;
+  list-style: none;
+  font-size: 0.8rem;
+  color: var(--muted-foreground);
+}
+
+.dry {
+  background: var(--dry);
+  box-shadow: inset 0 0 0 1px color-mix(in srgb, var(--dry-ink) 45%, transparent);
+}
+
 .legend li { margin: 0 }
 .legend b { color: var(--foreground); font-weight: 600; font-variant-numeric: tabular-nums }
 

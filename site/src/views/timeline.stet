@@ -8,9 +8,9 @@ import ../state/exclusions
 import ../state/log
 import ../state/viewport
 import ../words
+import ./lane { SiteLane }
 import ./readout { Readout }
 import ./totals { Curve }
-import ./lane { SiteLane }
 
 live ticks = viewport.shown.ticks()
 live bands = curve.bands(log.report.spells, viewport.shown)
