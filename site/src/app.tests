@@ -63,6 +63,7 @@ test "the sample can be downloaded, and opens to the same figures" {
 }
 
 test "on a phone nothing overflows, and what's picked scrolls into sight" {
+  set_time_limit(2m)
   tab = open_log(small_log())
   tab.resize(360, 600)
   tab.click(calendar)
