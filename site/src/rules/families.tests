@@ -17,6 +17,20 @@ test "a calendar, a diary and an outage have the same shape of address, and one 
     == [(10, 6), (10, 0), (10, 0), (10, 0)]
 }
 
+test "posts that are fetched again under another spelling aren't lumped in with a calendar" {
+  var lines = List.filled_by(80, day => "{1000 + 2 * day} a/calendar/{day} - empty")
+  for number, name in "ash box elm fir ivy oak rue yew".words().list() {
+    for post in 0..20 {
+      at = 20 * number + post
+      lines.push("{at} a/{name}/{post} - post{at}")
+      lines.push("{1000 + at} http://www.a/{name}/{post} - post{at}")
+    }
+  }
+
+  expect families_of(crawl_of(lines)).map(it => "{it.shape} {it.verdict.name}")
+    == [`a/*/{n} stale`, `a/calendar/{n} trap`]
+}
+
 fn trail_of(lines: [Text], shape: Str) -> List<Text> {
   crawl = crawl_of(lines)
   found = families_of(crawl)

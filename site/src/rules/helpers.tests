@@ -4,7 +4,7 @@ import ./crawl { Crawl }
 import ./report { Report }
 
 // Builds a crawl from lines of "seconds address referrer fingerprint worker", where "-" is nothing.
-// An address such as "a/x" stands for "https://a/x", and the worker may be left out.
+// An address with no scheme, such as "a/x", stands for "https://a/x". The worker may be left out.
 pub fn crawl_of(lines: [Text]) -> Crawl { Crawl(entries_of(lines)) }
 
 pub fn report_of(lines: [Text]) -> Report { Report(entries_of(lines)) }
@@ -19,10 +19,14 @@ pub fn csv_of(lines: [Text]) -> Text {
   var text = "time,url,referrer,fingerprint,worker\n"
   for line in lines {
     [seconds, page, from, fingerprint, ..] = line.words().list() else panic("four words or five")
-    referrer = if from == "-" { "" } else { "https://{from}" }
+    referrer = if from == "-" { "" } else { whole(from) }
     worker = line.words().list().get(4) else "w1"
-    text.add("{seconds},https://{page},{referrer},{fingerprint},{worker}\n")
+    text.add("{seconds},{whole(page)},{referrer},{fingerprint},{worker}\n")
   }
 
   text
+}
+
+fn whole(address: Str) -> Text {
+  if address.contains("://") { address } else { "https://{address}" }
 }

@@ -1,5 +1,5 @@
 import test_tabs { becomes_true, css }
-import ../pages { calendar, drop_text, open_log, period, small_log }
+import ../pages { calendar, drop_text, figures, open_log, period, small_log }
 import ../rules/helpers { csv_of }
 
 with test_tabs
@@ -61,4 +61,47 @@ test "a trap is listed above a busier family, and its refetches aren't new addre
   tab.click(`a/cal/{n}`)
   expect tab.texts(css(".finding"))[0].starts_with("80 fetches of 40 addresses found 1 new page.")
   expect tab.texts(css(".quarters b")) == ["10", "1", "10", "0", "10", "0", "10", "0"]
+}
+
+// A home page, and a folder whose addresses are each fetched twice, under different spellings.
+fn spelled_twice(
+  folder: Str,
+  count: Size,
+  times_of: fn(Int) -> (Int, Int),
+  fingerprint_of: fn(Int) -> Text,
+) -> List<Text> {
+  start = 1_791_158_400
+  var lines: List<Text> = ["{start} a.example/ - home"]
+  for n in 1..=count {
+    (first, second) = times_of(n)
+    rest = "a.example/{folder}/{n} a.example/ {fingerprint_of(n)}"
+    lines.push("{start + first} https://{rest}")
+    lines.push("{start + second} http://www.{rest}")
+  }
+
+  lines
+}
+
+test "a finished blog that's fetched again under another spelling is no trap" {
+  tab = open_log(spelled_twice("post", 30, n => (10 * n, 300 + 10 * n), n => "p{n}"))
+  expect tab.texts(css(".headline"))
+    == ["61 fetches in 10 min found 31 new pages. No traps were found."]
+  expect tab.texts(css(".summary li"))[..4]
+    == ["New page 31", "Seen before 30", "No content 0", "Wasted in a trap 0"]
+  tab.click(`a.example/post/{n}`)
+  expect tab.texts(css(".family .verdict")) == ["Little new"]
+  expect tab.texts(css(".finding"))[0].starts_with("60 fetches of 30 addresses found 30 new pages.")
+  expect tab.texts(css(".quarters b")) == ["15", "15", "15", "15", "0", "0", "0", "0"]
+  expect figures(tab, ".preview")[..5]
+    == ["60", "98% of the log", "60", "60 matched, 0 stranded", "30"]
+}
+
+test "a calendar under two spellings is judged by its days" {
+  (days, label, bar, wasted) = each((40, "Trap", "10", 79), (36, "Little new", "9", 0))
+  tab = open_log(spelled_twice("cal", days, n => (20 * n, 20 * n + 10), _ => "empty"))
+  expect tab.texts(css(".summary li"))[3] == "Wasted in a trap {wasted}"
+  tab.click(`a.example/cal/{n}`)
+  expect tab.texts(css(".family .verdict")) == [label]
+  expect tab.texts(css(".finding"))[0].starts_with("{2 * days} fetches of {days} addresses")
+  expect tab.texts(css(".quarters b")) == [bar, "1", bar, "0", bar, "0", bar, "0"]
 }
