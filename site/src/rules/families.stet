@@ -30,6 +30,12 @@ fn Family.of(crawl: Crawl, shape: Str, fetches: [Size]) -> Family {
   }
 }
 
+// The scheme, the port and "www." don't tell addresses apart, though they do tell pages apart.
+spec fn is_one_address(crawl: Crawl, one: Fetch, other: Fetch) -> Bool {
+  (a, b) = (crawl.pages.get(one.page), crawl.pages.get(other.page))
+  a?.site == b?.site and a?.path == b?.path
+}
+
 // An address only counts once it has answered with content. Otherwise a site that's down for a day
 // would look like a trap: many new addresses, and no new pages.
 fn visits_of(crawl: Crawl, fetches: [Size]) -> List<Visit> {
@@ -40,7 +46,7 @@ fn visits_of(crawl: Crawl, fetches: [Size]) -> List<Visit> {
     result[at].is_new_address
       == (fetch.content is not none and every earlier in 0..at {
         other = crawl.fetches[fetches[earlier]]
-        other.page != fetch.page or other.content is none
+        not is_one_address(crawl, other, fetch) or other.content is none
       })
   }
 

@@ -1,3 +1,4 @@
+import random
 import ./helpers { crawl_of }
 
 // Forty numbered pages in a folder, each linked from the one before.
@@ -29,6 +30,37 @@ test "posts that are fetched again under another spelling aren't lumped in with 
 
   expect families_of(crawl_of(lines)).map(it => "{it.shape} {it.verdict.name}")
     == [`a/*/{n} stale`, `a/calendar/{n} trap`]
+}
+
+const origins: List<Text> = ["https://", "http://", "https://www.", "http://www.www."]
+const ports: List<Text> = ["", "", ":80", ":8080"]
+const folders: List<Text> = ["ash", "box", "elm", "fir", "ivy", "oak", "rue", "yew"]
+
+// The calendar has about a quarter of the addresses, which is where it parts from its neighbors.
+test "however its addresses are spelled, a log has the same families" (seed: u16) {
+  var dice = random.new(seed), plain = List<Text>(), respelled = List<Text>()
+  var answered = Set<Text>(), tried = Set<Text>()
+  for at in 0..dice.below(400) {
+    site = if dice.chance(0.1) { "notes.a" } else { "a" }
+    path = if dice.chance(0.2) {
+      "/calendar/{dice.below(100)}"
+    } else {
+      "/{folders[dice.below(folders.size)]}/{dice.below(20)}"
+    }
+
+    content = if dice.chance(0.2) { "-" } else { "f{dice.below(20)}" }
+    spelling = "{origins[dice.below(origins.size)]}{site}{ports[dice.below(ports.size)]}"
+    plain.push("{at} {site}{path} - {content}")
+    respelled.push("{at} {spelling}{path} - {content}")
+    tried.add("{site}{path}")
+    if content != "-" { answered.add("{site}{path}") }
+  }
+
+  if plain.is_empty() { return }
+  found = families_of(crawl_of(respelled))
+  expect found.sum(it => Int(it.address_count)) == tried.size
+  expect found.flat_map(it => it.quarters).sum(it => Int(it.new_addresses)) == answered.size
+  expect found == families_of(crawl_of(plain))
 }
 
 fn trail_of(lines: [Text], shape: Str) -> List<Text> {
