@@ -40,6 +40,10 @@ addresses, on at least a quarter of the fetches, and no more than one new page f
 them. A new page is a fingerprint that no earlier fetch had, on any site. An address counts once it
 has answered with content, so an outage isn't a trap.
 
+Addresses that differ only in their scheme, their port or `www.` are one address when families are
+formed, counted and judged. It's new once, when any spelling of it first answers with content, though
+every fetch counts as a fetch. Routes, trails and previews take each spelling for a page of its own.
+
 **An exclusion's preview counts exactly the logged pages that would lose their route in.** A route
 follows logged links from an entrance, and touches no excluded address. An entrance is a page that
 was ever fetched with no referrer, or a referrer that the crawler knew before the log shows it being
@@ -55,6 +59,8 @@ before it.
 These are proved for every log, once it has been read and its pages, sites and shapes are numbered:
 
 - The fetches are in order of time, and one counts as a new page just if its fingerprint is new.
+- A fetch counts as a new address just if it's its family's first to bring content from that site and
+  path, however they were spelled.
 - The verdict on a family's fetches is "trap" exactly when the rule above holds. So it never is if
   each new address brought a new page, or if the last quarter had no new address.
 - Given the entrances and which addresses are excluded, the counts of pages and of fetches that lose
@@ -64,7 +70,7 @@ These are proved for every log, once it has been read and its pages, sites and s
   an earlier one of its site was within the polite gap.
 
 The rest is only tested: reading a log, telling which addresses are one page or one site, finding
-shapes, matching patterns and writing them as regular expressions, finding the entrances, tracing a
+shapes, a family's count of addresses, matching patterns and writing them as regular expressions, finding the entrances, tracing a
 trail, the other verdicts, gathering bursts and dry hours, the code that joins the proved parts, and
 all that's drawn. The page tests read figures and drawings back from logs that were worked out by
 hand.

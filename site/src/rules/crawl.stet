@@ -19,8 +19,10 @@ pub type Crawl {
   pub readonly fetches: List<Fetch>,
   // For each fetch, whether it found a new page, which is a fingerprint that no earlier fetch had.
   pub readonly finds: List<Bool>,
-  // Every address in the log, including those that are only ever named as a referrer.
+  // Every address as the log spells it, including those that are only ever named as a referrer.
   pub readonly pages: List<Address>,
+  // For each page, the number of its address, which is the same under any scheme, port or "www.".
+  pub readonly addresses: List<Size>,
   pub readonly sites: List<Text>,
   pub readonly shapes: List<Text>,
   pub readonly workers: List<Text>,
@@ -28,6 +30,12 @@ pub type Crawl {
   claim is_in_order(@fetches)
   claim @finds.size == @fetches.size
   claim every index in 0..@fetches.size { @finds[index] == is_find(@fetches, index) }
+  claim @addresses.size == @pages.size
+  claim every a, one in @pages {
+    every b, other in @pages {
+      (@addresses[a] == @addresses[b]) == (one.site == other.site and one.path == other.path)
+    }
+  }
 
 pub spec fn is_in_order(fetches: [Fetch]) -> Bool {
   every later in 0..fetches.size {
@@ -45,7 +53,7 @@ pub fn Crawl.new(take entries: List<Entry>) -> Crawl {
   entries.sort_by(entry => entry.at)
   var builder = Builder {}
   fetched = entries.map(entry => builder.page_number(entry.address))
-  page_shapes = shapes.shapes_of(builder.pages)
+  address_shapes = shapes.shapes_of(builder.first_spellings)
 
   var fetches = List<Fetch>()
   for index, entry in entries {
@@ -53,13 +61,14 @@ pub fn Crawl.new(take entries: List<Entry>) -> Crawl {
       and every done in 0..index { fetches[done].at == entries[done].at }
 
     page = fetched[index]
-    fetches.push(builder.fetch(entry, page, page_shapes[page]))
+    fetches.push(builder.fetch(entry, page, address_shapes[builder.addresses[page]]))
   }
 
   Crawl {
     finds: finds_of(fetches),
     fetches,
     pages: builder.pages,
+    addresses: builder.addresses,
     sites: builder.sites.names,
     shapes: builder.shapes.names,
     workers: builder.workers.names,
@@ -68,16 +77,38 @@ pub fn Crawl.new(take entries: List<Entry>) -> Crawl {
 
 type Builder {
   pages: List<Address> = [],
-  addresses: Numbering = Numbering(),
+  spellings: Numbering = Numbering(),
+  addresses: List<Size> = [],
+  // Each address's number by its site and path, and its first spelling by its number.
+  address_numbers: Map<(Text, Text), Size> = Map(),
+  first_spellings: List<Address> = [],
   sites: Numbering = Numbering(),
   shapes: Numbering = Numbering(),
   workers: Numbering = Numbering(),
   fingerprints: Numbering = Numbering(),
 }
+  claim @addresses.size == @pages.size
+  claim every at, page in @pages {
+    @address_numbers.get((page.site, page.path)) == @addresses[at]
+  }
+  claim every (site, path), number in @address_numbers {
+    @first_spellings.get(number) is some(first) and first.site == site and first.path == path
+  }
 
 fn Builder.page_number(edit self, address: Address) -> Size {
-  number = @addresses.number_of(address.text)
-  if number == @pages.size { @pages.push(address) }
+  number = @spellings.number_of(address.text)
+  if number == @pages.size {
+    @addresses.push(@address_number(address))
+    @pages.push(address)
+  }
+
+  number
+}
+
+fn Builder.address_number(edit self, address: Address) -> Size {
+  next = @first_spellings.size
+  number = copy @address_numbers.get_or_insert((address.site, address.path), next)
+  if number == next { @first_spellings.push(address) }
   number
 }
 

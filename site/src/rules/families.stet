@@ -23,7 +23,7 @@ fn Family.of(crawl: Crawl, shape: Str, fetches: [Size]) -> Family {
   Family {
     shape,
     fetches,
-    address_count: Set.of(fetches.map(index => crawl.fetches[index].page)).size,
+    address_count: Set.of(fetches.map(index => crawl.addresses[crawl.fetches[index].page])).size,
     new_pages: visits.count(visit => visit.is_new_page),
     quarters: List.filled_by(4, number => verdict.quarter(visits, number)),
     verdict: verdict.judge(visits),
@@ -50,7 +50,7 @@ fn visits_of(crawl: Crawl, fetches: [Size]) -> List<Visit> {
       })
   }
 
-  firsts = first_sightings(fetches.map(index => answering_page(crawl.fetches[index])))
+  firsts = first_sightings(fetches.map(index => answering_address(crawl, crawl.fetches[index])))
   List.filled_by(fetches.size, at => Visit {
     has_content: crawl.fetches[fetches[at]].content is not none,
     is_new_address: firsts[at],
@@ -58,8 +58,8 @@ fn visits_of(crawl: Crawl, fetches: [Size]) -> List<Visit> {
   })
 }
 
-fn answering_page(fetch: Fetch) -> Size? {
-  if fetch.content is none { none } else { fetch.page }
+fn answering_address(crawl: Crawl, fetch: Fetch) -> Size? {
+  if fetch.content is none { none } else { crawl.addresses[fetch.page] }
 }
 
 // A page on the way to a family, and its first fetch, unless it's only ever named as a referrer.

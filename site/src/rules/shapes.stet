@@ -13,7 +13,8 @@ const least_id_size = 12
 // A shape in the making, with numbers, ids and query values already blanked out.
 data Draft { site: Text, segments: List<Text>, query: Text }
 
-// Returns each address's shape, in the same order.
+// Returns each address's shape, in the same order. Give each address under just one spelling, since
+// shapes depend on how many there are.
 pub fn shapes_of(addresses: [Address]) -> List<Text> {
   var numbers = Map<Draft, Int>()
   draft_numbers = addresses.map(address => {

@@ -30,7 +30,8 @@ pub view Help(on.close) {
       <dd>
         "A family is the addresses of one shape. Its fetches are cut into quarters, and it's a trap "
         "if each of the last two tried at least 10 new addresses, on at least a quarter of its "
-        "fetches, and got no more than one new page for every ten of them."
+        "fetches, and got no more than one new page for every ten of them. Addresses that differ only "
+        "in their scheme, port or “www.” count as one."
       </dd>
       <dt>"Route in"</dt>
       <dd>
