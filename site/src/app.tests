@@ -1,5 +1,5 @@
 import test_tabs { becomes_true, css, open_tab, role }
-import ./pages { bar_count, calendar, drop_text, open_log, show_tab, small_log }
+import ./pages { bar_count, calendar, drop_text, figures, open_log, show_tab, small_log }
 import ./rules/helpers { csv_of }
 
 with test_tabs
@@ -54,12 +54,12 @@ test "lines that were skipped are owned up to" {
 test "the sample can be downloaded, and opens to the same figures" {
   set_time_limit(2m)
   tab = open_tab("/")
-  figures = tab.texts(css(".summary li"))
+  legend = tab.texts(css(".summary li"))
   tab.click("How it works")
   tab.click("Download the sample log")
   tab.click("Close")
   drop_text(tab, "sample-week.csv", tab.downloads()[0].text())
-  expect tab.is_visible("sample-week.csv") and tab.texts(css(".summary li")) == figures
+  expect tab.is_visible("sample-week.csv") and tab.texts(css(".summary li")) == legend
 }
 
 test "on a phone nothing overflows, and what's picked scrolls into sight" {
@@ -105,4 +105,41 @@ test "times that are centuries apart still draw" {
 test "clicking and typing at random breaks nothing" {
   set_time_limit(3m)
   open_log(small_log()).run_random_steps(60)
+}
+
+// A home page, a calendar's day and a concert as JSON Lines, under these names for two fields. Only
+// the last two lines have a referrer.
+fn concert_json(referrer: Str, fingerprint: Str) -> Text {
+  """
+    \{"time": 1791158400, "url": "https://a.example/", "{fingerprint}": "home"}
+    \{"time": 1791158410, "url": "https://a.example/cal/1", "{referrer}": "https://a.example/", "{fingerprint}": "empty"}
+    \{"time": 1791158420, "url": "https://a.example/concert", "{referrer}": "https://a.example/cal/1", "{fingerprint}": "concert"}
+    """
+}
+
+test "JSON Lines that never name a referrer or a fingerprint are refused, and the open log stays" {
+  (referrer, fingerprint, missing) = each(
+    ("referrer", "sha256", "fingerprint"),
+    ("source", "fingerprint", "referrer"),
+    ("source", "sha256", "referrer"),
+  )
+  tab = open_log(small_log())
+  drop_text(tab, "other.jsonl", concert_json(referrer, fingerprint))
+  expect tab.texts(css(".alert span"))
+    == ["other.jsonl wasn't opened. No line has a “{missing}” field."]
+  expect tab.is_visible("week.csv") and tab.texts(css(".headline")) == [small_headline]
+}
+
+test "a field may be null, or left out of some lines" {
+  tab = open_tab("/")
+  drop_text(tab, "concert.jsonl", concert_json("referrer", "fingerprint"))
+  expect tab.texts(css(".summary li"))[0] == "New page 3"
+  tab.click(`a.example/cal/{n}`)
+  expect figures(tab, ".preview")[..5] == ["2", "67% of the log", "2", "1 matched, 1 stranded", "2"]
+  drop_text(
+    tab,
+    "home.jsonl",
+    `{"time": 1791158400, "url": "https://a.example/", "referrer": null, "fingerprint": "home"}`,
+  )
+  expect tab.is_visible("home.jsonl") and tab.texts(css(".summary li"))[0] == "New page 1"
 }
