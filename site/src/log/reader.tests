@@ -51,3 +51,57 @@ test "every line is either read or reported" (lines: List<Text>) {
   expect reading.entries.size + reading.skipped.size
     == text.lines().count(line => not line.is_blank()) - 1
 }
+
+type Value = null | empty | filled
+data Field { name: u8, value: Value }
+
+// Either field may be left out. A line whose time can't be read still has its fields.
+data Line { referrer: Field?, fingerprint: Field?, has_time: Bool }
+type Lines = List<Line> where it.size <= 3
+
+const referrer_names = "referrer referer via parent from"
+const fingerprint_names = "fingerprint content_hash hash digest checksum simhash"
+
+// A line's names and values, where none is null.
+fn Line.fields(self) -> Map<Text, Text?> {
+  var fields = Map<Text, Text?>()
+  fields["time"] = if @has_time { "1" } else { "soon" }
+  fields["url"] = "https://a.example/"
+  for (given, choices) in [
+    (@referrer, "{referrer_names} source origin ref"),
+    (@fingerprint, "{fingerprint_names} sha256 md5 etag"),
+  ] {
+    field = given else continue
+    names = choices.words().list()
+    fields[names[Int(field.name) % names.size]] = match field.value {
+      :null => none
+      :empty => ""
+      :filled => "https://a.example/x"
+    }
+  }
+
+  fields
+}
+
+test "in any format, a log opens just if it names a referrer and a fingerprint" (lines: Lines) {
+  rows =
+    (lines + [Line { referrer: none, fingerprint: none, has_time: true }]).map(it => it.fields())
+  names = Set.of(rows.flat_map(row => row.keys())).keys()
+  cells = [names] + rows.map(row => names.map(name => (row.get(name) else none) else ""))
+  text = each(
+    cells.map(row => row.join(",")).join("\n"),
+    cells.map(row => row.join("\t")).join("\n"),
+    rows.map(row => json.encode(row)).join("\n"),
+  )
+
+  missing = [("referrer", referrer_names), ("fingerprint", fingerprint_names)].first_where(
+    ((_, known)) => not known.words().list().any(name => names.has("{name}"))
+  )
+  reading = read(text) catch refusal {
+    expect missing is some((name, _)) and refusal.message().contains("“{name}”")
+    return
+  }
+
+  expect missing is none
+  expect reading.entries.size == lines.count(line => line.has_time) + 1
+}
