@@ -24,6 +24,11 @@ A time is ISO 8601, or Unix seconds or milliseconds, and is shown in UTC. `worke
 optional. A blank fingerprint, or a status outside 200 to 299, means that there was no content. Lines
 that can't be read are skipped and reported.
 
+A log is refused if it never names a referrer, or never names a fingerprint. The page says which (the
+referrer, if both), and keeps the log that was open. In JSON Lines, it's enough that one line has the
+field, even if it's null or empty. A referrer may also go by `referer`, `via`, `parent` or `from`,
+and a fingerprint by `content_hash`, `hash`, `digest`, `checksum` or `simhash`.
+
 - **The chart.** New pages rise from each lane's line, and all other fetches hang below it. Drag to
   pan. Double-click, pinch, Ctrl-scroll or press + and - to zoom, down to single fetches by worker.
 - **Families** are addresses of one shape, such as `/calendar/{n}/{n}/{n}`. Pick one, in the list or

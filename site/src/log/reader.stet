@@ -5,12 +5,13 @@ import ./entry { Cells, Entry, Flaw }
 
 pub data Skipped { line: Int, flaw: Flaw }
 pub data Reading { entries: List<Entry> = [], skipped: List<Skipped> = [] }
-pub type Refusal = no_fetches | no_column(Text) | all_flawed(Skipped)
+pub type Refusal = no_fetches | no_column(Text) | no_field(Text) | all_flawed(Skipped)
 
 pub fn Refusal.message(self) -> Text {
   match self {
     :no_fetches => "It has no fetches in it."
     :no_column(name) => "Its first line doesn't name a “{name}” column."
+    :no_field(name) => "No line has a “{name}” field."
     :all_flawed(first) => "No line could be read. Line {first.line} {first.flaw.message}."
   }
 }
@@ -82,17 +83,28 @@ fn Header.entry(self, row: [Text]) -> Entry {
 }
 
 fn read_json(text: Str) -> Reading {
-  var reading = Reading {}
+  // Any line may leave these out. If all do, the log has them under other names, or not at all.
+  var unseen: List<Column> = [:referrer, :fingerprint]
+  var reading = Reading {}, has_object = false
   for index, line in text.lines() {
-    if not line.is_blank() { reading.add(index + 1, () => json_entry(line)) }
+    if line.is_blank() { continue }
+    reading.add(index + 1, () => {
+      document = json.parse(line) catch _ { fail Flaw.malformed }
+      object = document.root()
+      if object.value() is :object(_) { has_object = true }
+      unseen.retain(column => not has_field(object, column))
+      entry_from(Column.all.map(column => json_cell(object, column)))
+    })
   }
 
+  // If no line is a whole object, it isn't the names that are at fault.
+  if has_object and unseen.first() is some(column) { fail Refusal.no_field(column.name) }
   reading
 }
 
-fn json_entry(line: Str) -> Entry {
-  object = json.parse(line) catch _ { fail Flaw.malformed }
-  entry_from(Column.all.map(column => json_cell(object.root(), column)))
+// A field that's null or empty is there too.
+fn has_field(object: json.Node, column: Column) -> Bool {
+  column.names.words().list().any(name => object.get(name) is not none)
 }
 
 fn json_cell(object: json.Node, column: Column) -> Text {

@@ -45,6 +45,16 @@ test "a log with nothing to show is refused, with the reason" {
   expect read("\{\"time\": 1") fails Refusal.all_flawed(Skipped { line: 1, flaw: :malformed })
 }
 
+test "a field isn't there if it's nested, in another case or on a torn line" {
+  text = each(
+    `{"time": 1, "url": "https://a.example/", "hash": "f1", "link": {"referrer": null}}`,
+    `{"time": 1, "url": "https://a.example/", "hash": "f1", "Referrer": null}`,
+    `{"time": 1, "url": "https://a.example/", "hash": "f1"}` + "\n" + `{"referrer": null, "ti`,
+    `{"when": 1, "link": "https://a.example/"}`,
+  )
+  expect read(text) fails Refusal.no_field("referrer")
+}
+
 test "every line is either read or reported" (lines: List<Text>) {
   text = "{as_csv}\n{lines.join("\n")}"
   reading = read(text) catch _ { return }

@@ -20,7 +20,8 @@ pub view Help(on.close) {
     <p>
       "A time is ISO 8601, or Unix seconds or milliseconds. Leave the referrer blank for a seed, and "
       "the fingerprint blank if there was no content. "
-      <code>"worker"</code>" and "<code>"status"</code>" are optional."
+      <code>"worker"</code>" and "<code>"status"</code>" are optional, but a log is refused if it never "
+      "names a "<code>"referrer"</code>", or never a "<code>"fingerprint"</code>"."
     </p>
     <h3>"What the words mean"</h3>
     <dl>
