@@ -10,6 +10,11 @@ test "seeds are entrances, and so are referrers from before the log began" {
   expect entrance_names(["1 a/x a/old f", "2 a/old a/x f"]) == ["a/old"]
 }
 
+test "of two fetches at one time, the earlier line says whether the page is a seed" {
+  expect entrance_names(["1 a/ - f", "2 a/x a/ f", "2 a/x - f"]) == ["a/"]
+  expect entrance_names(["1 a/ - f", "2 a/x - f", "2 a/x a/ f"]) == ["a/", "a/x"]
+}
+
 test "a referrer that's logged just after its link, in the same second, is no entrance" {
   expect entrance_names(["1 a/y a/x f", "1 a/x a/ f", "1 a/ - f"]) == ["a/"]
 }

@@ -42,3 +42,22 @@ test "a narrower pattern spares the concert, and a garbled one shows no figures"
   expect tab.value(field) == "choir/fair"
   expect figures(tab, ".preview")[..5] == ["2", "3% of the log", "1", "1 matched, 0 stranded", "1"]
 }
+
+// The concert is found through the calendar at 20, and is also fetched with no referrer.
+test "a revisit with no referrer hides no loss, but a seed is kept" {
+  found: List<Text> = [
+    "1791158400 a.example/ - home",
+    "1791158410 a.example/cal/1 a.example/ empty",
+    "1791158420 a.example/concert a.example/cal/1 concert",
+  ]
+  revisit: List<Text> = ["1791167400 a.example/concert - concert"]
+  seed: List<Text> = ["1791158405 a.example/concert - concert"]
+  (lines, expected) = each(
+    (found + revisit, "3 | 75% of the log | 2 | 1 matched, 1 stranded | 2"),
+    (revisit + found, "3 | 75% of the log | 2 | 1 matched, 1 stranded | 2"),
+    (found + seed, "1 | 25% of the log | 1 | 1 matched, 0 stranded | 1"),
+  )
+  tab = open_log(lines)
+  tab.click(`a.example/cal/{n}`)
+  expect figures(tab, ".preview")[..5].join(" | ") == expected
+}
