@@ -72,12 +72,39 @@ pub fn Web.reach(self, blocked: [Bool]) -> List<Bool> {
   reached
 }
 
+spec fn is_unfetched_before(fetches: [Fetch], index: Int, page: Int) -> Bool {
+  every earlier in 0..index { fetches[earlier].page != page }
+}
+
+// Whether the page's first fetch has no referrer.
+spec fn is_seed(fetches: [Fetch], page: Int) -> Bool {
+  any index, fetch in fetches {
+    fetch.page == page and fetch.referrer is none and is_unfetched_before(fetches, index, page)
+  }
+}
+
+// Whether the log names the page as a referrer before it shows it being fetched.
+spec fn is_named_early(fetches: [Fetch], page: Int) -> Bool {
+  any index, fetch in fetches {
+    fetch.referrer is some(from) and from == page and is_unfetched_before(fetches, index, page)
+  }
+}
+
 pub fn Web.of(crawl: Crawl) -> Web {
   claim result.links.size == crawl.pages.size
   claim every from in 0..crawl.pages.size {
     every to: Size {
       result.links[from].has(to) == crawl.fetches.any(it => it.referrer == from and it.page == to)
     }
+  }
+
+  // Too many entrances would hide a loss, so each has to have been known before any link gave it.
+  claim every page in result.entrances {
+    is_seed(crawl.fetches, page) or is_named_early(crawl.fetches, page)
+  }
+
+  claim every page in 0..crawl.pages.size {
+    if is_seed(crawl.fetches, page) { result.entrances.has(page) }
   }
 
   links = links_of(crawl.fetches, crawl.pages.size)

@@ -32,3 +32,17 @@ test "with nothing blocked, every page has a route" (rows: List<(u8, u8, u8)>) {
   crawl = crawl_of(lines + ["0 b/ - f"])
   expect not Web.of(crawl).reach(List.filled(crawl.pages.size, false)).has(false)
 }
+
+// Each row is a time, a page and a referrer, from so few that they often clash.
+test "a page's later fetches with no referrer make no entrance" (rows: List<(u8, u8, u8)>) {
+  var lines: List<Text> = ["0 b/ - f"], without_revisits = copy lines
+  for line, (at, page, from) in rows {
+    referrer = if from % 8 > 5 { "-" } else { "a/{from % 8}" }
+    is_revisit = rows[..line].any(it => it.1 % 5 == page % 5 and it.0 % 3 == at % 3)
+      or rows.any(it => it.1 % 5 == page % 5 and it.0 % 3 < at % 3)
+    lines.push("{at % 3} a/{page % 5} {referrer} f")
+    if referrer != "-" or not is_revisit { without_revisits.push(lines[lines.size - 1]) }
+  }
+
+  expect entrance_names(lines) == entrance_names(without_revisits)
+}
