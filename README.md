@@ -50,10 +50,14 @@ formed, counted and judged. It's new once, when any spelling of it first answers
 every fetch counts as a fetch. Routes, trails and previews take each spelling for a page of its own.
 
 **An exclusion's preview counts exactly the logged pages that would lose their route in.** A route
-follows logged links from an entrance, and touches no excluded address. An entrance is a page that
-was ever fetched with no referrer, or a referrer that the crawler knew before the log shows it being
-fetched. A *real page* is lost when no address with its fingerprint keeps a route. A preview is on
-top of the exclusions that you've already chosen.
+follows logged links from an entrance, and touches no excluded address. An entrance is a seed, or a
+referrer that the crawler knew before the log shows it being fetched. A *real page* is lost when no
+address with its fingerprint keeps a route. A preview is on top of the exclusions that you've already
+chosen.
+
+A page is a *seed* just if its first fetch has no referrer. The first is the earliest, and on a tie
+the one on the earlier line. A later fetch with no referrer gives no route, and still counts as a
+fetch of that page. With nothing excluded, every logged page has a route in.
 
 **Politeness gaps are measured per site, across all workers.** A site is a host, whatever its scheme,
 its port or its `www.`. A fetch is too soon if any worker fetched that site less than the polite gap
@@ -68,21 +72,26 @@ These are proved for every log, once it has been read and its pages, sites and s
   path, however they were spelled.
 - The verdict on a family's fetches is "trap" exactly when the rule above holds. So it never is if
   each new address brought a new page, or if the last quarter had no new address.
+- Every seed is an entrance. Any other entrance is named as a referrer before it's shown being
+  fetched, so a revisit with no referrer never makes one.
 - Given the entrances and which addresses are excluded, the counts of pages and of fetches that lose
   their route are exact. The links are just those in the log. Each fingerprint that's lost is listed
   once, and none that survives is listed.
 - A gap is the time since the site's latest fetch by any worker, and a fetch is flagged exactly when
   an earlier one of its site was within the polite gap.
 
-The rest is only tested: reading a log, telling which addresses are one page or one site, finding
-shapes, a family's count of addresses, matching patterns and writing them as regular expressions, finding the entrances, tracing a
-trail, the other verdicts, gathering bursts and dry hours, the code that joins the proved parts, and
-all that's drawn. The page tests read figures and drawings back from logs that were worked out by
-hand.
+The rest is only tested: reading or refusing a log, keeping tied lines in their order, telling which
+addresses are one page or one site, finding shapes, a family's count of addresses, matching patterns
+and writing them as regular expressions, choosing which early referrers are entrances, every page
+having a route when nothing is excluded, tracing a trail, the other verdicts, gathering bursts and
+dry hours, the code that joins the proved parts, and all that's drawn. The page tests read figures
+and drawings back from logs that were worked out by hand.
 
 ## Limits
 
 - A log only has the links that the crawler followed, so a page may have routes that it can't show.
+- A log can't always tell a seed from a revisit. A true seed that the crawler first reached by a link
+  is taken for an ordinary page, so a preview may show more loss than there would be.
 - Fingerprints are compared exactly. A calendar whose empty days each hash differently looks like new
   pages, so fingerprint the main text. A placeholder that's repeated counts as one real page.
 - A family stays within one host and one order of query fields, so endless subdomains aren't grouped.

@@ -9,7 +9,7 @@ pub type Millis = Int where 0 <= it <= time.max_millis
 pub data Entry {
   at: Millis,
   address: Address,
-  // This is none for a seed, which the crawler was given and didn't find.
+  // This is none if the crawler followed no link, as with a seed or a revisit.
   referrer: Address?,
   // This is none if the fetch brought no content, as with an error or a redirect.
   fingerprint: Text?,

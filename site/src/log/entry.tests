@@ -23,7 +23,7 @@ test "a time that makes no sense is refused" {
   expect Entry.read(Cells { ..plain, time: written }) fails Flaw.bad_time
 }
 
-test "a blank referrer is a seed, but a garbled one is refused" {
+test "a blank referrer is none, but a garbled one is refused" {
   expect Entry.read(Cells { ..plain, referrer: each("", " - ", "None") }).referrer is none
   expect Entry.read(Cells { ..plain, referrer: "/ferns" }) fails Flaw.bad_referrer
 }

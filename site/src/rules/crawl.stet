@@ -168,8 +168,23 @@ pub fn Crawl.grouped(self, key_count: Size, key_of: pure fn(Fetch) -> Size) -> L
   groups
 }
 
+pub spec fn is_unfetched_before(fetches: [Fetch], index: Int, page: Int) -> Bool {
+  every earlier in 0..index { fetches[earlier].page != page }
+}
+
 // For each page, the position of its first fetch, or none if it's only ever named as a referrer.
 pub fn Crawl.first_fetches(self) -> List<Size?> {
+  claim result.size == @pages.size
+  claim every page, first in result {
+    if first is some(index) {
+      index < @fetches.size
+        and @fetches[index].page == page
+        and is_unfetched_before(@fetches, index, page)
+    } else {
+      is_unfetched_before(@fetches, @fetches.size, page)
+    }
+  }
+
   var firsts = List<Size?>.filled(@pages.size, none)
   for index, fetch in reverse @fetches { firsts[fetch.page] = index }
   firsts

@@ -1,5 +1,5 @@
 // The links that a log shows, and which pages they lead to when some addresses are blocked.
-import ./crawl { Crawl, Fetch }
+import ./crawl { Crawl, Fetch, is_unfetched_before }
 
 part route_lemmas
 
@@ -72,10 +72,6 @@ pub fn Web.reach(self, blocked: [Bool]) -> List<Bool> {
   reached
 }
 
-spec fn is_unfetched_before(fetches: [Fetch], index: Int, page: Int) -> Bool {
-  every earlier in 0..index { fetches[earlier].page != page }
-}
-
 // Whether the page's first fetch has no referrer.
 spec fn is_seed(fetches: [Fetch], page: Int) -> Bool {
   any index, fetch in fetches {
@@ -121,15 +117,24 @@ fn links_of(fetches: [Fetch], page_count: Size) -> List<List<Size>> {
 }
 
 // The entrances are the seeds, and the referrers that the crawler knew before the log shows it
-// fetching them, as happens when a log starts in the middle of a crawl.
+// fetching them, as happens when a log starts in the middle of a crawl. Only a page's first fetch
+// can make it a seed, since a later one with no referrer may be a revisit.
 fn entrances_of(crawl: Crawl, links: [List<Size>]) -> List<Size> {
   first_fetches = crawl.first_fetches()
   var entrances = Set<Size>()
-  for fetch in crawl.fetches {
+  for index, fetch in crawl.fetches {
+    invariant every page in entrances {
+      is_seed(crawl.fetches, page) or is_named_early(crawl.fetches, page)
+    }
+
+    invariant every done, it in crawl.fetches[..index] {
+      if it.referrer is none and first_fetches[it.page] == done { entrances.has(it.page) }
+    }
+
     if fetch.referrer is some(from) {
       was_fetched = first_fetches[from] is some(first) and crawl.fetches[first].at <= fetch.at
       if not was_fetched { entrances.add(from) }
-    } else {
+    } else if first_fetches[fetch.page] == index {
       entrances.add(fetch.page)
     }
   }
@@ -137,6 +142,14 @@ fn entrances_of(crawl: Crawl, links: [List<Size>]) -> List<Size> {
   // Pages that name each other at the same instant would be left with no way in at all.
   reached = Web { links, entrances: entrances.keys() }.reach(List.filled(links.size, false))
   for index, fetch in crawl.fetches {
+    invariant every page in entrances {
+      is_seed(crawl.fetches, page) or is_named_early(crawl.fetches, page)
+    }
+
+    invariant every page in 0..crawl.pages.size {
+      if is_seed(crawl.fetches, page) { entrances.has(page) }
+    }
+
     from = fetch.referrer else continue
     if not reached[from] and first_fetches[from] is some(first) and first >= index {
       entrances.add(from)

@@ -18,9 +18,12 @@ pub view Help(on.close) {
     </p>
     <code_view.Code text={example} title="crawl.csv" line_numbers={false}/>
     <p>
-      "A time is ISO 8601, or Unix seconds or milliseconds. Leave the referrer blank for a seed, and "
-      "the fingerprint blank if there was no content. "
-      <code>"worker"</code>" and "<code>"status"</code>" are optional, but a log is refused if it never "
+      "A time is ISO 8601, or Unix seconds or milliseconds. Leave the referrer blank for a seed or a "
+      "revisit, and the fingerprint blank if there was no content. "
+      <code>"worker"</code>
+      " and "
+      <code>"status"</code>
+      " are optional, but a log is refused if it never "
       "names a "<code>"referrer"</code>", or never a "<code>"fingerprint"</code>"."
     </p>
     <h3>"What the words mean"</h3>
@@ -34,10 +37,17 @@ pub view Help(on.close) {
         "fetches, and got no more than one new page for every ten of them. Addresses that differ only "
         "in their scheme, port or “www.” count as one."
       </dd>
+      <dt>"Seed"</dt>
+      <dd>
+        "A page whose first fetch has no referrer. A later fetch with no referrer gives no route. So "
+        "a true seed that was first reached by a link is taken for an ordinary page, and a preview "
+        "may show more loss than there would be."
+      </dd>
       <dt>"Route in"</dt>
       <dd>
-        "A chain of logged links from a seed. The log only has the links that the crawler followed, "
-        "so a page may have other routes that it can't show."
+        "A chain of logged links from a seed, or from a referrer that the crawler knew before the log "
+        "began. The log only has the links that the crawler followed, so a page may have other routes "
+        "that it can't show."
       </dd>
       <dt>"Burst"</dt>
       <dd>
