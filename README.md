@@ -24,10 +24,10 @@ A time is ISO 8601, or Unix seconds or milliseconds, and is shown in UTC. `worke
 optional. A blank fingerprint, or a status outside 200 to 299, means that there was no content. Lines
 that can't be read are skipped and reported.
 
-A log is refused if it never names a referrer, or never names a fingerprint. The page says which (the
-referrer, if both), and keeps the log that was open. In JSON Lines, it's enough that one line has the
-field, even if it's null or empty. A referrer may also go by `referer`, `via`, `parent` or `from`,
-and a fingerprint by `content_hash`, `hash`, `digest`, `checksum` or `simhash`.
+A log is refused if it has no field for the referrer, or none for the fingerprint. The page says
+which (the referrer, if both), and keeps the log that was open. In JSON Lines, it's enough that one
+line has the field, even if it's null or empty. A referrer may also go by `referer`, `via`, `parent`
+or `from`, and a fingerprint by `content_hash`, `hash`, `digest`, `checksum` or `simhash`.
 
 - **The chart.** New pages rise from each lane's line, and all other fetches hang below it. Drag to
   pan. Double-click, pinch, Ctrl-scroll or press + and - to zoom, down to single fetches by worker.
@@ -72,8 +72,8 @@ These are proved for every log, once it has been read and its pages, sites and s
   path, however they were spelled.
 - The verdict on a family's fetches is "trap" exactly when the rule above holds. So it never is if
   each new address brought a new page, or if the last quarter had no new address.
-- Every seed is an entrance. Any other entrance is named as a referrer before it's shown being
-  fetched, so a revisit with no referrer never makes one.
+- Every seed is an entrance. No other page is one, however often it's revisited, unless the log
+  names it as a referrer before it shows it being fetched.
 - Given the entrances and which addresses are excluded, the counts of pages and of fetches that lose
   their route are exact. The links are just those in the log. Each fingerprint that's lost is listed
   once, and none that survives is listed.
@@ -91,7 +91,8 @@ and drawings back from logs that were worked out by hand.
 
 - A log only has the links that the crawler followed, so a page may have routes that it can't show.
 - A log can't always tell a seed from a revisit. A true seed that the crawler first reached by a link
-  is taken for an ordinary page, so a preview may show more loss than there would be.
+  is taken for an ordinary page, so a preview may show more loss than there would be. A revisit
+  under a new spelling is that page's first fetch, so with no referrer it's a seed, and may hide a loss.
 - Fingerprints are compared exactly. A calendar whose empty days each hash differently looks like new
   pages, so fingerprint the main text. A placeholder that's repeated counts as one real page.
 - A family stays within one host and one order of query fields, so endless subdomains aren't grouped.

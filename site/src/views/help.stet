@@ -23,8 +23,8 @@ pub view Help(on.close) {
       <code>"worker"</code>
       " and "
       <code>"status"</code>
-      " are optional, but a log is refused if it never "
-      "names a "<code>"referrer"</code>", or never a "<code>"fingerprint"</code>"."
+      " are optional, but a log with no field for the referrer, or none for the fingerprint, is "
+      "refused."
     </p>
     <h3>"What the words mean"</h3>
     <dl>
