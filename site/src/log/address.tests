@@ -23,3 +23,42 @@ test "a site's name reads back as itself" {
   expect Address.read("https://www.www.moss.example/")?.site == "moss.example"
   expect Address.read(each("https://*/", "https://moss.example../")) is none
 }
+
+// Each part of an address as it may be written, beside what that means.
+const schemes: List<(Text, Text)> = [("http", "http"), ("https", "https"), ("HTTPS", "https")]
+
+const hosts: List<(Text, Text, Text)> = [
+  ("a.example", "a.example", "a.example"),
+  ("ann@A.Example.", "a.example", "a.example"),
+  ("WWW.a.example", "www.a.example", "a.example"),
+  ("wwwa.example", "wwwa.example", "wwwa.example"),
+  ("b.www.a.example", "b.www.a.example", "b.www.a.example"),
+  ("[::1]", "[::1]", "[::1]"),
+]
+
+const paths: List<(Text, Text)> = [
+  ("", "/"),
+  ("/#top", "/"),
+  ("?", "/?"),
+  ("/X", "/X"),
+  ("/x/", "/x/"),
+  ("/é?q=A b", "/%C3%A9?q=A%20b"),
+]
+
+// Pages are told apart by the whole Address, so its text has to settle its site and its path.
+test "every spelling gives the page, the site and the path that its parts mean" {
+  for (written_scheme, scheme) in schemes {
+    usual_port = if scheme == "http" { ":80" } else { ":443" }
+    for (written_host, host, site) in hosts {
+      for written_port in ["", ":", ":80", ":443", ":8080"] {
+        port = if written_port == ":" or written_port == usual_port { "" } else { written_port }
+        for (written_path, path) in paths {
+          expected = Address { text: "{scheme}://{host}{port}{path}", site, path }
+          expect Address.read("{written_scheme}://{written_host}{written_port}{written_path}")
+            == expected
+          expect Address.read(expected.text) == expected
+        }
+      }
+    }
+  }
+}

@@ -30,6 +30,7 @@ pub type Crawl {
   claim is_in_order(@fetches)
   claim @finds.size == @fetches.size
   claim every index in 0..@fetches.size { @finds[index] == is_find(@fetches, index) }
+  claim are_distinct(@pages) and are_distinct(@sites) and are_distinct(@shapes)
   claim @addresses.size == @pages.size
   claim every a, one in @pages {
     every b, other in @pages {
@@ -43,25 +44,97 @@ pub spec fn is_in_order(fetches: [Fetch]) -> Bool {
   }
 }
 
+pub spec fn are_distinct<T: Exact>(names: [T]) -> Bool {
+  every later in 0..names.size {
+    every earlier in 0..later { names[earlier] != names[later] }
+  }
+}
+
 pub spec fn is_find(fetches: [Fetch], index: Int) -> Bool {
   content = fetches[index].content
   content is not none and every earlier in 0..index { fetches[earlier].content != content }
 }
 
 // Workers write to a log as they finish, so its lines may be in any order. Ties keep theirs.
+pub fn by_time(take entries: List<Entry>) -> List<Entry> {
+  claim keeps_ties(result, old entries, (a, b) => a.at < b.at)
+  claim every later in 0..result.size {
+    every earlier in 0..later { result[earlier].at <= result[later].at }
+  }
+
+  entries.sorted_by(entry => entry.at)
+}
+
+// There's a fetch for each line, and its numbers stand for what that line says.
+pub spec fn is_record_of(crawl: Crawl, lines: [Entry]) -> Bool {
+  crawl.fetches.size == lines.size
+    and every at, fetch in crawl.fetches {
+      says_the_same(fetch, lines[at], crawl.pages, crawl.sites, crawl.workers)
+    }
+    and every a, one in crawl.fetches {
+      every b, other in crawl.fetches { share_the_same(one, other, lines[a], lines[b]) }
+    }
+}
+
+pub spec fn says_the_same(
+  fetch: Fetch,
+  line: Entry,
+  pages: [Address],
+  sites: [Text],
+  workers: [Text],
+) -> Bool {
+  fetch.at == line.at
+    and pages.get(fetch.page) == line.address
+    and (if fetch.referrer is some(from) {
+      from < pages.size and line.referrer == pages[from]
+    } else {
+      line.referrer is none
+    })
+    and sites.get(fetch.site) == line.address.site
+    and workers.get(fetch.worker) == line.worker
+    and (fetch.content is none) == (line.fingerprint is none)
+}
+
+// Two fetches share a number just if their lines share the thing. Were a site to have two numbers,
+// its bursts would be missed, and were two fingerprints to have one, a blog could be called a trap.
+pub spec fn share_the_same(one: Fetch, other: Fetch, a: Entry, b: Entry) -> Bool {
+  is_one_address = a.address.site == b.address.site and a.address.path == b.address.path
+  (one.page == other.page) == (a.address == b.address)
+    and (one.referrer == other.page) == (a.referrer == b.address)
+    and (one.referrer == other.referrer) == (a.referrer == b.referrer)
+    and (one.site == other.site) == (a.address.site == b.address.site)
+    and (one.worker == other.worker) == (a.worker == b.worker)
+    and (one.content == other.content) == (a.fingerprint == b.fingerprint)
+    and (one.family == other.family or not is_one_address)
+}
+
 pub fn Crawl.new(take entries: List<Entry>) -> Crawl {
-  entries.sort_by(entry => entry.at)
-  var builder = Builder {}
-  fetched = entries.map(entry => builder.page_number(entry.address))
+  claim is_record_of(result, by_time(old entries))
+
+  lines = by_time(entries)
+  var builder = Builder {}, fetched = List<Size>()
+  for index, line in lines {
+    invariant fetched.size == index
+      and every done, page in fetched { builder.pages.get(page) == lines[done].address }
+
+    fetched.push(builder.page_number(line.address))
+  }
+
   address_shapes = shapes.shapes_of(builder.first_spellings)
 
   var fetches = List<Fetch>()
-  for index, entry in entries {
+  for index, line in lines {
+    invariant every at, page in fetched { builder.pages.get(page) == lines[at].address }
     invariant fetches.size == index
-      and every done in 0..index { fetches[done].at == entries[done].at }
+      and every done, fetch in fetches { builder.has_numbered(fetch, lines[done]) }
+    invariant every fetch in fetches {
+      builder.addresses.get(fetch.page) is some(address)
+        and address < address_shapes.size
+        and builder.shapes.names.get(fetch.family) == address_shapes[address]
+    }
 
     page = fetched[index]
-    fetches.push(builder.fetch(entry, page, address_shapes[builder.addresses[page]]))
+    fetches.push(builder.fetch(line, page, address_shapes[builder.addresses[page]]))
   }
 
   Crawl {
@@ -77,7 +150,7 @@ pub fn Crawl.new(take entries: List<Entry>) -> Crawl {
 
 type Builder {
   pages: List<Address> = [],
-  spellings: Numbering = Numbering(),
+  page_numbers: Map<Address, Size> = Map(),
   addresses: List<Size> = [],
   // Each address's number by its site and path, and its first spelling by its number.
   address_numbers: Map<(Text, Text), Size> = Map(),
@@ -87,6 +160,8 @@ type Builder {
   workers: Numbering = Numbering(),
   fingerprints: Numbering = Numbering(),
 }
+  claim every page, number in @page_numbers { @pages.get(number) == page }
+  claim every number, page in @pages { @page_numbers.get(page) == number }
   claim @addresses.size == @pages.size
   claim every at, page in @pages {
     @address_numbers.get((page.site, page.path)) == @addresses[at]
@@ -96,12 +171,11 @@ type Builder {
   }
 
 fn Builder.page_number(edit self, address: Address) -> Size {
-  number = @spellings.number_of(address.text)
-  if number == @pages.size {
-    @addresses.push(@address_number(address))
-    @pages.push(address)
-  }
-
+  if @page_numbers.get(address) is some(number) { return number }
+  number = @pages.size
+  @addresses.push(@address_number(address))
+  @pages.push(address)
+  @page_numbers[address] = number
   number
 }
 
@@ -122,6 +196,11 @@ fn Builder.fetch(edit self, entry: Entry, page: Size, shape: Str) -> Fetch {
     worker: @workers.number_of(entry.worker),
     content: entry.fingerprint.map(fingerprint => @fingerprints.number_of(fingerprint)),
   }
+}
+
+spec fn Builder.has_numbered(self, fetch: Fetch, line: Entry) -> Bool {
+  says_the_same(fetch, line, @pages, @sites.names, @workers.names)
+    and if fetch.content is some(number) { @fingerprints.names.get(number) == line.fingerprint }
 }
 
 fn finds_of(fetches: [Fetch]) -> List<Bool> {
