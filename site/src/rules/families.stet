@@ -1,5 +1,6 @@
 // The addresses of one shape, what they brought, and how the crawler first got to them.
-import ./crawl { Crawl, Fetch, first_sightings, is_find }
+import ./crawl { Crawl, Fetch, first_sightings }
+import ./trap_rule { are_families_of, is_judged, is_new_address, is_new_page }
 import ./verdict { Quarter, Verdict, Visit }
 
 pub data Family {
@@ -14,12 +15,22 @@ pub data Family {
 
 // The families are in the order of their numbers.
 pub fn families_of(crawl: Crawl) -> List<Family> {
+  claim are_families_of(crawl, result)
+
   groups = crawl.grouped(crawl.shapes.size, fetch => fetch.family)
   List.filled_by(groups.size, number => Family.of(crawl, crawl.shapes[number], groups[number]))
 }
 
 fn Family.of(crawl: Crawl, shape: Str, fetches: [Size]) -> Family {
+  claim result.shape == shape and result.fetches == fetches
+  claim is_judged(crawl, result)
+
   visits = visits_of(crawl, fetches)
+  proof visits_count_the_same(crawl, fetches, visits, 0, fetches.size)
+  proof visits_count_the_same(crawl, fetches, visits, 0, fetches.size / 4)
+  proof visits_count_the_same(crawl, fetches, visits, fetches.size / 4, fetches.size / 2)
+  proof visits_count_the_same(crawl, fetches, visits, fetches.size / 2, fetches.size * 3 / 4)
+  proof visits_count_the_same(crawl, fetches, visits, fetches.size * 3 / 4, fetches.size)
   Family {
     shape,
     fetches,
@@ -30,25 +41,24 @@ fn Family.of(crawl: Crawl, shape: Str, fetches: [Size]) -> Family {
   }
 }
 
-// The scheme, the port and "www." don't tell addresses apart, though they do tell pages apart.
-spec fn is_one_address(crawl: Crawl, one: Fetch, other: Fetch) -> Bool {
-  (a, b) = (crawl.pages.get(one.page), crawl.pages.get(other.page))
-  a?.site == b?.site and a?.path == b?.path
+proof fn visits_count_the_same(crawl: Crawl, fetches: [Size], visits: [Visit], from: Int, to: Int) {
+  require 0 <= from <= to <= visits.size
+  require every at, visit in visits { visit.is_new_page == is_new_page(crawl, fetches, at) }
+  require every at, visit in visits { visit.is_new_address == is_new_address(crawl, fetches, at) }
+  claim visits[from..to].count(it => it.is_new_page)
+    == trap_rule.new_pages(crawl, fetches, from, to)
+  claim visits[from..to].count(it => it.is_new_address)
+    == trap_rule.new_addresses(crawl, fetches, from, to)
+
+  if from < to { visits_count_the_same(crawl, fetches, visits, from, to - 1) }
 }
 
 // An address only counts once it has answered with content. Otherwise a site that's down for a day
 // would look like a trap: many new addresses, and no new pages.
 fn visits_of(crawl: Crawl, fetches: [Size]) -> List<Visit> {
   claim result.size == fetches.size
-  claim every at, index in fetches { result[at].is_new_page == is_find(crawl.fetches, index) }
-  claim every at, index in fetches {
-    fetch = crawl.fetches[index]
-    result[at].is_new_address
-      == (fetch.content is not none and every earlier in 0..at {
-        other = crawl.fetches[fetches[earlier]]
-        not is_one_address(crawl, other, fetch) or other.content is none
-      })
-  }
+  claim every at, visit in result { visit.is_new_page == is_new_page(crawl, fetches, at) }
+  claim every at, visit in result { visit.is_new_address == is_new_address(crawl, fetches, at) }
 
   firsts = first_sightings(fetches.map(index => answering_address(crawl, crawl.fetches[index])))
   List.filled_by(fetches.size, at => Visit {

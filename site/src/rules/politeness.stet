@@ -23,7 +23,7 @@ pub fn gaps_of(crawl: Crawl) -> List<Int?> {
 }
 
 // A gap is the time since some earlier fetch of the site, and no fetch of the site was closer.
-spec fn is_gap(fetches: [Fetch], index: Int, gap: Int?) -> Bool {
+pub spec fn is_gap(fetches: [Fetch], index: Int, gap: Int?) -> Bool {
   require 0 <= index < fetches.size
 
   fetch = fetches[index]

@@ -1,10 +1,11 @@
 // Everything about a log that doesn't depend on what the reader has chosen, worked out once.
 import ../log/entry { Entry }
-import ./crawl { Crawl }
+import ./crawl { Crawl, by_time, is_find, is_record_of }
 import ./dry_hours { Spell }
 import ./families { Family }
-import ./politeness
+import ./politeness { is_gap }
 import ./routes { Web }
+import ./trap_rule { are_families_of, every_trap_repeats, is_repeat, is_trap }
 
 // What a fetch came to.
 pub table Outcome | label: Str {
@@ -17,22 +18,40 @@ pub table Outcome | label: Str {
 // One site's fetches, as their positions in the crawl.
 pub data Lane { key site: Size, fetches: List<Size>, new_pages: Size, has_trap: Bool }
 
-pub data Report {
-  crawl: Crawl,
-  web: Web,
-  families: List<Family>,
-  spells: List<Spell>,
+pub type Report {
+  pub readonly crawl: Crawl,
+  pub readonly web: Web,
+  pub readonly families: List<Family>,
+  pub readonly spells: List<Spell>,
   // The busiest site comes first.
-  lanes: List<Lane>,
+  pub readonly lanes: List<Lane>,
   // These two have an item for each fetch.
-  outcomes: List<Outcome>,
-  gaps: List<Int?>,
+  pub readonly outcomes: List<Outcome>,
+  pub readonly gaps: List<Int?>,
   // The positions of the fetches that found a new page.
-  finds: List<Size>,
+  pub readonly finds: List<Size>,
+}
+  claim are_families_of(@crawl, @families)
+  claim @outcomes.size == @crawl.fetches.size and every index, outcome in @outcomes {
+    is_new = is_find(@crawl.fetches, index)
+    (outcome == :found) == is_new
+      and (outcome == :trapped) == (not is_new and is_in_trap(@crawl, @families, index))
+  }
+  claim every lane in @lanes {
+    lane.has_trap == any index, fetch in @crawl.fetches {
+      fetch.site == lane.site and is_in_trap(@crawl, @families, index)
+    }
+  }
+  claim @gaps.size == @crawl.fetches.size
+    and every index, gap in @gaps { is_gap(@crawl.fetches, index, gap) }
+
+pub spec fn is_in_trap(crawl: Crawl, all_families: [Family], index: Int) -> Bool {
+  crawl.fetches.get(index) is some(fetch) and all_families.get(fetch.family)?.verdict == :trap
 }
 
 pub fn Report.new(take entries: List<Entry>) -> Report {
   require not entries.is_empty()
+  claim is_record_of(result.crawl, by_time(old entries))
 
   crawl = Crawl(entries)
   all_families = families.families_of(crawl)
@@ -76,7 +95,25 @@ pub fn Report.count(self, outcome: Outcome) -> Size { @outcomes.count(it => it =
 
 // The numbers of the families that are traps, with the one that took the most fetches first.
 pub fn Report.traps(self) -> List<Size> {
+  claim is_permutation(
+    result,
+    range_list(0, @families.size).filter(number => is_trap(@crawl, @families[number].fetches)),
+  )
+
+  // Someone may block a trap on our word. So each has really brought content that we already had,
+  // which neither an archive of new pages nor an outage does.
+  claim every number in result {
+    @families[number].fetches.any(index => is_repeat(@crawl, index))
+  }
+
+  proof every_trap_repeats(@crawl, @families)
   numbers = List.filled_by(@families.size, number => Size(number))
+  prove numbers == range_list(0, @families.size)
+  proof filter_same(
+    numbers,
+    number => @families[number].verdict == :trap,
+    number => is_trap(@crawl, @families[number].fetches),
+  )
   numbers
     .filter(number => @families[number].verdict == :trap)
     .sorted_by(number => -Int(@families[number].fetches.size))
