@@ -24,16 +24,54 @@ pub data Loss {
 
 // What adding a pattern would lose, beyond what the other exclusions already do.
 pub fn preview(crawl: Crawl, web: Web, others: [Pattern], pattern: Pattern) -> Loss {
-  Loss.of(crawl, web, blocked_by(crawl, others), blocked_by(crawl, others.list() + [pattern]))
+  claim is_loss(result, crawl, web, matched(crawl, others), matched(crawl, others + [pattern]))
+
+  // No page that the pattern matches is shown as kept, and a pattern that matches none costs
+  // nothing.
+  claim every page, address in crawl.pages {
+    if pattern.describes(address) { result.fates.get(page) != :kept }
+  }
+
+  claim if not crawl.pages.any(address => pattern.describes(address)) {
+    result.excluded + result.stranded + result.fetches + result.real_pages.size == 0
+  }
+
+  (before, after) = (blocked_by(crawl, others), blocked_by(crawl, others.list() + [pattern]))
+  prove if not crawl.pages.any(address => pattern.describes(address)) { before == after }
+  Loss.of(crawl, web, before, after)
 }
 
 // What the exclusions lose together, which can be more than the sum of what each would alone.
 pub fn total(crawl: Crawl, web: Web, patterns: [Pattern]) -> Loss {
+  claim is_loss(result, crawl, web, matched(crawl, []), matched(crawl, patterns))
+
   Loss.of(crawl, web, blocked_by(crawl, []), blocked_by(crawl, patterns))
 }
 
 fn blocked_by(crawl: Crawl, patterns: [Pattern]) -> List<Bool> {
+  claim result == matched(crawl, patterns)
+
   crawl.pages.map(address => patterns.any(pattern => pattern.matches(address)))
+}
+
+// For each page, whether any of the patterns is for its address.
+spec fn matched(crawl: Crawl, patterns: [Pattern]) -> [Bool] {
+  crawl.pages.map(address => any pattern in patterns { pattern.describes(address) })
+}
+
+// All that a preview says, if the pages in `before` were blocked, and now those in `after` are.
+spec fn is_loss(loss: Loss, crawl: Crawl, web: Web, before: [Bool], after: [Bool]) -> Bool {
+  (fetches, pages) = (crawl.fetches, range_list(0, crawl.pages.size))
+  after.size == crawl.pages.size
+    and loss.excluded == pages.count(
+      page => is_logged(fetches, page) and loses_route(web, before, after, page) and after[page]
+    )
+    and loss.stranded == pages.count(
+      page => is_logged(fetches, page) and loses_route(web, before, after, page) and not after[page]
+    )
+    and loss.fetches == fetches.count(fetch => loses_route(web, before, after, fetch.page))
+    and are_fates(loss.fates, web, before, after)
+    and are_real_pages(loss.real_pages, fetches, web, before, after)
 }
 
 spec fn loses_route(web: Web, before: [Bool], after: [Bool], page: Int) -> Bool {
@@ -42,19 +80,51 @@ spec fn loses_route(web: Web, before: [Bool], after: [Bool], page: Int) -> Bool 
 
 spec fn is_logged(fetches: [Fetch], page: Int) -> Bool { fetches.any(fetch => fetch.page == page) }
 
+spec fn are_fates(fates: [Fate], web: Web, before: [Bool], after: [Bool]) -> Bool {
+  fates.size == after.size and every page, fate in fates {
+    (fate == :kept) == has_route(web, after, page)
+      and (fate == :excluded) == (loses_route(web, before, after, page) and after[page])
+      and (fate == :stranded) == (loses_route(web, before, after, page) and not after[page])
+  }
+}
+
+// Each fingerprint that's lost is listed just once, and no other is.
+spec fn are_real_pages(
+  listed: [Size],
+  fetches: [Fetch],
+  web: Web,
+  before: [Bool],
+  after: [Bool],
+) -> Bool {
+  every index in listed {
+    index < fetches.size and loses_content(fetches, web, before, after, fetches[index])
+  }
+    and every fetch in fetches {
+      if loses_content(fetches, web, before, after, fetch) {
+        listed.any(index => fetches[index].content == fetch.content)
+      }
+    }
+    and lost_content.have_different_content(fetches, listed)
+}
+
+// The fetch's page had a route, and no address with its fingerprint keeps one.
+spec fn loses_content(
+  fetches: [Fetch],
+  web: Web,
+  before: [Bool],
+  after: [Bool],
+  fetch: Fetch,
+) -> Bool {
+  fetch.content is not none
+    and has_route(web, before, fetch.page)
+    and not fetches.any(it => it.content == fetch.content and has_route(web, after, it.page))
+}
+
 // Compares the crawl with the pages in `before` blocked, and with those in `after` blocked.
 fn Loss.of(crawl: Crawl, web: Web, before: [Bool], after: [Bool]) -> Loss {
   require before.size == after.size and after.size == web.links.size
-  spec pages = range_list(0, web.links.size)
-  claim result.excluded == pages.count(page => {
-    is_logged(crawl.fetches, page) and loses_route(web, before, after, page) and after[page]
-  })
-
-  claim result.stranded == pages.count(page => {
-    is_logged(crawl.fetches, page) and loses_route(web, before, after, page) and not after[page]
-  })
-
-  claim result.fetches == crawl.fetches.count(fetch => loses_route(web, before, after, fetch.page))
+  proved require after.size == crawl.pages.size
+  claim is_loss(result, crawl, web, before, after)
 
   // The harm would be to call an exclusion safe when it isn't. So any content that could be reached
   // before can still be reached at some address, or else is listed.
@@ -77,12 +147,8 @@ fn Loss.of(crawl: Crawl, web: Web, before: [Bool], after: [Bool]) -> Loss {
 }
 
 fn fates_of(web: Web, before: [Bool], after: [Bool]) -> List<Fate> {
-  claim result.size == web.links.size
-  claim every page, fate in result {
-    (fate == :kept) == has_route(web, after, page)
-      and (fate == :excluded) == (loses_route(web, before, after, page) and after[page])
-      and (fate == :stranded) == (loses_route(web, before, after, page) and not after[page])
-  }
+  proved require after.size == web.links.size
+  claim are_fates(result, web, before, after)
 
   (had, has) = (web.reach(before), web.reach(after))
   List.filled_by(had.size, page => fate(had[page], has[page], after[page]))
