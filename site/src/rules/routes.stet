@@ -12,18 +12,32 @@ pub data Web {
 
 pub spec data Route { pages: List<Size> }
 
-// A route starts at an entrance, follows logged links, and never touches a blocked page.
-pub spec fn is_route_to(web: Web, blocked: [Bool], route: Route, page: Int) -> Bool {
+// A route follows logged links, and never touches a blocked page. With `[]`, none is blocked.
+pub spec fn is_route(
+  links: [List<Size>],
+  blocked: [Bool],
+  route: Route,
+  from: Int,
+  to: Int,
+) -> Bool {
   pages = route.pages
   pages.size > 0
-    and web.entrances.has(pages[0])
-    and pages[pages.size - 1] == page
-    and every step in pages { step < web.links.size and blocked.get(step) == false }
-    and every at in 1..pages.size { web.links[pages[at - 1]].has(pages[at]) }
+    and pages[0] == from
+    and pages[pages.size - 1] == to
+    and every step in pages { step < links.size and blocked.get(step) != true }
+    and every at in 1..pages.size { links[pages[at - 1]].has(pages[at]) }
+}
+
+pub spec fn leads_to(links: [List<Size>], blocked: [Bool], from: Int, to: Int) -> Bool {
+  any route: Route { is_route(links, blocked, route, from, to) }
+}
+
+pub spec fn any_leads_to(links: [List<Size>], blocked: [Bool], starts: [Size], to: Int) -> Bool {
+  any from in starts { leads_to(links, blocked, from, to) }
 }
 
 pub spec fn has_route(web: Web, blocked: [Bool], page: Int) -> Bool {
-  any route: Route { is_route_to(web, blocked, route, page) }
+  any_leads_to(web.links, blocked, web.entrances, page)
 }
 
 // For each page, whether it has a route in.
@@ -32,44 +46,84 @@ pub fn Web.reach(self, blocked: [Bool]) -> List<Bool> {
   claim result.size == @links.size
   claim every page in 0..@links.size { result[page] == has_route(self, blocked, page) }
 
-  var reached = List.filled(@links.size, false), waiting = copy @entrances
-  prove every page in @entrances { has_route_if_open(self, blocked, page) } by {
-    route_starts(self, blocked, page)
-  }
+  reach_from(@links, blocked, @entrances)
+}
 
-  loop {
-    // Nothing is reached or waiting without a route to it.
-    invariant every page in 0..reached.size {
-      if reached[page] { has_route(self, blocked, page) }
+pub fn reach_from(links: [List<Size>], blocked: [Bool], starts: [Size]) -> List<Bool> {
+  claim is_closed(links, blocked, result)
+  claim every page in 0..links.size { result[page] == any_leads_to(links, blocked, starts, page) }
+
+  var reached = List.filled(links.size, false)
+  for done, start in starts {
+    invariant is_closed(links, blocked, reached)
+    invariant every page in 0..links.size {
+      reached[page] == any_leads_to(links, blocked, starts[..done], page)
     }
 
-    invariant every page in waiting { has_route_if_open(self, blocked, page) }
+    spread(links, blocked, edit reached, start)
+  }
 
-    // No entrance is forgotten, and nor is any link from a page that's reached.
-    invariant every page in @entrances { is_settled(reached, blocked, page) or waiting.has(page) }
+  reached
+}
+
+// Whether `reached` has every open page that one of its pages links to.
+pub spec fn is_closed(links: [List<Size>], blocked: [Bool], reached: [Bool]) -> Bool {
+  reached.size == links.size and every from in 0..links.size {
+    if reached[from] {
+      every page in links[from] { is_settled(reached, blocked, page) }
+    }
+  }
+}
+
+pub spec fn is_settled(reached: [Bool], blocked: [Bool], page: Size) -> Bool {
+  page < reached.size and (reached[page] or blocked.get(page) == true)
+}
+
+// Marks the pages that `start` leads to. It doesn't go through those that were marked before.
+pub fn spread(links: [List<Size>], blocked: [Bool], edit reached: List<Bool>, start: Size) {
+  proved require is_closed(links, blocked, reached)
+  claim is_closed(links, blocked, reached)
+  claim every page in 0..links.size {
+    reached[page] == ((old reached)[page] or leads_to(links, blocked, start, page))
+  }
+
+  var waiting: List<Size> = [start]
+  proof route_starts(links, blocked, start)
+  loop {
+    // Nothing is reached or waiting without a route to it.
+    invariant reached.size == links.size and every page in 0..links.size {
+      if (old reached)[page] {
+        reached[page]
+      } else if reached[page] {
+        leads_to(links, blocked, start, page)
+      }
+    }
+
+    invariant every page in waiting { leads_to_if_open(links, blocked, start, page) }
+
+    // The start isn't forgotten, and nor is any link from a page that's reached.
+    invariant is_settled(reached, blocked, start) or waiting.has(start)
     invariant every from in 0..reached.size {
       if reached[from] {
-        every page in @links[from] { is_settled(reached, blocked, page) or waiting.has(page) }
+        every page in links[from] { is_settled(reached, blocked, page) or waiting.has(page) }
       }
     }
 
     page = waiting.pop() else break
-    if reached[page] or blocked[page] { continue }
+    if reached[page] or blocked.get(page) == true { continue }
     reached[page] = true
-    prove every next in @links[page] { has_route_if_open(self, blocked, next) } by {
-      route_goes_on(self, blocked, page, next)
+    prove every next in links[page] { leads_to_if_open(links, blocked, start, next) } by {
+      route_goes_on(links, blocked, start, page, next)
     }
 
-    waiting.extend(@links[page])
+    waiting.extend(links[page])
   }
 
   prove every page in 0..reached.size {
-    if has_route(self, blocked, page) { reached[page] }
+    if leads_to(links, blocked, start, page) { reached[page] }
   } by {
-    every_route_is_reached(self, blocked, reached, page)
+    every_route_is_reached(links, blocked, reached, start, page)
   }
-
-  reached
 }
 
 // Whether the page's first fetch has no referrer.
@@ -140,7 +194,7 @@ fn entrances_of(crawl: Crawl, links: [List<Size>]) -> List<Size> {
   }
 
   // Pages that name each other at the same instant would be left with no way in at all.
-  reached = Web { links, entrances: entrances.keys() }.reach(List.filled(links.size, false))
+  reached = reach_from(links, [], entrances.keys())
   for index, fetch in crawl.fetches {
     invariant every page in entrances {
       is_seed(crawl.fetches, page) or is_named_early(crawl.fetches, page)
