@@ -28,6 +28,9 @@ pub type Crawl {
   pub readonly workers: List<Text>,
 }
   claim is_in_order(@fetches)
+  claim every fetch in @fetches {
+    fetch.page < @pages.size and (fetch.referrer else 0) < @pages.size
+  }
   claim @finds.size == @fetches.size
   claim every index in 0..@fetches.size { @finds[index] == is_find(@fetches, index) }
   claim are_distinct(@pages) and are_distinct(@sites) and are_distinct(@shapes)
@@ -251,10 +254,8 @@ pub spec fn is_unfetched_before(fetches: [Fetch], index: Int, page: Int) -> Bool
   every earlier in 0..index { fetches[earlier].page != page }
 }
 
-// For each page, the position of its first fetch, or none if it's only ever named as a referrer.
-pub fn Crawl.first_fetches(self) -> List<Size?> {
-  claim result.size == @pages.size
-  claim every page, first in result {
+pub spec fn Crawl.are_first_fetches(self, firsts: [Size?]) -> Bool {
+  firsts.size == @pages.size and every page, first in firsts {
     if first is some(index) {
       index < @fetches.size
         and @fetches[index].page == page
@@ -263,6 +264,11 @@ pub fn Crawl.first_fetches(self) -> List<Size?> {
       is_unfetched_before(@fetches, @fetches.size, page)
     }
   }
+}
+
+// For each page, the position of its first fetch, or none if it's only ever named as a referrer.
+pub fn Crawl.first_fetches(self) -> List<Size?> {
+  claim @are_first_fetches(result)
 
   var firsts = List<Size?>.filled(@pages.size, none)
   for index, fetch in reverse @fetches { firsts[fetch.page] = index }

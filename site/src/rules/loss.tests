@@ -48,3 +48,13 @@ test "pages that link to each other don't keep each other in" {
 test "a referrer that was never fetched can be excluded, but isn't counted" {
   expect total_of(["1 a/x b/ring f"], ["b"]) == "0+1 pages, 1 fetches: a/x"
 }
+
+// A crawler that follows redirects may log a page as its own referrer.
+test "a page that names itself doesn't hide the loss of what's behind it" {
+  lines: List<Text> = [
+    "1 a/photos a/concert photos",
+    "1 a/concert a/cal concert",
+    "1 a/cal a/cal empty",
+  ]
+  expect total_of(lines, ["a/cal"]) == "1+2 pages, 3 fetches: a/photos a/concert a/cal"
+}

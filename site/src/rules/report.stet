@@ -4,7 +4,7 @@ import ./crawl { Crawl, by_time, is_find, is_record_of }
 import ./dry_hours { Spell }
 import ./families { Family }
 import ./politeness { is_gap }
-import ./routes { Web }
+import ./routes { Web, is_web_of }
 import ./trap_rule { are_families_of, every_trap_repeats, is_repeat, is_trap }
 
 // What a fetch came to.
@@ -31,6 +31,7 @@ pub type Report {
   // The positions of the fetches that found a new page.
   pub readonly finds: List<Size>,
 }
+  claim is_web_of(@crawl, @web)
   claim are_families_of(@crawl, @families)
   claim @outcomes.size == @crawl.fetches.size and every index, outcome in @outcomes {
     is_new = is_find(@crawl.fetches, index)

@@ -1,7 +1,7 @@
-// The steps of the proof that `spread` finds exactly the pages that a start leads to.
+// Facts about routes, for the proofs of `spread` and of the entrances.
 part of routes
 
-spec fn leads_to_if_open(links: [List<Size>], blocked: [Bool], from: Size, to: Size) -> Bool {
+pub spec fn leads_to_if_open(links: [List<Size>], blocked: [Bool], from: Size, to: Size) -> Bool {
   if to < links.size and blocked.get(to) != true {
     leads_to(links, blocked, from, to)
   } else {
@@ -9,7 +9,7 @@ spec fn leads_to_if_open(links: [List<Size>], blocked: [Bool], from: Size, to: S
   }
 }
 
-proof fn route_starts(links: [List<Size>], blocked: [Bool], page: Size) {
+pub proof fn route_starts(links: [List<Size>], blocked: [Bool], page: Size) {
   claim leads_to_if_open(links, blocked, page, page)
 
   if page < links.size and blocked.get(page) != true {
@@ -17,7 +17,13 @@ proof fn route_starts(links: [List<Size>], blocked: [Bool], page: Size) {
   }
 }
 
-proof fn route_goes_on(links: [List<Size>], blocked: [Bool], start: Size, from: Size, to: Size) {
+pub proof fn route_goes_on(
+  links: [List<Size>],
+  blocked: [Bool],
+  start: Size,
+  from: Size,
+  to: Size,
+) {
   require from < links.size and leads_to(links, blocked, start, from) and links[from].has(to)
   claim leads_to_if_open(links, blocked, start, to)
 
@@ -41,4 +47,20 @@ proof fn every_route_is_reached(
   require is_closed(links, blocked, reached) and is_settled(reached, blocked, start)
   require 0 <= page < reached.size
   claim if leads_to(links, blocked, start, page) { reached[page] }
+}
+
+pub proof fn routes_join(links: [List<Size>], blocked: [Bool], from: Size, stop: Size, to: Size) {
+  require leads_to(links, blocked, from, stop) and leads_to(links, blocked, stop, to)
+  claim leads_to(links, blocked, from, to)
+
+  prove every first: Route {
+    every second: Route {
+      if is_route(links, blocked, first, from, stop)
+          and is_route(links, blocked, second, stop, to) {
+        leads_to(links, blocked, from, to)
+      }
+    }
+  } by {
+    prove is_route(links, blocked, Route { pages: first.pages + second.pages[1..] }, from, to)
+  }
 }

@@ -1,5 +1,6 @@
 // The links that a log shows, and which pages they lead to when some addresses are blocked.
-import ./crawl { Crawl, Fetch, is_unfetched_before }
+import ./crawl { Crawl, Fetch }
+import ./entrances
 
 part route_lemmas
 
@@ -126,39 +127,25 @@ pub fn spread(links: [List<Size>], blocked: [Bool], edit reached: List<Bool>, st
   }
 }
 
-// Whether the page's first fetch has no referrer.
-spec fn is_seed(fetches: [Fetch], page: Int) -> Bool {
-  any index, fetch in fetches {
-    fetch.page == page and fetch.referrer is none and is_unfetched_before(fetches, index, page)
-  }
+// The links are just those in the log, and the entrances are those that its rule gives.
+pub spec fn is_web_of(crawl: Crawl, web: Web) -> Bool {
+  are_links_of(crawl, web.links)
+    and entrances.are_entrances(crawl.fetches, web.links, web.entrances)
 }
 
-// Whether the log names the page as a referrer before it shows it being fetched.
-spec fn is_named_early(fetches: [Fetch], page: Int) -> Bool {
-  any index, fetch in fetches {
-    fetch.referrer is some(from) and from == page and is_unfetched_before(fetches, index, page)
+pub spec fn are_links_of(crawl: Crawl, links: [List<Size>]) -> Bool {
+  links.size == crawl.pages.size and every from in 0..crawl.pages.size {
+    every to: Size {
+      links[from].has(to) == crawl.fetches.any(it => it.referrer == from and it.page == to)
+    }
   }
 }
 
 pub fn Web.of(crawl: Crawl) -> Web {
-  claim result.links.size == crawl.pages.size
-  claim every from in 0..crawl.pages.size {
-    every to: Size {
-      result.links[from].has(to) == crawl.fetches.any(it => it.referrer == from and it.page == to)
-    }
-  }
-
-  // Too many entrances would hide a loss, so each has to have been known before any link gave it.
-  claim every page in result.entrances {
-    is_seed(crawl.fetches, page) or is_named_early(crawl.fetches, page)
-  }
-
-  claim every page in 0..crawl.pages.size {
-    if is_seed(crawl.fetches, page) { result.entrances.has(page) }
-  }
+  claim is_web_of(crawl, result)
 
   links = links_of(crawl.fetches, crawl.pages.size)
-  Web { entrances: entrances_of(crawl, links), links }
+  Web { entrances: entrances.entrances_of(crawl, links), links }
 }
 
 fn links_of(fetches: [Fetch], page_count: Size) -> List<List<Size>> {
@@ -168,47 +155,4 @@ fn links_of(fetches: [Fetch], page_count: Size) -> List<List<Size>> {
   }
 
   links
-}
-
-// The entrances are the seeds, and the referrers that the crawler knew before the log shows it
-// fetching them, as happens when a log starts in the middle of a crawl. Only a page's first fetch
-// can make it a seed, since a later one with no referrer may be a revisit.
-fn entrances_of(crawl: Crawl, links: [List<Size>]) -> List<Size> {
-  first_fetches = crawl.first_fetches()
-  var entrances = Set<Size>()
-  for index, fetch in crawl.fetches {
-    invariant every page in entrances {
-      is_seed(crawl.fetches, page) or is_named_early(crawl.fetches, page)
-    }
-
-    invariant every done, it in crawl.fetches[..index] {
-      if it.referrer is none and first_fetches[it.page] == done { entrances.has(it.page) }
-    }
-
-    if fetch.referrer is some(from) {
-      was_fetched = first_fetches[from] is some(first) and crawl.fetches[first].at <= fetch.at
-      if not was_fetched { entrances.add(from) }
-    } else if first_fetches[fetch.page] == index {
-      entrances.add(fetch.page)
-    }
-  }
-
-  // Pages that name each other at the same instant would be left with no way in at all.
-  reached = reach_from(links, [], entrances.keys())
-  for index, fetch in crawl.fetches {
-    invariant every page in entrances {
-      is_seed(crawl.fetches, page) or is_named_early(crawl.fetches, page)
-    }
-
-    invariant every page in 0..crawl.pages.size {
-      if is_seed(crawl.fetches, page) { entrances.has(page) }
-    }
-
-    from = fetch.referrer else continue
-    if not reached[from] and first_fetches[from] is some(first) and first >= index {
-      entrances.add(from)
-    }
-  }
-
-  entrances.keys()
 }

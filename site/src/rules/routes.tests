@@ -23,6 +23,16 @@ test "pages that only name each other still have a way in" {
   expect entrance_names(["1 a/x a/y f", "1 a/y a/x f", "1 a/self a/self f"]) == ["a/self", "a/y"]
 }
 
+test "a page that's only reached through a circle is no entrance, though it's named early" {
+  expect entrance_names(["1 a/w a/z f", "1 a/z a/x f", "1 a/x a/y f", "1 a/y a/x f"]) == ["a/x"]
+}
+
+test "a circle that another circle leads to needs no way in of its own" {
+  upper: List<Text> = ["1 a/x a/y f", "1 a/y a/x f"]
+  lower: List<Text> = ["1 b/x b/y f", "1 b/y b/x f"]
+  expect entrance_names(each(upper + lower, lower + upper) + ["2 b/x a/x f"]) == ["a/y"]
+}
+
 test "with nothing blocked, every page has a route" (rows: List<(u8, u8, u8)>) {
   lines = rows.map(((at, page, from)) => {
     referrer = if from % 7 == 6 { "-" } else { "a/{from % 7}" }
