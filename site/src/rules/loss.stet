@@ -1,7 +1,9 @@
 // What the crawl would lose if more of its addresses were excluded.
+import ../log/address { Address }
 import ./crawl { Crawl, Fetch }
 import ./lost_content
 import ./pattern { Pattern }
+import ./report { Report }
 import ./routes { Web, has_route }
 
 // What becomes of a page. One that's `stranded` matches no exclusion, but every route to it passes
@@ -23,40 +25,59 @@ pub data Loss {
 }
 
 // What adding a pattern would lose, beyond what the other exclusions already do.
-pub fn preview(crawl: Crawl, web: Web, others: [Pattern], pattern: Pattern) -> Loss {
-  claim is_loss(result, crawl, web, matched(crawl, others), matched(crawl, others + [pattern]))
+pub fn preview(report: Report, others: [Pattern], pattern: Pattern) -> Loss {
+  spec pages = report.crawl.pages
+  claim is_loss(
+    result,
+    report.crawl,
+    report.web,
+    matched(pages, others),
+    matched(pages, others + [pattern]),
+  )
 
   // No page that the pattern matches is shown as kept, and a pattern that matches none costs
   // nothing.
-  claim every page, address in crawl.pages {
+  claim every page, address in pages {
     if pattern.describes(address) { result.fates.get(page) != :kept }
   }
 
-  claim if not crawl.pages.any(address => pattern.describes(address)) {
+  claim if not pages.any(address => pattern.describes(address)) {
     result.excluded + result.stranded + result.fetches + result.real_pages.size == 0
   }
 
+  crawl = report.crawl
   (before, after) = (blocked_by(crawl, others), blocked_by(crawl, others.list() + [pattern]))
-  prove if not crawl.pages.any(address => pattern.describes(address)) { before == after }
-  Loss.of(crawl, web, before, after)
+  prove if not pages.any(address => pattern.describes(address)) { before == after }
+  Loss.of(crawl, report.web, before, after)
 }
 
 // What the exclusions lose together, which can be more than the sum of what each would alone.
-pub fn total(crawl: Crawl, web: Web, patterns: [Pattern]) -> Loss {
-  claim is_loss(result, crawl, web, matched(crawl, []), matched(crawl, patterns))
+pub fn total(report: Report, patterns: [Pattern]) -> Loss {
+  spec pages = report.crawl.pages
+  claim is_loss(result, report.crawl, report.web, matched(pages, []), matched(pages, patterns))
 
-  Loss.of(crawl, web, blocked_by(crawl, []), blocked_by(crawl, patterns))
+  // No logged page drops out of the total unseen, as one that never had a route would.
+  claim every fetch in report.crawl.fetches {
+    result.fates.get(fetch.page) is some(:kept | :excluded | :stranded)
+  }
+
+  Loss.of(
+    report.crawl,
+    report.web,
+    blocked_by(report.crawl, []),
+    blocked_by(report.crawl, patterns),
+  )
 }
 
 fn blocked_by(crawl: Crawl, patterns: [Pattern]) -> List<Bool> {
-  claim result == matched(crawl, patterns)
+  claim result == matched(crawl.pages, patterns)
 
   crawl.pages.map(address => patterns.any(pattern => pattern.matches(address)))
 }
 
 // For each page, whether any of the patterns is for its address.
-spec fn matched(crawl: Crawl, patterns: [Pattern]) -> [Bool] {
-  crawl.pages.map(address => any pattern in patterns { pattern.describes(address) })
+spec fn matched(pages: [Address], patterns: [Pattern]) -> [Bool] {
+  pages.map(address => any pattern in patterns { pattern.describes(address) })
 }
 
 // All that a preview says, if the pages in `before` were blocked, and now those in `after` are.

@@ -1,4 +1,4 @@
-import ./helpers { crawl_of }
+import ./helpers { report_of }
 
 const choir: List<Text> = [
   "1 a/ - home",
@@ -23,8 +23,8 @@ fn summary(crawl: Crawl, loss: Loss) -> Text {
 }
 
 fn total_of(lines: [Text], texts: [Text]) -> Text {
-  crawl = crawl_of(lines)
-  summary(crawl, total(crawl, Web.of(crawl), patterns(texts)))
+  report = report_of(lines)
+  summary(report.crawl, total(report, patterns(texts)))
 }
 
 test "pages behind an exclusion are stranded, unless another logged link leads to them" {
@@ -34,9 +34,9 @@ test "pages behind an exclusion are stranded, unless another logged link leads t
 }
 
 test "two exclusions can strand a page that neither does alone" {
-  crawl = crawl_of(choir)
+  report = report_of(choir)
   [calendar, news] = patterns(["a/cal/*", "a/news"]) else panic("two patterns")
-  expect summary(crawl, preview(crawl, Web.of(crawl), [calendar], news))
+  expect summary(report.crawl, preview(report, [calendar], news))
     == "1+1 pages, 3 fetches: a/fair a/news"
 }
 

@@ -41,8 +41,8 @@ pub live candidate = match inspector.tab {
 
 pub live others = @chosen.filter(pattern => pattern != @candidate)
 pub live is_candidate_chosen = @others.size < @chosen.size
-pub live preview = @candidate.map(it => loss.preview(log.report.crawl, log.report.web, @others, it))
-pub live total = loss.total(log.report.crawl, log.report.web, @chosen)
+pub live preview = @candidate.map(it => loss.preview(log.report, @others, it))
+pub live total = loss.total(log.report, @chosen)
 
 pub live spotlight = if @preview is some(it) {
   Spotlight.lost(it.fates)

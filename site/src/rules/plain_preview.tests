@@ -1,0 +1,105 @@
+// The preview rule as README.md words it, worked out slowly on the pages' names. It shares no code
+// with the rules, and is compared with them from a log's text to a preview's figures.
+import random
+import ./helpers { report_of }
+import ./loss
+import ./pattern { Pattern }
+
+// As in the log, "-" is no referrer or no content.
+data Line { at: Int, page: Text, from: Text, content: Text }
+
+fn reached(lines: [Line], starts: [Text], excluded: [Text]) -> Set<Text> {
+  var pages = Set.of(starts.filter(page => not excluded.has(page)))
+  for _ in lines {
+    for line in lines {
+      if pages.has(line.from) and not excluded.has(line.page) { pages.add(line.page) }
+    }
+  }
+
+  pages
+}
+
+// `lines` are in order of time.
+fn entrances(lines: [Line]) -> List<Text> {
+  referrers = lines.map(line => line.from).filter(from => from != "-")
+  var found = List<Text>()
+  for line in lines {
+    if lines.first_where(it => it.page == line.page)?.from == "-" { found.push(line.page) }
+    if line.from != "-" and not lines.any(it => it.page == line.from and it.at <= line.at) {
+      found.push(line.from)
+    }
+  }
+
+  // A circle that nothing else leads to is entered by the first of its pages to be named.
+  for page in referrers {
+    onward = reached(lines, [page], [])
+    has_other_way_in =
+      referrers.any(it => not onward.has(it) and reached(lines, [it], []).has(page))
+    if not has_other_way_in and not reached(lines, found, []).has(page) { found.push(page) }
+  }
+
+  found
+}
+
+fn plain_figures(lines: [Line], before: [Text], after: [Text]) -> Text {
+  (had, has) = (reached(lines, entrances(lines), before), reached(lines, entrances(lines), after))
+  lost = lines.filter(line => had.has(line.page) and not has.has(line.page))
+  pages = Set.of(lost.map(line => line.page)).keys()
+  real = Set.of(lost.map(line => line.content)).keys().filter(content => {
+    content != "-" and not lines.any(line => line.content == content and has.has(line.page))
+  })
+
+  matched = pages.count(page => after.has(page))
+  "{matched}+{pages.size - matched} pages, {lost.size} fetches: {real.sorted().join(" ")}"
+}
+
+fn figures(lines: [Line], found: loss.Loss) -> Text {
+  real = found.real_pages.map(index => lines[index].content)
+  "{found.excluded}+{found.stranded} pages, {found.fetches} fetches: {real.sorted().join(" ")}"
+}
+
+const names: List<Text> = ["a/", "a/x", "www.a/x", "a/y", "a/z", "b/", "b/x", "c/never"]
+
+// Patterns, each with the names that it's for.
+const exclusions: List<(Text, List<Text>)> = [
+  ("a/", ["a/"]),
+  ("a/x", ["a/x", "www.a/x"]),
+  ("a/y", ["a/y"]),
+  ("a/z", ["a/z"]),
+  ("*/x", ["a/x", "www.a/x", "b/x"]),
+  ("b", ["b/", "b/x"]),
+  ("c", ["c/never"]),
+]
+
+// There are so few times and pages that ties, circles and revisits are common.
+fn draw_log(edit dice: random.Rng) -> List<Line> {
+  times = 1 + dice.below(3)
+  List.filled_by(1 + dice.below(12), _ => Line {
+    at: dice.below(times),
+    page: names[dice.below(names.size - 1)],
+    from: if dice.chance(0.15) { "-" } else { names[dice.below(names.size)] },
+    content: if dice.chance(0.15) { "-" } else { "f{dice.below(6)}" },
+  })
+}
+
+test "previews and totals agree with the plain rule" (seed: u32) {
+  var dice = random.new(seed)
+  for _ in 0..10 {
+    written = draw_log(edit dice)
+    report = report_of(written.map(it => "{it.at} {it.page} {it.from} {it.content}"))
+    lines = written.sorted_by(line => line.at)
+    expect report.web.entrances.map(page => report.crawl.pages[page].text).sorted()
+      == Set.of(entrances(lines)).keys().map(name => "https://{name}").sorted()
+
+    var chosen = List<Pattern>(), before = List<Text>()
+    for _ in 0..3 {
+      (text, pages) = exclusions[dice.below(exclusions.size)]
+      pattern = Pattern.read(text) else panic("a pattern")
+      expect figures(lines, loss.preview(report, chosen, pattern))
+        == plain_figures(lines, before, before + pages)
+      chosen.push(pattern)
+      before += pages
+      expect figures(lines, loss.total(report, chosen)) == plain_figures(lines, [], before)
+    }
+  }
+}
