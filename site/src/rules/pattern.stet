@@ -172,13 +172,37 @@ fn Wildcard.ends(self, path: [u8], starts: [Int]) -> List<Int> {
 
 // A regular expression for the same addresses, to give to a crawler.
 pub fn Pattern.regex(self) -> Text {
-  host = if @site is some(site) { `(www\.)*` + escape(site) + `\.?(:[0-9]+)?` } else { "[^/]+" }
-  path = @pieces.map(piece => match piece {
+  host = if @site is some(site) { `(www\.)*` + escape(site) + `\.?(:[0-9]+)?` } else { "[^/?]+" }
+  "^https?://{host}{path_regex(@pieces)}$"
+}
+
+// An address may leave out the slash after its host, if nothing or only a query follows that. The
+// first piece is exact, and begins with that slash.
+fn path_regex(pieces: [Piece]) -> Text {
+  if pieces[0] is :exact(text) and text.starts_with("/?") { return "/?{plain_regex(pieces)[1..]}" }
+  if pieces[0] != :exact("/") { return plain_regex(pieces) }
+
+  rest = pieces[1..]
+  open_count = rest.find_where(piece => piece != :wild(:anything)) else rest.size
+  after = rest[open_count..]
+  may_be_bare = after.is_empty() or (after[0] is :exact(text) and text.starts_with("?"))
+  start = match (open_count > 0, may_be_bare) {
+    (false, false) => "/"
+    (false, true) => "/?"
+    (true, false) => "[/?].*"
+    (true, true) => "([/?].*)?"
+  }
+
+  "{start}{plain_regex(after)}"
+}
+
+fn plain_regex(pieces: [Piece]) -> Text {
+  parts = pieces.map(piece => match piece {
     :exact(text) => escape(text)
     :wild(wildcard) => "{wildcard.regex}"
   })
 
-  "^https?://{host}{path.join("")}$"
+  parts.join("")
 }
 
 fn escape(text: Str) -> Text {

@@ -26,7 +26,20 @@ test "a pattern has to begin with a site" {
 test "the regex escapes what isn't a wildcard" {
   expect Pattern.read(`a.example/c++/{n}/*.php?d=*&**`)?.regex()
     == `^https?://(www\.)*a\.example\.?(:[0-9]+)?/c\+\+/[0-9]+/[^/?]+\.php\?d=[^&]*&.*$`
-  expect Pattern.read("*/feed")?.regex() == "^https?://[^/]+/feed$"
+  expect Pattern.read("*/feed")?.regex() == "^https?://[^/?]+/feed$"
+}
+
+// test/regexes.stet tries these, and many more, in a real engine.
+test "the regex takes a home page or its query with no slash, wherever the pattern does" {
+  (path, regex) = each(
+    ("/", "/?"),
+    ("/?p=*", `/?\?p=[^&]*`),
+    ("/**", "([/?].*)?"),
+    ("/**?print", `([/?].*)?\?print`),
+    ("/**sid=**", "[/?].*sid=.*"),
+    ("/*", "/[^/?]+"),
+  )
+  expect Pattern.read("*{path}")?.regex() == "^https?://[^/?]+{regex}$"
 }
 
 // The slow and obvious way, which tries every length for each wildcard.

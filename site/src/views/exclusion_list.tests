@@ -52,7 +52,7 @@ test "a garbled pattern can't be added, and the rest download as regular express
   add(tab, calendar)
   tab.click("Download for your crawler")
   expect tab.downloads()[0].text().lines()
-    == ["^https?://[^/]+/dead$", `^https?://(www\.)*choir\.?(:[0-9]+)?/cal/[0-9]+$`]
+    == ["^https?://[^/?]+/dead$", `^https?://(www\.)*choir\.?(:[0-9]+)?/cal/[0-9]+$`]
 }
 
 test "your exclusions are there for the next log, but stay apart from the sample's" {

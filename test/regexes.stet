@@ -1,0 +1,87 @@
+// Gives the downloaded regular expressions to a real engine, which is Node's, and checks that they
+// take just the addresses that a preview matches.
+import exec
+import /site/src/log/address { Address }
+import /site/src/rules/pattern { Pattern }
+
+fn main() -> u8 {
+  results = [check_paths(), check_characters(), check_hosts()]
+  if results.has(false) { 1 } else { 0 }
+}
+
+// Every short pattern, against every short path. An empty path or a bare query needs no slash.
+fn check_paths() -> Bool {
+  shapes = spellings(["*", "**", `{n}`, "a", "1", "/", "?", "&", "."], 3)
+  paths = spellings(["a", "1", "/", "?", "&", "."], 4)
+  bare = paths.filter(path => path.is_empty() or path.starts_with("?"))
+  compare(
+    "paths",
+    shapes.flat_map(shape => ["a.example/{shape}", "*/{shape}"]),
+    (paths.map(path => "/{path}") + bare).map(path => "https://a.example{path}"),
+  )
+}
+
+// Any character may need escaping. The addresses are percent-encoded, as README.md asks.
+fn check_characters() -> Bool {
+  characters =
+    List.filled_by(94, at => "{Char(u8(at + 33))}") + ["é", "%7C", `{2}`, "[ab]", "(a|b)"]
+  paths = characters.flat_map(it => ["a{it}b", "{it}", "?a={it}"]) + ["", "a", "b", "ab", "aab"]
+  compare(
+    "characters",
+    paths.map(path => "a.example/{path}"),
+    paths.filter_map(path => Address.read("https://a.example/{path}")).map(address => address.text),
+  )
+}
+
+// A site is taken under any scheme, port or "www.", and a host that only looks like it isn't.
+fn check_hosts() -> Bool {
+  hosts =
+    "a.example www.a.example www.www.a.example wwwa.example wwwxa.example b.a.example axexample "
+      + "a.example.org a.examples a-b.example 10.0.0.1 10.0.0.11 [::1]"
+  var patterns: List<Text> = ["*", "*/x", "https://WWW.A.example:8080/x"], urls = List<Text>()
+  for host in hosts.words() {
+    patterns += ["{host}", "{host}/", "{host}/x"]
+    dot = if host.contains("example") { "." } else { "" }  // Only a name may end in a dot.
+    for scheme in ["http", "https"] {
+      for ending in ["", dot, ":80", ":8080", "{dot}:443"] {
+        for path in ["", "/", "/x", "/X", "/x/x", "?/x", "/https://a.example/x"] {
+          urls.push("{scheme}://{host}{ending}{path}")
+        }
+      }
+    }
+  }
+
+  compare("hosts", patterns, urls)
+}
+
+// Every way to put up to `most` of the parts in a row.
+fn spellings(parts: [Str], most: Int) -> List<Text> {
+  if most == 0 { return [""] }
+  [""] + spellings(parts, most - 1).flat_map(start => parts.map(part => "{start}{part}"))
+}
+
+fn compare(title: Str, written: [Text], urls: [Text]) -> Bool {
+  patterns = written.map(text => Pattern.read(text) else panic("{text} is a pattern"))
+  addresses = urls.map(url => Address.read(url) else panic("{url} is an address"))
+  input = "{patterns.map(pattern => pattern.regex()).join("\n")}\n\n{urls.join("\n")}"
+  options = exec.Start { input_permit: exec.any_input() }
+  output = exec.output("node test/engine/finds.mjs", options, timeout: 2m, input: input.bytes)
+  rows = output.lines()
+
+  var matched = 0, wrong = 0
+  for number, pattern in patterns {
+    for at, address in addresses {
+      is_matched = pattern.matches(address)
+      if is_matched { matched += 1 }
+      if is_matched == (rows[number][at] == '1') { continue }
+      wrong += 1
+      verb = if is_matched { "misses" } else { "wrongly takes" }
+      if wrong <= 5 {
+        Console.print("{pattern.regex()} for {pattern.text} {verb} {urls[at]}")
+      }
+    }
+  }
+
+  Console.print("{title}: {patterns.size * urls.size} pairs, {matched} matched, {wrong} wrong")
+  matched > 0 and wrong == 0
+}
