@@ -5,6 +5,13 @@ import ./views/sidebar { Sidebar }
 import ./views/summary { Summary }
 import ./views/timeline { Timeline }
 
+// A file that could crash the tab is never read, by any handler.
+claim before Files.read_bytes(file) {
+  any Files.size(measured) returned size { measured == file and size <= 150_000_000 }
+}
+
+claim never uses Files.read_text
+
 view Page() {
   <uploads.DropZone class="app" on.files={masthead.open_first(value)}>
     <Masthead/>
