@@ -112,6 +112,13 @@ fn json_cell(object: json.Node, column: Column) -> Text {
     if object.at(name).value() is :text(written) | :number(written) { return written }
   }
 
+  // A list or an object isn't a blank. It serves as a fingerprint, and is a flaw in a referrer.
+  for name in column.names.words() {
+    field = object.get(name) else continue
+    written = if field.value() is :list(_) | :object(_) { field.json() } else { "" }
+    return if written is "[]" | "\{}" { "" } else { written }
+  }
+
   ""
 }
 

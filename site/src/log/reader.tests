@@ -55,6 +55,19 @@ test "a field isn't there if it's nested, in another case or on a torn line" {
   expect read(text) fails Refusal.no_field("referrer")
 }
 
+// Read as blank, the first would make a false seed, and the second would hide a real page.
+test "a referrer or a fingerprint that's an object or a list isn't taken for a blank" {
+  reading = read("""
+    \{"time": 1, "url": "https://a.example/1", "via": \{"url": "https://a.example/"}, "hash": "f"}
+    \{"time": 2, "url": "https://a.example/2", "via": "https://a.example/", "hash": [159, 44]}
+    \{"time": 3, "url": "https://a.example/3", "via": [], "hash": \{}}
+    \{"time": 4, "url": "https://a.example/4", "via": null, "from": \{"ip": "::1"}, "hash": false}
+    """)
+  expect reading.skipped == [Skipped { line: 1, flaw: :bad_referrer }]
+  expect reading.entries.map(summary)
+    == ["2000 /2 / [159,44] ", "3000 /3 seed nothing ", "4000 /4 seed nothing "]
+}
+
 test "every line is either read or reported" (lines: List<Text>) {
   text = "{as_csv}\n{lines.join("\n")}"
   reading = read(text) catch _ { return }
