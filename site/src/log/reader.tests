@@ -1,3 +1,5 @@
+import ./address { Address }
+
 fn summary(entry: Entry) -> Text {
   referrer = entry.referrer?.path else "seed"
   "{entry.at} {entry.address.path} {referrer} {entry.fingerprint else "nothing"} {entry.worker}"
@@ -127,4 +129,48 @@ test "in any format, a log opens just if it names a referrer and a fingerprint" 
 
   expect missing is none
   expect reading.entries.size == lines.count(line => line.has_time) + 1
+}
+
+data Row { millis: u32, page: u8, from: u8?, fingerprint: u8?, worker: u8, has_failed: Bool }
+
+// The proofs start from the entries, so this checks that those say what the lines did.
+test "in any format and order of columns, each line is read as written" (
+  first: Row,
+  more: List<Row>,
+  turn: u8,
+) {
+  rows = [first] + more
+  cells = rows.map(
+    row => [
+      "{row.millis / 1000}.{Int(row.millis % 1000).zero_pad(3)}",
+      "https://a.example/{row.page}",
+      row.from.map(from => "https://b.example/{from}") else "",
+      row.fingerprint.map(number => "f{number}") else "",
+      "w{row.worker}",
+      if row.has_failed { "404" } else { "200" },
+    ].list()
+  )
+  names: List<Text> = ["time", "url", "referrer", "fingerprint", "worker", "status"]
+  order = List.filled_by(6, at => (at + Int(turn)) % 6)
+  turned = ([names] + cells).map(line => order.map(at => line[at]))
+  reading = read(
+    each(
+      turned.map(line => line.join(",")).join("\n"),
+      turned.map(line => line.join("\t")).join("\r\n"),
+      cells.map(line => json.encode(Map.of(order, at => (names[at], line[at])))).join("\n"),
+    )
+  )
+
+  expect reading.skipped.is_empty()
+  expect reading.entries == rows.map(row => Entry {
+    at: row.millis,
+    address: numbered("a.example", row.page),
+    referrer: row.from.map(from => numbered("b.example", from)),
+    fingerprint: if row.has_failed { none } else { row.fingerprint.map(number => "f{number}") },
+    worker: "w{row.worker}",
+  })
+}
+
+fn numbered(site: Str, page: u8) -> Address {
+  Address { text: "https://{site}/{page}", site, path: "/{page}" }
 }

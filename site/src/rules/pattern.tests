@@ -68,3 +68,36 @@ test "matching agrees with backtracking" (wanted: List<u8>, written: List<u8>) {
   address = Address { text: "", site: "a.example", path }
   expect pattern.matches(address) == backtracks(pattern.pieces, path)
 }
+
+// The proof of matching and the check of the regexes both start from the pieces.
+test "a pattern's pieces are those that were written" (choices: List<u8>) {
+  var text = "/", pieces: List<Piece> = [:exact("/")]
+  for choice in choices {
+    written = spell([choice], ["*", "**", `{n}`, "a", "/", "?", "&", `{`, `{N}`], 1)
+    if text.ends_with("*") and written.starts_with("*") { continue }  // They'd run together.
+    if written == "**" {
+      pieces.push(:wild(:anything))
+    } else if written == "*" {
+      pieces.push(:wild(if text.has('?') { :value } else { :name }))
+    } else if written == `{n}` {
+      pieces.push(:wild(:number))
+    } else if pieces[pieces.size - 1] is :exact(start) {
+      pieces[pieces.size - 1] = :exact(start + written)
+    } else {
+      pieces.push(:exact(written))
+    }
+
+    text.add(written)
+  }
+
+  expect Pattern.read("www.a.example{text}")
+    == Pattern { text: "a.example{text}", site: "a.example", pieces }
+}
+
+// An exclusion is saved as its text, so what's downloaded is only what was previewed if this holds.
+test "a pattern reads back from its own text" (host: List<u8>, path: List<u8>) {
+  written = spell(host, ["a", "B.c", "*", "www.", ".", ":80", "https://", "ann@", "[::1]", " "], 3)
+    + spell(path, ["/", "/", "*", `{n}`, "?", "#", "é", "%", "A", " "], 5)
+  pattern = Pattern.read(written) else return
+  expect Pattern.read(pattern.text) == pattern
+}

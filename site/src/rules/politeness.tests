@@ -31,3 +31,46 @@ test "the bursts hold every hasty fetch, and one more each" (rows: List<(u8, u8)
   expect bursts_of(crawl, 2000).sum(burst => burst.fetch_count - 1)
     == hasty_fetches(crawl, 2000).count(is_hasty => is_hasty)
 }
+
+data Hit { second: Int, site: Int, worker: Int }
+
+// The slow and obvious way, for a polite gap of 3 seconds. It shares nothing with the code.
+fn plain_bursts(hits: [Hit]) -> List<Text> {
+  var bursts = List<Text>()
+  for site in 0..3 {
+    var runs = List<List<Hit>>()
+    for hit in hits.filter(it => it.site == site).sorted_by(it => it.second) {
+      goes_on = runs.last() is some(run) and run.any(it => hit.second - it.second < 3)
+      if goes_on { runs[runs.size - 1].push(hit) } else { runs.push([hit]) }
+    }
+
+    for run in runs.filter(it => it.size > 1) {
+      var gap = 3, blame = "together"
+      for later, hit in run {
+        for earlier in run[..later] {
+          gap = min(gap, hit.second - earlier.second)
+          if hit.worker == earlier.worker and hit.second - earlier.second < 3 { blame = "alone" }
+        }
+      }
+
+      (start, end) = (run[0].second * 1000, run[run.size - 1].second * 1000)
+      workers = Set.of(run.map(it => it.worker)).size
+      bursts.push("s{site} {start}-{end} ×{run.size} gap {gap * 1000}, {workers} {blame}")
+    }
+  }
+
+  bursts
+}
+
+test "bursts agree with the plain rule, however a site is spelled" (rows: List<(u8, u8, u8, u8)>) {
+  if rows.is_empty() { return }
+  hits = rows.map(row => Hit { second: row.0 % 16, site: row.1 % 3, worker: row.2 % 3 })
+  lines = List.filled_by(rows.size, at => {
+    (hit, spelling) = (hits[at], rows[at].3)
+    origin = ["https://", "http://", "https://www."][Int(spelling % 3)]
+    port = if spelling % 2 == 0 { "" } else { ":8080" }
+    "{hit.second} {origin}s{hit.site}{port}/{at} - f w{hit.worker}"
+  })
+
+  expect bursts_in(lines, 3000).sorted() == plain_bursts(hits).sorted()
+}
