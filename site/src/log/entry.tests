@@ -24,11 +24,15 @@ test "a time that makes no sense is refused" {
 }
 
 test "a blank referrer is none, but a garbled one is refused" {
-  expect Entry.read(Cells { ..plain, referrer: each("", " - ", "None") }).referrer is none
+  expect Entry.read(Cells { ..plain, referrer: each("", " - ", "None", "null", "NULL") }).referrer
+    is none
   expect Entry.read(Cells { ..plain, referrer: "/ferns" }) fails Flaw.bad_referrer
 }
 
 test "an error or a redirect brings no content" {
-  expect Entry.read(Cells { ..plain, status: each("", "200", "ok") }).fingerprint == "ab12"
-  expect Entry.read(Cells { ..plain, status: each("0", "301", "404", "503") }).fingerprint is none
+  expect Entry.read(Cells { ..plain, status: each("", "200", "299", "ok") }).fingerprint == "ab12"
+  expect Entry.read(Cells {
+    ..plain,
+    status: each("0", "199", "300", "301", "404", "503"),
+  }).fingerprint is none
 }

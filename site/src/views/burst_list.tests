@@ -16,6 +16,9 @@ test "a burst is found across workers, and follows the chosen gap" {
   expect tab.texts(css("tbody .under span")) == ["Thu 1 Jan 04:01", "3 workers, each polite alone"]
   expect tab.texts(css("tbody td:not(:first-child)")) == ["3", "400 ms"]
   expect solo_drawing(tab, ".flags") == "M404.9 4h0"
+  tab.type(gap, "2 s")
+  expect tab.is_visible("Too soon 2")  // A gap of just 2 seconds is polite.
+  expect tab.texts(css("tbody td:not(:first-child)")) == ["3", "400 ms"]
   tab.type(gap, "5 s")
   expect tab.texts(css("tbody .under span"))[1] == "3 workers"
   expect tab.texts(css("tbody td:not(:first-child)")) == ["4", "400 ms"]

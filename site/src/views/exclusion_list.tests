@@ -55,6 +55,16 @@ test "a garbled pattern can't be added, and the rest download as regular express
     == ["^https?://[^/?]+/dead$", `^https?://(www\.)*choir\.?(:[0-9]+)?/cal/[0-9]+$`]
 }
 
+test "what's being typed changes neither the total nor the download" {
+  tab = open_log(small_log())
+  show_tab(tab, "Exclusions")
+  add(tab, "blog")
+  tab.type(field, each("blog", "solo"))
+  expect figures(tab, ".together")[..4] == ["2", "3% of the log", "2", "2 matched, 0 stranded"]
+  tab.click("Download for your crawler")
+  expect tab.downloads()[0].text().lines() == [`^https?://(www\.)*blog\.?(:[0-9]+)?([/?].*)?$`]
+}
+
 test "your exclusions are there for the next log, but stay apart from the sample's" {
   tab = open_log(small_log())
   show_tab(tab, "Exclusions")
