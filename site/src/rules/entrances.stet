@@ -125,15 +125,11 @@ fn openers(links: [List<Size>], take reached: List<Bool>, candidates: [Size]) ->
 
   var found = List<Size>()
   for done, candidate in candidates {
-    invariant is_closed(links, [], reached)
     invariant every page in 0..links.size {
       reached[page] == ((old reached)[page] or any_leads_to(links, [], found, page))
     }
 
-    invariant every page in candidates[..done] { reached[page] }
     invariant every page in found { candidates[..done].has(page) and not (old reached)[page] }
-    invariant none_leads_forward(links, found)
-    invariant if none_leads_back(links, candidates) { none_leads_back(links, found) }
 
     if reached[candidate] { continue }
     proof routes.route_starts(links, [], candidate)

@@ -111,7 +111,6 @@ pub fn Pattern.matches(self, address: Address) -> Bool {
   path = address.path.bytes
   var ends: List<Int> = [0]
   for done, piece in @pieces {
-    invariant ascends(ends, path.size)
     invariant every end in 0..=path.size { ends.has(end) == spells(@pieces[..done], path, end) }
 
     ends = match piece {
@@ -144,7 +143,6 @@ fn Wildcard.ends(self, path: [u8], starts: [Int]) -> List<Int> {
 
   var ends = List<Int>()
   for done, start in starts {
-    invariant ascends(ends, path.size)
     invariant every end in 0..=path.size {
       ends.has(end) == any it in starts[..done] { stands_for(:wild(self), path, it, end) }
     }

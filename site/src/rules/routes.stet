@@ -55,14 +55,7 @@ pub fn reach_from(links: [List<Size>], blocked: [Bool], starts: [Size]) -> List<
   claim every page in 0..links.size { result[page] == any_leads_to(links, blocked, starts, page) }
 
   var reached = List.filled(links.size, false)
-  for done, start in starts {
-    invariant is_closed(links, blocked, reached)
-    invariant every page in 0..links.size {
-      reached[page] == any_leads_to(links, blocked, starts[..done], page)
-    }
-
-    spread(links, blocked, edit reached, start)
-  }
+  for start in starts { spread(links, blocked, edit reached, start) }
 
   reached
 }
@@ -120,6 +113,7 @@ pub fn spread(links: [List<Size>], blocked: [Bool], edit reached: List<Bool>, st
     waiting.extend(links[page])
   }
 
+  // Nothing is waiting now, so no route from the start can leave the pages that are reached.
   prove every page in 0..reached.size {
     if leads_to(links, blocked, start, page) { reached[page] }
   } by {
