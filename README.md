@@ -7,7 +7,7 @@ the hours that found nothing new. It has no server, and a log never leaves the b
 It's written in Stet, whose pages are experimental. It has only been tried in Chromium.
 
     stet run --watch    # serves it at http://127.0.0.1:8080, with Node 22.15 or later
-    stet test           # the page tests need Chromium
+    stet test           # the page tests need Chromium, and --scripts also runs those in test/
     stet prove
     stet release        # writes the site to site/dist
 
@@ -27,7 +27,8 @@ that can't be read are skipped and reported.
 A log is refused if it has no field for the referrer, or none for the fingerprint. The page says
 which (the referrer, if both), and keeps the log that was open. In JSON Lines, it's enough that one
 line has the field, even if it's null or empty. A referrer may also go by `referer`, `via`, `parent`
-or `from`, and a fingerprint by `content_hash`, `hash`, `digest`, `checksum` or `simhash`.
+or `from`, and a fingerprint by `content_hash`, `hash`, `digest`, `checksum` or `simhash`. A JSON list
+or object with anything in it serves as a fingerprint, but as a referrer it gets its line skipped.
 
 - **The chart.** New pages rise from each lane's line, and all other fetches hang below it. Drag to
   pan. Double-click, pinch, Ctrl-scroll or press + and - to zoom, down to single fetches by worker.
@@ -51,9 +52,10 @@ every fetch counts as a fetch. Routes, trails and previews take each spelling fo
 
 **An exclusion's preview counts exactly the logged pages that would lose their route in.** A route
 follows logged links from an entrance, and touches no excluded address. An entrance is a seed, or a
-referrer that the crawler knew before the log shows it being fetched. A *real page* is lost when no
-address with its fingerprint keeps a route. A preview is on top of the exclusions that you've already
-chosen.
+page that's a referrer at an earlier time than any fetch of it. Pages may also name each other in a
+circle at one instant, or a page may name itself. If nothing else leads into such a circle, the first
+of its pages to be named is an entrance too. A *real page* is lost when no address with its
+fingerprint keeps a route. A preview is on top of the exclusions that you've already chosen.
 
 A page is a *seed* just if its first fetch has no referrer. The first is the earliest, and on a tie
 the one on the earlier line. A later fetch with no referrer gives no route, and still counts as a
@@ -65,27 +67,45 @@ before it.
 
 ## What's proved, and what's only tested
 
-These are proved for every log, once it has been read and its pages, sites and shapes are numbered:
+The proofs start once a log's lines have been read into times, addresses and fingerprints, and a
+pattern into its site and wildcards. They end at the figures that are handed to the views. Between
+those, this is proved for every log and pattern:
 
-- The fetches are in order of time, and one counts as a new page just if its fingerprint is new.
-- A fetch counts as a new address just if it's its family's first to bring content from that site and
-  path, however they were spelled.
-- The verdict on a family's fetches is "trap" exactly when the rule above holds. So it never is if
-  each new address brought a new page, or if the last quarter had no new address.
-- Every seed is an entrance. No other page is one, however often it's revisited, unless the log
-  names it as a referrer before it shows it being fetched.
-- Given the entrances and which addresses are excluded, the counts of pages and of fetches that lose
-  their route are exact. The links are just those in the log. Each fingerprint that's lost is listed
-  once, and none that survives is listed.
-- A gap is the time since the site's latest fetch by any worker, and a fetch is flagged exactly when
-  an earlier one of its site was within the polite gap.
+- **The log.** There's one fetch for each line that was read, in order of time, with ties in the order
+  of their lines. Two fetches have the same site, page, referrer, worker or fingerprint just if their
+  lines do. A fetch counts as a new page just if its fingerprint is new.
+- **Traps.** Every spelling of an address is in one family. A fetch counts as a new address just if
+  it's its family's first to bring content from that site and path. A family is called a trap, and
+  listed as one, exactly when the rule above holds of its fetches, and its quarters have the counts
+  that the rule used. So every trap has repeated some content, and none had a last quarter without a
+  new address. The fetches that count as wasted are just those in a trap that found no new page.
+- **Entrances.** Every seed is one, and so is every page that's a referrer at an earlier time than any
+  fetch of it. Any other is named before its own line, and no other entrance leads to it. With nothing
+  excluded, every logged page has a route in. The links are just those in the log.
+- **Previews and the total.** A pattern matches just the addresses that its site and wildcards
+  describe. The counts of matched pages, stranded pages and fetches are exact. Each fingerprint that's
+  lost is listed once, and no other is listed. A matched page is never shown as kept, and a pattern
+  that matches nothing costs nothing.
+- **Politeness.** A gap is the time since the site's latest fetch by any worker, and a fetch is
+  flagged exactly when an earlier one of its site was within the polite gap.
 
-The rest is only tested: reading or refusing a log, keeping tied lines in their order, telling which
-addresses are one page or one site, finding shapes, a family's count of addresses, matching patterns
-and writing them as regular expressions, choosing which early referrers are entrances, every page
-having a route when nothing is excluded, tracing a trail, the other verdicts, gathering bursts and
-dry hours, the code that joins the proved parts, and all that's drawn. The page tests read figures
-and drawings back from logs that were worked out by hand.
+It's also proved that the page never reads a file of over 150 MB. That relies on Stet's experimental
+model of a page.
+
+A proof is about the calls that finish. Some indexes and sums are only checked at run time, and one
+that failed would stop that step with an error, and not give a wrong figure.
+
+The rest is only tested:
+
+- Reading or refusing a log, and reading an address's site and path or a pattern's wildcards.
+- Which addresses share a shape, a family's count of addresses, its trail, and the other verdicts.
+- Which of a circle's pages is its entrance. A slow model of the whole preview rule checks that.
+- The regular expressions. test/regexes.stet runs them in Node's engine, and compares them with the
+  preview on every short pattern and path, on each printable character, and on look-alike hosts.
+- That 150 MB does open, and what's said of a byte more, which test/largest_log.mjs tries in Chromium.
+- Gathering bursts and dry hours, saving exclusions, handing the chosen patterns and polite gap to the
+  rules, and all that's drawn. The page tests read figures and drawings back from logs that were
+  worked out by hand.
 
 ## Limits
 
@@ -96,7 +116,11 @@ and drawings back from logs that were worked out by hand.
 - Fingerprints are compared exactly. A calendar whose empty days each hash differently looks like new
   pages, so fingerprint the main text. A placeholder that's repeated counts as one real page.
 - A family stays within one host and one order of query fields, so endless subdomains aren't grouped.
-- Patterns and their regular expressions are for percent-encoded addresses, without a fragment.
+- A log can't say which page of a circle the crawler really had first, so a preview that cuts into
+  one may show more or less loss than there would be.
+- Patterns and their regular expressions are for percent-encoded addresses, without a fragment. The
+  expressions also need the scheme and host in lower case, and no user name. A preview tidies those
+  by itself, so have your crawler do it before it matches. The page says so beside the download.
 - A log of 300,000 fetches took about 6 seconds and 600 MB to open. Files over 150 MB are refused.
 
 ## The code

@@ -46,8 +46,9 @@ pub view Help(on.close) {
       <dt>"Route in"</dt>
       <dd>
         "A chain of logged links from a seed, or from a referrer that the crawler knew before the log "
-        "began. The log only has the links that the crawler followed, so a page may have other routes "
-        "that it can't show."
+        "began. Pages that only name each other are entered by the first of them to be named. "
+        "The log only has the links that the crawler followed, so a page may have other routes that it "
+        "can't show."
       </dd>
       <dt>"Burst"</dt>
       <dd>
