@@ -1,4 +1,5 @@
 import random
+import ../log/reader
 import ./helpers { crawl_of }
 
 // Forty numbered pages in a folder, each linked from the one before.
@@ -86,4 +87,19 @@ test "a trail ends at a page that was never fetched, or where it would go round 
   expect trail_of(["1 a/x b/ring f1"], "a/x") == ["b/ring", "a/x"]
   expect trail_of(["1 a/x a/y f1", "2 a/y a/x f2"], "a/x") == ["a/y", "a/x"]
   expect trail_of(["1 a/x a/x f1"], "a/x") == ["a/x"]
+}
+
+// A blog's 30 posts, and then 200 more that fail with this in their last two cells.
+fn verdict_after_outage(fingerprint_and_status: Str) -> Verdict {
+  lines = List.filled_by(230, n => {
+    "{n},https://a/post/{n},,{if n < 30 { "post{n},200" } else { fingerprint_and_status }}\n"
+  })
+
+  reading = reader.read("time,url,referrer,fingerprint,status\n{lines.join("")}")
+  families_of(Crawl(reading.entries))[0].verdict
+}
+
+test "an outage is no trap, however the log writes a status or a missing fingerprint" {
+  cells = each("oops,503", "oops,503.0", "oops,503 Service Unavailable", ",", `\N,`, "NaN,", "NA,")
+  expect verdict_after_outage(cells) == :failing
 }
