@@ -36,3 +36,28 @@ test "an error or a redirect brings no content" {
     status: each("0", "199", "300", "301", "404", "503"),
   }).fingerprint is none
 }
+
+test "however a status is written, there's content just if it's from 200 to 299" {
+  for code in 0..1000 {
+    for start in ["", " ", "HTTP ", "HTTP/1.1 ", "http/2 "] {
+      for end in ["", ".0", " OK", " Not Found", " after 2 tries"] {
+        entry = Entry.read(Cells { ..plain, status: "{start}{code}{end}" })
+        expect (entry.fingerprint is not none) == (code / 100 == 2)
+      }
+    }
+  }
+}
+
+// These are what JSON, SQL, Python, pandas, R, Ruby, JavaScript and spreadsheets write.
+test "a word for nothing is a blank in any cell, and in any case" {
+  word = each("-", "null", `\N`, "None", "NaN", "<NA>", "NA", "nil", "undefined", "N/A")
+  cell = each("{word}", word.lower_ascii(), word.upper_ascii())
+  entry = Entry.read(Cells { ..plain, referrer: cell, fingerprint: cell, worker: cell })
+  expect entry.referrer is none and entry.fingerprint is none and entry.worker == ""
+}
+
+test "no hash is taken for a blank" (hash: u32, shift: u8) {
+  number = hash >> (shift % 32)
+  written = each("{number}", "-{number}", Int(number).hex(1), Int(number).hex(1).upper_ascii())
+  expect Entry.read(Cells { ..plain, fingerprint: written }).fingerprint == written
+}
