@@ -21,8 +21,10 @@ Lines:
     2026-10-05T09:00:04Z,https://moss.example/now,https://moss.example/,07be,2
 
 A time is ISO 8601, or Unix seconds or milliseconds, and is shown in UTC. `worker` and `status` are
-optional. A blank fingerprint, or a status outside 200 to 299, means that there was no content. Lines
-that can't be read are skipped and reported.
+optional. A blank fingerprint, or a status outside 200 to 299, means that there was no content. A
+status may be written as `503`, `503.0` or `HTTP/1.1 503 Service Unavailable`, and one with no number
+is ignored. A blank may be written as `-`, `null`, `\N`, `None`, `NaN`, `NA`, `<NA>`, `N/A`, `nil` or
+`undefined`, in any case. Lines that can't be read are skipped and reported.
 
 A log is refused if it has no field for the referrer, or none for the fingerprint. The page says
 which (the referrer, if both), and keeps the log that was open. In JSON Lines, it's enough that one

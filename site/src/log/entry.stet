@@ -35,15 +35,35 @@ pub fn Entry.read(cells: Cells) -> Entry {
   }
 
   // An error page has a fingerprint too, but it's no find.
-  has_failed = cells.status.trim().to_int() is some(code) and not 200 <= code < 300
+  has_failed = read_status(cells.status) is some(code) and not 200.0 <= code < 300.0
   fingerprint = if has_failed { none } else { filled(cells.fingerprint) }
   Entry { at, address, referrer, fingerprint, worker: filled(cells.worker) else "" }
 }
 
-// Logs have several ways to write "nothing".
+// Reads the number in "503", "503.0" or "HTTP/1.1 503 Service Unavailable".
+fn read_status(cell: Str) -> F64? {
+  word = try cell.words().list().first_where(it => not it.lower_ascii().starts_with("http"))
+  word.to_float()
+}
+
+// The ways that logs write "nothing", in any case.
+const blanks: List<Text> = [
+  "",
+  "-",
+  "null",
+  `\n`,
+  "none",
+  "nan",
+  "na",
+  "<na>",
+  "n/a",
+  "nil",
+  "undefined",
+]
+
 fn filled(cell: Str) -> Text? {
   text = cell.trim()
-  if text is "" | "-" | "null" | "NULL" | "None" { none } else { text }
+  if blanks.any(blank => text.equals_no_case_ascii(blank)) { none } else { text }
 }
 
 // As seconds this would be in the year 5138, and as milliseconds it's in 1973.
