@@ -41,6 +41,12 @@ test "flawed lines are skipped, and reported by their numbers" {
     == [(3, Flaw.malformed), (4, Flaw.bad_time), (5, Flaw.malformed), (6, Flaw.bad_url)]
 }
 
+test "JSON Lines whose first line is torn still open" {
+  reading = read(as_json[10..])
+  expect reading.entries.map(summary) == ["2500 /x,y / nothing w2"]
+  expect reading.skipped == [Skipped { line: 1, flaw: :malformed }]
+}
+
 test "a log with nothing to show is refused, with the reason" {
   expect read(each("", "time,url,referrer,fingerprint\n")) fails Refusal.no_fetches
   expect read("time,url,fingerprint\n1,https://a.example/,f1") fails Refusal.no_column("referrer")
