@@ -83,6 +83,17 @@ test "every line is either read or reported" (lines: List<Text>) {
     == text.lines().count(line => not line.is_blank()) - 1
 }
 
+test "wherever a flawed line is among JSON Lines, it costs only itself" (stray: Text, cut: u8) {
+  good = as_json.lines().map(line => "{line}")
+  torn = 1 + Int(cut) % (good[0].size - 1)
+  flawed =
+    each("{good[0][..torn]}", "{good[0][torn..]}", "Starting: {stray.words().list().join(" ")}")
+  at = each(0..=good.size)
+  reading = read((good[..at] + [flawed] + good[at..]).join("\n"))
+  expect reading.entries == read(as_json).entries
+  expect reading.skipped.map(it => it.line) == [at + 1]
+}
+
 type Value = null | empty | filled
 data Field { name: u8, value: Value }
 
