@@ -28,14 +28,29 @@ table Column  | names: Str                                   | is_needed: Bool {
 
 // A line that can't be read is skipped and reported, so one torn write doesn't lose a week.
 pub fn read(text: Str) -> Reading {
-  content = text.strip_prefix("\u{feff}") else text
-  reading = if content.trim().starts_with("\{") { read_json(content) } else { read_csv(content) }
+  reading = read_any_format(text.strip_prefix("\u{feff}") else text)
   if reading.entries.is_empty() {
     first = reading.skipped.first() else fail Refusal.no_fetches
     fail Refusal.all_flawed(first)
   }
 
   reading
+}
+
+fn read_any_format(text: Str) -> Reading {
+  if text.trim().starts_with("\{") { return read_json(text) }
+
+  // What isn't a header may be a flawed line at the top of JSON Lines.
+  read_csv(text) catch refusal {
+    if not text.lines().any(is_json_object) { fail refusal }
+    return read_json(text)
+  }
+}
+
+fn is_json_object(line: Str) -> Bool {
+  if not line.trim().starts_with("\{") { return false }
+  _ = json.parse(line) catch _ { return false }
+  true
 }
 
 fn read_csv(text: Str) -> Reading {

@@ -42,8 +42,8 @@ test "flawed lines are skipped, and reported by their numbers" {
 }
 
 test "JSON Lines whose first line is torn still open" {
-  reading = read(as_json[10..])
-  expect reading.entries.map(summary) == ["2500 /x,y / nothing w2"]
+  reading = read(`null, "digest": "f0"}` + "\n{as_json}")
+  expect reading.entries.map(summary) == ["1000 / seed f1 w1", "2500 /x,y / nothing w2"]
   expect reading.skipped == [Skipped { line: 1, flaw: :malformed }]
 }
 
