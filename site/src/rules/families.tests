@@ -103,3 +103,11 @@ test "an outage is no trap, however the log writes a status or a missing fingerp
   cells = each("oops,503", "oops,503.0", "oops,503 Service Unavailable", ",", `\N,`, "NaN,", "NA,")
   expect verdict_after_outage(cells) == :failing
 }
+
+test "a finished blog that's fetched again under other escapes is no trap" {
+  (first, second) = each(("café", "caf%c3%a9"), ("~ann", "%7Eann"))
+  lines = List.filled_by(40, n => "{n} a/{first}/{n} - post{n}")
+    + List.filled_by(40, n => "{100 + n} a/{second}/{n} - post{n}")
+  expect families_of(crawl_of(lines)).map(it => "{it.verdict.name} {it.address_count}")
+    == ["stale 40"]
+}

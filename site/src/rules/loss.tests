@@ -58,3 +58,8 @@ test "a page that names itself doesn't hide the loss of what's behind it" {
   ]
   expect total_of(lines, ["a/cal"]) == "1+2 pages, 3 fetches: a/photos a/concert a/cal"
 }
+
+test "a referrer under other escapes doesn't hide the loss of what it links to" {
+  lines: List<Text> = ["1 a/ - home", "2 a/cal a/ empty", "3 b/%7eann a/cal ann", "4 b/x b/~ann x"]
+  expect total_of(lines, ["a/cal"]) == "1+2 pages, 3 fetches: a/cal b/~ann b/x"
+}
