@@ -62,3 +62,30 @@ test "every spelling gives the page, the site and the path that its parts mean" 
     }
   }
 }
+
+// An escaped slash or question mark isn't the same as a plain one, so those have no plain spelling.
+const characters: List<List<Text>> = [
+  ["a"],
+  ["A"],
+  ["7E"],
+  ["/"],
+  ["%2F", "%2f"],
+  ["%3F", "%3f"],
+  ["%25"],
+  ["~", "%7E", "%7e"],
+  ["%7C", "%7c", "|"],
+  ["%C3%A9", "%c3%a9", "%C3%a9", "é"],
+  ["%E6%97%A5", "%e6%97%a5", "日"],
+]
+
+test "however its characters are escaped, an address is read as one" (choices: List<(u8, u8)>) {
+  var tidy = each("https://a.example/", "https://a.example/?q="), written = copy tidy
+  for (character, spelling) in choices {
+    spellings = characters[Int(character) % characters.size]
+    tidy.add(spellings[0])
+    written.add(spellings[Int(spelling) % spellings.size])
+  }
+
+  expect Address.read(written)?.text == tidy
+  expect Address.read(written) == Address.read(tidy)
+}
