@@ -51,6 +51,8 @@ has answered with content, so an outage isn't a trap.
 Addresses that differ only in their scheme, their port or `www.` are one address when families are
 formed, counted and judged. It's new once, when any spelling of it first answers with content, though
 every fetch counts as a fetch. Routes, trails and previews take each spelling for a page of its own.
+Escapes are tidied as a log is read, so `é`, `%C3%A9` and `%c3%a9` are the same everywhere, as are `~`
+and `%7E`.
 
 **An exclusion's preview counts exactly the logged pages that would lose their route in.** A route
 follows logged links from an entrance, and touches no excluded address. An entrance is a seed, or a

@@ -1,5 +1,6 @@
 // Web addresses, spelled one way so that a page and a link to it compare equal.
 import url
+import ./escapes
 
 pub data Address {
   // The whole address, without its fragment. Two fetches are of one page if they share this.
@@ -23,8 +24,8 @@ pub fn Address.read(written: Str) -> Address? {
   while site.strip_prefix("www.") is some(rest) { site = rest }
   if site.is_empty() or site.has('*') or site.ends_with(".") { return none }
 
-  var path = if parts.path.is_empty() { "/" } else { "{parts.path}" }
-  if parts.query is some(query) { path.add("?{query}") }
+  var path = if parts.path.is_empty() { "/" } else { escapes.tidy(parts.path) }
+  if parts.query is some(query) { path.add("?{escapes.tidy(query)}") }
   Address { text: "{scheme}://{host}{port_text(scheme, parts.port)}{path}", site, path }
 }
 

@@ -1,6 +1,7 @@
 // A pattern picks out addresses, as in "moss.example/calendar/{n}/**". A family's shape is one, and
 // so is an exclusion.
 import ../log/address { Address }
+import ../log/escapes
 
 // A wildcard stands for a run of bytes. Its `regex` has to mean what `takes` and `may_be_empty` do.
 table Wildcard | regex: Str | may_be_empty: Bool {
@@ -57,7 +58,7 @@ fn read_pieces(path: Str) -> List<Piece> {
     }
 
     end = min(rest.find('*') else rest.size, rest.find_bytes("\{n}") else rest.size)
-    pieces.push(:exact(rest[..end]))
+    pieces.push(:exact(escapes.tidy(rest[..end])))
     if rest[..end].has('?') { is_in_query = true }
     rest = rest[end..]
   }

@@ -13,6 +13,7 @@ expect is_match("a.example/in?to=*&id=*", "https://a.example/in?to=/x/y?z&id=")
 expect not is_match("a.example/in?to=*", "https://a.example/in?to=x&id=1")
 expect is_match("*/**sid=**", "https://b.example/forum/view?t=1&sid=9")
 expect is_match("A.example", "https://a.example/any/thing?at=all")
+expect is_match("a.example/%7eann/caf%c3%a9", "https://a.example/~ann/café")
 
 test "a pattern is tidied as an address is" {
   expect Pattern.read(" https://WWW.A.example/Cal/* ")?.text == "a.example/Cal/*"

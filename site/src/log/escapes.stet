@@ -1,0 +1,19 @@
+// The percent-escapes in a path or a query, which sites and crawlers write in several ways.
+
+// Puts each escape in capitals, and a tilde as itself.
+pub fn tidy(path: Str) -> Text {
+  var tidied = "", rest = path
+  while rest.find('%') is some(at) {
+    size = if starts_with_escape(rest[at..]) { 3 } else { 1 }
+    escape = rest[at..at + size].upper_ascii()
+    tidied.add(rest[..at])
+    tidied.add(if escape == "%7E" { "~" } else { escape })
+    rest = rest[at + size..]
+  }
+
+  tidied + rest
+}
+
+fn starts_with_escape(text: Str) -> Bool {
+  text.size >= 3 and text[0] == '%' and text.bytes[1..3].all(byte => byte.to_digit(16) is not none)
+}
