@@ -61,3 +61,14 @@ test "a revisit with no referrer hides no loss, but a seed is kept" {
   tab.click(`a.example/cal/{n}`)
   expect figures(tab, ".preview")[..5].join(" | ") == expected
 }
+
+test "a pattern that's typed as the log spells an address shows what it would lose" {
+  tab = open_log(["1 a/ - home", "2 a/café/1 a/ menu", "3 a/recipes a/café/1 recipes"])
+  tab.click("a/recipes")
+  tab.type(field, each("a/café/**", "HTTPS://a/caf*/1"))
+  expect figures(tab, ".preview")[..5] == ["2", "67% of the log", "2", "1 matched, 1 stranded", "2"]
+
+  // No page has a fragment, so figures of 0 would only make this look safe.
+  tab.type(field, "a/recipes#soup")
+  expect figures(tab, ".preview") == [] and tab.count(css(".mistake")) == 1
+}
