@@ -24,6 +24,10 @@ test "a pattern has to begin with a site" {
   expect Pattern.read(each("", "/calendar/*", "*.example/x", "a.example/two words")) is none
 }
 
+test "a pattern is only for web addresses" {
+  expect Pattern.read(each("ftp://a.example/x", "htps://a.example/x")) is none
+}
+
 test "the regex escapes what isn't a wildcard" {
   expect Pattern.read(`a.example/c++/{n}/*.php?d=*&**`)?.regex()
     == `^https?://(www\.)*a\.example\.?(:[0-9]+)?/c\+\+/[0-9]+/[^/?]+\.php\?d=[^&]*&.*$`
@@ -101,4 +105,12 @@ test "a pattern reads back from its own text" (host: List<u8>, path: List<u8>) {
     + spell(path, ["/", "/", "*", `{n}`, "?", "#", "é", "%", "A", " "], 5)
   pattern = Pattern.read(written) else return
   expect Pattern.read(pattern.text) == pattern
+}
+
+test "an address that's pasted as a pattern matches itself" (start: u8, path: List<u8>) {
+  written = spell([start], ["http://a.example/", "HTTPS://ann@WWW.A.example.:8080/"], 1)
+    + spell(path, ["/", "?", "#", "a", "é", "日", "|", `{`, `"`, "~", "%7e", "%c3%a9", "%2F"], 6)
+  address = Address.read(written) else panic("an address")
+  expect Pattern.read(written).map(it => it.matches(address))
+    == if written.has('#') { none } else { some(true) }
 }
