@@ -1,4 +1,11 @@
 // The percent-escapes in a path or a query, which sites and crawlers write in several ways.
+import url
+
+// Escapes what an address can't hold as it is, such as "é" or a space. A percent sign is left alone.
+pub fn encode(text: Str) -> Text {
+  repaired = url.repair("/?{text}/") else return text
+  repaired[2..repaired.size - 1]
+}
 
 // Puts each escape in capitals, and a tilde as itself.
 pub fn tidy(path: Str) -> Text {

@@ -30,22 +30,29 @@ pub type Pattern {
 }
 
 // Returns none unless the text starts with a site's name, or with `*` for every site. A site by
-// itself means all of that site.
+// itself means all of that site. A fragment is refused, since no page has one.
 pub fn Pattern.read(written: Str) -> Pattern? {
   text = written.trim()
-  rest = text.strip_prefix("https://") else text.strip_prefix("http://") else text
+  rest = try without_scheme(text)
   (host, after_host) = rest.cut('/')
-  if host.is_empty() or rest.bytes.any(byte => byte.is_space()) { return none }
+  if host.is_empty() or rest.bytes.any(byte => byte.is_space() or byte == '#') { return none }
 
   path = "/{after_host else "**"}"
   if host == "*" {
     return Pattern { text: "*{path}", site: none, pieces: read_pieces(path) }
   }
 
-  if host.has('?') or host.has('#') { return none }
+  if host.has('?') { return none }
 
   site = (try Address.read("https://{host}/")).site
   Pattern { text: "{site}{path}", site, pieces: read_pieces(path) }
+}
+
+// Returns none if there's a scheme, and it isn't the web's.
+fn without_scheme(text: Str) -> Str? {
+  (scheme, some(rest)) = text.cut_text("://") else return text
+  if scheme.has('/') { return text }
+  if scheme.lower_ascii() is "http" | "https" { rest } else { none }
 }
 
 fn read_pieces(path: Str) -> List<Piece> {
@@ -58,7 +65,7 @@ fn read_pieces(path: Str) -> List<Piece> {
     }
 
     end = min(rest.find('*') else rest.size, rest.find_bytes("\{n}") else rest.size)
-    pieces.push(:exact(escapes.tidy(rest[..end])))
+    pieces.push(:exact(escapes.tidy(escapes.encode(rest[..end]))))
     if rest[..end].has('?') { is_in_query = true }
     rest = rest[end..]
   }

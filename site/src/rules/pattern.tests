@@ -80,6 +80,7 @@ test "a pattern's pieces are those that were written" (choices: List<u8>) {
   for choice in choices {
     written = spell([choice], ["*", "**", `{n}`, "a", "/", "?", "&", `{`, `{N}`], 1)
     if text.ends_with("*") and written.starts_with("*") { continue }  // They'd run together.
+    escaped = written.replace(`{`, "%7B").replace("}", "%7D")
     if written == "**" {
       pieces.push(:wild(:anything))
     } else if written == "*" {
@@ -87,9 +88,9 @@ test "a pattern's pieces are those that were written" (choices: List<u8>) {
     } else if written == `{n}` {
       pieces.push(:wild(:number))
     } else if pieces[pieces.size - 1] is :exact(start) {
-      pieces[pieces.size - 1] = :exact(start + written)
+      pieces[pieces.size - 1] = :exact(start + escaped)
     } else {
-      pieces.push(:exact(written))
+      pieces.push(:exact(escaped))
     }
 
     text.add(written)

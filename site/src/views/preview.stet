@@ -32,7 +32,7 @@ pub view Preview(draft: Str, on.edit: Text) {
       <RealPages loss={loss}/>
     } else if not draft.is_blank() {
       <p class="mistake" role="status">
-        "Begin with a site's name, or with * for every site, and leave out spaces."
+        "Begin with a site's name, or with * for every site, and leave out spaces and any #."
       </p>
     }
   </form>
