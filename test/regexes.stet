@@ -5,7 +5,7 @@ import /site/src/log/address { Address }
 import /site/src/rules/pattern { Pattern }
 
 fn main() -> u8 {
-  results = [check_paths(), check_characters(), check_hosts()]
+  results = [check_paths(), check_characters(), check_hosts(), check_untidy()]
   if results.has(false) { 1 } else { 0 }
 }
 
@@ -28,7 +28,7 @@ fn check_characters() -> Bool {
   paths = characters.flat_map(it => ["a{it}b", "{it}", "?a={it}"]) + ["", "a", "b", "ab", "aab"]
   compare(
     "characters",
-    paths.map(path => "a.example/{path}"),
+    paths.filter(path => not path.has('#')).map(path => "a.example/{path}"),
     paths.filter_map(path => Address.read("https://a.example/{path}")).map(address => address.text),
   )
 }
@@ -52,6 +52,23 @@ fn check_hosts() -> Bool {
   }
 
   compare("hosts", patterns, urls)
+}
+
+// A crawler matches an address as it has it, which is how it logs it.
+fn check_untidy() -> Bool {
+  compare(
+    "untidy",
+    ["a.example/cal/\{n}", "a.example/café/**", "a.example/~ann/*"],
+    [
+      "https://a.example/cal/1",
+      "HTTP://A.Example/cal/1",
+      "https://ann@a.example/cal/1",
+      "https://a.example/cal/1#today",
+      "https://a.example/café/1",
+      "https://a.example/%7Eann/1",
+      "https://a.example/~ann/#top",
+    ],
+  )
 }
 
 // Every way to put up to `most` of the parts in a row.
