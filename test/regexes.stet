@@ -12,8 +12,8 @@ fn main() -> u8 {
 // Every short pattern, against every short path. An empty path or a bare query needs no slash.
 fn check_paths() -> Bool {
   shapes = spellings(["*", "**", `{n}`, "a", "1", "/", "?", "&", "."], 3)
-  paths = spellings(["a", "1", "/", "?", "&", "."], 4)
-  bare = paths.filter(path => path.is_empty() or path.starts_with("?"))
+  paths = spellings(["a", "1", "/", "?", "&", ".", "#"], 4)
+  bare = paths.filter(path => path.is_empty() or path[0] is '?' | '#')
   compare(
     "paths",
     shapes.flat_map(shape => ["a.example/{shape}", "*/{shape}"]),
@@ -21,19 +21,29 @@ fn check_paths() -> Bool {
   )
 }
 
-// Any character may need escaping. The addresses are percent-encoded, as README.md asks.
+// Any character may need escaping, and a pattern or an address may have it plain or
+// percent-encoded.
 fn check_characters() -> Bool {
+  plain = List.filled_by(95, at => "{Char(u8(at + 32))}") + ["é", "É", "日", "🌿"]
+  escaped = plain.map(it => it.bytes.map(byte => "%{Int(byte).hex(2)}").join(""))
   characters =
-    List.filled_by(94, at => "{Char(u8(at + 33))}") + ["é", "%7C", `{2}`, "[ab]", "(a|b)"]
-  paths = characters.flat_map(it => ["a{it}b", "{it}", "?a={it}"]) + ["", "a", "b", "ab", "aab"]
+    plain + escaped + escaped.map(it => it.upper_ascii()) + [`{2}`, "[ab]", "(a|b)", "é日"]
+  paths = characters.flat_map(it => ["a{it}z", "{it}", "?a={it}"]) + ["", "a", "z", "az", "aaz"]
   compare(
     "characters",
-    paths.filter(path => not path.has('#')).map(path => "a.example/{path}"),
-    paths.filter_map(path => Address.read("https://a.example/{path}")).map(address => address.text),
+    paths.filter(path => not path.has('#') and not path.has(' ')).map(path => "a.example/{path}"),
+    paths.filter_map(path => as_logged("https://a.example/{path}")),
   )
 }
 
-// A site is taken under any scheme, port or "www.", and a host that only looks like it isn't.
+// A percent sign that begins no escape has to be written as %25, as README.md says.
+fn as_logged(url: Str) -> Text? {
+  address = try Address.read(url)
+  if url.percent_decode() is none { address.text } else { url.trim() }
+}
+
+// A site is taken under any scheme, port, "www.", user name or capitals, and a host that only looks
+// like it isn't.
 fn check_hosts() -> Bool {
   hosts =
     "a.example www.a.example www.www.a.example wwwa.example wwwxa.example b.a.example axexample "
@@ -42,10 +52,11 @@ fn check_hosts() -> Bool {
   for host in hosts.words() {
     patterns += ["{host}", "{host}/", "{host}/x"]
     dot = if host.contains("example") { "." } else { "" }  // Only a name may end in a dot.
-    for scheme in ["http", "https"] {
-      for ending in ["", dot, ":80", ":8080", "{dot}:443"] {
-        for path in ["", "/", "/x", "/X", "/x/x", "?/x", "/https://a.example/x"] {
-          urls.push("{scheme}://{host}{ending}{path}")
+    for start in ["http://", "https://", "https://ann:1@", "https://a.example@"] {
+      for ending in ["", dot, ":", ":80", ":8080", "{dot}:443"] {
+        origin = "{start}{host}{ending}"
+        for path in "/ /x /X /x/x ?/x /https://a.example/x ?@a.example/x #@a.example/x".words() {
+          urls += [origin, "{origin}{path}", "{origin.upper_ascii()}{path}"]
         }
       }
     }
