@@ -105,7 +105,8 @@ The rest is only tested:
 - Which addresses share a shape, a family's count of addresses, its trail, and the other verdicts.
 - Which of a circle's pages is its entrance. A slow model of the whole preview rule checks that.
 - The regular expressions. test/regexes.stet runs them in Node's engine, and compares them with the
-  preview on every short pattern and path, on each printable character, and on look-alike hosts.
+  preview on every short pattern and path, on each printable character in each of its spellings, and
+  on look-alike hosts.
 - That 150 MB does open, and what's said of a byte more, which test/largest_log.mjs tries in Chromium.
 - Gathering bursts and dry hours, saving exclusions, handing the chosen patterns and polite gap to the
   rules, and all that's drawn. The page tests read figures and drawings back from logs that were
@@ -122,9 +123,10 @@ The rest is only tested:
 - A family stays within one host and one order of query fields, so endless subdomains aren't grouped.
 - A log can't say which page of a circle the crawler really had first, so a preview that cuts into
   one may show more or less loss than there would be.
-- Patterns and their regular expressions are for percent-encoded addresses, without a fragment. The
-  expressions also need the scheme and host in lower case, and no user name. A preview tidies those
-  by itself, so have your crawler do it before it matches. The page says so beside the download.
+- The regular expressions take addresses as a log has them, with any capitals in the scheme or host,
+  user name, fragment or escapes. They may still differ from the preview on a `%` that begins no
+  escape, which a pattern and a crawler should both write as `%25`, or where a wildcard ends inside an
+  escape. A pattern can't have a fragment.
 - A log of 300,000 fetches took about 6 seconds and 600 MB to open. Files over 150 MB are refused.
 
 ## The code

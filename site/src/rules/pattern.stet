@@ -3,12 +3,13 @@
 import ../log/address { Address }
 import ../log/escapes
 
-// A wildcard stands for a run of bytes. Its `regex` has to mean what `takes` and `may_be_empty` do.
+// A wildcard stands for a run of bytes. Its `regex` has to mean what `takes` and `may_be_empty` do,
+// and to stop at a fragment.
 table Wildcard | regex: Str | may_be_empty: Bool {
   number       | "[0-9]+"   | false
-  name         | "[^/?]+"   | false
-  value        | "[^&]*"    | true
-  anything     | ".*"       | true
+  name         | "[^/?#]+"  | false
+  value        | "[^&#]*"   | true
+  anything     | "[^#]*"    | true
 }
 
 fn Wildcard.takes(self, byte: u8) -> Bool {
@@ -176,10 +177,14 @@ fn Wildcard.ends(self, path: [u8], starts: [Int]) -> List<Int> {
   ends
 }
 
-// A regular expression for the same addresses, to give to a crawler.
+// A regular expression for the same addresses, in each way that a crawler may spell them.
 pub fn Pattern.regex(self) -> Text {
-  host = if @site is some(site) { `(www\.)*` + escape(site) + `\.?(:[0-9]+)?` } else { "[^/?]+" }
-  "^https?://{host}{path_regex(@pieces)}$"
+  host = @site.map(site => site_regex(site)) else "[^/?#]+"
+  "^{in_any_case("https")}?://{host}{path_regex(@pieces)}(#.*)?$"
+}
+
+fn site_regex(site: Str) -> Text {
+  "([^/?#]*@)?({in_any_case("www.")})*{in_any_case(site)}" + `\.?(:[0-9]*)?`
 }
 
 // An address may leave out the slash after its host, if nothing or only a query follows that. The
@@ -195,8 +200,8 @@ fn path_regex(pieces: [Piece]) -> Text {
   start = match (open_count > 0, may_be_bare) {
     (false, false) => "/"
     (false, true) => "/?"
-    (true, false) => "[/?].*"
-    (true, true) => "([/?].*)?"
+    (true, false) => "[/?][^#]*"
+    (true, true) => "([/?][^#]*)?"
   }
 
   "{start}{plain_regex(after)}"
@@ -204,11 +209,42 @@ fn path_regex(pieces: [Piece]) -> Text {
 
 fn plain_regex(pieces: [Piece]) -> Text {
   parts = pieces.map(piece => match piece {
-    :exact(text) => escape(text)
+    :exact(text) => text_regex(text)
     :wild(wildcard) => "{wildcard.regex}"
   })
 
   parts.join("")
+}
+
+// Takes each spelling that's tidied to this text.
+fn text_regex(text: Str) -> Text {
+  var regex = "", rest = text
+  while not rest.is_empty() {
+    (size, part) = if escapes.first_unescaped(rest) is some(plain) {
+      (3 * plain.size, "({escape(plain)}|{in_any_case(rest[..3 * plain.size])})")
+    } else if escapes.starts_with_escape(rest) {
+      (3, in_any_case(rest[..3]))
+    } else {
+      end = 1 + (rest.bytes[1..].find('%') else rest.size - 1)
+      (end, escape(rest[..end]).replace("~", "(~|%7[Ee])"))
+    }
+
+    regex.add(part)
+    rest = rest[size..]
+  }
+
+  regex
+}
+
+// Engines share no way to ignore case in just a part, so this spells out both.
+fn in_any_case(text: Str) -> Text {
+  var regex = ""
+  for char in text.chars {
+    (upper, lower) = ("{char}".upper_ascii(), "{char}".lower_ascii())
+    regex.add(if upper == lower { escape(lower) } else { "[{upper}{lower}]" })
+  }
+
+  regex
 }
 
 fn escape(text: Str) -> Text {

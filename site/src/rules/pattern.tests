@@ -28,23 +28,32 @@ test "a pattern is only for web addresses" {
   expect Pattern.read(each("ftp://a.example/x", "htps://a.example/x")) is none
 }
 
+const any_scheme = "^[Hh][Tt][Tt][Pp][Ss]?://"
+
 test "the regex escapes what isn't a wildcard" {
-  expect Pattern.read(`a.example/c++/{n}/*.php?d=*&**`)?.regex()
-    == `^https?://(www\.)*a\.example\.?(:[0-9]+)?/c\+\+/[0-9]+/[^/?]+\.php\?d=[^&]*&.*$`
-  expect Pattern.read("*/feed")?.regex() == "^https?://[^/?]+/feed$"
+  expect Pattern.read(`a.io/c++/{n}/*.php?d=*&**`)?.regex()
+    == any_scheme
+      + `([^/?#]*@)?([Ww][Ww][Ww]\.)*[Aa]\.[Ii][Oo]\.?(:[0-9]*)?`
+      + `/c\+\+/[0-9]+/[^/?#]+\.php\?d=[^&#]*&[^#]*(#.*)?$`
+  expect Pattern.read("*/feed")?.regex() == "{any_scheme}[^/?#]+/feed(#.*)?$"
 }
 
 // test/regexes.stet tries these, and many more, in a real engine.
 test "the regex takes a home page or its query with no slash, wherever the pattern does" {
   (path, regex) = each(
     ("/", "/?"),
-    ("/?p=*", `/?\?p=[^&]*`),
-    ("/**", "([/?].*)?"),
-    ("/**?print", `([/?].*)?\?print`),
-    ("/**sid=**", "[/?].*sid=.*"),
-    ("/*", "/[^/?]+"),
+    ("/?p=*", `/?\?p=[^&#]*`),
+    ("/**", "([/?][^#]*)?"),
+    ("/**?print", `([/?][^#]*)?\?print`),
+    ("/**sid=**", "[/?][^#]*sid=[^#]*"),
+    ("/*", "/[^/?#]+"),
   )
-  expect Pattern.read("*{path}")?.regex() == "^https?://[^/?]+{regex}$"
+  expect Pattern.read("*{path}")?.regex() == "{any_scheme}[^/?#]+{regex}(#.*)?$"
+}
+
+test "whatever is typed, its regex is one line of the download" (typed: Text) {
+  pattern = Pattern.read("*/{typed}") else return
+  expect pattern.regex().lines().size == 1
 }
 
 // The slow and obvious way, which tries every length for each wildcard.

@@ -43,10 +43,7 @@ view Chosen() {
       title="As regular expressions"
       line_numbers={false}
     />
-    <small>
-      "Match them against percent-encoded addresses, with the scheme and host in lower case, and no "
-      "user name or fragment."
-    </small>
+    <small>"Match them against whole addresses, as your log has them."</small>
     <button on.click={exclusions.download()}>
       <Icon name={icons.download}/>"Download for your crawler"
     </button>

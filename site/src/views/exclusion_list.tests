@@ -5,6 +5,7 @@ import ../rules/helpers { csv_of }
 with test_tabs
 
 const field = "Pattern to exclude"
+const site_start = `^[Hh][Tt][Tt][Pp][Ss]?://([^/?#]*@)?([Ww][Ww][Ww]\.)*`
 
 fn chosen(tab: BrowserTab) -> List<Text> { tab.texts(css(".chosen .shape")) }
 
@@ -51,8 +52,10 @@ test "a garbled pattern can't be added, and the rest download as regular express
   add(tab, "*/dead")
   add(tab, calendar)
   tab.click("Download for your crawler")
-  expect tab.downloads()[0].text().lines()
-    == ["^https?://[^/?]+/dead$", `^https?://(www\.)*choir\.?(:[0-9]+)?/cal/[0-9]+$`]
+  expect tab.downloads()[0].text().lines() == [
+    "^[Hh][Tt][Tt][Pp][Ss]?://[^/?#]+/dead(#.*)?$",
+    site_start + `[Cc][Hh][Oo][Ii][Rr]\.?(:[0-9]*)?/cal/[0-9]+(#.*)?$`,
+  ]
 }
 
 test "what's being typed changes neither the total nor the download" {
@@ -62,7 +65,8 @@ test "what's being typed changes neither the total nor the download" {
   tab.type(field, each("blog", "solo"))
   expect figures(tab, ".together")[..4] == ["2", "3% of the log", "2", "2 matched, 0 stranded"]
   tab.click("Download for your crawler")
-  expect tab.downloads()[0].text().lines() == [`^https?://(www\.)*blog\.?(:[0-9]+)?([/?].*)?$`]
+  expect tab.downloads()[0].text().lines()
+    == [site_start + `[Bb][Ll][Oo][Gg]\.?(:[0-9]*)?([/?][^#]*)?(#.*)?$`]
 }
 
 test "your exclusions are there for the next log, but stay apart from the sample's" {
