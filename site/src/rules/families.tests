@@ -111,3 +111,11 @@ test "a finished blog that's fetched again under other escapes is no trap" {
   expect families_of(crawl_of(lines)).map(it => "{it.verdict.name} {it.address_count}")
     == ["stale 40"]
 }
+
+test "a diary isn't lumped in with a calendar because their folders have escapes in their names" {
+  (diary, calendar) = each(("日記", "暦"), ("my%20diary", "what%27s-on"))
+  lines = List.filled_by(40, n => "{n} a/{diary}/{n} - post{n}")
+    + List.filled_by(200, n => "{100 + n} a/{calendar}/{n} - empty")
+  expect families_of(crawl_of(lines)).map(it => "{it.verdict.name} {it.fetches.size}")
+    == ["fruitful 40", "trap 200"]
+}
