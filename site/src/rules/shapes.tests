@@ -69,3 +69,23 @@ test "every address matches its own shape" (spellings: List<List<u8>>) {
     expect pattern.text == shape and pattern.matches(addresses[index])
   }
 }
+
+const foreign: List<Text> = [
+  "日記", "暦", "été", "лес", "a b", "a|b", "🌿", "大%2F小", "ὕλη", "%27",
+]
+
+// For each path, the position of the first that has its shape.
+fn grouping(paths: [Text]) -> List<Int> {
+  shapes = shapes_of(addresses_at(paths))
+  shapes.map(shape => shapes.find(shape) else panic("it's among them"))
+}
+
+test "addresses are grouped alike, whichever alphabet their names are in" (rows: List<List<u8>>) {
+  english = plants + ["fig", "may"]
+  [plain, escaped] = [english, foreign].map(names => rows.map(row => {
+    segments = row.map(it => if it % 3 == 0 { "{it}" } else { names[Int(it) % names.size] })
+    "/{segments.join("/")}/"
+  })) else panic("two alphabets")
+
+  expect grouping(escaped) == grouping(plain)
+}
