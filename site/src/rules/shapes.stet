@@ -39,23 +39,33 @@ fn Draft.of(address: Address) -> Draft {
       return Draft { site: address.site, segments: segments + ["**"], query: "" }
     }
 
-    segments.push(blank_out(segment))
+    segments.push(segment_shape(segment))
   }
 
   Draft { site: address.site, segments, query: query.map(query_shape) else "" }
 }
 
+// An escape stays as it is, since it's part of a name. In a path, every percent sign begins one.
+fn segment_shape(segment: Str) -> Text {
+  if segment.has('*') { return "*" }
+  parts = segment.split('%').list()
+  blank_out(parts[0]) + parts[1..].map(part => "%{part[..2]}{blank_out(part[2..])}").join("")
+}
+
 // A folder inside another of the same name is the mark of a relative link that loops.
 fn ends_in_repeat(folders: [Str]) -> Bool {
   last = folders.last() else return false
-  last.bytes.any(is_letter) and folders[..folders.size - 1].has(last)
+  (last.bytes.any(is_letter) or last.has('%')) and folders[..folders.size - 1].has(last)
 }
 
 fn query_shape(query: Str) -> Text {
   var fields = List<Text>()
   for field in query.split('&') {
     (name, value) = field.cut('=')
-    shape = if value is none or name.has('*') { "*" } else { "{blank_out(name)}=*" }
+
+    // Escapes in a field's name are mostly a filter's brackets, as in "f%5Bsize%5D".
+    name_shape = if name.has('%') { "*" } else { blank_out(name) }
+    shape = if value is none or name.has('*') { "*" } else { "{name_shape}=*" }
 
     // A field that's given again and again, as a filter can be, has one shape at any length.
     if fields.has(shape) { return "?{(fields + ["**"]).join("&")}" }
@@ -67,7 +77,6 @@ fn query_shape(query: Str) -> Text {
 
 // Replaces each id with `*`, and each other run of digits with `{n}`.
 fn blank_out(name: Str) -> Text {
-  if name.has('*') or name.has('%') { return "*" }
   var shape = ""
   for word in name.bytes.chunks_by(byte => is_letter(byte) or byte.is_digit()) {
     if is_id(word) {

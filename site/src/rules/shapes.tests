@@ -22,6 +22,7 @@ test "numbers, ids and query values are blanked out" {
 test "an address that keeps growing keeps one shape" {
   expect distinct_shapes(["/p/img/img/", "/p/img/img/img/x?y=1"]) == ["/p/img/img/**"]
   expect distinct_shapes(["/s?tag=a&tag=b", "/s?tag=a&tag=b&tag=c"]) == ["/s?tag=*&**"]
+  expect distinct_shapes(["/a%2520b", "/a%252520b", "/a%25252520b"]) == [`/a%25{n}b`]
   expect distinct_shapes(["/a/b/c/d/e/f/g/h", "/a/b/c/d/e/f/g/h/i"]) == ["/a/b/c/d/e/f/g/**"]
 }
 
@@ -51,6 +52,7 @@ const scraps: List<Text> = [
   "=",
   "*",
   "%20",
+  "%",
   `{n}`,
   "7",
   "é",
