@@ -83,6 +83,11 @@ test "a trail follows the first link to each page, and not a later one" {
   expect trail_of(lines, "a/") == ["a/"]
 }
 
+test "a trail ends at the link into the family, though a later day is logged in the same second" {
+  expect trail_of(["0 a/ - f", "1 a/cal/2 a/cal/1 f", "1 a/cal/1 a/ f"], `a/cal/{n}`)
+    == ["a/", "a/cal/1"]
+}
+
 test "a trail ends at a page that was never fetched, or where it would go round in a circle" {
   expect trail_of(["1 a/x b/ring f1"], "a/x") == ["b/ring", "a/x"]
   expect trail_of(["1 a/x a/y f1", "2 a/y a/x f2"], "a/x") == ["a/y", "a/x"]

@@ -36,6 +36,15 @@ test "a trap shows its evidence, and the trail to its first link" {
   expect period(tab) == "Thu 1 Jan 00:57 – 01:03"
 }
 
+// The log begins in mid-crawl, and the page that led to the calendar is only revisited later.
+test "a trail doesn't go by a fetch that came after the link" {
+  revisit = each("7200 a/old a/ old", "7200 a/old - old")
+  tab = open_log(["60 a/cal/1 a/old empty", "3600 a/ - home", revisit])
+  tab.click(`a/cal/{n}`)
+  expect tab.texts(css(".trail .address")) == ["a/old", "a/cal/1"]
+  expect tab.texts(css(".trail small"))[0] == "No earlier fetch in this log"
+}
+
 test "a long trail is folded in the middle" {
   tab = open_log(small_log())
   tab.click("solo/a")
