@@ -75,9 +75,24 @@ fn answering_address(crawl: Crawl, fetch: Fetch) -> Size? {
 // A page on the way to a family, and its first fetch, unless it's only ever named as a referrer.
 pub data Step { page: Size, fetch: Size? }
 
+// The crawler really went from one step to the next, and had been at the first by then.
+spec fn is_link(crawl: Crawl, from: Step, to: Step) -> Bool {
+  position = to.fetch else return false
+  fetch = crawl.fetches.get(position) else return false
+  fetch.page == to.page
+    and fetch.referrer == from.page
+    and if from.fetch is some(index) {
+      crawl.fetches.get(index) is some(before)
+        and before.page == from.page
+        and before.at <= fetch.at
+    }
+}
+
 // The pages by which the crawler first reached a family, ending with the family's first address. It
 // begins at a seed, or else where the log can't say how the crawler got there.
 pub fn Family.trail(self, crawl: Crawl) -> List<Step> {
+  claim every at in 1..result.size { is_link(crawl, result[at - 1], result[at]) }
+
   first_fetches = crawl.first_fetches()
   var steps = List<Step>(), seen = Set<Size>(), next: Size? = crawl.fetches[@fetches[0]].page
   while next is some(page) and not seen.has(page) {

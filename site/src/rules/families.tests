@@ -94,6 +94,29 @@ test "a trail ends at a page that was never fetched, or where it would go round 
   expect trail_of(["1 a/x a/x f1"], "a/x") == ["a/x"]
 }
 
+// Each row is a time, a page and a referrer, from so few that they often clash.
+test "a trail goes back as far as it can, and enters its family once, at its first moment" (
+  rows: List<(u8, u8, u8)>,
+) {
+  names: List<Text> = ["a/", "a/x", "a/y", "a/cal/1", "a/cal/2", "a/cal/3", "-"]
+  crawl =
+    crawl_of(rows.map(row => "{row.0 % 3} {names[row.1 % 6]} {names[row.2 % 7]} f") + ["0 b/ - f"])
+  for family in families_of(crawl) {
+    trail = family.trail(crawl)
+    fetched = trail.filter_map(step => step.fetch)
+    entry = trail.last()?.fetch else panic("a trail ends in a fetch")
+    expect fetched.filter(index => family.fetches.has(index)) == [entry]
+    expect crawl.fetches[entry].at == crawl.fetches[family.fetches[0]].at
+
+    first = crawl.fetches[fetched[0]]
+    if trail[0].fetch is none {
+      expect not crawl.fetches.any(it => it.page == trail[0].page and it.at <= first.at)
+    } else if first.referrer is some(from) {
+      expect crawl.fetches.any(it => it.page == from and it.at == first.at)  // It's in a circle.
+    }
+  }
+}
+
 // A blog's 30 posts, and then 200 more that fail with this in their last two cells.
 fn verdict_after_outage(fingerprint_and_status: Str) -> Verdict {
   lines = List.filled_by(230, n => {
