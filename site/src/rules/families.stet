@@ -72,7 +72,7 @@ fn answering_address(crawl: Crawl, fetch: Fetch) -> Size? {
   if fetch.content is none { none } else { crawl.addresses[fetch.page] }
 }
 
-// A page on the way to a family, and its first fetch, unless it's only ever named as a referrer.
+// A page on the way to a family, and its first fetch, if it had one by the time of the next step.
 pub data Step { page: Size, fetch: Size? }
 
 // The crawler really went from one step to the next, and had been at the first by then.
@@ -88,18 +88,41 @@ spec fn is_link(crawl: Crawl, from: Step, to: Step) -> Bool {
     }
 }
 
-// The pages by which the crawler first reached a family, ending with the family's first address. It
-// begins at a seed, or else where the log can't say how the crawler got there.
+// The pages by which the crawler first reached a family, ending with its first link in. It begins
+// at a seed, or else where the log can't say how the crawler got there.
 pub fn Family.trail(self, crawl: Crawl) -> List<Step> {
+  claim every at in 1..result.size { is_link(crawl, result[at - 1], result[at]) }
+  claim result.last()?.fetch is some(index)
+    and crawl.fetches.get(index)?.family == crawl.fetches.get(@fetches[0])?.family
+
+  steps = way_to(crawl, @fetches[0])
+
+  // A family's first line may be a link from another of its pages, logged in the same instant.
+  number = crawl.fetches[@fetches[0]].family
+  entry = steps.find_where(step => step.fetch.map(index => crawl.fetches[index].family) == number)
+  steps[..=entry else panic("the last step is in the family")]
+}
+
+fn way_to(crawl: Crawl, last: Size) -> List<Step> {
   claim every at in 1..result.size { is_link(crawl, result[at - 1], result[at]) }
 
   first_fetches = crawl.first_fetches()
-  var steps = List<Step>(), seen = Set<Size>(), next: Size? = crawl.fetches[@fetches[0]].page
-  while next is some(page) and not seen.has(page) {
-    seen.add(page)
-    step = Step { page, fetch: first_fetches[page] }
-    next = if step.fetch is some(index) { crawl.fetches[index].referrer } else { none }
-    steps.push(step)
+  var steps: List<Step> = [Step { page: crawl.fetches[last].page, fetch: last }]
+  var seen = Set<Size>(), index = last
+  while crawl.fetches[index].referrer is some(page) {
+    invariant index < crawl.fetches.size
+      and steps.last() == Step { page: crawl.fetches[index].page, fetch: index }
+    invariant every at in 1..steps.size { is_link(crawl, steps[at], steps[at - 1]) }
+
+    seen.add(index)
+    if first_fetches[page] is some(first) and crawl.fetches[first].at <= crawl.fetches[index].at {
+      if seen.has(first) { break }
+      steps.push(Step { page, fetch: first })
+      index = first
+    } else {
+      steps.push(Step { page, fetch: none })
+      break
+    }
   }
 
   steps.reversed()

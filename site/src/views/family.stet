@@ -129,7 +129,7 @@ view TrailStep(step: Step, is_start: Bool, is_end: Bool) {
         }
       </small>
     } else {
-      <small>"Never fetched in this log"</small>
+      <small>"No earlier fetch in this log"</small>
     }
   </li>
 }

@@ -59,7 +59,7 @@ test "opening another log closes the family" {
   tab.click(calendar)
   drop_text(tab, "other.csv", csv_of(["1 a/x elsewhere/ f"]))
   tab.click("a/x")
-  expect tab.texts(css(".trail small"))[0] == "Never fetched in this log"
+  expect tab.texts(css(".trail small"))[0] == "No earlier fetch in this log"
 }
 
 test "a trap is listed above a busier family, and its refetches aren't new addresses" {
