@@ -54,6 +54,17 @@ test "a long trail is folded in the middle" {
   expect tab.texts(css(".trail .address"))[2..5] == ["choir/cal/1", "choir/cal/2", "choir/concert"]
 }
 
+test "a trail of any length is drawn only as far as it's scrolled" {
+  days = List.filled_by(2000, day => "{day} a/cal/{day + 1} a/cal/{day} empty")
+  tab = open_log(days + ["2000 a/concert a/cal/2000 concert"])
+  tab.click("a/concert")
+  tab.click("1,996 more links")
+  expect tab.texts(css(".trail .address"))[2..5] == ["a/cal/2", "a/cal/3", "a/cal/4"]
+  expect tab.count(css(".trail .address")) < 200
+  tab.scroll_by(css(".panel"), 0.0, 1_000_000.0)
+  expect becomes_true(5s, () => tab.texts(css(".trail .end-of-trail .address")) == ["a/concert"])
+}
+
 test "opening another log closes the family" {
   tab = open_log(small_log())
   tab.click(calendar)
