@@ -90,10 +90,12 @@ view Trail(steps: List<Step>) {
   <section>
     <h3>"How the crawler got in"</h3>
     <ol class="trail">
-      for at, step in steps key at {
-        if not steps_at_each_end <= at < steps_at_each_end + @folded {
+      for at, step in steps
+          if not steps_at_each_end < at < steps_at_each_end + @folded
+          key at row_height 40 {
+        if at != steps_at_each_end or @folded == 0 {
           <TrailStep step={step} is_start={at == 0} is_end={at == steps.size - 1}/>
-        } else if at == steps_at_each_end {
+        } else {
           <li>
             <button class="link" on.click={@is_unfolded = true}>
               {@folded.with_noun("more link", "more links")}
