@@ -37,6 +37,15 @@ test "from close up it reads out one fetch, with its gap from another worker's" 
     == ["Thu 1 Jan 04:01:40.400 by w2", "solo/a", "New page", "400 ms after the site's last fetch"]
 }
 
+// Three workers' rows are 10, 22 and 34 units down.
+test "of the fetches at one instant, the pointer reads out the one that it's on" {
+  tab = open_log(["100 a/x - x w1", "100 a/y - y w2", "100 a/z - z w3"])
+  for (down, address) in [(10.0, "a/x"), (22.0, "a/y"), (34.0, "a/z")] {
+    tab.point_at(css("[aria-label='Fetches from a']"), 500.0, down)
+    expect readout(tab)[1] == address
+  }
+}
+
 test "a click on a bar opens its family, but a double click only zooms" {
   tab = open_log(small_log())
   show_tab(tab, "Bursts")
