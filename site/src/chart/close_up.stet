@@ -7,11 +7,17 @@ import ./span { Span }
 const most_rows = 6
 const margin = 4.0
 
-fn point(report: Report, index: Size, span: Span) -> Text {
+// Where a fetch's dot is, in the drawing's own units.
+pub fn place(report: Report, index: Size, span: Span) -> (F64, F64) {
   fetch = report.crawl.fetches[index]
   rows = min(report.crawl.workers.size, most_rows)
   y = margin + (lane_height - 2.0 * margin) * (F64(fetch.worker % rows) + 0.5) / F64(rows)
-  "{span.x_of(fetch.at).to_fixed(1)} {y.to_fixed(1)}"
+  (span.x_of(fetch.at), y)
+}
+
+fn point(report: Report, index: Size, span: Span) -> Text {
+  (x, y) = place(report, index, span)
+  "{x.to_fixed(1)} {y.to_fixed(1)}"
 }
 
 // A line of no length is drawn as its round cap, which stays round however the lane is stretched.

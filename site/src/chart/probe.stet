@@ -1,7 +1,8 @@
 // What's under the pointer in a lane.
 import ../rules/report { Report }
-import ./columns
-import ./span { Span }
+import ./close_up
+import ./columns { lane_height }
+import ./span { Span, width }
 
 // The pointer may miss a mark by this share of the chart's width.
 const slack = 0.008
@@ -15,14 +16,17 @@ pub data Probe {
   family: Size,
 }
 
-// `across` runs from 0 at the chart's left edge to 1 at its right.
-pub fn Probe.at(report: Report, lane: [Size], span: Span, across: F64) -> Probe? {
+// `across` runs from 0 at the chart's left edge to 1 at its right, and `down` from the lane's top.
+pub fn Probe.at(report: Report, lane: [Size], span: Span, across: F64, down: F64) -> Probe? {
   all = report.crawl.fetches
   pointed = span.time_at(across)
   near = columns.between(report, lane, span.time_at(across - slack), span.time_at(across + slack))
-  nearest = near.min_by(index => (all[index].at - pointed).abs())
   if span.is_close_up() {
-    index = try nearest
+    index = try near.min_by(it => {
+      (x, y) = close_up.place(report, it, span)
+      (x - across * width).hypot(y - down * lane_height)
+    })
+
     return Probe {
       fetches: [index],
       start: all[index].at,
@@ -33,6 +37,7 @@ pub fn Probe.at(report: Report, lane: [Size], span: Span, across: F64) -> Probe?
 
   // A bar that's right under the pointer wins over a nearer fetch in the next one.
   length = span.column_length()
+  nearest = near.min_by(index => (all[index].at - pointed).abs())
   column_at(report, lane, pointed, length)
     else try column_at(report, lane, all[try nearest].at, length)
 }
