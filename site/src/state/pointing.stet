@@ -4,7 +4,8 @@ import ./inspector
 import ./log
 import ./viewport
 
-// `site` is none over the curve. `across` and `down` are from 0 to 1 within the row, and `x` and `y` are in the window.
+// `site` is none over the curve. `across` and `down` are from 0 to 1 within the row, and `x` and
+// `y` are in the window.
 pub data Spot { site: Size?, across: F64, down: F64, x: F64, y: F64 }
 
 pub var spot: Spot? = none

@@ -11,7 +11,13 @@ var taps = gestures.Taps.new()
 fn leveled(event: PointerEvent) -> PointerEvent { PointerEvent { ..event, y: event.client_y } }
 
 fn spot_of(event: PointerEvent, site: Size?) -> Spot {
-  Spot { site, across: event.x / event.width, down: event.y / event.height, x: event.client_x, y: event.client_y }
+  Spot {
+    site,
+    across: event.x / event.width,
+    down: event.y / event.height,
+    x: event.client_x,
+    y: event.client_y,
+  }
 }
 
 fn move(event: PointerEvent, site: Size?) {
