@@ -27,12 +27,7 @@ pub fn Probe.at(report: Report, lane: [Size], span: Span, across: F64, down: F64
       (x - across * width).hypot(y - down * lane_height)
     })
 
-    return Probe {
-      fetches: [index],
-      start: all[index].at,
-      end: all[index].at,
-      family: all[index].family,
-    }
+    return Probe.of(report, lane, span, index)
   }
 
   // A bar that's right under the pointer wins over a nearer fetch in the next one.
@@ -40,6 +35,16 @@ pub fn Probe.at(report: Report, lane: [Size], span: Span, across: F64, down: F64
   nearest = near.min_by(index => (all[index].at - pointed).abs())
   column_at(report, lane, pointed, length)
     else try column_at(report, lane, all[try nearest].at, length)
+}
+
+// The dot or the bar in which one of the lane's fetches is drawn.
+pub fn Probe.of(report: Report, lane: [Size], span: Span, index: Size) -> Probe {
+  fetch = report.crawl.fetches[index]
+  if span.is_close_up() {
+    return Probe { fetches: [index], start: fetch.at, end: fetch.at, family: fetch.family }
+  }
+
+  column_at(report, lane, fetch.at, span.column_length()) else panic("the fetch is in the lane")
 }
 
 fn column_at(report: Report, lane: [Size], at: Int, length: Int) -> Probe? {
