@@ -34,6 +34,8 @@ or object with anything in it serves as a fingerprint, but as a referrer it gets
 
 - **The chart.** New pages rise from each lane's line, and all other fetches hang below it. Drag to
   pan. Double-click, pinch, Ctrl-scroll or press + and - to zoom, down to single fetches by worker.
+  Point at a bar or a dot to read it. In the lanes, Shift and the arrow keys do the same, and Enter
+  opens its family.
 - **Families** are addresses of one shape, such as `/calendar/{n}/{n}/{n}`. Pick one, in the list or
   the chart, to see the evidence, the trail to its first link, and what excluding it would cost.
 - **Bursts** and **Dry hours** list those, and zoom to the one that you pick.
@@ -143,4 +145,4 @@ and dialog. These parts were left out:
 - panes stay side by side, and the sidebar has to go under the chart on a phone.
 - tree_view is for branches, and a trail has none.
 - toasts go away, and a file's problems should stay until they've been read.
-- shortcuts isn't needed, since the chart's only keys come with gestures.
+- shortcuts isn't needed, since the chart's keys only apply while its lanes have the focus.

@@ -15,6 +15,8 @@
   pointer-events: none;
 }
 
+.stepped { position: absolute; inset: 0.4rem 1rem auto auto; overflow-wrap: anywhere }
+.at-start { right: auto; left: 1rem }
 .flipped { translate: calc(-100% - 28px) }
 p { margin: 0; color: var(--ink, inherit) }
 b { font-weight: 600; font-variant-numeric: tabular-nums }

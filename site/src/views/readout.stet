@@ -1,4 +1,4 @@
-// The card that follows the pointer over the chart.
+// The card that follows the pointer over the chart, and the one that the keys bring up.
 import ../chart/curve
 import ../chart/probe { Probe }
 import ../rules/report { Outcome }
@@ -21,18 +21,39 @@ pub view Readout() {
     style.--y="{spot.y}px"
   >
     if pointing.probe is some(probe) {
-      if viewport.shown.is_close_up() {
-        <OneFetch index={probe.fetches[0]}/>
-      } else {
-        <Column probe={probe}/>
-      }
+      <Mark probe={probe}/>
       <small>"Click to open its family"</small>
     } else {
       at = viewport.shown.time_at(spot.across)
       <p><b>{words.moment(at)}</b></p>
-      <p>"{words.new_pages(curve.total_by(log.report, log.report.finds, at))} so far"</p>
+      <p>"{total_by(at)} so far"</p>
     }
   </div>
+}
+
+// It lies over the curve, on the side that's away from the mark.
+pub view StepReadout() {
+  step = pointing.step else return
+  last = step.probe.fetches[step.probe.fetches.size - 1]
+
+  <div class="readout stepped" class.at-start={step.across > 0.5} role="status">
+    <p><b>{log.report.crawl.sites[step.site]}</b></p>
+    <Mark probe={step.probe}/>
+    <p>"{total_by(log.report.crawl.fetches[last].at)} so far, on all sites"</p>
+    <small>"Enter opens its family"</small>
+  </div>
+}
+
+fn total_by(at: Int) -> Text {
+  words.new_pages(curve.total_by(log.report, log.report.finds, at))
+}
+
+view Mark(probe: Probe) {
+  if viewport.shown.is_close_up() {
+    <OneFetch index={probe.fetches[0]}/>
+  } else {
+    <Column probe={probe}/>
+  }
 }
 
 view Column(probe: Probe) {

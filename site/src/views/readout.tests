@@ -62,12 +62,18 @@ test "a click on a bar opens its family, but a double click only zooms" {
 test "the keys read out a bar with the curve's total, and open its family" {
   tab = open_log(small_log())
   tab.press_in("Lanes", "shift+down")
-  expect readout(tab)
-    == ["choir", "Thu 1 Jan 00:00 – 00:05", "New page 2", "choir/", "2 new pages so far"]
+  expect readout(tab) == [
+    "choir",
+    "Thu 1 Jan 00:00 – 00:05",
+    "New page 2",
+    "choir/",
+    "2 new pages so far, on all sites",
+  ]
   tab.press("shift+down")
   expect readout(tab)[..5]
     == ["solo", "Thu 1 Jan 04:00 – 04:05", "New page 3", "Seen before 1", "Too soon 2"]
-  expect readout(tab).last() == "8 new pages so far" and tab.texts(css(".marked b")) == ["solo"]
+  expect readout(tab).last() == "8 new pages so far, on all sites"
+    and tab.texts(css(".marked b")) == ["solo"]
   tab.press("shift+up")
   tab.press("shift+right")
   expect readout(tab)[1] == "Thu 1 Jan 04:10 – 04:15" and period(tab) == "Thu 1 Jan 00:00 – 10:00"
@@ -87,7 +93,7 @@ test "from close up the keys read out each fetch of a burst, until Escape" {
     "solo/a",
     "New page",
     "400 ms after the site's last fetch",
-    "7 new pages so far",
+    "7 new pages so far, on all sites",
   ]
   tab.press("shift+left")
   expect readout(tab)[2] == "solo/"

@@ -1,4 +1,5 @@
 .timeline {
+  position: relative;
   display: flex;
   flex-direction: column;
   flex: 1;

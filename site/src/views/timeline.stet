@@ -4,12 +4,15 @@ import extra/zoomable/buttons
 import ../chart/columns { lane_height }
 import ../chart/curve
 import ../chart/span { width }
+import ../chart/stepping { Move }
 import ../state/exclusions
+import ../state/inspector
 import ../state/log
+import ../state/pointing
 import ../state/viewport
 import ../words
 import ./lane { SiteLane }
-import ./readout { Readout }
+import ./readout { Readout, StepReadout }
 import ./totals { Curve }
 
 live ticks = viewport.shown.ticks()
@@ -26,16 +29,39 @@ pub view Timeline() {
       aria-label="Lanes"
       tabindex="0"
       on.keydown={press(event)}
+      on.blur={pointing.stop_stepping()}
     >
       for it in log.report.lanes row_height 44 { <SiteLane lane={it} shade={@lane_shade}/> }
     </div>
     <Footer/>
     <Readout/>
+    <StepReadout/>
   </section>
 }
 
-// The up and down arrows are left to scroll the lanes.
+table move_for(key: Str) -> Move? {
+  "ArrowLeft" => :earlier
+  "ArrowRight" => :later
+  "ArrowUp" => :up
+  "ArrowDown" => :down
+  else => none
+}
+
 fn press(event: KeyEvent) {
+  if event.shift and not (event.ctrl or event.alt or event.meta) and move_for(event.key) is some(move) {
+    event.prevent_default()
+    pointing.take_step(move)
+  } else if event.key == "Enter" and pointing.step is some(step) {
+    inspector.open_family(step.probe.family)
+  } else if event.key == "Escape" {
+    pointing.stop_stepping()
+  } else {
+    pan_or_zoom(event)
+  }
+}
+
+// The up and down arrows are left to scroll the lanes.
+fn pan_or_zoom(event: KeyEvent) {
   motion = gestures.key(event, width, lane_height) else return
   if motion.dy != 0.0 { return }
   event.prevent_default()
@@ -62,7 +88,8 @@ view Footer() {
       </span>
       match exclusions.spotlight {
         :everything => <span class="hint wide-only">
-          "Drag to pan. Double-click, pinch or Ctrl-scroll to zoom."
+          "Drag to pan. Double-click, pinch or Ctrl-scroll to zoom. "
+          "In the lanes, Shift and the arrow keys read each bar or dot."
         </span>
         :lost(_) => <b class="hint">
           "The bright fetches are those that this exclusion would remove."

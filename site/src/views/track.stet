@@ -60,8 +60,8 @@ pub view Track(site: Size?, children: view()) {
     on.wheel={turn(event, site is none)}
   >
     children()
-    if pointing.spot is some(spot) {
-      <span class="hairline" style.left="{spot.across * 100.0}%"></span>
+    if pointing.hairline is some(across) {
+      <span class="hairline" style.left="{across * 100.0}%"></span>
     }
   </div>
 }
