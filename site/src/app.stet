@@ -5,7 +5,7 @@ import ./views/sidebar { Sidebar }
 import ./views/summary { Summary }
 import ./views/timeline { Timeline }
 
-// A file that could crash the tab is never read, by any handler.
+// No handler reads a file of over 150 MB, since a larger one could crash the tab.
 claim before Files.read_bytes(file) {
   any Files.size(measured) returned size { measured == file and size <= 150_000_000 }
 }

@@ -37,6 +37,17 @@ pub type Report {
     is_new = is_find(@crawl.fetches, index)
     (outcome == :found) == is_new
       and (outcome == :trapped) == (not is_new and is_in_trap(@crawl, @families, index))
+      and (outcome != :blank or @crawl.fetches[index].content is none)
+      and (outcome != :repeated or @crawl.fetches[index].content is not none)
+  }
+  claim @finds == range_list(0, @crawl.fetches.size).filter(index => is_find(@crawl.fetches, index))
+  claim @lanes.size == @crawl.sites.size and every site in 0..@crawl.sites.size {
+    any lane in @lanes { lane.site == site }
+  }
+  claim every lane in @lanes {
+    lane.fetches == range_list(0, @crawl.fetches.size)
+        .filter(index => @crawl.fetches[index].site == lane.site)
+      and lane.new_pages == lane.fetches.count(index => @crawl.finds.get(index) == true)
   }
   claim every lane in @lanes {
     lane.has_trap == any index, fetch in @crawl.fetches {
@@ -57,6 +68,8 @@ pub fn Report.new(take entries: List<Entry>) -> Report {
   crawl = Crawl(entries)
   all_families = families.families_of(crawl)
   positions = List.filled_by(crawl.fetches.size, index => Size(index))
+  prove positions == range_list(0, crawl.fetches.size)
+  proof filter_same(positions, index => crawl.finds[index], index => is_find(crawl.fetches, index))
   Report {
     web: Web.of(crawl),
     spells: dry_hours.spells_of(crawl),

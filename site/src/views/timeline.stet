@@ -40,15 +40,17 @@ pub view Timeline() {
 }
 
 table move_for(key: Str) -> Move? {
-  "ArrowLeft" => :earlier
+  "ArrowLeft"  => :earlier
   "ArrowRight" => :later
-  "ArrowUp" => :up
-  "ArrowDown" => :down
-  else => none
+  "ArrowUp"    => :up
+  "ArrowDown"  => :down
+  else         => none
 }
 
 fn press(event: KeyEvent) {
-  if event.shift and not (event.ctrl or event.alt or event.meta) and move_for(event.key) is some(move) {
+  if event.shift
+      and not (event.ctrl or event.alt or event.meta)
+      and move_for(event.key) is some(move) {
     event.prevent_default()
     pointing.take_step(move)
   } else if event.key == "Enter" and pointing.step is some(step) {
