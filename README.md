@@ -11,6 +11,24 @@ It's written in Stet, whose pages are experimental. It has only been tried in Ch
     stet prove
     stet release        # writes the site to site/dist
 
+## Open questions
+
+In each of these the page keeps its rules, and can still mislead. The first two can hide a loss.
+
+1. **Should a referrer that has no earlier fetch always be an entrance?** If a crawler logs
+   `http://b.example/`, follows its redirect, and gives `https://b.example/` as the referrer of that
+   site's pages, they all keep a route when the link to it is excluded. It's the same if the referrer's
+   own line was skipped, or its worker's clock was ahead. Such a referrer could take the routes of its
+   other spellings, or a preview could say how many pages rest on one. For now, log each redirect as a
+   fetch of its own.
+2. **Should a revisit under a new spelling be a seed?** With no referrer it's that page's first fetch,
+   so it keeps its content and all that it links to. A seed could go by its address's first fetch.
+3. **Which page of a circle is its entrance?** A log can't say, so a preview that cuts into one may be
+   off either way. The page takes the first to be named, and could show the worst case.
+4. **Does a status such as `timeout` or `error` mean no content?** It's ignored, as `ok` is, so an
+   outage that's logged that way, with the error page's fingerprint, can be called a trap. There could
+   be a list of such words.
+
 ## Using it
 
 It opens on a made-up week. Open or drop your own log, with one fetch to a line, as CSV, TSV or JSON
@@ -79,12 +97,15 @@ those, this is proved for every log and pattern:
 
 - **The log.** There's one fetch for each line that was read, in order of time, with ties in the order
   of their lines. Two fetches have the same site, page, referrer, worker or fingerprint just if their
-  lines do. A fetch counts as a new page just if its fingerprint is new.
+  lines do. A fetch counts as a new page just if its fingerprint is new, and the curve is given just
+  those. Each site has one lane, with just its own fetches and their count of new pages.
 - **Traps.** Every spelling of an address is in one family. A fetch counts as a new address just if
   it's its family's first to bring content from that site and path. A family is called a trap, and
   listed as one, exactly when the rule above holds of its fetches, and its quarters have the counts
   that the rule used. So every trap has repeated some content, and none had a last quarter without a
   new address. The fetches that count as wasted are just those in a trap that found no new page.
+- **Trails.** Each step is a logged link from the step before, and is no earlier than it. The last is
+  a fetch of the family.
 - **Entrances.** Every seed is one, and so is every page that's a referrer at an earlier time than any
   fetch of it. Any other is named before its own line, and no other entrance leads to it. With nothing
   excluded, every logged page has a route in. The links are just those in the log.
@@ -104,32 +125,33 @@ that failed would stop that step with an error, and not give a wrong figure.
 The rest is only tested:
 
 - Reading or refusing a log, and reading an address's site and path or a pattern's wildcards.
-- Which addresses share a shape, a family's count of addresses, its trail, and the other verdicts.
+- Which addresses share a shape, a family's count of addresses, and the other verdicts.
+- That a trail goes back as far as the log can say, and ends at the family's first link.
 - Which of a circle's pages is its entrance. A slow model of the whole preview rule checks that.
 - The regular expressions. test/regexes.stet runs them in Node's engine, and compares them with the
   preview on every short pattern and path, on each printable character in each of its spellings, and
   on look-alike hosts.
 - That 150 MB does open, and what's said of a byte more, which test/largest_log.mjs tries in Chromium.
 - Gathering bursts and dry hours, saving exclusions, handing the chosen patterns and polite gap to the
-  rules, and all that's drawn. The page tests read figures and drawings back from logs that were
-  worked out by hand.
+  rules, and all that's drawn or read out. The page tests read figures and drawings back from logs
+  that were worked out by hand.
 
 ## Limits
 
 - A log only has the links that the crawler followed, so a page may have routes that it can't show.
 - A log can't always tell a seed from a revisit. A true seed that the crawler first reached by a link
-  is taken for an ordinary page, so a preview may show more loss than there would be. A revisit
-  under a new spelling is that page's first fetch, so with no referrer it's a seed, and may hide a loss.
+  is taken for an ordinary page, so a preview may show more loss than there would be.
 - Fingerprints are compared exactly. A calendar whose empty days each hash differently looks like new
   pages, so fingerprint the main text. A placeholder that's repeated counts as one real page.
-- A family stays within one host and one order of query fields, so endless subdomains aren't grouped.
-- A log can't say which page of a circle the crawler really had first, so a preview that cuts into
-  one may show more or less loss than there would be.
+- A family stays within one host and one list of query fields, so endless subdomains aren't grouped,
+  and nor is a field whose name grows, as in `?amp;amp;page=2`.
 - The regular expressions take addresses as a log has them, with any capitals in the scheme or host,
   user name, fragment or escapes. They may still differ from the preview on a `%` that begins no
   escape, which a pattern and a crawler should both write as `%25`, or where a wildcard ends inside an
   escape. A pattern can't have a fragment.
 - A log of 300,000 fetches took about 6 seconds and 600 MB to open. Files over 150 MB are refused.
+  One of that size with 3.8 million short lines took 80 seconds and 3 GB, and 8 seconds for a preview.
+- Of several files that are dropped together, only the first is opened.
 
 ## The code
 

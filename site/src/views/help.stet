@@ -48,7 +48,8 @@ pub view Help(on.close) {
         "A chain of logged links from a seed, or from a referrer that the crawler knew before the log "
         "began. Pages that only name each other are entered by the first of them to be named. "
         "The log only has the links that the crawler followed, so a page may have other routes that it "
-        "can't show."
+        "can't show. And a referrer with no earlier fetch is taken as known, so a redirect that isn't "
+        "logged can hide a loss."
       </dd>
       <dt>"Burst"</dt>
       <dd>
