@@ -13,7 +13,7 @@ It's written in Stet, whose pages are experimental. It has only been tried in Ch
 
 ## Open questions
 
-In each of these the page keeps its rules, and can still mislead. The first two can hide a loss.
+In each of these the page keeps its rules, and can still mislead. The first three can hide a loss.
 
 1. **Should a referrer that has no earlier fetch always be an entrance?** If a crawler logs
    `http://b.example/`, follows its redirect, and gives `https://b.example/` as the referrer of that
