@@ -61,12 +61,13 @@ pub fn total(report: Report, patterns: [Pattern]) -> Loss {
     result.fates.get(fetch.page) is some(:kept | :excluded | :stranded)
   }
 
-  Loss.of(
-    report.crawl,
-    report.web,
-    blocked_by(report.crawl, []),
-    blocked_by(report.crawl, patterns),
-  )
+  // The entrances give every logged page a route, and with no patterns nothing is blocked.
+  before = blocked_by(report.crawl, [])
+  prove every fetch in report.crawl.fetches { has_route(report.web, before, fetch.page) } by {
+    routes.none_blocked(report.web, before, fetch.page)
+  }
+
+  Loss.of(report.crawl, report.web, before, blocked_by(report.crawl, patterns))
 }
 
 fn blocked_by(crawl: Crawl, patterns: [Pattern]) -> List<Bool> {

@@ -64,3 +64,9 @@ pub proof fn routes_join(links: [List<Size>], blocked: [Bool], from: Size, stop:
     prove is_route(links, blocked, Route { pages: first.pages + second.pages[1..] }, from, to)
   }
 }
+
+// A list in which no page is blocked allows the same routes as `[]` does.
+pub proof fn none_blocked(web: Web, blocked: [Bool], page: Int) {
+  require every is_blocked in blocked { not is_blocked }
+  claim if has_route(web, [], page) { has_route(web, blocked, page) }
+}
