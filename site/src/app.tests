@@ -143,3 +143,36 @@ test "a field may be null, or left out of some lines" {
   )
   expect tab.is_visible("home.jsonl") and tab.texts(css(".summary li"))[0] == "New page 1"
 }
+
+// A blog's 40 posts, and then 60 more that have this status and an empty body's fingerprint.
+fn outage_csv(status: Str) -> Text {
+  lines = List.filled_by(100, n => {
+    referrer = if n == 0 { "" } else { "https://blog.example/post/{n}" }
+    answer = if n < 40 { "post{n},200" } else { "d41d,{status}" }
+    "{1_791_190_800 + 10 * n},https://blog.example/post/{n + 1},{referrer},{answer}\n"
+  })
+
+  "time,url,referrer,fingerprint,status\n{lines.join("")}"
+}
+
+test "an outage whose status is a word for failure is no trap" {
+  tab = open_tab("/")
+  for status in ["timeout", "ConnectionError", "FETCH_FAILED", "ETIMEDOUT"] {
+    drop_text(tab, "{status}.csv", outage_csv(status))
+    expect tab.is_visible("{status}.csv")
+    expect tab.texts(css(".headline"))
+      == ["100 fetches in 16 min found 40 new pages. No traps were found."]
+    expect tab.texts(css(".summary li"))[..4]
+      == ["New page 40", "Seen before 0", "No content 60", "Wasted in a trap 0"]
+  }
+}
+
+test "empty pages whose status doesn't say that they failed are a trap" {
+  tab = open_tab("/")
+  for status in ["ok", "fetched", "200 no error"] {
+    drop_text(tab, "{status}.csv", outage_csv(status))
+    expect tab.is_visible("{status}.csv")
+    expect tab.texts(css(".headline"))
+      == ["100 fetches in 16 min found 41 new pages. 1 trap wasted 59% of the fetches."]
+  }
+}
