@@ -27,6 +27,9 @@ pub table Flaw | message: Str {
 }
 
 pub fn Entry.read(cells: Cells) -> Entry {
+  // A fetch that failed has no fingerprint, so it can't be a new page or a new address.
+  claim if succeeds and says_it_failed(cells.status) { result.fingerprint is none }
+
   at = read_time(cells.time.trim()) else fail Flaw.bad_time
   address = Address.read(cells.url) else fail Flaw.bad_url
   var referrer: Address? = none
@@ -38,6 +41,17 @@ pub fn Entry.read(cells: Cells) -> Entry {
   has_failed = read_status(cells.status) is some(code) and not 200.0 <= code < 300.0
   fingerprint = if has_failed { none } else { filled(cells.fingerprint) }
   Entry { at, address, referrer, fingerprint, worker: filled(cells.worker) else "" }
+}
+
+spec fn says_it_failed(status: Str) -> Bool {
+  if read_status(status) is some(code) { return not 200.0 <= code < 300.0 }
+  text = status.lower_ascii()
+  text.contains("error")
+    or text.contains("fail")
+    or text.contains("refused")
+    or text.contains("timeout")
+    or text.contains("timedout")
+    or text.contains("timed out")
 }
 
 // Reads the number in "503", "503.0" or "HTTP/1.1 503 Service Unavailable".

@@ -37,15 +37,49 @@ test "an error or a redirect brings no content" {
   }).fingerprint is none
 }
 
+fn has_content(status: Str) -> Bool {
+  Entry.read(Cells { ..plain, status }).fingerprint is not none
+}
+
 test "however a status is written, there's content just if it's from 200 to 299" {
   for code in 0..1000 {
     for start in ["", " ", "HTTP ", "HTTP/1.1 ", "http/2 "] {
-      for end in ["", ".0", " OK", " Not Found", " after 2 tries"] {
-        entry = Entry.read(Cells { ..plain, status: "{start}{code}{end}" })
-        expect (entry.fingerprint is not none) == (code / 100 == 2)
+      for end in ["", ".0", " OK", " Not Found", " after 2 tries", " no error", ": no error"] {
+        expect has_content("{start}{code}{end}") == (code / 100 == 2)
       }
     }
   }
+}
+
+test "a status's number may come last" {
+  for code in 100..600 {
+    for status in ["status {code}", "code={code}", "Gone Away ({code})", "[{code}]"] {
+      expect has_content(status) == (code / 100 == 2)
+    }
+  }
+}
+
+// The bits of `capitals` say which of the word's letters are in upper case.
+test "a word for failure means no content, in any case and whatever is around it" (capitals: u16) {
+  for word in ["error", "fail", "refused", "timeout", "timedout", "timed out"] {
+    written = List
+      .filled_by(word.size, at => {
+        letter = word[at..at + 1]
+        if (capitals >> at) & 1 == 1 { letter.upper_ascii() } else { "{letter}" }
+      })
+      .join("")
+
+    for start in ["", "E", "HTTP", "http_", "Connection ", "[Errno 111] ", "203.0.113.5: "] {
+      for end in ["", "ed", "_x", ": no route", " after 200 ms", " (limit=200)"] {
+        expect not has_content("{start}{written}{end}")
+      }
+    }
+  }
+}
+
+test "any other status with no number is ignored" {
+  expect has_content(each("ok", "fetched", "HTTP", "2xx", "NaN", "err", "time", "out", "time out"))
+  expect has_content(each("ok after 2 tries", "fetched in 350 ms", "ok, try 2", "ok 0.5"))
 }
 
 // These are what JSON, SQL, Python, pandas, R, Ruby, JavaScript and spreadsheets write.
