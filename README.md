@@ -13,7 +13,7 @@ It's written in Stet, whose pages are experimental. It has only been tried in Ch
 
 ## Open questions
 
-In each of these the page keeps its rules, and can still mislead. The first three can hide a loss.
+In each of these the page keeps its rules, and can still hide a loss.
 
 1. **Should a referrer that has no earlier fetch always be an entrance?** If a crawler logs
    `http://b.example/`, follows its redirect, and gives `https://b.example/` as the referrer of that
@@ -25,9 +25,6 @@ In each of these the page keeps its rules, and can still mislead. The first thre
    so it keeps its content and all that it links to. A seed could go by its address's first fetch.
 3. **Which page of a circle is its entrance?** A log can't say, so a preview that cuts into one may be
    off either way. The page takes the first to be named, and could show the worst case.
-4. **Does a status such as `timeout` or `error` mean no content?** It's ignored, as `ok` is, so an
-   outage that's logged that way, with the error page's fingerprint, can be called a trap. There could
-   be a list of such words.
 
 ## Using it
 
@@ -39,10 +36,17 @@ Lines:
     2026-10-05T09:00:04Z,https://moss.example/now,https://moss.example/,07be,2
 
 A time is ISO 8601, or Unix seconds or milliseconds, and is shown in UTC. `worker` and `status` are
-optional. A blank fingerprint, or a status outside 200 to 299, means that there was no content. A
-status may be written as `503`, `503.0` or `HTTP/1.1 503 Service Unavailable`, and one with no number
-is ignored. A blank may be written as `-`, `null`, `\N`, `None`, `NaN`, `NA`, `<NA>`, `N/A`, `nil` or
+optional. A blank may be written as `-`, `null`, `\N`, `None`, `NaN`, `NA`, `<NA>`, `N/A`, `nil` or
 `undefined`, in any case. Lines that can't be read are skipped and reported.
+
+A blank fingerprint, or a status that says that the fetch failed, means that there was no content. The
+first of these that fits a status decides, and any other status is ignored:
+
+1. It begins with a number, as `503`, `503.0`, `200 no error` and `HTTP/1.1 503 Service Unavailable`
+   do. It failed unless that's from 200 to 299.
+2. It contains `error`, `fail`, `refused`, `timeout`, `timedout` or `timed out`, in any case. It
+   failed, even if it goes on `after 200 ms`.
+3. It ends with a number of three digits, as `Not Found (404)` does. It goes by that number.
 
 A log is refused if it has no field for the referrer, or none for the fingerprint. The page says
 which (the referrer, if both), and keeps the log that was open. In JSON Lines, it's enough that one
@@ -66,7 +70,8 @@ or object with anything in it serves as a fingerprint, but as a referrer it gets
 fetches are cut into four quarters. In each of the last two, there have to be at least 10 new
 addresses, on at least a quarter of the fetches, and no more than one new page for every ten of
 them. A new page is a fingerprint that no earlier fetch had, on any site. An address counts once it
-has answered with content, so an outage isn't a trap.
+has answered with content, so an outage isn't a trap. **A fetch whose status says that it failed is
+never a new page or a new address.**
 
 Addresses that differ only in their scheme, their port or `www.` are one address when families are
 formed, counted and judged. It's new once, when any spelling of it first answers with content, though

@@ -38,13 +38,13 @@ pub fn Entry.read(cells: Cells) -> Entry {
   }
 
   // An error page has a fingerprint too, but it's no find.
-  has_failed = read_status(cells.status) is some(code) and not 200.0 <= code < 300.0
-  fingerprint = if has_failed { none } else { filled(cells.fingerprint) }
+  fingerprint = if has_failed(cells.status) { none } else { filled(cells.fingerprint) }
   Entry { at, address, referrer, fingerprint, worker: filled(cells.worker) else "" }
 }
 
+// The rule with its own words, so that a slip in the list below can't change it too.
 spec fn says_it_failed(status: Str) -> Bool {
-  if read_status(status) is some(code) { return not 200.0 <= code < 300.0 }
+  if opening_number(status) is some(code) { return not 200.0 <= code < 300.0 }
   text = status.lower_ascii()
   text.contains("error")
     or text.contains("fail")
@@ -52,12 +52,32 @@ spec fn says_it_failed(status: Str) -> Bool {
     or text.contains("timeout")
     or text.contains("timedout")
     or text.contains("timed out")
+    or (closing_number(status) is some(code) and not 200 <= code < 300)
 }
 
-// Reads the number in "503", "503.0" or "HTTP/1.1 503 Service Unavailable".
-fn read_status(cell: Str) -> F64? {
-  word = try cell.words().list().first_where(it => not it.lower_ascii().starts_with("http"))
-  word.to_float()
+const failure_words: List<Text> = ["error", "fail", "refused", "timeout", "timedout", "timed out"]
+
+// A word for failure outranks a number that comes after it, as in "timeout after 200".
+fn has_failed(status: Str) -> Bool {
+  if opening_number(status) is some(code) { return not 200.0 <= code < 300.0 }
+  text = status.lower_ascii()
+  failure_words.any(word => text.contains(word))
+    or (closing_number(status) is some(code) and not 200 <= code < 300)
+}
+
+const punctuation = ascii_set("()[]:,;")
+
+// Reads the number in "503", "503.0", "503: Busy" or "HTTP/1.1 503 Service Unavailable".
+fn opening_number(status: Str) -> F64? {
+  word = try status.words().list().first_where(it => not it.lower_ascii().starts_with("http"))
+  word.trim_chars(punctuation).to_float()
+}
+
+// Reads the three digits in "Not Found (404)" or "code=404".
+fn closing_number(status: Str) -> Int? {
+  word = try status.words().list().last()
+  digits = (word.cut_last('=').1 else word).trim_chars(punctuation)
+  if digits.size == 3 { digits.parse_digits(10) } else { none }
 }
 
 // The ways that logs write "nothing", in any case.

@@ -30,6 +30,12 @@ pub view Help(on.close) {
     <dl>
       <dt>"New page"</dt>
       <dd>"A fetch whose fingerprint hadn't been seen before, on any site."</dd>
+      <dt>"No content"</dt>
+      <dd>
+        "A fetch with a blank fingerprint, or a status outside 200 to 299. A status with no number "
+        "means no content if it contains “error”, “fail”, “refused”, “timeout”, “timedout” or "
+        "“timed out”, in any case, and is otherwise ignored."
+      </dd>
       <dt>"Trap"</dt>
       <dd>
         "A family is the addresses of one shape. Its fetches are cut into quarters, and it's a trap "
