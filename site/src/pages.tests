@@ -32,6 +32,16 @@ pub fn small_log() -> List<Text> {
   ]
 }
 
+// The only link to b is logged as "http://b.example/". The crawler followed that page's redirect
+// without logging it, and gave "https://b.example/" as the referrer of what it found there.
+pub const redirect_log: List<Text> = [
+  "0 a.example/ - f1",
+  "10 a.example/links a.example/ f2",
+  "20 http://b.example/ a.example/links f3",
+  "30 b.example/one b.example/ f4",
+  "40 b.example/two b.example/one f5",
+]
+
 pub fn drop_text(tab: BrowserTab, name: Str, text: Str) {
   tab.add_file(name, "text/csv", text.bytes)
   tab.drop_files(css(".app"), [name])

@@ -1,5 +1,5 @@
 import test_tabs { css }
-import ../pages { bar_count, calendar, figures, open_log, small_log }
+import ../pages { bar_count, calendar, figures, open_log, redirect_log, small_log }
 
 with test_tabs
 
@@ -71,4 +71,20 @@ test "a pattern that's typed as the log spells an address shows what it would lo
   // No page has a fragment, so figures of 0 would only make this look safe.
   tab.type(field, "a/recipes#soup")
   expect figures(tab, ".preview") == [] and tab.count(css(".mistake")) == 1
+}
+
+test "a redirect or a revisit under a new spelling hides no loss, but a link to it keeps it" {
+  same_instant: List<Text> = ["20 b.example/one b.example/ f4", redirect_log[2], redirect_log[4]]
+  (lines, expected) = each(
+    (redirect_log, "4 | 80% of the log | 4 | 1 matched, 3 stranded | 4"),
+    (redirect_log[..2] + same_instant, "4 | 80% of the log | 4 | 1 matched, 3 stranded | 4"),
+    (redirect_log + ["25 b.example/ - f3"], "5 | 83% of the log | 5 | 1 matched, 4 stranded | 4"),
+    (
+      redirect_log + ["25 b.example/ a.example/ f3"],
+      "2 | 33% of the log | 2 | 1 matched, 1 stranded | 1",
+    ),
+  )
+  tab = open_log(lines)
+  tab.click("a.example/links")
+  expect figures(tab, ".preview")[..5].join(" | ") == expected
 }
