@@ -1,3 +1,4 @@
+import random
 import ./helpers { report_of }
 
 const choir: List<Text> = [
@@ -62,4 +63,33 @@ test "a page that names itself doesn't hide the loss of what's behind it" {
 test "a referrer under other escapes doesn't hide the loss of what it links to" {
   lines: List<Text> = ["1 a/ - home", "2 a/cal a/ empty", "3 b/%7eann a/cal ann", "4 b/x b/~ann x"]
   expect total_of(lines, ["a/cal"]) == "1+2 pages, 3 fetches: a/cal b/~ann b/x"
+}
+
+const spellings: List<Text> = ["https://a", "http://a", "https://www.a", "https://a:8080"]
+
+// The crawler always asks for a page in one way, and may be redirected to any other. Those are the
+// spellings that it then names as referrers, and revisits with no referrer.
+test "the real pages that are lost don't depend on where a crawler was redirected" (seed: u32) {
+  var dice = random.new(seed)
+  var plain = List<Text>(), redirected = List<Text>(), fetched = List<Int>()
+  for at in 0..1 + dice.below(20) {
+    page = dice.below(8)
+    asked = "{at} {spellings[page % spellings.size]}/{page}"
+    spelling = spellings[dice.below(spellings.size)]
+    if fetched.is_empty() or dice.chance(0.3) {
+      plain.push("{at} a/{page} - f{page}")
+      line = if fetched.has(page) { "{at} {spelling}/{page}" } else { asked }
+      redirected.push("{line} - f{page}")
+    } else {
+      from = fetched[dice.below(fetched.size)]
+      plain.push("{at} a/{page} a/{from} f{page}")
+      redirected.push("{asked} {spelling}/{from} f{page}")
+    }
+
+    fetched.push(page)
+  }
+
+  for page in 0..8 {
+    expect total_of(redirected, ["a/{page}"]).cut(':').1 == total_of(plain, ["a/{page}"]).cut(':').1
+  }
 }

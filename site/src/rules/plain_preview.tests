@@ -8,41 +8,70 @@ import ./pattern { Pattern }
 // As in the log, "-" is no referrer or no content.
 data Line { at: Int, page: Text, from: Text, content: Text }
 
-fn reached(lines: [Line], starts: [Text], excluded: [Text]) -> Set<Text> {
+data Link { from: Text, to: Text }
+
+fn address(name: Str) -> Text { name.replace("www.", "").replace(":81", "") }
+
+// `lines` are in order of time, here and below.
+fn first_of_address(lines: [Line], page: Str) -> Line? {
+  lines.first_where(it => address(it.page) == address(page))
+}
+
+fn is_seed(lines: [Line], page: Str) -> Bool {
+  first_of_address(lines, page) is some(first) and first.page == page and first.from == "-"
+}
+
+fn is_named_before(lines: [Line], page: Str, fetch: Line?) -> Bool {
+  lines.any(line => line.from == page and line.at < (fetch?.at else Int.max_value()))
+}
+
+fn is_sure_entrance(lines: [Line], page: Str) -> Bool {
+  is_seed(lines, page) or is_named_before(lines, page, first_of_address(lines, page))
+}
+
+// The logged links, and then the assumed redirects.
+fn links(lines: [Line]) -> List<Link> {
+  var found = lines.map(line => Link { from: line.from, to: line.page })
+  for page in names {
+    own = lines.first_where(it => it.page == page)
+    if (own?.from == "-" or is_named_before(lines, page, own))
+        and not is_sure_entrance(lines, page) {
+      first = first_of_address(lines, page) else panic("another spelling was fetched")
+      found.push(Link { from: first.page, to: page })
+    }
+  }
+
+  found
+}
+
+fn reached(ways: [Link], starts: [Text], excluded: [Text]) -> Set<Text> {
   var pages = Set.of(starts.filter(page => not excluded.has(page)))
-  for _ in lines {
-    for line in lines {
-      if pages.has(line.from) and not excluded.has(line.page) { pages.add(line.page) }
+  for _ in ways {
+    for link in ways {
+      if pages.has(link.from) and not excluded.has(link.to) { pages.add(link.to) }
     }
   }
 
   pages
 }
 
-// `lines` are in order of time.
 fn entrances(lines: [Line]) -> List<Text> {
-  referrers = lines.map(line => line.from).filter(from => from != "-")
-  var found = List<Text>()
-  for line in lines {
-    if lines.first_where(it => it.page == line.page)?.from == "-" { found.push(line.page) }
-    if line.from != "-" and not lines.any(it => it.page == line.from and it.at <= line.at) {
-      found.push(line.from)
-    }
-  }
+  (ways, referrers) = (links(lines), lines.map(line => line.from).filter(from => from != "-"))
+  var found = names.filter(page => is_sure_entrance(lines, page))
 
   // A circle that nothing else leads to is entered by the first of its pages to be named.
   for page in referrers {
-    onward = reached(lines, [page], [])
-    has_other_way_in =
-      referrers.any(it => not onward.has(it) and reached(lines, [it], []).has(page))
-    if not has_other_way_in and not reached(lines, found, []).has(page) { found.push(page) }
+    onward = reached(ways, [page], [])
+    has_other_way_in = referrers.any(it => not onward.has(it) and reached(ways, [it], []).has(page))
+    if not has_other_way_in and not reached(ways, found, []).has(page) { found.push(page) }
   }
 
   found
 }
 
 fn plain_figures(lines: [Line], before: [Text], after: [Text]) -> Text {
-  (had, has) = (reached(lines, entrances(lines), before), reached(lines, entrances(lines), after))
+  (ways, starts) = (links(lines), entrances(lines))
+  (had, has) = (reached(ways, starts, before), reached(ways, starts, after))
   lost = lines.filter(line => had.has(line.page) and not has.has(line.page))
   pages = Set.of(lost.map(line => line.page)).keys()
   real = Set.of(lost.map(line => line.content)).keys().filter(content => {
@@ -58,15 +87,17 @@ fn figures(lines: [Line], found: loss.Loss) -> Text {
   "{found.excluded}+{found.stranded} pages, {found.fetches} fetches: {real.sorted().join(" ")}"
 }
 
-const names: List<Text> = ["a/", "a/x", "www.a/x", "a/y", "a/z", "b/", "b/x", "c/never"]
+const names: List<Text> = [
+  "a/", "a/x", "www.a/x", "a:81/x", "a/y", "www.a/y", "a/z", "b/", "b/x", "c/never",
+]
 
 // Patterns, each with the names that it's for.
 const exclusions: List<(Text, List<Text>)> = [
   ("a/", ["a/"]),
-  ("a/x", ["a/x", "www.a/x"]),
-  ("a/y", ["a/y"]),
+  ("a/x", ["a/x", "www.a/x", "a:81/x"]),
+  ("a/y", ["a/y", "www.a/y"]),
   ("a/z", ["a/z"]),
-  ("*/x", ["a/x", "www.a/x", "b/x"]),
+  ("*/x", ["a/x", "www.a/x", "a:81/x", "b/x"]),
   ("b", ["b/", "b/x"]),
   ("c", ["c/never"]),
 ]
