@@ -13,17 +13,9 @@ It's written in Stet, whose pages are experimental. It has only been tried in Ch
 
 ## Open questions
 
-In each of these the page keeps its rules, and can still hide a loss.
+Here the page keeps its rules, and can still hide a loss.
 
-1. **Should a referrer that has no earlier fetch always be an entrance?** If a crawler logs
-   `http://b.example/`, follows its redirect, and gives `https://b.example/` as the referrer of that
-   site's pages, they all keep a route when the link to it is excluded. It's the same if the referrer's
-   own line was skipped, or its worker's clock was ahead. Such a referrer could take the routes of its
-   other spellings, or a preview could say how many pages rest on one. For now, log each redirect as a
-   fetch of its own.
-2. **Should a revisit under a new spelling be a seed?** With no referrer it's that page's first fetch,
-   so it keeps its content and all that it links to. A seed could go by its address's first fetch.
-3. **Which page of a circle is its entrance?** A log can't say, so a preview that cuts into one may be
+1. **Which page of a circle is its entrance?** A log can't say, so a preview that cuts into one may be
    off either way. The page takes the first to be named, and could show the worst case.
 
 ## Using it
@@ -80,15 +72,23 @@ Escapes are tidied as a log is read, so `é`, `%C3%A9` and `%c3%a9` are the same
 and `%7E`.
 
 **An exclusion's preview counts exactly the logged pages that would lose their route in.** A route
-follows logged links from an entrance, and touches no excluded address. An entrance is a seed, or a
-page that's a referrer at an earlier time than any fetch of it. Pages may also name each other in a
-circle at one instant, or a page may name itself. If nothing else leads into such a circle, the first
-of its pages to be named is an entrance too. A *real page* is lost when no address with its
-fingerprint keeps a route. A preview is on top of the exclusions that you've already chosen.
+follows logged links and assumed redirects from an entrance, and touches no excluded address. With
+nothing excluded, every logged page has one. A *real page* is lost when no address with its fingerprint
+keeps a route. A preview is on top of the exclusions that you've already chosen.
 
-A page is a *seed* just if its first fetch has no referrer. The first is the earliest, and on a tie
-the one on the earlier line. A later fetch with no referrer gives no route, and still counts as a
-fetch of that page. With nothing excluded, every logged page has a route in.
+Entrances are judged by the address, in all of its spellings. There are three kinds:
+
+- A *seed* is a page whose first fetch has no referrer, and is also the first fetch of its address. The
+  first is the earliest, and on a tie the one on the earlier line. A page's later fetches with no
+  referrer give no route, and still count as fetches of it.
+- A referrer that's named at an earlier time than any fetch of its address.
+- Pages may name each other in a circle at one instant, or a page may name itself. If nothing else
+  leads into such a circle, the first of its pages to be named.
+
+A page may be of neither of the first two kinds, though its own first fetch has no referrer, or it's
+named at an earlier time than any fetch of its own. Then it gets an *assumed redirect* from the spelling
+that was fetched first. That serves routes as a logged link does, and is no fetch. Nothing else joins
+two spellings.
 
 **Politeness gaps are measured per site, across all workers.** A site is a host, whatever its scheme,
 its port or its `www.`. A fetch is too soon if any worker fetched that site less than the polite gap

@@ -270,7 +270,20 @@ pub spec fn Crawl.are_first_fetches(self, firsts: [Size?]) -> Bool {
 pub fn Crawl.first_fetches(self) -> List<Size?> {
   claim @are_first_fetches(result)
 
-  var firsts = List<Size?>.filled(@pages.size, none)
-  for index, fetch in reverse @fetches { firsts[fetch.page] = index }
+  first_positions(@fetches.map(fetch => some(fetch.page)), @pages.size)
+}
+
+// For each number below `count`, where it first comes among the keys, if it does.
+pub fn first_positions(keys: [Size?], count: Size) -> List<Size?> {
+  claim result.size == count and every number, first in result {
+    (if first is some(index) { index < keys.size and keys[index] == number })
+      and every earlier in 0..(first else keys.size) { keys[earlier] != number }
+  }
+
+  var firsts = List<Size?>.filled(count, none)
+  for index, key in reverse keys {
+    if key is some(number) { firsts[number] = index }
+  }
+
   firsts
 }

@@ -18,7 +18,7 @@ spec fn none_leads_back(links: [List<Size>], pages: [Size]) -> Bool {
 proof fn every_fetch_is_reached(crawl: Crawl, links: [List<Size>], starts: [Size], count: Int) {
   require are_links_of(crawl, links) and 0 <= count <= crawl.fetches.size
   require every page in 0..links.size {
-    if is_seed(crawl.fetches, page) or is_named_early(crawl.fetches, page) {
+    if is_seed(crawl, page) or is_named_early(crawl.fetches, page) {
       any_leads_to(links, [], starts, page)
     }
   }

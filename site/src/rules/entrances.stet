@@ -1,43 +1,23 @@
-// The pages that the crawler has without following any logged link. Too many of them would hide a
+// The pages that the crawler has without following any link. Too many of them would hide a
 // loss, and too few would leave a logged page with no route.
 import ./crawl { Crawl, Fetch, is_unfetched_before }
+import ./origins { Origin, are_origins, is_certain, is_seed }
 import ./routes { any_leads_to, are_links_of, is_closed, leads_to, reach_from, spread }
 
 part entrance_lemmas
 
 // Every certain entrance is one, and every logged page has a route. Any other entrance is named
 // before its own line, and couldn't be done without, since none of the rest leads to it.
-pub spec fn are_entrances(fetches: [Fetch], links: [List<Size>], entrances: [Size]) -> Bool {
+pub spec fn are_entrances(crawl: Crawl, links: [List<Size>], entrances: [Size]) -> Bool {
   every page in 0..links.size {
-    if is_certain(fetches, page) { entrances.has(page) }
+    if is_certain(crawl, page) { entrances.has(page) }
   }
     and every page in entrances {
-      is_certain(fetches, page)
-        or (is_named_early(fetches, page)
+      is_certain(crawl, page)
+        or (is_named_early(crawl.fetches, page)
           and every other in entrances { other == page or not leads_to(links, [], other, page) })
     }
-    and every fetch in fetches { any_leads_to(links, [], entrances, fetch.page) }
-}
-
-pub spec fn is_certain(fetches: [Fetch], page: Int) -> Bool {
-  is_seed(fetches, page) or is_known_beforehand(fetches, page)
-}
-
-// Whether the page's first fetch has no referrer. A later one with none may be a revisit.
-pub spec fn is_seed(fetches: [Fetch], page: Int) -> Bool {
-  any index, fetch in fetches {
-    fetch.page == page and fetch.referrer is none and is_unfetched_before(fetches, index, page)
-  }
-}
-
-// Whether the page is a referrer at an earlier time than any fetch of it, as happens when a log
-// starts in the middle of a crawl. The same instant won't do, since workers log as they finish.
-pub spec fn is_known_beforehand(fetches: [Fetch], page: Int) -> Bool {
-  any fetch in fetches {
-    fetch.referrer is some(from)
-      and from == page
-      and every it in fetches { it.page != page or it.at > fetch.at }
-  }
+    and every fetch in crawl.fetches { any_leads_to(links, [], entrances, fetch.page) }
 }
 
 // Whether the page is a referrer on a line that no fetch of it comes before.
@@ -47,19 +27,16 @@ pub spec fn is_named_early(fetches: [Fetch], page: Int) -> Bool {
   }
 }
 
-pub fn entrances_of(crawl: Crawl, links: [List<Size>]) -> List<Size> {
-  proved require are_links_of(crawl, links)
-  claim are_entrances(crawl.fetches, links, result)
-  claim every page in result {
-    is_seed(crawl.fetches, page) or is_named_early(crawl.fetches, page)
-  }
+pub fn entrances_of(crawl: Crawl, page_origins: [Origin], links: [List<Size>]) -> List<Size> {
+  proved require are_origins(crawl, page_origins) and are_links_of(crawl, links)
+  claim are_entrances(crawl, links, result)
+  claim every page in result { is_seed(crawl, page) or is_named_early(crawl.fetches, page) }
 
-  first_fetches = crawl.first_fetches()
-  certain = certain_entrances(crawl, first_fetches)
+  certain = certain_entrances(crawl, page_origins)
 
   // Pages that name each other at the same instant would be left with no way in at all. One pass
   // leaves no opener that an earlier one leads to, and a pass the other way none that a later does.
-  early = early_referrers(crawl, first_fetches)
+  early = early_referrers(crawl, crawl.first_fetches())
   reached = reach_from(links, [], certain)
   forward = openers(links, reached, early)
   needed = openers(links, reached, forward.reversed())
@@ -75,30 +52,16 @@ pub fn entrances_of(crawl: Crawl, links: [List<Size>]) -> List<Size> {
   certain + needed
 }
 
-fn certain_entrances(crawl: Crawl, first_fetches: [Size?]) -> List<Size> {
-  proved require crawl.are_first_fetches(first_fetches)
-  claim every page: Size { result.has(page) == is_certain(crawl.fetches, page) }
+fn certain_entrances(crawl: Crawl, page_origins: [Origin]) -> List<Size> {
+  proved require are_origins(crawl, page_origins)
+  claim every page: Size { result.has(page) == is_certain(crawl, page) }
 
-  var found = Set<Size>()
-  for index, fetch in crawl.fetches {
-    invariant every page in found { is_certain(crawl.fetches, page) }
-    invariant every done, it in crawl.fetches[..index] {
-      if it.referrer is some(from) {
-        found.has(from) or crawl.fetches.any(other => other.page == from and other.at <= it.at)
-      } else {
-        found.has(it.page) or first_fetches[it.page] != done
-      }
-    }
-
-    if fetch.referrer is some(from) {
-      was_fetched = first_fetches[from] is some(first) and crawl.fetches[first].at <= fetch.at
-      if not was_fetched { found.add(from) }
-    } else if first_fetches[fetch.page] == index {
-      found.add(fetch.page)
-    }
+  var found = List<Size>()
+  for page, origin in page_origins {
+    if origin is :seed | :known_beforehand { found.push(page) }
   }
 
-  found.keys()
+  found
 }
 
 // They're in the order that they're named, so a circle is entered by the first of its pages to be.

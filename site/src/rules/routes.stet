@@ -1,19 +1,23 @@
 // The links that a log shows, and which pages they lead to when some addresses are blocked.
 import ./crawl { Crawl, Fetch }
 import ./entrances
+import ./origins { Origin, are_origins, is_assumed_redirect }
 
 part route_lemmas
 
 pub data Web {
-  // For each page, the pages that were fetched with it as their referrer.
+  // For each page, how the crawler first came by it.
+  origins: List<Origin>,
+  // For each page, those that were fetched with it as their referrer, or that it's assumed to have
+  // redirected to.
   links: List<List<Size>>,
-  // The pages that the crawler has without following any logged link.
+  // The pages that the crawler has without following any link.
   entrances: List<Size>,
 }
 
 pub spec data Route { pages: List<Size> }
 
-// A route follows logged links, and never touches a blocked page. With `[]`, none is blocked.
+// A route follows links, and never touches a blocked page. With `[]`, none is blocked.
 pub spec fn is_route(
   links: [List<Size>],
   blocked: [Bool],
@@ -121,16 +125,20 @@ pub fn spread(links: [List<Size>], blocked: [Bool], edit reached: List<Bool>, st
   }
 }
 
-// The links are just those in the log, and the entrances are those that its rule gives.
+// The links are just those in the log and the assumed redirects, and the entrances are those that
+// its rule gives.
 pub spec fn is_web_of(crawl: Crawl, web: Web) -> Bool {
-  are_links_of(crawl, web.links)
-    and entrances.are_entrances(crawl.fetches, web.links, web.entrances)
+  are_origins(crawl, web.origins)
+    and are_links_of(crawl, web.links)
+    and entrances.are_entrances(crawl, web.links, web.entrances)
 }
 
 pub spec fn are_links_of(crawl: Crawl, links: [List<Size>]) -> Bool {
   links.size == crawl.pages.size and every from in 0..crawl.pages.size {
     every to: Size {
-      links[from].has(to) == crawl.fetches.any(it => it.referrer == from and it.page == to)
+      links[from].has(to)
+        == (crawl.fetches.any(it => it.referrer == from and it.page == to)
+          or is_assumed_redirect(crawl, from, to))
     }
   }
 }
@@ -138,14 +146,26 @@ pub spec fn are_links_of(crawl: Crawl, links: [List<Size>]) -> Bool {
 pub fn Web.of(crawl: Crawl) -> Web {
   claim is_web_of(crawl, result)
 
-  links = links_of(crawl.fetches, crawl.pages.size)
-  Web { entrances: entrances.entrances_of(crawl, links), links }
+  page_origins = origins.origins_of(crawl)
+  links = links_of(crawl, page_origins)
+  Web {
+    entrances: entrances.entrances_of(crawl, page_origins, links),
+    origins: page_origins,
+    links,
+  }
 }
 
-fn links_of(fetches: [Fetch], page_count: Size) -> List<List<Size>> {
-  var links = List.filled(page_count, List<Size>())
-  for fetch in fetches {
+fn links_of(crawl: Crawl, page_origins: [Origin]) -> List<List<Size>> {
+  proved require are_origins(crawl, page_origins)
+  claim are_links_of(crawl, result)
+
+  var links = List.filled(crawl.pages.size, List<Size>())
+  for fetch in crawl.fetches {
     if fetch.referrer is some(from) { links[from].push(fetch.page) }
+  }
+
+  for page, origin in page_origins {
+    if origin is :redirect(source) { links[crawl.fetches[source].page].push(page) }
   }
 
   links

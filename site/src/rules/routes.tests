@@ -33,6 +33,35 @@ test "a circle that another circle leads to needs no way in of its own" {
   expect entrance_names(each(upper + lower, lower + upper) + ["2 b/x a/x f"]) == ["a/y"]
 }
 
+// The entrances, and then each assumed redirect, as the log spells them.
+fn ways_in(lines: [Text]) -> List<Text> {
+  crawl = crawl_of(lines)
+  web = Web.of(crawl)
+  var found = web.entrances.map(page => crawl.pages[page].text).sorted()
+  for page, origin in web.origins {
+    :redirect(source) = origin else continue
+    found.push("{crawl.pages[crawl.fetches[source].page].text} to {crawl.pages[page].text}")
+  }
+
+  found
+}
+
+test "each spelling that turns up unlinked is redirected to from the one that was fetched first" {
+  expect ways_in(["1 http://a/ - -", "1 a/ - f", "2 a/x www.a/ f", "3 a:81/ a/x f"])
+    == ["http://a/", "http://a/ to https://a/", "http://a/ to https://www.a/"]
+  expect ways_in(["1 a/ - f", "1 http://a/ - f"]) == ["https://a/", "https://a/ to http://a/"]
+}
+
+test "a spelling that's named before its address is fetched is an entrance, with no redirect" {
+  expect ways_in(["1 a/x a/ f", "2 http://a/ a/x f", "3 a/ - f", "4 a/y a/ f"]) == ["https://a/"]
+}
+
+test "a circle that's closed by an assumed redirect is entered by its first page to be named" {
+  expect ways_in(["1 http://a/ a/ f"]) == ["https://a/", "http://a/ to https://a/"]
+  expect ways_in(["1 http://a/ a/x f", "1 a/ - f", "1 a/x a/ f"])
+    == ["https://a/x", "http://a/ to https://a/"]
+}
+
 test "with nothing blocked, every page has a route" (rows: List<(u8, u8, u8)>) {
   lines = rows.map(((at, page, from)) => {
     referrer = if from % 7 == 6 { "-" } else { "a/{from % 7}" }

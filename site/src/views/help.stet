@@ -45,17 +45,23 @@ pub view Help(on.close) {
       </dd>
       <dt>"Seed"</dt>
       <dd>
-        "A page whose first fetch has no referrer. A later fetch with no referrer gives no route. So "
-        "a true seed that was first reached by a link is taken for an ordinary page, and a preview "
-        "may show more loss than there would be."
+        "A page whose first fetch has no referrer, and is the first of its address under any scheme, "
+        "port or “www.”. A later fetch with no referrer makes no seed. So a true seed that was first "
+        "reached by a link is taken for an ordinary page, and a preview may show more loss than there "
+        "would be."
       </dd>
       <dt>"Route in"</dt>
       <dd>
-        "A chain of logged links from a seed, or from a referrer that the crawler knew before the log "
-        "began. Pages that only name each other are entered by the first of them to be named. "
-        "The log only has the links that the crawler followed, so a page may have other routes that it "
-        "can't show. And a referrer with no earlier fetch is taken as known, so a redirect that isn't "
-        "logged can hide a loss."
+        "A chain of logged links and assumed redirects from a seed, or from a referrer that's named "
+        "before any fetch of its address. Pages that only name each other are entered by the first of "
+        "them to be named. The log only has the links that the crawler followed, so a page may have "
+        "other routes that it can't show."
+      </dd>
+      <dt>"Assumed redirect"</dt>
+      <dd>
+        "Once an address has been fetched, another spelling of it may turn up with no link to it, as a "
+        "referrer or as a fetch with no referrer. The spelling that was fetched first is taken to have "
+        "redirected to it. That serves as a link, and isn't a fetch."
       </dd>
       <dt>"Burst"</dt>
       <dd>
