@@ -1,5 +1,5 @@
 import test_tabs { becomes_true, css }
-import ../pages { calendar, drop_text, figures, open_log, period, small_log }
+import ../pages { calendar, drop_text, figures, open_log, period, redirect_log, small_log }
 import ../rules/helpers { csv_of }
 
 with test_tabs
@@ -43,6 +43,39 @@ test "a trail doesn't go by a fetch that came after the link" {
   tab.click(`a/cal/{n}`)
   expect tab.texts(css(".trail .address")) == ["a/old", "a/cal/1"]
   expect tab.texts(css(".trail small"))[0] == "No earlier fetch in this log"
+}
+
+test "a trail goes on through an assumed redirect, and spells out both of its ends" {
+  (lines, note) = each(
+    (redirect_log, "By an assumed redirect"),
+    (redirect_log + ["25 b.example/ - f3"], "Thu 1 Jan 00:00 · by an assumed redirect"),
+  )
+  tab = open_log(lines)
+  tab.click("b.example/two")
+  expect tab.texts(css(".trail .address")) == [
+    "a.example/",
+    "a.example/links",
+    "http://b.example/",
+    "https://b.example/",
+    "b.example/one",
+    "b.example/two",
+  ]
+  expect tab.texts(css(".trail small")) == [
+    "Thu 1 Jan 00:00 · a seed",
+    "Thu 1 Jan 00:00",
+    "Thu 1 Jan 00:00",
+    note,
+    "Thu 1 Jan 00:00",
+    "Thu 1 Jan 00:00 · the first link into the family",
+  ]
+}
+
+// https://b/ is an entrance, since it's named before any fetch of its address.
+test "a trail doesn't call a page a seed if another spelling was fetched first" {
+  tab = open_log(["0 b/x b/ x", "60 http://b/ b/x home", "120 b/ - home", "180 b/y b/ y"])
+  tab.click("b/y")
+  expect tab.texts(css(".trail .address")) == ["b/", "b/y"]
+  expect tab.texts(css(".trail small"))[0] == "Thu 1 Jan 00:02 · a revisit with no referrer"
 }
 
 test "a long trail is folded in the middle" {
