@@ -1,6 +1,7 @@
 import random
 import ../log/reader
 import ./helpers { crawl_of }
+import ./routes { Web, reach_from }
 
 // Forty numbered pages in a folder, each linked from the one before.
 fn chain(folder: Str, fingerprint_of: fn(Int) -> Text) -> List<Text> {
@@ -113,6 +114,38 @@ test "a trail goes back as far as it can, and enters its family once, at its fir
       expect not crawl.fetches.any(it => it.page == trail[0].page and it.at <= first.at)
     } else if first.referrer is some(from) {
       expect crawl.fetches.any(it => it.page == from and it.at == first.at)  // It's in a circle.
+    }
+  }
+}
+
+const respelled_names: List<Text> = [
+  "a/", "www.a/", "a/x", "http://a/x", "a:81/x", "a/y", "b/", "-",
+]
+
+test "however pages are spelled, a trail follows the routes' links back to an entrance or a circle" (
+  seed: u32,
+) {
+  var dice = random.new(seed)
+  for _ in 0..10 {
+    crawl = crawl_of(List.filled_by(1 + dice.below(10), _ => {
+      "{dice.below(3)} {respelled_names[dice.below(7)]} {respelled_names[dice.below(8)]} f"
+    }))
+
+    web = Web.of(crawl)
+    for family in families_of(crawl) {
+      trail = family.trail(crawl)
+      expect Set.of(trail.map(step => (step.page, step.fetch))).size == trail.size
+      for at in 1..trail.size { expect web.links[trail[at - 1].page].has(trail[at].page) }
+
+      // If a page before the start could be named, the start leads back to it.
+      start = trail[0]
+      onward = reach_from(web.links, [], [start.page])
+      if web.origins[start.page] is :redirect(source) { expect onward[crawl.fetches[source].page] }
+      if start.fetch is some(index) and crawl.fetches[index].referrer is some(from) {
+        expect onward[from]
+      } else {
+        expect web.origins[start.page] != :link
+      }
     }
   }
 }
