@@ -88,7 +88,7 @@ Entrances are judged by the address, in all of its spellings. There are three ki
 A page may be of neither of the first two kinds, though its own first fetch has no referrer, or it's
 named at an earlier time than any fetch of its own. Then it gets an *assumed redirect* from the spelling
 that was fetched first. That serves routes as a logged link does, and is no fetch. Nothing else joins
-two spellings.
+two spellings. A trail goes on through one where it would otherwise stop, and marks it.
 
 **Politeness gaps are measured per site, across all workers.** A site is a host, whatever its scheme,
 its port or its `www.`. A fetch is too soon if any worker fetched that site less than the polite gap

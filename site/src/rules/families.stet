@@ -1,5 +1,6 @@
 // The addresses of one shape, what they brought, and how the crawler first got to them.
 import ./crawl { Crawl, Fetch, first_sightings }
+import ./origins { Origin, are_origins, is_first_of_address, is_redirected }
 import ./trap_rule { are_families_of, is_judged, is_new_address, is_new_page }
 import ./verdict { Quarter, Verdict, Visit }
 
@@ -73,7 +74,8 @@ fn answering_address(crawl: Crawl, fetch: Fetch) -> Size? {
 }
 
 // A page on the way to a family, and its first fetch, if it had one by the time of the next step.
-pub data Step { page: Size, fetch: Size? }
+// `redirects` is true if it's only assumed to have redirected to the next.
+pub data Step { page: Size, fetch: Size?, redirects: Bool = false }
 
 // The crawler really went from one step to the next, and had been at the first by then.
 spec fn is_link(crawl: Crawl, from: Step, to: Step) -> Bool {
@@ -88,14 +90,39 @@ spec fn is_link(crawl: Crawl, from: Step, to: Step) -> Bool {
     }
 }
 
+// The second step has an assumed redirect, and the first is its address's first fetch.
+spec fn is_redirect(crawl: Crawl, from: Step, to: Step) -> Bool {
+  index = from.fetch else return false
+  is_redirected(crawl, to.page)
+    and is_first_of_address(crawl, index, to.page)
+    and crawl.fetches[index].page == from.page
+}
+
+spec fn leads_on(crawl: Crawl, from: Step, to: Step) -> Bool {
+  if from.redirects { is_redirect(crawl, from, to) } else { is_link(crawl, from, to) }
+}
+
+spec fn is_way(crawl: Crawl, steps: [Step]) -> Bool {
+  every at in 1..steps.size { leads_on(crawl, steps[at - 1], steps[at]) }
+    and every later in 0..steps.size {
+      every earlier in 0..later { is_no_later(crawl, steps[earlier], steps[later]) }
+    }
+}
+
+spec fn is_no_later(crawl: Crawl, one: Step, other: Step) -> Bool {
+  (some(first), some(second)) = (one.fetch, other.fetch) else return true
+  crawl.fetches[first].at <= crawl.fetches[second].at
+}
+
 // The pages by which the crawler first reached a family, ending with its first link in. It begins
 // at a seed, or else where the log can't say how the crawler got there.
-pub fn Family.trail(self, crawl: Crawl) -> List<Step> {
-  claim every at in 1..result.size { is_link(crawl, result[at - 1], result[at]) }
+pub fn Family.trail(self, crawl: Crawl, page_origins: [Origin]) -> List<Step> {
+  proved require are_origins(crawl, page_origins)
+  claim is_way(crawl, result)
   claim result.last()?.fetch is some(index)
     and crawl.fetches.get(index)?.family == crawl.fetches.get(@fetches[0])?.family
 
-  steps = way_to(crawl, @fetches[0])
+  steps = way_to(crawl, page_origins, @fetches[0])
 
   // A family's first line may be a link from another of its pages, logged in the same instant.
   number = crawl.fetches[@fetches[0]].family
@@ -103,27 +130,32 @@ pub fn Family.trail(self, crawl: Crawl) -> List<Step> {
   steps[..=entry else panic("the last step is in the family")]
 }
 
-fn way_to(crawl: Crawl, last: Size) -> List<Step> {
-  claim every at in 1..result.size { is_link(crawl, result[at - 1], result[at]) }
+// It only takes an assumed redirect where no logged link goes further back.
+fn way_to(crawl: Crawl, page_origins: [Origin], last: Size) -> List<Step> {
+  proved require are_origins(crawl, page_origins)
+  claim is_way(crawl, result)
 
   first_fetches = crawl.first_fetches()
-  var steps: List<Step> = [Step { page: crawl.fetches[last].page, fetch: last }]
-  var seen = Set<Size>(), index = last
-  while crawl.fetches[index].referrer is some(page) {
-    invariant index < crawl.fetches.size
-      and steps.last() == Step { page: crawl.fetches[index].page, fetch: index }
-    invariant every at in 1..steps.size { is_link(crawl, steps[at], steps[at - 1]) }
-
-    seen.add(index)
-    if first_fetches[page] is some(first) and crawl.fetches[first].at <= crawl.fetches[index].at {
-      if seen.has(first) { break }
-      steps.push(Step { page, fetch: first })
-      index = first
+  var step = Step { page: crawl.fetches[last].page, fetch: last }
+  var steps = List<Step>(), seen = Set<(Size, Size?)>()
+  loop {
+    steps.push(step)
+    seen.add((step.page, step.fetch))
+    if referrer_step(crawl, first_fetches, step) is some(from)
+        and not seen.has((from.page, from.fetch)) {
+      step = from
+    } else if page_origins[step.page] is :redirect(source)
+        and not seen.has((crawl.fetches[source].page, some(source))) {
+      step = Step { page: crawl.fetches[source].page, fetch: source, redirects: true }
     } else {
-      steps.push(Step { page, fetch: none })
-      break
+      return steps.reversed()
     }
   }
+}
 
-  steps.reversed()
+fn referrer_step(crawl: Crawl, first_fetches: [Size?], step: Step) -> Step? {
+  fetch = crawl.fetches[try step.fetch]
+  page = try fetch.referrer
+  was_fetched = first_fetches[page] is some(first) and crawl.fetches[first].at <= fetch.at
+  Step { page, fetch: if was_fetched { first_fetches[page] } else { none } }
 }

@@ -34,7 +34,7 @@ test "posts that are fetched again under another spelling aren't lumped in with 
     == [`a/*/{n} stale`, `a/calendar/{n} trap`]
 }
 
-const origins: List<Text> = ["https://", "http://", "https://www.", "http://www.www."]
+const starts: List<Text> = ["https://", "http://", "https://www.", "http://www.www."]
 const ports: List<Text> = ["", "", ":80", ":8080"]
 const folders: List<Text> = ["ash", "box", "elm", "fir", "ivy", "oak", "rue", "yew"]
 
@@ -51,7 +51,7 @@ test "however its addresses are spelled, a log has the same families" (seed: u16
     }
 
     content = if dice.chance(0.2) { "-" } else { "f{dice.below(20)}" }
-    spelling = "{origins[dice.below(origins.size)]}{site}{ports[dice.below(ports.size)]}"
+    spelling = "{starts[dice.below(starts.size)]}{site}{ports[dice.below(ports.size)]}"
     plain.push("{at} {site}{path} - {content}")
     respelled.push("{at} {spelling}{path} - {content}")
     tried.add("{site}{path}")
@@ -69,7 +69,7 @@ fn trail_of(lines: [Text], shape: Str) -> List<Text> {
   crawl = crawl_of(lines)
   found = families_of(crawl)
   family = found.first_where(it => it.shape == shape) else panic("no such family")
-  family.trail(crawl).map(step => crawl.pages[step.page].short())
+  family.trail(crawl, Web.of(crawl).origins).map(step => crawl.pages[step.page].short())
 }
 
 test "a trail follows the first link to each page, and not a later one" {
@@ -95,6 +95,18 @@ test "a trail ends at a page that was never fetched, or where it would go round 
   expect trail_of(["1 a/x a/x f1"], "a/x") == ["a/x"]
 }
 
+test "a trail leaves a circle by an assumed redirect, but doesn't go round one" {
+  circle: List<Text> = ["1 http://b/ a/ f", "2 b/x b/ f", "3 b/ b/y f", "3 b/y b/ f"]
+  expect trail_of(circle, "b/y") == ["a/", "b/", "b/", "b/y"]
+  expect trail_of(["1 http://b/ b/ f", "2 b/x b/ f"], "b/x") == ["b/", "b/", "b/x"]
+}
+
+test "a trail takes a logged link to a spelling, if there was one by then" {
+  lines: List<Text> = ["1 http://b/ a/ f", "2 b/x b/ f", "3 b/ c/ f", "4 b/y b/ f"]
+  expect trail_of(lines, "b/x") == ["a/", "b/", "b/", "b/x"]
+  expect trail_of(lines, "b/y") == ["c/", "b/", "b/y"]
+}
+
 // Each row is a time, a page and a referrer, from so few that they often clash.
 test "a trail goes back as far as it can, and enters its family once, at its first moment" (
   rows: List<(u8, u8, u8)>,
@@ -103,7 +115,7 @@ test "a trail goes back as far as it can, and enters its family once, at its fir
   crawl =
     crawl_of(rows.map(row => "{row.0 % 3} {names[row.1 % 6]} {names[row.2 % 7]} f") + ["0 b/ - f"])
   for family in families_of(crawl) {
-    trail = family.trail(crawl)
+    trail = family.trail(crawl, Web.of(crawl).origins)
     fetched = trail.filter_map(step => step.fetch)
     entry = trail.last()?.fetch else panic("a trail ends in a fetch")
     expect fetched.filter(index => family.fetches.has(index)) == [entry]
@@ -133,7 +145,7 @@ test "however pages are spelled, a trail follows the routes' links back to an en
 
     web = Web.of(crawl)
     for family in families_of(crawl) {
-      trail = family.trail(crawl)
+      trail = family.trail(crawl, web.origins)
       expect Set.of(trail.map(step => (step.page, step.fetch))).size == trail.size
       for at in 1..trail.size { expect web.links[trail[at - 1].page].has(trail[at].page) }
 

@@ -38,7 +38,7 @@ pub view FamilyPanel(family: Family) {
     if family.verdict != :small {
       <Quarters quarters={family.quarters} is_trap={family.verdict == :trap}/>
     }
-    <Trail steps={family.trail(log.report.crawl)}/>
+    <Trail steps={family.trail(log.report.crawl, log.report.web.origins)}/>
     <section>
       <h3>"If you excluded it"</h3>
       <Preview draft={exclusions.family_draft} on.edit={exclusions.set_family_draft(value)}/>
@@ -94,7 +94,12 @@ view Trail(steps: List<Step>) {
           if not steps_at_each_end < at < steps_at_each_end + @folded
           key at row_height 40 {
         if at != steps_at_each_end or @folded == 0 {
-          <TrailStep step={step} is_start={at == 0} is_end={at == steps.size - 1}/>
+          <TrailStep
+            step={step}
+            is_start={at == 0}
+            is_end={at == steps.size - 1}
+            is_redirected={at > 0 and steps[at - 1].redirects}
+          />
         } else {
           <li>
             <button class="link" on.click={@is_unfolded = true}>
@@ -107,8 +112,12 @@ view Trail(steps: List<Step>) {
   </section>
 }
 
-view TrailStep(step: Step, is_start: Bool, is_end: Bool) {
-  live address = log.report.crawl.pages[step.page].short()
+view TrailStep(step: Step, is_start: Bool, is_end: Bool, is_redirected: Bool) {
+  live page = log.report.crawl.pages[step.page]
+  live origin = log.report.web.origins[step.page]
+
+  // The two ends of a redirect only differ in what the short form leaves out.
+  live address = if step.redirects or is_redirected { @page.text } else { @page.short() }
 
   <li class.end-of-trail={is_end}>
     <span class="address">{@address}</span>
@@ -122,14 +131,20 @@ view TrailStep(step: Step, is_start: Bool, is_end: Bool) {
         >
           {words.moment(fetch.at)}
         </button>
-        if fetch.referrer is none {
+        if is_redirected {
+          " · by an assumed redirect"
+        } else if @origin == :seed {
           " · a seed"
+        } else if fetch.referrer is none and @origin == :known_beforehand {
+          " · a revisit with no referrer"
         } else if is_start {
           " · the log goes round in a circle here"
         } else if is_end {
           " · the first link into the family"
         }
       </small>
+    } else if is_redirected {
+      <small>"By an assumed redirect"</small>
     } else {
       <small>"No earlier fetch in this log"</small>
     }
