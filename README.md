@@ -11,13 +11,6 @@ It's written in Stet, whose pages are experimental. It has only been tried in Ch
     stet prove
     stet release        # writes the site to site/dist
 
-## Open questions
-
-Here the page keeps its rules, and can still hide a loss.
-
-1. **Which page of a circle is its entrance?** A log can't say, so a preview that cuts into one may be
-   off either way. The page takes the first to be named, and could show the worst case.
-
 ## Using it
 
 It opens on a made-up week. Open or drop your own log, with one fetch to a line, as CSV, TSV or JSON
@@ -90,6 +83,11 @@ named at an earlier time than any fetch of its own. Then it gets an *assumed red
 that was fetched first. That serves routes as a logged link does, and is no fetch. Nothing else joins
 two spellings. A trail goes on through one where it would otherwise stop, and marks it.
 
+**Every logged page that a preview keeps has a route from a seed, or is counted as in doubt.** A page is
+*in doubt* if it keeps a route, but no route from a seed. A preview and the total say how many are, once
+their exclusions apply, and that the loss may be greater for that reason. They say nothing of it when
+there are none. Pages in doubt count as kept in every other figure.
+
 **Politeness gaps are measured per site, across all workers.** A site is a host, whatever its scheme,
 its port or its `www.`. A fetch is too soon if any worker fetched that site less than the polite gap
 before it.
@@ -146,6 +144,12 @@ The rest is only tested:
 - A log only has the links that the crawler followed, so a page may have routes that it can't show.
 - A log can't always tell a seed from a revisit. A true seed that the crawler first reached by a link
   is taken for an ordinary page, so a preview may show more loss than there would be.
+- A redirect to another path or site, a skipped line, a worker's fast clock, a circle or a log that
+  starts in mid-crawl can give an entrance that's no seed. The log can't settle those, so they stay
+  entrances, and the pages that rest on them are in doubt. The loss may then be greater than a preview
+  shows. Nor can it say which page of a circle came first, so a preview that cuts into one may be off
+  either way.
+- A log can't show that an assumed redirect happened, or from which spelling.
 - Fingerprints are compared exactly. A calendar whose empty days each hash differently looks like new
   pages, so fingerprint the main text. A placeholder that's repeated counts as one real page.
 - A family stays within one host and one list of query fields, so endless subdomains aren't grouped,
