@@ -4,7 +4,7 @@ import ./crawl { Crawl, Fetch }
 import ./lost_content
 import ./pattern { Pattern }
 import ./report { Report }
-import ./routes { Web, has_route }
+import ./routes { Web, has_route, has_seed_route, is_web_of }
 
 // What becomes of a page. One that's `stranded` matches no exclusion, but every route to it passes
 // through a page that does.
@@ -22,6 +22,9 @@ pub data Loss {
   fetches: Size,
   // The real pages that would go with them: one fetch for each fingerprint that no kept page has.
   real_pages: List<Size>,
+  // How many logged pages keep a route, but no route from a seed. They're kept in the figures
+  // above.
+  in_doubt: Size,
 }
 
 // What adding a pattern would lose, beyond what the other exclusions already do.
@@ -92,12 +95,18 @@ spec fn is_loss(loss: Loss, crawl: Crawl, web: Web, before: [Bool], after: [Bool
       page => is_logged(fetches, page) and loses_route(web, before, after, page) and not after[page]
     )
     and loss.fetches == fetches.count(fetch => loses_route(web, before, after, fetch.page))
+    and loss.in_doubt
+      == pages.count(page => is_logged(fetches, page) and is_in_doubt(crawl, web, after, page))
     and are_fates(loss.fates, web, before, after)
     and are_real_pages(loss.real_pages, fetches, web, before, after)
 }
 
 spec fn loses_route(web: Web, before: [Bool], after: [Bool], page: Int) -> Bool {
   has_route(web, before, page) and not has_route(web, after, page)
+}
+
+spec fn is_in_doubt(crawl: Crawl, web: Web, blocked: [Bool], page: Int) -> Bool {
+  has_route(web, blocked, page) and not has_seed_route(crawl, web, blocked, page)
 }
 
 spec fn is_logged(fetches: [Fetch], page: Int) -> Bool { fetches.any(fetch => fetch.page == page) }
@@ -145,7 +154,7 @@ spec fn loses_content(
 // Compares the crawl with the pages in `before` blocked, and with those in `after` blocked.
 fn Loss.of(crawl: Crawl, web: Web, before: [Bool], after: [Bool]) -> Loss {
   require before.size == after.size and after.size == web.links.size
-  proved require after.size == crawl.pages.size
+  proved require after.size == crawl.pages.size and is_web_of(crawl, web)
   claim is_loss(result, crawl, web, before, after)
 
   // The harm would be to call an exclusion safe when it isn't. So any content that could be reached
@@ -157,6 +166,13 @@ fn Loss.of(crawl: Crawl, web: Web, before: [Bool], after: [Bool]) -> Loss {
     }
   }
 
+  // Nor may a guess pass in silence. If nothing's said of doubt, a seed leads to all that's kept.
+  claim every fetch in crawl.fetches {
+    if result.in_doubt == 0 and result.fates.get(fetch.page) == :kept {
+      has_seed_route(crawl, web, after, fetch.page)
+    }
+  }
+
   fates = fates_of(web, before, after)
   logged = logged_pages(crawl.fetches, fates.size)
   Loss {
@@ -164,6 +180,7 @@ fn Loss.of(crawl: Crawl, web: Web, before: [Bool], after: [Bool]) -> Loss {
     stranded: count_logged(fates, logged, :stranded),
     fetches: crawl.fetches.count(fetch => fates[fetch.page].is_lost()),
     real_pages: lost_content.find(crawl.fetches, fates),
+    in_doubt: count_in_doubt(fates, logged, routes.reach_from_seeds(crawl, web, after)),
     fates,
   }
 }
@@ -199,6 +216,19 @@ fn count_logged(fates: [Fate], logged: [Bool], wanted: Fate) -> Size {
   var count = 0
   for page in 0..fates.size {
     if logged[page] and fates[page] == wanted { count += 1 }
+  }
+
+  count
+}
+
+fn count_in_doubt(fates: [Fate], logged: [Bool], from_seed: [Bool]) -> Size {
+  require logged.size == fates.size and from_seed.size == fates.size
+  claim result == range_list(0, fates.size)
+    .count(page => logged[page] and fates[page] == :kept and not from_seed[page])
+
+  var count = 0
+  for page in 0..fates.size {
+    if logged[page] and fates[page] == :kept and not from_seed[page] { count += 1 }
   }
 
   count

@@ -65,6 +65,22 @@ test "a referrer under other escapes doesn't hide the loss of what it links to" 
   expect total_of(lines, ["a/cal"]) == "1+2 pages, 3 fetches: a/cal b/~ann b/x"
 }
 
+fn doubt_of(lines: [Text], texts: [Text]) -> Size {
+  total(report_of(lines), patterns(texts)).in_doubt
+}
+
+test "a page falls into doubt when its route from a seed is cut, and out of it when it's lost" {
+  lines: List<Text> = ["1 a/ - f", "2 b/ a/ f", "3 b/ c/old f", "4 b/x b/ f", "5 b/x b/ f"]
+  expect doubt_of(lines, []) == 0 and doubt_of(lines, ["c"]) == 0
+  expect doubt_of(lines, ["a"]) == 2
+  expect doubt_of(lines, ["a", "b/x"]) == 1 and doubt_of(lines, ["a", "c"]) == 0
+}
+
+test "a seed is no less one for being named before it's fetched" {
+  expect doubt_of(["1 a/x a/ f", "2 a/ - f"], []) == 0
+  expect doubt_of(["1 a/x a/ f", "2 http://a/ - f", "3 a/ - f"], []) == 2
+}
+
 const spellings: List<Text> = ["https://a", "http://a", "https://www.a", "https://a:8080"]
 
 // The crawler always asks for a page in one way, and may be redirected to any other. Those are the

@@ -78,13 +78,19 @@ fn plain_figures(lines: [Line], before: [Text], after: [Text]) -> Text {
     content != "-" and not lines.any(line => line.content == content and has.has(line.page))
   })
 
+  sure = reached(ways, names.filter(page => is_seed(lines, page)), after)
+  doubted =
+    names.count(page => lines.any(it => it.page == page) and has.has(page) and not sure.has(page))
+
   matched = pages.count(page => after.has(page))
-  "{matched}+{pages.size - matched} pages, {lost.size} fetches: {real.sorted().join(" ")}"
+  "{matched}+{pages.size - matched} pages, {lost.size} fetches, {doubted} in doubt: "
+    + real.sorted().join(" ")
 }
 
 fn figures(lines: [Line], found: loss.Loss) -> Text {
   real = found.real_pages.map(index => lines[index].content)
-  "{found.excluded}+{found.stranded} pages, {found.fetches} fetches: {real.sorted().join(" ")}"
+  "{found.excluded}+{found.stranded} pages, {found.fetches} fetches, {found.in_doubt} in doubt: "
+    + real.sorted().join(" ")
 }
 
 const names: List<Text> = [

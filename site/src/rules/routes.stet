@@ -1,7 +1,7 @@
 // The links that a log shows, and which pages they lead to when some addresses are blocked.
 import ./crawl { Crawl, Fetch }
 import ./entrances
-import ./origins { Origin, are_origins, is_assumed_redirect }
+import ./origins { Origin, are_origins, is_assumed_redirect, is_seed }
 
 part route_lemmas
 
@@ -52,6 +52,21 @@ pub fn Web.reach(self, blocked: [Bool]) -> List<Bool> {
   claim every page in 0..@links.size { result[page] == has_route(self, blocked, page) }
 
   reach_from(@links, blocked, @entrances)
+}
+
+pub spec fn has_seed_route(crawl: Crawl, web: Web, blocked: [Bool], page: Int) -> Bool {
+  any from in 0..crawl.pages.size {
+    is_seed(crawl, from) and leads_to(web.links, blocked, from, page)
+  }
+}
+
+// For each page, whether it has a route from a seed.
+pub fn reach_from_seeds(crawl: Crawl, web: Web, blocked: [Bool]) -> List<Bool> {
+  proved require is_web_of(crawl, web)
+  claim result.size == web.links.size
+  claim every page in 0..web.links.size { result[page] == has_seed_route(crawl, web, blocked, page) }
+
+  reach_from(web.links, blocked, web.entrances.filter(page => web.origins[page] == :seed))
 }
 
 pub fn reach_from(links: [List<Size>], blocked: [Bool], starts: [Size]) -> List<Bool> {
