@@ -63,6 +63,12 @@ pub view Help(on.close) {
         "referrer or as a fetch with no referrer. The spelling that was fetched first is taken to have "
         "redirected to it. That serves as a link, and isn't a fetch."
       </dd>
+      <dt>"In doubt"</dt>
+      <dd>
+        "A logged page that keeps a route, but no route from a seed. A redirect to another path, a "
+        "skipped line, a worker's fast clock or a circle can leave it so, and the log can't settle "
+        "those. It counts as kept, so the loss may be greater than a preview shows."
+      </dd>
       <dt>"Burst"</dt>
       <dd>
         "Fetches of one site that came closer than your polite gap, whichever workers made them."

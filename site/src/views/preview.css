@@ -22,6 +22,7 @@ code { padding: 0; background: none; font-weight: 700 }
 }
 
 .figures small { font-size: 0.72rem; color: var(--muted-foreground) }
+.doubt { margin: 0; font-size: 0.82rem; line-height: 1.4; color: var(--dry-ink) }
 
 .decision {
   display: flex;

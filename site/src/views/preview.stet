@@ -84,4 +84,10 @@ pub view Figures(loss: Loss) {
       <dd><small>"with no copy left"</small></dd>
     </div>
   </dl>
+  if loss.in_doubt > 0 {
+    <p class="doubt">
+      <b>"{loss.in_doubt.with_noun("page is", "pages are")} in doubt,"</b>
+      " with a route in but none from a seed, so the loss may be greater."
+    </p>
+  }
 }

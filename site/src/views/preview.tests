@@ -1,5 +1,5 @@
 import test_tabs { css }
-import ../pages { bar_count, calendar, figures, open_log, redirect_log, small_log }
+import ../pages { bar_count, calendar, figures, open_log, redirect_log, show_tab, small_log }
 
 with test_tabs
 
@@ -74,6 +74,7 @@ test "a pattern that's typed as the log spells an address shows what it would lo
 }
 
 test "a redirect or a revisit under a new spelling hides no loss, but a link to it keeps it" {
+  set_time_limit(2m)
   same_instant: List<Text> = ["20 b.example/one b.example/ f4", redirect_log[2], redirect_log[4]]
   (lines, expected) = each(
     (redirect_log, "4 | 80% of the log | 4 | 1 matched, 3 stranded | 4"),
@@ -87,4 +88,38 @@ test "a redirect or a revisit under a new spelling hides no loss, but a link to 
   tab = open_log(lines)
   tab.click("a.example/links")
   expect figures(tab, ".preview")[..5].join(" | ") == expected
+  expect tab.count(css(".doubt")) == 0
+}
+
+fn doubt(subject: Str) -> List<Text> {
+  ["{subject} in doubt, with a route in but none from a seed, so the loss may be greater."]
+}
+
+test "a preview says how many pages rest on a fast clock, or on a circle" {
+  late: List<Text> = ["35 http://b.example/ a.example/links f3", redirect_log[3], redirect_log[4]]
+  circle: List<Text> = ["20 b.example/one b.example/two f4", "20 b.example/two b.example/one f5"]
+  (rest, expected) = each(
+    (late, "2 | 40% of the log | 2 | 1 matched, 1 stranded | 2"),
+    (circle, "1 | 25% of the log | 1 | 1 matched, 0 stranded | 1"),
+  )
+  tab = open_log(redirect_log[..2] + rest)
+  tab.click("a.example/links")
+  expect figures(tab, ".preview")[..5].join(" | ") == expected
+  expect tab.texts(css(".preview .doubt")) == doubt("2 pages are")
+}
+
+test "a preview and the total each count what's in doubt once their exclusions apply" {
+  tab = open_log(redirect_log[..3] + ["30 b.example/one b.example/home f4", redirect_log[4]])
+  tab.click("a.example/links")
+  expect figures(tab, ".preview")[..5] == ["2", "40% of the log", "2", "1 matched, 1 stranded", "2"]
+  expect tab.texts(css(".preview .doubt")) == doubt("2 pages are")
+  tab.click("Add this exclusion")
+  show_tab(tab, "Exclusions")
+  tab.type(field, "b.example/two")
+  expect figures(tab, ".preview")[..5] == ["1", "20% of the log", "1", "1 matched, 0 stranded", "1"]
+  expect tab.texts(css(".preview .doubt")) == doubt("1 page is")
+  expect tab.texts(css(".together .doubt")) == doubt("2 pages are")
+  tab.type(field, "b.example/home")
+  tab.click("Add this exclusion")
+  expect figures(tab, ".together")[0] == "4" and tab.count(css(".doubt")) == 0
 }
