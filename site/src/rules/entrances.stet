@@ -48,7 +48,7 @@ pub fn entrances_of(crawl: Crawl, page_origins: [Origin], links: [List<Size>]) -
     routes.route_starts(links, [], page)
   }
 
-  proof every_fetch_is_reached(crawl, links, certain + needed, crawl.fetches.size)
+  proof every_fetch_is_reached(crawl, page_origins, links, certain + needed, crawl.fetches.size)
   certain + needed
 }
 

@@ -110,8 +110,11 @@ spec fn is_way(crawl: Crawl, steps: [Step]) -> Bool {
 }
 
 spec fn is_no_later(crawl: Crawl, one: Step, other: Step) -> Bool {
-  (some(first), some(second)) = (one.fetch, other.fetch) else return true
-  crawl.fetches[first].at <= crawl.fetches[second].at
+  first = one.fetch else return true
+  second = other.fetch else return true
+  first < crawl.fetches.size
+    and second < crawl.fetches.size
+    and crawl.fetches[first].at <= crawl.fetches[second].at
 }
 
 // The pages by which the crawler first reached a family, ending with its first link in. It begins
@@ -139,6 +142,20 @@ fn way_to(crawl: Crawl, page_origins: [Origin], last: Size) -> List<Step> {
   var step = Step { page: crawl.fetches[last].page, fetch: last }
   var steps = List<Step>(), seen = Set<(Size, Size?)>()
   loop {
+    invariant every at in 1..steps.size { leads_on(crawl, steps[at], steps[at - 1]) }
+    invariant if steps.last() is some(next) { leads_on(crawl, step, next) }
+    invariant every later in 0..steps.size {
+      is_no_later(crawl, step, steps[later])
+        and every earlier in 0..later { is_no_later(crawl, steps[later], steps[earlier]) }
+    }
+
+    invariant step.page < crawl.pages.size
+      and if step.fetch is some(index) {
+        crawl.fetches.get(index)?.page == step.page
+      } else {
+        steps.last()?.fetch is not none and not step.redirects
+      }
+
     steps.push(step)
     seen.add((step.page, step.fetch))
     if referrer_step(crawl, first_fetches, step) is some(from)
@@ -154,6 +171,10 @@ fn way_to(crawl: Crawl, page_origins: [Origin], last: Size) -> List<Step> {
 }
 
 fn referrer_step(crawl: Crawl, first_fetches: [Size?], step: Step) -> Step? {
+  proved require crawl.are_first_fetches(first_fetches)
+  proved require if step.fetch is some(index) { crawl.fetches.get(index)?.page == step.page }
+  claim if result is some(from) { is_link(crawl, from, step) and not from.redirects }
+
   fetch = crawl.fetches[try step.fetch]
   page = try fetch.referrer
   was_fetched = first_fetches[page] is some(first) and crawl.fetches[first].at <= fetch.at

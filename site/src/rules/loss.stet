@@ -225,6 +225,9 @@ fn count_in_doubt(fates: [Fate], logged: [Bool], from_seed: [Bool]) -> Size {
   require logged.size == fates.size and from_seed.size == fates.size
   claim result == range_list(0, fates.size)
     .count(page => logged[page] and fates[page] == :kept and not from_seed[page])
+  claim every page in 0..fates.size {
+    if logged[page] and fates[page] == :kept and not from_seed[page] { result > 0 }
+  }
 
   var count = 0
   for page in 0..fates.size {

@@ -64,7 +64,9 @@ pub spec fn has_seed_route(crawl: Crawl, web: Web, blocked: [Bool], page: Int) -
 pub fn reach_from_seeds(crawl: Crawl, web: Web, blocked: [Bool]) -> List<Bool> {
   proved require is_web_of(crawl, web)
   claim result.size == web.links.size
-  claim every page in 0..web.links.size { result[page] == has_seed_route(crawl, web, blocked, page) }
+  claim every page in 0..web.links.size {
+    result[page] == has_seed_route(crawl, web, blocked, page)
+  }
 
   reach_from(web.links, blocked, web.entrances.filter(page => web.origins[page] == :seed))
 }
@@ -158,6 +160,10 @@ pub spec fn are_links_of(crawl: Crawl, links: [List<Size>]) -> Bool {
   }
 }
 
+pub spec fn is_logged_link(fetches: [Fetch], from: Int, to: Int) -> Bool {
+  fetches.any(it => it.referrer is some(referrer) and referrer == from and it.page == to)
+}
+
 pub fn Web.of(crawl: Crawl) -> Web {
   claim is_web_of(crawl, result)
 
@@ -175,11 +181,25 @@ fn links_of(crawl: Crawl, page_origins: [Origin]) -> List<List<Size>> {
   claim are_links_of(crawl, result)
 
   var links = List.filled(crawl.pages.size, List<Size>())
-  for fetch in crawl.fetches {
+  for done, fetch in crawl.fetches {
+    invariant links.size == crawl.pages.size and every from in 0..links.size {
+      every to: Size {
+        links[from].has(to) == is_logged_link(crawl.fetches[..done], from, to)
+      }
+    }
+
     if fetch.referrer is some(from) { links[from].push(fetch.page) }
   }
 
   for page, origin in page_origins {
+    invariant links.size == crawl.pages.size and every from in 0..links.size {
+      every to: Size {
+        links[from].has(to)
+          == (is_logged_link(crawl.fetches, from, to)
+            or (to < page and is_assumed_redirect(crawl, from, to)))
+      }
+    }
+
     if origin is :redirect(source) { links[crawl.fetches[source].page].push(page) }
   }
 
