@@ -154,8 +154,7 @@ pub spec fn are_links_of(crawl: Crawl, links: [List<Size>]) -> Bool {
   links.size == crawl.pages.size and every from in 0..crawl.pages.size {
     every to: Size {
       links[from].has(to)
-        == (crawl.fetches.any(it => it.referrer == from and it.page == to)
-          or is_assumed_redirect(crawl, from, to))
+        == (is_logged_link(crawl.fetches, from, to) or is_assumed_redirect(crawl, from, to))
     }
   }
 }
