@@ -22,8 +22,7 @@ pub data Loss {
   fetches: Size,
   // The real pages that would go with them: one fetch for each fingerprint that no kept page has.
   real_pages: List<Size>,
-  // How many logged pages keep a route, but no route from a seed. They're kept in the figures
-  // above.
+  // How many logged pages keep a route, but none from a seed. The figures above count them as kept.
   in_doubt: Size,
 }
 
@@ -173,23 +172,25 @@ fn Loss.of(crawl: Crawl, web: Web, before: [Bool], after: [Bool]) -> Loss {
     }
   }
 
-  fates = fates_of(web, before, after)
+  from_seed = routes.reach_from_seeds(crawl, web, after)
+  fates = fates_of(web, before, after, web.reach_beyond(after, from_seed))
   logged = logged_pages(crawl.fetches, fates.size)
   Loss {
     excluded: count_logged(fates, logged, :excluded),
     stranded: count_logged(fates, logged, :stranded),
     fetches: crawl.fetches.count(fetch => fates[fetch.page].is_lost()),
     real_pages: lost_content.find(crawl.fetches, fates),
-    in_doubt: count_in_doubt(fates, logged, routes.reach_from_seeds(crawl, web, after)),
+    in_doubt: count_in_doubt(fates, logged, from_seed),
     fates,
   }
 }
 
-fn fates_of(web: Web, before: [Bool], after: [Bool]) -> List<Fate> {
-  proved require after.size == web.links.size
+fn fates_of(web: Web, before: [Bool], after: [Bool], has: [Bool]) -> List<Fate> {
+  proved require after.size == web.links.size and has.size == after.size
+  proved require every page in 0..has.size { has[page] == has_route(web, after, page) }
   claim are_fates(result, web, before, after)
 
-  (had, has) = (web.reach(before), web.reach(after))
+  had = web.reach(before)
   List.filled_by(had.size, page => fate(had[page], has[page], after[page]))
 }
 

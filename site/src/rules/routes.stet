@@ -54,6 +54,19 @@ pub fn Web.reach(self, blocked: [Bool]) -> List<Bool> {
   reach_from(@links, blocked, @entrances)
 }
 
+// The same, given some pages that are known to have one, whose links aren't walked again.
+pub fn Web.reach_beyond(self, blocked: [Bool], known: [Bool]) -> List<Bool> {
+  proved require is_closed(@links, blocked, known)
+  proved require every page, is_known in known { if is_known { has_route(self, blocked, page) } }
+  claim result.size == @links.size
+  claim every page in 0..@links.size { result[page] == has_route(self, blocked, page) }
+
+  var reached = known.list()
+  for start in @entrances { spread(@links, blocked, edit reached, start) }
+
+  reached
+}
+
 pub spec fn has_seed_route(crawl: Crawl, web: Web, blocked: [Bool], page: Int) -> Bool {
   any from in 0..crawl.pages.size {
     is_seed(crawl, from) and leads_to(web.links, blocked, from, page)
@@ -63,7 +76,7 @@ pub spec fn has_seed_route(crawl: Crawl, web: Web, blocked: [Bool], page: Int) -
 // For each page, whether it has a route from a seed.
 pub fn reach_from_seeds(crawl: Crawl, web: Web, blocked: [Bool]) -> List<Bool> {
   proved require is_web_of(crawl, web)
-  claim result.size == web.links.size
+  claim is_closed(web.links, blocked, result)
   claim every page in 0..web.links.size {
     result[page] == has_seed_route(crawl, web, blocked, page)
   }
