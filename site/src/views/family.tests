@@ -78,6 +78,12 @@ test "a trail doesn't call a page a seed if another spelling was fetched first" 
   expect tab.texts(css(".trail small"))[0] == "Thu 1 Jan 00:02 · a revisit with no referrer"
 }
 
+test "a trail says so if its assumed redirect would go round in a circle" {
+  tab = open_log(["0 http://b/ b/x home", "0 b/ - home", "0 b/x b/ x"])
+  tab.click("b/")
+  expect tab.texts(css(".trail small")) == ["Thu 1 Jan 00:00 · the log goes round in a circle here"]
+}
+
 test "a long trail is folded in the middle" {
   tab = open_log(small_log())
   tab.click("solo/a")
