@@ -107,19 +107,24 @@ those, this is proved for every log and pattern:
   listed as one, exactly when the rule above holds of its fetches, and its quarters have the counts
   that the rule used. So every trap has repeated some content, and none had a last quarter without a
   new address. The fetches that count as wasted are just those in a trap that found no new page.
-- **Trails.** Each step is a logged link from the step before, and is no earlier than it. The last is
-  a fetch of the family.
+- **Trails.** Each step follows a logged link from the step before, or an assumed redirect, and
+  says which. Their fetches are in order of time, and the last is a fetch of the family.
 - **Entrances.** Every seed is one, and so is every page that's a referrer at an earlier time than any
-  fetch of it. Any other is named before its own line, and no other entrance leads to it. With nothing
-  excluded, every logged page has a route in. The links are just those in the log.
+  fetch of its address. Any other is named before its own line, and no other entrance leads to it. With
+  nothing excluded, every logged page has a route in. The links are just those in the log and the
+  assumed redirects that the rule above gives.
 - **Previews and the total.** A pattern matches just the addresses that its site and wildcards
-  describe. The counts of matched pages, stranded pages and fetches are exact. Each fingerprint that's
-  lost is listed once, and no other is listed. A matched page is never shown as kept, and a pattern
-  that matches nothing costs nothing.
+  describe. The counts of matched pages, stranded pages, pages in doubt and fetches are exact. Each
+  fingerprint that's lost is listed once, and no other is listed. A matched page is never shown as
+  kept, and a pattern that matches nothing costs nothing. If no page is in doubt, every logged page
+  that's kept has a route from a seed.
 - **Politeness.** A gap is the time since the site's latest fetch by any worker, and a fetch is
   flagged exactly when an earlier one of its site was within the polite gap.
 
-It's also proved that the page never reads a file of over 150 MB. That relies on Stet's experimental
+It's also proved that a line whose status says that it failed is read with no fingerprint, so by the
+above it's no new page or new address. Finding the status's number is only tested.
+
+And it's proved that the page never reads a file of over 150 MB. That relies on Stet's experimental
 model of a page.
 
 A proof is about the calls that finish. Some indexes and sums are only checked at run time, and one
@@ -127,9 +132,11 @@ that failed would stop that step with an error, and not give a wrong figure.
 
 The rest is only tested:
 
-- Reading or refusing a log, and reading an address's site and path or a pattern's wildcards.
+- The rest of reading or refusing a log, and reading an address's site and path or a pattern's
+  wildcards.
 - Which addresses share a shape, a family's count of addresses, and the other verdicts.
-- That a trail goes back as far as the log can say, and ends at the family's first link.
+- That a trail goes back as far as the log can say, takes a logged link before an assumed redirect,
+  and ends at the family's first link.
 - Which of a circle's pages is its entrance. A slow model of the whole preview rule checks that.
 - The regular expressions. test/regexes.stet runs them in Node's engine, and compares them with the
   preview on every short pattern and path, on each printable character in each of its spellings, and
@@ -149,9 +156,12 @@ The rest is only tested:
   entrances, and the pages that rest on them are in doubt. The loss may then be greater than a preview
   shows. Nor can it say which page of a circle came first, so a preview that cuts into one may be off
   either way.
-- A log can't show that an assumed redirect happened, or from which spelling.
+- A log can't show that an assumed redirect happened, or from which spelling. A true seed whose address
+  was first fetched under another spelling is taken for a redirect too.
 - Fingerprints are compared exactly. A calendar whose empty days each hash differently looks like new
   pages, so fingerprint the main text. A placeholder that's repeated counts as one real page.
+- A status that words a failure in another way, such as `reset` or `Not Found`, is ignored. So is a
+  number in the middle of one.
 - A family stays within one host and one list of query fields, so endless subdomains aren't grouped,
   and nor is a field whose name grows, as in `?amp;amp;page=2`.
 - The regular expressions take addresses as a log has them, with any capitals in the scheme or host,
