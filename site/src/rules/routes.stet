@@ -57,7 +57,10 @@ pub fn Web.reach(self, blocked: [Bool]) -> List<Bool> {
 // The same, given some pages that are known to have one, whose links aren't walked again.
 pub fn Web.reach_beyond(self, blocked: [Bool], known: [Bool]) -> List<Bool> {
   proved require is_closed(@links, blocked, known)
-  proved require every page, is_known in known { if is_known { has_route(self, blocked, page) } }
+  proved require every page, is_known in known {
+    if is_known { has_route(self, blocked, page) }
+  }
+
   claim result.size == @links.size
   claim every page in 0..@links.size { result[page] == has_route(self, blocked, page) }
 
