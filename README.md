@@ -47,7 +47,11 @@ or object with anything in it serves as a fingerprint, but as a referrer it gets
   the chart, to see the evidence, the trail to its first link, and what excluding it would cost.
 - **Bursts** and **Dry hours** list those, and zoom to the one that you pick.
 - **Exclusions** are patterns, in which `{n}` is a number, `*` is one name or value, and `**` is
-  anything. They download as regular expressions. Those for your own logs are kept in the browser.
+  anything. Each is outright, or has a *cap*, which lets the pattern's first addresses through. Those
+  for your own logs are kept in the browser, with their caps.
+- **Downloads.** `exclusions.txt` has a regular expression for each outright exclusion, and no others.
+  `caps.tsv` has no header, and a line for each capped pattern in the list's order: the cap, a tab, and
+  the regular expression. Neither is offered when it would be empty.
 
 ## The rules that it keeps
 
@@ -67,7 +71,8 @@ and `%7E`.
 **An exclusion's preview counts exactly the logged pages that would lose their route in.** A route
 follows logged links and assumed redirects from an entrance, and touches no excluded address. With
 nothing excluded, every logged page has one. A *real page* is lost when no address with its fingerprint
-keeps a route. A preview is on top of the exclusions that you've already chosen.
+keeps a route. A preview is on top of the other exclusions that you've chosen. That all holds with or
+without caps. A page that no exclusion excludes, but that loses its route, is *stranded*.
 
 Entrances are judged by the address, in all of its spellings. There are three kinds:
 
@@ -87,6 +92,27 @@ two spellings. A trail goes on through one where it would otherwise stop, and ma
 *in doubt* if it keeps a route, but no route from a seed. A preview and the total say how many are, once
 their exclusions apply, and that the loss may be greater for that reason. They say nothing of it when
 there are none. Pages in doubt count as kept in every other figure.
+
+**A cap of N lets each site's first N addresses through, with all of their fetches, and excludes the
+rest.** The addresses that a pattern matches take their *places* in the order that the log first names
+them, as a fetch or as a referrer. That's by time, then by line, with a line's referrer before its own
+address. Each site is counted by itself, and all spellings of an address share one place. A fetch with
+no content takes a place like any other, and other exclusions never change the places.
+
+A cap is a whole number of up to nine digits, with no sign or commas. Blank or 0 means an outright
+exclusion, and anything else gets a message and no preview. A pattern is chosen once. Adding it with
+another cap replaces the old one, in its place in the list, and that preview leaves the old one out.
+Opening a family fills in its pattern's chosen cap, or else a blank.
+
+**The safe cap loses no real page, and every smaller cap loses at least one.** That's on top of your
+other exclusions. Every preview gives it, with the fetches that it would save and a button that fills
+it in. If it's 0, the pattern can be excluded outright. If it would save no fetch, the preview says
+that instead, and has no button.
+
+**“Cap every trap” never adds to the real pages lost, and leaves your earlier choices as they were.**
+It's in the Exclusions tab when the log has a trap. It takes the traps with the most fetches first,
+and adds each one's shape with its safe cap, on top of everything chosen by then. It skips a shape
+that's already chosen, or whose safe cap would save no fetch, and says how many it added and skipped.
 
 **Politeness gaps are measured per site, across all workers.** A site is a host, whatever its scheme,
 its port or its `www.`. A fetch is too soon if any worker fetched that site less than the polite gap
@@ -149,6 +175,7 @@ The rest is only tested:
 ## Limits
 
 - A log only has the links that the crawler followed, so a page may have routes that it can't show.
+- A cap is only safe for this log, since another crawl may meet the addresses in another order.
 - A log can't always tell a seed from a revisit. A true seed that the crawler first reached by a link
   is taken for an ordinary page, so a preview may show more loss than there would be.
 - A redirect to another path or site, a skipped line, a worker's fast clock, a circle or a log that
