@@ -3,6 +3,7 @@ import ../log/entry { Entry }
 import ./crawl { Crawl, by_time, is_find, is_record_of }
 import ./dry_hours { Spell }
 import ./families { Family }
+import ./places { Lineup, is_lineup_of }
 import ./politeness { is_gap }
 import ./routes { Web, is_web_of }
 import ./trap_rule { are_families_of, every_trap_repeats, is_repeat, is_trap }
@@ -21,6 +22,7 @@ pub data Lane { key site: Size, fetches: List<Size>, new_pages: Size, has_trap: 
 pub type Report {
   pub readonly crawl: Crawl,
   pub readonly web: Web,
+  pub readonly lineup: Lineup,
   pub readonly families: List<Family>,
   pub readonly spells: List<Spell>,
   // The busiest site comes first.
@@ -32,6 +34,7 @@ pub type Report {
   pub readonly finds: List<Size>,
 }
   claim is_web_of(@crawl, @web)
+  claim is_lineup_of(@crawl, @lineup)
   claim are_families_of(@crawl, @families)
   claim @outcomes.size == @crawl.fetches.size and every index, outcome in @outcomes {
     is_new = is_find(@crawl.fetches, index)
@@ -72,6 +75,7 @@ pub fn Report.new(take entries: List<Entry>) -> Report {
   proof filter_same(positions, index => crawl.finds[index], index => is_find(crawl.fetches, index))
   Report {
     web: Web.of(crawl),
+    lineup: Lineup.of(crawl),
     spells: dry_hours.spells_of(crawl),
     lanes: lanes_of(crawl, all_families),
     outcomes: positions.map(index => outcome_of(crawl, all_families, index)),

@@ -1,0 +1,95 @@
+// The order in which a log first names its addresses, and so the places that they take under a cap.
+import ./crawl { Crawl, Fetch }
+import ./pattern { Pattern }
+
+// The addresses, in the order that the log first names them.
+pub data Lineup {
+  // For each address in turn, the spelling that was named first.
+  pages: List<Size>,
+  // For each page, its address's turn.
+  turns: List<Size>,
+}
+
+// Each address has one turn, which all of its spellings share. The first to be named goes first.
+pub spec fn is_lineup_of(crawl: Crawl, lineup: Lineup) -> Bool {
+  (pages, turns) = (lineup.pages, lineup.turns)
+  turns.size == crawl.pages.size
+    and every turn, page in pages { turns.get(page) == turn }
+    and every a, one in turns {
+      one < pages.size and every b, other in turns {
+        (one == other) == (crawl.addresses[a] == crawl.addresses[b])
+          and if one < other { is_named_before(crawl, a, b) }
+      }
+    }
+}
+
+// Whether some spelling of the first page's address is named before any of the second's is.
+pub spec fn is_named_before(crawl: Crawl, first: Int, second: Int) -> Bool {
+  named = namings(crawl.fetches)
+  any at in 0..named.size {
+    crawl.addresses.get(named[at]) == crawl.addresses.get(first) and every it in 0..=at {
+      crawl.addresses.get(named[it]) != crawl.addresses.get(second)
+    }
+  }
+}
+
+// Every page that the lines name, with a line's referrer before its own address.
+pub spec fn namings(fetches: [Fetch]) -> [Size] {
+  fetches.flat_map(it => if it.referrer is some(from) { [from, it.page] } else { [it.page] })
+}
+
+pub fn Lineup.of(crawl: Crawl) -> Lineup {
+  claim is_lineup_of(crawl, result)
+
+  var pages = List<Size>(), address_turns = List<Size?>.filled(crawl.pages.size, none)
+  for page in named_pages(crawl.fetches) {
+    address = crawl.addresses[page]
+    if address_turns[address] is none {
+      address_turns[address] = pages.size
+      pages.push(page)
+    }
+  }
+
+  turns = crawl.addresses.map(it => address_turns[it] else panic("the log names every page"))
+  Lineup { pages, turns }
+}
+
+fn named_pages(fetches: [Fetch]) -> List<Size> {
+  claim result == namings(fetches)
+
+  var named = List<Size>()
+  for fetch in fetches {
+    if fetch.referrer is some(from) { named.push(from) }
+    named.push(fetch.page)
+  }
+
+  named
+}
+
+// A page's place counts from 1, among its site's addresses that the pattern is for. It's 0 if the
+// pattern isn't for the page, so that no cap excludes it.
+pub spec fn place(crawl: Crawl, lineup: Lineup, pattern: Pattern, page: Int) -> Int {
+  if not pattern.describes(crawl.pages[page]) { return 0 }
+  1 + matches_on(crawl, lineup.pages[..lineup.turns[page]], pattern, crawl.pages[page].site)
+}
+
+pub spec fn matches_on(crawl: Crawl, pages: [Size], pattern: Pattern, site: Text) -> Int {
+  pages.count(page => crawl.pages[page].site == site and pattern.describes(crawl.pages[page]))
+}
+
+// For each page, its place.
+pub fn Lineup.places(self, crawl: Crawl, pattern: Pattern) -> List<Size> {
+  proved require is_lineup_of(crawl, self)
+  claim result.size == crawl.pages.size
+  claim every page in 0..result.size { result[page] == place(crawl, self, pattern, page) }
+
+  var taken = Map<Text, Size>(), in_turn = List.filled(@pages.size, Size(0))
+  for turn, page in @pages {
+    address = crawl.pages[page]
+    if not pattern.matches(address) { continue }
+    in_turn[turn] = (taken.get(address.site) else 0) + 1
+    taken[address.site] = in_turn[turn]
+  }
+
+  @turns.map(turn => in_turn[turn])
+}
