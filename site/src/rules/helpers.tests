@@ -1,6 +1,8 @@
 import ../log/entry { Entry }
 import ../log/reader
 import ./crawl { Crawl }
+import ./exclusion { Exclusion, read_cap }
+import ./pattern { Pattern }
 import ./report { Report }
 
 // Builds a crawl from lines of "seconds address referrer fingerprint worker", where "-" is nothing.
@@ -8,6 +10,15 @@ import ./report { Report }
 pub fn crawl_of(lines: [Text]) -> Crawl { Crawl(entries_of(lines)) }
 
 pub fn report_of(lines: [Text]) -> Report { Report(entries_of(lines)) }
+
+// Reads a pattern, which a space and a cap may follow.
+pub fn exclusion_of(text: Str) -> Exclusion {
+  (pattern, cap) = text.cut(' ')
+  Exclusion {
+    pattern: Pattern.read(pattern) else panic("a pattern"),
+    cap: read_cap(cap else "") else panic("a cap"),
+  }
+}
 
 fn entries_of(lines: [Text]) -> List<Entry> {
   reading = reader.read(csv_of(lines)) catch _ { panic("the lines are a log") }

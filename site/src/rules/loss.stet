@@ -1,13 +1,13 @@
 // What the crawl would lose if more of its addresses were excluded.
-import ../log/address { Address }
 import ./crawl { Crawl, Fetch }
+import ./exclusion { Exclusion, blocked_by, excluded }
 import ./lost_content
-import ./pattern { Pattern }
+import ./places { place }
 import ./report { Report }
 import ./routes { Web, has_route, has_seed_route, is_web_of }
 
-// What becomes of a page. One that's `stranded` matches no exclusion, but every route to it passes
-// through a page that does.
+// What becomes of a page. One that's `stranded` isn't excluded, but every route to it passes
+// through a page that is.
 pub type Fate = kept | excluded | stranded | already_gone
 
 pub fn Fate.is_lost(self) -> Bool { self is :excluded | :stranded }
@@ -26,61 +26,58 @@ pub data Loss {
   in_doubt: Size,
 }
 
-// What adding a pattern would lose, beyond what the other exclusions already do.
-pub fn preview(report: Report, others: [Pattern], pattern: Pattern) -> Loss {
+// What adding an exclusion would lose, beyond what the others already do.
+pub fn preview(report: Report, others: [Exclusion], added: Exclusion) -> Loss {
   spec pages = report.crawl.pages
   claim is_loss(
     result,
     report.crawl,
     report.web,
-    matched(pages, others),
-    matched(pages, others + [pattern]),
+    excluded(report, others),
+    excluded(report, others + [added]),
   )
 
-  // No page that the pattern matches is shown as kept, and a pattern that matches none costs
-  // nothing.
+  // No page that an outright exclusion matches is shown as kept, and a pattern that matches none
+  // costs nothing.
   claim every page, address in pages {
-    if pattern.describes(address) { result.fates.get(page) != :kept }
+    if added.cap == 0 and added.pattern.describes(address) { result.fates.get(page) != :kept }
   }
 
-  claim if not pages.any(address => pattern.describes(address)) {
+  claim if not pages.any(address => added.pattern.describes(address)) {
     result.excluded + result.stranded + result.fetches + result.real_pages.size == 0
   }
 
-  crawl = report.crawl
-  (before, after) = (blocked_by(crawl, others), blocked_by(crawl, others.list() + [pattern]))
-  prove if not pages.any(address => pattern.describes(address)) { before == after }
-  Loss.of(crawl, report.web, before, after)
+  // Nor is a page that's past the cap, and only such a page is counted as matched.
+  claim every page, fate in result.fates {
+    if place(report.crawl, report.lineup, added.pattern, page) > added.cap {
+      fate != :kept
+    } else {
+      fate != :excluded
+    }
+  }
+
+  before = blocked_by(report, others)
+  after = added.on_top_of(report, before)
+  prove if not pages.any(address => added.pattern.describes(address)) { before == after }
+  Loss.of(report.crawl, report.web, before, after)
 }
 
 // What the exclusions lose together, which can be more than the sum of what each would alone.
-pub fn total(report: Report, patterns: [Pattern]) -> Loss {
-  spec pages = report.crawl.pages
-  claim is_loss(result, report.crawl, report.web, matched(pages, []), matched(pages, patterns))
+pub fn total(report: Report, chosen: [Exclusion]) -> Loss {
+  claim is_loss(result, report.crawl, report.web, excluded(report, []), excluded(report, chosen))
 
   // No logged page drops out of the total unseen, as one that never had a route would.
   claim every fetch in report.crawl.fetches {
     result.fates.get(fetch.page) is some(:kept | :excluded | :stranded)
   }
 
-  // The entrances give every logged page a route, and with no patterns nothing is blocked.
-  before = blocked_by(report.crawl, [])
+  // The entrances give every logged page a route, and with no exclusions nothing is blocked.
+  before = blocked_by(report, [])
   prove every fetch in report.crawl.fetches { has_route(report.web, before, fetch.page) } by {
     routes.none_blocked(report.web, before, fetch.page)
   }
 
-  Loss.of(report.crawl, report.web, before, blocked_by(report.crawl, patterns))
-}
-
-fn blocked_by(crawl: Crawl, patterns: [Pattern]) -> List<Bool> {
-  claim result == matched(crawl.pages, patterns)
-
-  crawl.pages.map(address => patterns.any(pattern => pattern.matches(address)))
-}
-
-// For each page, whether any of the patterns is for its address.
-spec fn matched(pages: [Address], patterns: [Pattern]) -> [Bool] {
-  pages.map(address => any pattern in patterns { pattern.describes(address) })
+  Loss.of(report.crawl, report.web, before, blocked_by(report, chosen))
 }
 
 // All that a preview says, if the pages in `before` were blocked, and now those in `after` are.

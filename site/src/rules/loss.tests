@@ -1,5 +1,5 @@
 import random
-import ./helpers { report_of }
+import ./helpers { exclusion_of, report_of }
 
 const choir: List<Text> = [
   "1 a/ - home",
@@ -14,9 +14,7 @@ const choir: List<Text> = [
   "10 a/cal/1 a/ empty",
 ]
 
-fn patterns(texts: [Text]) -> List<Pattern> {
-  texts.map(text => Pattern.read(text) else panic("a pattern"))
-}
+fn patterns(texts: [Text]) -> List<Exclusion> { texts.map(text => exclusion_of(text)) }
 
 fn summary(crawl: Crawl, loss: Loss) -> Text {
   real = loss.real_pages.map(index => crawl.pages[crawl.fetches[index].page].short())
@@ -39,6 +37,16 @@ test "two exclusions can strand a page that neither does alone" {
   [calendar, news] = patterns(["a/cal/*", "a/news"]) else panic("two patterns")
   expect summary(report.crawl, preview(report, [calendar], news))
     == "1+1 pages, 3 fetches: a/fair a/news"
+}
+
+test "a cap keeps the first addresses with all of their fetches, and what they lead to" {
+  expect total_of(choir, ["a/cal/* 1"]) == "1+1 pages, 2 fetches: "
+  expect total_of(choir, ["a/cal/* 2"]) == "0+0 pages, 0 fetches: "
+}
+
+test "an address that's excluded still takes its place, and one within the cap can be stranded" {
+  lines: List<Text> = ["1 a/ - f", "2 a/1 a/ f", "3 a/2 a/1 f", "4 a/3 a/ f"]
+  expect total_of(lines, ["a/1", `a/{n} 2`]) == "2+1 pages, 3 fetches: "
 }
 
 test "pages that link to each other don't keep each other in" {

@@ -1,9 +1,9 @@
 // The preview rule as README.md words it, worked out slowly on the pages' names. It shares no code
 // with the rules, and is compared with them from a log's text to a preview's figures.
 import random
-import ./helpers { report_of }
+import ./exclusion { Exclusion }
+import ./helpers { exclusion_of, report_of }
 import ./loss
-import ./pattern { Pattern }
 
 // As in the log, "-" is no referrer or no content.
 data Line { at: Int, page: Text, from: Text, content: Text }
@@ -69,6 +69,18 @@ fn entrances(lines: [Line]) -> List<Text> {
   found
 }
 
+fn site(name: Str) -> Text { address(name).cut('/').0 }
+
+// Those of a pattern's names that its cap excludes.
+fn past_cap(lines: [Line], matched: [Text], cap: Int) -> List<Text> {
+  named = lines.flat_map(line => [line.from, line.page]).filter(name => matched.has(name))
+  matched.filter(page => {
+    on_site = named.filter(name => site(name) == site(page))
+    let_through = Set.of(on_site.map(name => address(name))).keys()
+    not let_through[..min(cap, let_through.size)].has(address(page))
+  })
+}
+
 fn plain_figures(lines: [Line], before: [Text], after: [Text]) -> Text {
   (ways, starts) = (links(lines), entrances(lines))
   (had, has) = (reached(ways, starts, before), reached(ways, starts, after))
@@ -106,6 +118,8 @@ const exclusions: List<(Text, List<Text>)> = [
   ("*/x", ["a/x", "www.a/x", "a:81/x", "b/x"]),
   ("b", ["b/", "b/x"]),
   ("c", ["c/never"]),
+  ("a/*", ["a/x", "www.a/x", "a:81/x", "a/y", "www.a/y", "a/z"]),
+  ("*", names),
 ]
 
 // There are so few times and pages that ties, circles and revisits are common.
@@ -128,13 +142,14 @@ test "previews and totals agree with the plain rule" (seed: u32) {
     expect report.web.entrances.map(page => report.crawl.pages[page].text).sorted()
       == Set.of(entrances(lines)).keys().map(name => "https://{name}").sorted()
 
-    var chosen = List<Pattern>(), before = List<Text>()
+    var chosen = List<Exclusion>(), before = List<Text>()
     for _ in 0..3 {
-      (text, pages) = exclusions[dice.below(exclusions.size)]
-      pattern = Pattern.read(text) else panic("a pattern")
-      expect figures(lines, loss.preview(report, chosen, pattern))
+      (text, matched) = exclusions[dice.below(exclusions.size)]
+      cap = if dice.chance(0.5) { 0 } else { 1 + dice.below(3) }
+      (added, pages) = (exclusion_of("{text} {cap}"), past_cap(lines, matched, cap))
+      expect figures(lines, loss.preview(report, chosen, added))
         == plain_figures(lines, before, before + pages)
-      chosen.push(pattern)
+      chosen.push(added)
       before += pages
       expect figures(lines, loss.total(report, chosen)) == plain_figures(lines, [], before)
     }

@@ -2,6 +2,7 @@
 import json { Json }
 import storage
 import ../chart/spotlight { Spotlight }
+import ../rules/exclusion { Exclusion }
 import ../rules/loss
 import ../rules/pattern { Pattern }
 import ./inspector
@@ -41,8 +42,10 @@ pub live candidate = match inspector.tab {
 
 pub live others = @chosen.filter(pattern => pattern != @candidate)
 pub live is_candidate_chosen = @others.size < @chosen.size
-pub live preview = @candidate.map(it => loss.preview(log.report, @others, it))
-pub live total = loss.total(log.report, @chosen)
+pub live preview = @candidate.map(pattern => loss.preview(log.report, outright(@others), Exclusion { pattern }))
+pub live total = loss.total(log.report, outright(@chosen))
+
+fn outright(patterns: [Pattern]) -> List<Exclusion> { patterns.map(pattern => Exclusion { pattern }) }
 
 pub live spotlight = if @preview is some(it) {
   Spotlight.lost(it.fates)
