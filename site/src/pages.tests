@@ -42,6 +42,21 @@ pub const redirect_log: List<Text> = [
   "40 b.example/two b.example/one f5",
 ]
 
+pub const short_calendar = `a.example/cal/{n}`
+
+// Five days, of which the first has two spellings, the third no content and the fourth a gig.
+pub const gig_log: List<Text> = [
+  "0 a.example/ - f1",
+  "10 a.example/cal/1 a.example/ empty",
+  "20 a.example/cal/2 a.example/cal/1 empty",
+  "30 http://www.a.example/cal/1 a.example/cal/2 empty",
+  "40 a.example/cal/3 a.example/cal/2 -",
+  "50 a.example/cal/4 a.example/cal/2 empty",
+  "60 a.example/gig a.example/cal/4 f2",
+  "70 a.example/cal/5 a.example/cal/4 empty",
+  "80 a.example/cal/1 a.example/ empty",
+]
+
 pub fn drop_text(tab: BrowserTab, name: Str, text: Str) {
   tab.add_file(name, "text/csv", text.bytes)
   tab.drop_files(css(".app"), [name])
@@ -62,6 +77,28 @@ pub fn period(tab: BrowserTab) -> Text { tab.texts(css(".period"))[0] }
 
 pub fn figures(tab: BrowserTab, within: Str) -> List<Text> {
   tab.texts(css("{within} .figures dd"))
+}
+
+// The fetches, the pages and the real pages of a preview or the total, on one line.
+pub fn cost(tab: BrowserTab, within: Str) -> Text {
+  [fetches, _, pages, kinds, real, ..] = figures(tab, within) else return "no figures"
+  "{fetches} fetches, {pages} pages ({kinds}), {real} real"
+}
+
+// Each exclusion in the list, with its cap.
+pub fn listed(tab: BrowserTab) -> List<Text> {
+  (patterns, caps) = (tab.texts(css(".chosen .shape")), tab.texts(css(".chosen small")))
+  List.filled_by(patterns.size, at => "{patterns[at]} {caps[at]}")
+}
+
+pub fn try_exclusion(tab: BrowserTab, pattern: Str, cap: Str) {
+  tab.type("Pattern to exclude", pattern)
+  tab.type("Cap", cap)
+}
+
+pub fn add_exclusion(tab: BrowserTab, pattern: Str, cap: Str) {
+  try_exclusion(tab, pattern, cap)
+  tab.click("Add this exclusion")
 }
 
 // How many bars one layer of a site's lane has, of every outcome.

@@ -2,21 +2,31 @@
 import json { Json }
 import storage
 import ../chart/spotlight { Spotlight }
-import ../rules/exclusion { Exclusion }
+import ../rules/exclusion { Cap, Exclusion, read_cap }
 import ../rules/loss
 import ../rules/pattern { Pattern }
 import ./inspector
 import ./log
 
-data Choices { patterns: List<Text> = [] }
+// A pattern that isn't in `caps` is excluded outright.
+data Choices { patterns: List<Text> = [], caps: Map<Text, Cap> = Map() }
 Choices is Json
 
-fn Choices.set(edit self, text: Text, is_chosen: Bool) {
-  if not is_chosen {
-    @patterns.retain(other => other != text)
-  } else if not @patterns.has(text) {
-    @patterns.push(text)
-  }
+// A pattern that's there already keeps its place in the list.
+fn Choices.add(edit self, added: Exclusion) {
+  text = added.pattern.text
+  if not @patterns.has(text) { @patterns.push(text) }
+  if added.cap > 0 { @caps[text] = added.cap } else { _ = @caps.swap_remove(text) }
+}
+
+fn Choices.remove(edit self, text: Text) {
+  @patterns.retain(other => other != text)
+  _ = @caps.swap_remove(text)
+}
+
+fn Choices.exclusions(self) -> List<Exclusion> {
+  @patterns
+    .filter_map(text => Exclusion { pattern: try Pattern.read(text), cap: @caps.get(text) else 0 })
 }
 
 // The reader's own choices are saved, to try on next week's log. The sample has others.
@@ -24,28 +34,47 @@ live saved = storage.slot("exclusions", Choices {})
 var for_sample = Choices {}
 live choices = if log.file_name is none { @for_sample } else { @saved.value }
 
-pub live chosen = @choices.patterns.filter_map(text => Pattern.read(text))
+pub live chosen = @choices.exclusions()
 
-// The pattern under the open family starts as its shape. The other is in the list of exclusions.
-pub var family_draft = ""
-pub var own_draft = ""
+// An exclusion as it's been typed.
+pub data Draft { pattern: Text = "", cap: Text = "" }
 
-pub fn set_family_draft(text: Str) { @family_draft = text }
+// The draft under the open family starts as its shape. The other is in the list of exclusions.
+pub var family_draft = Draft {}
+pub var own_draft = Draft {}
 
-pub fn set_own_draft(text: Str) { @own_draft = text }
+pub fn set_family_draft(draft: Draft) { @family_draft = draft }
 
-pub live candidate = match inspector.tab {
-  :families if inspector.family_number is not none => Pattern.read(@family_draft)
-  :exclusions => Pattern.read(@own_draft)
+pub fn set_own_draft(draft: Draft) { @own_draft = draft }
+
+// Fills in a family's pattern, with the cap that it's been given, if any.
+pub fn start_family_draft(text: Str) {
+  given = cap_among(@chosen, Pattern.read(text)) else 0
+  @family_draft = Draft { pattern: text, cap: if given == 0 { "" } else { "{given}" } }
+}
+
+// Returns none if the pattern isn't among them.
+fn cap_among(exclusions: [Exclusion], wanted: Pattern?) -> Cap? {
+  exclusions.first_where(it => it.pattern == wanted)?.cap
+}
+
+live shown_draft = match inspector.tab {
+  :families if inspector.family_number is not none => @family_draft
+  :exclusions => @own_draft
+  else => Draft {}
+}
+
+pub live pattern = Pattern.read(@shown_draft.pattern)
+pub live cap = read_cap(@shown_draft.cap)
+live candidate: Exclusion? = match (@pattern, @cap) {
+  (some(pattern), some(cap)) => Exclusion { pattern, cap }
   else => none
 }
 
-pub live others = @chosen.filter(pattern => pattern != @candidate)
-pub live is_candidate_chosen = @others.size < @chosen.size
-pub live preview = @candidate.map(pattern => loss.preview(log.report, outright(@others), Exclusion { pattern }))
-pub live total = loss.total(log.report, outright(@chosen))
-
-fn outright(patterns: [Pattern]) -> List<Exclusion> { patterns.map(pattern => Exclusion { pattern }) }
+pub live chosen_cap = cap_among(@chosen, @pattern)
+pub live others = @chosen.filter(it => it.pattern != @pattern)
+pub live preview = @candidate.map(it => loss.preview(log.report, @others, it))
+pub live total = loss.total(log.report, @chosen)
 
 pub live spotlight = if @preview is some(it) {
   Spotlight.lost(it.fates)
@@ -56,23 +85,28 @@ pub live spotlight = if @preview is some(it) {
 }
 
 pub fn add_candidate() {
-  choose(@candidate?.text else return, true)
-  if inspector.tab == :exclusions { @own_draft = "" }
+  added = @candidate else return
+  change(it => it.add(added))
+  if inspector.tab == :exclusions { @own_draft = Draft {} }
 }
 
-pub fn remove(text: Text) { choose(text, false) }
+pub fn remove(text: Text) { change(it => it.remove(text)) }
 
-fn choose(text: Text, is_chosen: Bool) {
-  if log.file_name is none {
-    @for_sample.set(text, is_chosen)
-  } else {
-    @saved.change(it => it.set(text, is_chosen))
-  }
+fn change<R: Owned>(make_change: pure fn(edit Choices) -> R) -> R {
+  if log.file_name is none { make_change(edit @for_sample) } else { @saved.change(make_change) }
 }
 
-// One regular expression to a line, which is what most crawlers' filters take.
-pub live as_regexes = @chosen.map(pattern => "{pattern.regex()}\n").join("")
+// One regular expression to a line, which is what most crawlers' filters take. A capped pattern is
+// left out, since a filter would block all of it.
+pub live as_regexes = @chosen.filter(it => it.cap == 0).map(it => "{it.pattern.regex()}\n").join("")
+
+pub live as_caps =
+  @chosen.filter(it => it.cap > 0).map(it => "{it.cap}\t{it.pattern.regex()}\n").join("")
 
 pub fn download() {
   Files.download(Files.from_bytes("exclusions.txt", "text/plain", @as_regexes))
+}
+
+pub fn download_caps() {
+  Files.download(Files.from_bytes("caps.tsv", "text/tab-separated-values", @as_caps))
 }

@@ -34,11 +34,14 @@ pub fn reset() {
 pub fn select(chosen: Tab) { @tab = chosen }
 
 pub fn open_family(number: Size) {
-  @tab = :families
+  // Picking the family that's already in sight leaves what's been typed under it.
   if @family_number != number {
-    exclusions.set_family_draft(log.report.families[number].shape)
+    exclusions.start_family_draft(log.report.families[number].shape)
+  } else if @tab != :families {
+    exclusions.start_family_draft(copy exclusions.family_draft.pattern)
   }
 
+  @tab = :families
   @family_number = number
   reveal_lane(log.report.crawl.fetches[log.report.families[number].fetches[0]].site)
   Window.focus("family-title")

@@ -18,4 +18,5 @@
   font-size: 0.88rem;
 }
 
+.chosen small { flex: none; margin-inline-start: auto; color: var(--muted-foreground) }
 .chosen button { flex: none }

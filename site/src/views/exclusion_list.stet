@@ -23,9 +23,13 @@ pub view ExclusionList() {
 view Chosen() {
   <section class="together">
     <ul class="chosen" aria-label="Your exclusions" tabindex="-1">
-      for at, pattern in exclusions.chosen key at {
+      for at, exclusion in exclusions.chosen key at {
+        pattern = exclusion.pattern
         <li>
           <Shape text={pattern.text}/>
+          <small>
+            if exclusion.cap == 0 { "outright" } else { "cap {exclusion.cap}" }
+          </small>
           <button
             class="ghost icon small"
             aria-label="Remove {pattern.text}"
@@ -38,14 +42,30 @@ view Chosen() {
     </ul>
     <Figures loss={exclusions.total}/>
     <RealPages loss={exclusions.total}/>
-    <code_view.Code
-      text={exclusions.as_regexes.trim()}
-      title="As regular expressions"
-      line_numbers={false}
-    />
-    <small>"Match them against whole addresses, as your log has them."</small>
-    <button on.click={exclusions.download()}>
-      <Icon name={icons.download}/>"Download for your crawler"
-    </button>
+    if not exclusions.as_regexes.is_empty() { <OutrightFile/> }
+    if not exclusions.as_caps.is_empty() { <CapsFile/> }
   </section>
+}
+
+view OutrightFile() {
+  <code_view.Code text={exclusions.as_regexes.trim()} title="exclusions.txt" line_numbers={false}/>
+  <small>
+    "These regular expressions are the outright exclusions. "
+    "Match them against whole addresses, as your log has them."
+  </small>
+  <button on.click={exclusions.download()}>
+    <Icon name={icons.download}/>"Download for your crawler"
+  </button>
+}
+
+view CapsFile() {
+  <code_view.Code text={exclusions.as_caps.trim()} title="caps.tsv" line_numbers={false}/>
+  <small>
+    "On each site, have your crawler fetch only the first addresses it meets that match a line's "
+    "regular expression, up to that line's cap, counting an address once whatever its scheme, port "
+    "or “www.”."
+  </small>
+  <button on.click={exclusions.download_caps()}>
+    <Icon name={icons.download}/>"Download the caps"
+  </button>
 }

@@ -1,16 +1,16 @@
-// A pattern to edit, and what excluding it would save and cost.
+// A pattern and a cap to edit, and what excluding it would save and cost.
 import ../rules/loss { Loss }
-import ../state/exclusions
+import ../state/exclusions { Draft }
 import ../state/log
 import ../words
 import ./real_pages { RealPages }
 
-pub view Preview(draft: Str, on.edit: Text) {
+pub view Preview(draft: Draft, on.edit: Draft) {
   <form class="preview" on.submit={exclusions.add_candidate()}>
     <label>
       <input
-        value={draft}
-        on.input={on.edit(value)}
+        value={draft.pattern}
+        on.input={on.edit(Draft { ..draft, pattern: value })}
         placeholder="example.org/calendar/**"
         aria-label="Pattern to exclude"
         spellcheck="false"
@@ -26,13 +26,30 @@ pub view Preview(draft: Str, on.edit: Text) {
         " anything."
       </small>
     </label>
+    <label class="cap">
+      "Cap"
+      <input
+        value={draft.cap}
+        on.input={on.edit(Draft { ..draft, cap: value })}
+        inputmode="numeric"
+        aria-label="Cap"
+        autocomplete="off"
+      />
+      <small>"Addresses to let through on each site. Blank or 0 excludes them all."</small>
+    </label>
     if exclusions.preview is some(loss) {
       <Figures loss={loss}/>
       <Decision/>
       <RealPages loss={loss}/>
-    } else if not draft.is_blank() {
+    }
+    if exclusions.pattern is none and not draft.pattern.is_blank() {
       <p class="mistake" role="status">
         "Begin with a site's name, or with * for every site, and leave out spaces and any #."
+      </p>
+    }
+    if exclusions.cap is none {
+      <p class="mistake" role="status">
+        "A cap is a whole number of up to nine digits, with no sign or commas."
       </p>
     }
   </form>
@@ -40,17 +57,22 @@ pub view Preview(draft: Str, on.edit: Text) {
 
 view Decision() {
   <div class="decision">
-    if exclusions.is_candidate_chosen {
+    if exclusions.chosen_cap == exclusions.cap {
       <p role="status">"It's among your exclusions."</p>
       <button
         type="button"
         class="link"
-        on.click={exclusions.remove(exclusions.candidate?.text else return)}
+        on.click={exclusions.remove(exclusions.pattern?.text else return)}
       >
         "Take it out"
       </button>
     } else {
       <button class="primary small">"Add this exclusion"</button>
+      if exclusions.chosen_cap is some(cap) {
+        <small>
+          if cap == 0 { "This replaces its outright exclusion." } else { "This replaces its cap of {cap}." }
+        </small>
+      }
     }
     if not exclusions.others.is_empty() {
       <small>

@@ -1,5 +1,5 @@
 import test_tabs { BrowserTab, css, wait }
-import ../pages { calendar, open_log, period, show_tab, small_log }
+import ../pages { add_exclusion, calendar, open_log, period, show_tab, small_log }
 
 with test_tabs
 
@@ -99,4 +99,18 @@ test "from close up the keys read out each fetch of a burst, until Escape" {
   expect readout(tab)[2] == "solo/"
   tab.press("escape")
   expect readout(tab) == []
+}
+
+test "a click on a bar fills in its family's chosen cap, unless that family is in sight" {
+  tab = open_log(small_log())
+  tab.click(calendar)
+  show_tab(tab, "Exclusions")
+  add_exclusion(tab, calendar, "2")
+  for expected in ["2", "7"] {
+    point(tab, "Fetches from choir", 0.5)
+    click(tab)
+    wait(1s)
+    expect tab.value("Cap") == expected
+    tab.type("Cap", "7")
+  }
 }

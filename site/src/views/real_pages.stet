@@ -49,6 +49,6 @@ pub view RealPages(loss: Loss) {
     </ul>
   }
   if loss.stranded > 0 {
-    <p>"A stranded page matches no pattern, but has no other logged route in."</p>
+    <p>"A stranded page isn't excluded itself, but has no other logged route in."</p>
   }
 }
