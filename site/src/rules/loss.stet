@@ -97,7 +97,7 @@ spec fn is_loss(loss: Loss, crawl: Crawl, web: Web, before: [Bool], after: [Bool
     and are_real_pages(loss.real_pages, fetches, web, before, after)
 }
 
-spec fn loses_route(web: Web, before: [Bool], after: [Bool], page: Int) -> Bool {
+pub spec fn loses_route(web: Web, before: [Bool], after: [Bool], page: Int) -> Bool {
   has_route(web, before, page) and not has_route(web, after, page)
 }
 
@@ -135,7 +135,7 @@ spec fn are_real_pages(
 }
 
 // The fetch's page had a route, and no address with its fingerprint keeps one.
-spec fn loses_content(
+pub spec fn loses_content(
   fetches: [Fetch],
   web: Web,
   before: [Bool],

@@ -4,6 +4,7 @@ import random
 import ./exclusion { Exclusion }
 import ./helpers { exclusion_of, report_of }
 import ./loss
+import ./safe_cap { SafeCap }
 
 // As in the log, "-" is no referrer or no content.
 data Line { at: Int, page: Text, from: Text, content: Text }
@@ -99,6 +100,22 @@ fn plain_figures(lines: [Line], before: [Text], after: [Text]) -> Text {
     + real.sorted().join(" ")
 }
 
+// Tries each cap in turn, until one keeps every fingerprint that had a route.
+fn plain_safe_cap(lines: [Line], before: [Text], matched: [Text]) -> SafeCap {
+  (ways, starts) = (links(lines), entrances(lines))
+  had = reached(ways, starts, before)
+  for cap in 0..=matched.size {
+    has = reached(ways, starts, before.list() + past_cap(lines, matched, cap))
+    lost = lines.filter(line => had.has(line.page) and not has.has(line.page))
+    kept = lines.filter(line => has.has(line.page)).map(line => line.content)
+    if lost.all(line => line.content == "-" or kept.has(line.content)) {
+      return SafeCap { cap, fetches: lost.size }
+    }
+  }
+
+  panic("a cap that lets every address through loses nothing")
+}
+
 fn figures(lines: [Line], found: loss.Loss) -> Text {
   real = found.real_pages.map(index => lines[index].content)
   "{found.excluded}+{found.stranded} pages, {found.fetches} fetches, {found.in_doubt} in doubt: "
@@ -133,7 +150,7 @@ fn draw_log(edit dice: random.Rng) -> List<Line> {
   })
 }
 
-test "previews and totals agree with the plain rule" (seed: u32) {
+test "previews, safe caps and totals agree with the plain rule" (seed: u32) {
   var dice = random.new(seed)
   for _ in 0..10 {
     written = draw_log(edit dice)
@@ -149,6 +166,7 @@ test "previews and totals agree with the plain rule" (seed: u32) {
       (added, pages) = (exclusion_of("{text} {cap}"), past_cap(lines, matched, cap))
       expect figures(lines, loss.preview(report, chosen, added))
         == plain_figures(lines, before, before + pages)
+      expect safe_cap.find(report, chosen, added.pattern) == plain_safe_cap(lines, before, matched)
       chosen.push(added)
       before += pages
       expect figures(lines, loss.total(report, chosen)) == plain_figures(lines, [], before)

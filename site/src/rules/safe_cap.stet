@@ -1,0 +1,55 @@
+// The smallest cap that loses no real page.
+import ./crawl { Fetch }
+import ./exclusion { Cap, Exclusion, blocked_by, excluded }
+import ./least_caps
+import ./loss { loses_content, loses_route }
+import ./pattern { Pattern }
+import ./report { Report }
+
+// The cap, and how many fetches it would save.
+pub data SafeCap { cap: Cap, fetches: Size }
+
+// A pattern's safe cap, on top of the other exclusions.
+pub fn find(report: Report, others: [Exclusion], pattern: Pattern) -> SafeCap {
+  claim not loses_real_page(report, others, Exclusion { pattern, cap: result.cap })
+  claim every cap: Cap {
+    if cap < result.cap { loses_real_page(report, others, Exclusion { pattern, cap }) }
+  }
+
+  claim result.fetches == fetches_saved(report, others, Exclusion { pattern, cap: result.cap })
+
+  on_top_of(report, blocked_by(report, others), pattern)
+}
+
+// These two say what the preview's own claims do.
+pub spec fn loses_real_page(report: Report, others: [Exclusion], added: Exclusion) -> Bool {
+  (before, after) = (excluded(report, others), excluded(report, others + [added]))
+  fetches = report.crawl.fetches
+  fetches.any(fetch => loses_content(fetches, report.web, before, after, fetch))
+}
+
+pub spec fn fetches_saved(report: Report, others: [Exclusion], added: Exclusion) -> Int {
+  (before, after) = (excluded(report, others), excluded(report, others + [added]))
+  report.crawl.fetches.count(fetch => loses_route(report.web, before, after, fetch.page))
+}
+
+fn on_top_of(report: Report, blocked: [Bool], pattern: Pattern) -> SafeCap {
+  fetches = report.crawl.fetches
+  least = least_caps.find(report.web, blocked, report.lineup.places(report.crawl, pattern))
+  cap = cap_for_all_content(fetches, least)
+  SafeCap { cap, fetches: fetches.count(fetch => least[fetch.page] is some(it) and it > cap) }
+}
+
+// Each fingerprint needs just one of its pages, so it needs the least of their caps.
+fn cap_for_all_content(fetches: [Fetch], least: [Size?]) -> Size {
+  var needs = List<Size?>.filled(fetches.size, none)
+  for fetch in fetches {
+    content = fetch.content else continue
+    cap = least[fetch.page] else continue
+    needs[content] = min(cap, needs[content] else cap)
+  }
+
+  var most = 0
+  for need in needs { most = max(most, need else 0) }
+  most
+}
