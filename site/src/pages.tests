@@ -63,6 +63,8 @@ pub fn drop_text(tab: BrowserTab, name: Str, text: Str) {
   expect becomes_true(20s, () => not tab.is_visible("Reading the log…"))
 }
 
+pub const sample_calendar = `stjudes-choir.example/calendar/{n}/{n}/{n}`
+
 pub fn open_log(lines: [Text]) -> BrowserTab {
   tab = open_tab("/")
   tab.resize(1400, 900)

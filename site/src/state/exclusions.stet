@@ -5,6 +5,7 @@ import ../chart/spotlight { Spotlight }
 import ../rules/exclusion { Cap, Exclusion, read_cap }
 import ../rules/loss
 import ../rules/pattern { Pattern }
+import ../rules/safe_cap
 import ./inspector
 import ./log
 
@@ -74,6 +75,7 @@ live candidate: Exclusion? = match (@pattern, @cap) {
 pub live chosen_cap = cap_among(@chosen, @pattern)
 pub live others = @chosen.filter(it => it.pattern != @pattern)
 pub live preview = @candidate.map(it => loss.preview(log.report, @others, it))
+pub live safe = @pattern.map(it => safe_cap.find(log.report, @others, it))
 pub live total = loss.total(log.report, @chosen)
 
 pub live spotlight = if @preview is some(it) {

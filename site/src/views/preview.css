@@ -26,6 +26,10 @@ code { padding: 0; background: none; font-weight: 700 }
 .figures small { font-size: 0.72rem; color: var(--muted-foreground) }
 .doubt { margin: 0; font-size: 0.82rem; line-height: 1.4; color: var(--dry-ink) }
 
+.safe-cap { display: flex; align-items: center; justify-content: space-between; gap: 0.75rem }
+.safe-cap p { margin: 0; font-size: 0.82rem; line-height: 1.4 }
+.safe-cap button { flex: none }
+
 .decision {
   display: flex;
   flex-wrap: wrap;

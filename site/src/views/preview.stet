@@ -1,5 +1,6 @@
 // A pattern and a cap to edit, and what excluding it would save and cost.
 import ../rules/loss { Loss }
+import ../rules/safe_cap { SafeCap }
 import ../state/exclusions { Draft }
 import ../state/log
 import ../words
@@ -39,6 +40,9 @@ pub view Preview(draft: Draft, on.edit: Draft) {
     </label>
     if exclusions.preview is some(loss) {
       <Figures loss={loss}/>
+      if exclusions.safe is some(safe) {
+        <Advice safe={safe} on.accept={on.edit(Draft { ..draft, cap: "{safe.cap}" })}/>
+      }
       <Decision/>
       <RealPages loss={loss}/>
     }
@@ -53,6 +57,24 @@ pub view Preview(draft: Draft, on.edit: Draft) {
       </p>
     }
   </form>
+}
+
+view Advice(safe: SafeCap, on.accept) {
+  <div class="safe-cap">
+    <p>
+      <b>"The safe cap is {safe.cap},"</b>
+      if safe.fetches == 0 {
+        " and would save no fetch."
+      } else if safe.cap == 0 {
+        " so you can exclude this pattern outright. That saves {words.fetches(safe.fetches)}."
+      } else {
+        " and saves {words.fetches(safe.fetches)}."
+      }
+    </p>
+    if safe.fetches > 0 {
+      <button type="button" class="small" on.click={on.accept()}>"Use the safe cap"</button>
+    }
+  </div>
 }
 
 view Decision() {
