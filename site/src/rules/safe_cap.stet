@@ -11,14 +11,17 @@ pub data SafeCap { cap: Cap, fetches: Size }
 
 // A pattern's safe cap, on top of the other exclusions.
 pub fn find(report: Report, others: [Exclusion], pattern: Pattern) -> SafeCap {
-  claim not loses_real_page(report, others, Exclusion { pattern, cap: result.cap })
-  claim every cap: Cap {
-    if cap < result.cap { loses_real_page(report, others, Exclusion { pattern, cap }) }
-  }
-
+  claim is_safe_cap(report, others, Exclusion { pattern, cap: result.cap })
   claim result.fetches == fetches_saved(report, others, Exclusion { pattern, cap: result.cap })
 
   on_top_of(report, blocked_by(report, others), pattern)
+}
+
+// It loses no real page, and every smaller cap loses at least one.
+pub spec fn is_safe_cap(report: Report, others: [Exclusion], added: Exclusion) -> Bool {
+  not loses_real_page(report, others, added) and every cap: Cap {
+    if cap < added.cap { loses_real_page(report, others, Exclusion { ..added, cap }) }
+  }
 }
 
 // These two say what the preview's own claims do.
@@ -33,7 +36,8 @@ pub spec fn fetches_saved(report: Report, others: [Exclusion], added: Exclusion)
   report.crawl.fetches.count(fetch => loses_route(report.web, before, after, fetch.page))
 }
 
-fn on_top_of(report: Report, blocked: [Bool], pattern: Pattern) -> SafeCap {
+// The same, given the pages that the others block.
+pub fn on_top_of(report: Report, blocked: [Bool], pattern: Pattern) -> SafeCap {
   fetches = report.crawl.fetches
   least = least_caps.find(report.web, blocked, report.lineup.places(report.crawl, pattern))
   cap = cap_for_all_content(fetches, least)

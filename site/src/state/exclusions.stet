@@ -6,6 +6,7 @@ import ../rules/exclusion { Cap, Exclusion, read_cap }
 import ../rules/loss
 import ../rules/pattern { Pattern }
 import ../rules/safe_cap
+import ../rules/trap_caps { Capping }
 import ./inspector
 import ./log
 
@@ -93,6 +94,16 @@ pub fn add_candidate() {
 }
 
 pub fn remove(text: Text) { change(it => it.remove(text)) }
+
+// This works from the newest choices, which another tab may have just changed.
+pub fn cap_every_trap() -> Capping {
+  report = copy log.report
+  change(it => {
+    capping = trap_caps.cap_every_trap(report, it.exclusions())
+    for added in capping.added { it.add(added) }
+    capping
+  })
+}
 
 fn change<R: Owned>(make_change: pure fn(edit Choices) -> R) -> R {
   if log.file_name is none { make_change(edit @for_sample) } else { @saved.change(make_change) }

@@ -1,3 +1,7 @@
+.every-trap { display: flex; align-items: center; gap: 0.75rem }
+.every-trap button { flex: none }
+.every-trap small { font-size: 0.75rem; line-height: 1.25; color: var(--muted-foreground) }
+
 .together {
   display: grid;
   grid-template-columns: minmax(0, 1fr);

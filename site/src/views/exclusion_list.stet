@@ -1,12 +1,15 @@
 // The exclusions that have been chosen, what they do together, and a place to write another.
 import icons { Icon }
 import extra/code_view
+import ../rules/trap_caps { Capping }
 import ../state/exclusions
+import ../state/log
 import ./parts { Shape }
 import ./preview { Figures, Preview }
 import ./real_pages { RealPages }
 
 pub view ExclusionList() {
+  if not log.report.traps().is_empty() { <CapEveryTrap/> }
   if exclusions.chosen.is_empty() {
     <p class="lead">
       "Nothing is excluded yet. Pick a family and add it, or try a pattern of your own here."
@@ -18,6 +21,22 @@ pub view ExclusionList() {
     <h3>"Try a pattern"</h3>
     <Preview draft={exclusions.own_draft} on.edit={exclusions.set_own_draft(value)}/>
   </section>
+}
+
+view CapEveryTrap() {
+  var done: Capping? = none
+
+  <div class="every-trap">
+    <button class="small" on.click={@done = exclusions.cap_every_trap()}>"Cap every trap"</button>
+    <small role="status">
+      if @done is some(capping) {
+        "Added {capping.added.size.with_commas()} and skipped {capping.skipped.with_commas()}."
+        if capping.skipped > 0 { " A trap is skipped if it's already chosen, or its safe cap would save no fetch." }
+      } else {
+        "Adds each with its safe cap, so that no more real pages are lost."
+      }
+    </small>
+  </div>
 }
 
 view Chosen() {
