@@ -1,6 +1,6 @@
 // An exclusion is a pattern and its cap, and this is which pages it blocks.
 import ./pattern { Pattern }
-import ./places { place }
+import ./places { place, take_place }
 import ./report { Report }
 
 // How many of a pattern's addresses are let through on each site. With 0, it's excluded outright.
@@ -23,31 +23,32 @@ pub spec fn excluded(report: Report, exclusions: [Exclusion]) -> [Bool] {
   })
 }
 
+// One pass over the addresses serves all the exclusions, since there may be hundreds.
 pub fn blocked_by(report: Report, exclusions: [Exclusion]) -> List<Bool> {
   claim result == excluded(report, exclusions)
 
-  var blocked = List.filled(report.crawl.pages.size, false)
-  for exclusion in exclusions { blocked = exclusion.on_top_of(report, blocked) }
-  blocked
+  (outright, with_caps) = (exclusions.filter(it => it.cap == 0), exclusions.filter(it => it.cap > 0))
+  var taken = List.filled(with_caps.size, Map<Text, Size>()), in_turn = List<Bool>()
+  for page in report.lineup.pages {
+    address = report.crawl.pages[page]
+    var is_blocked = outright.any(it => it.pattern.matches(address))
+    for at, it in with_caps {
+      if it.pattern.matches(address) and take_place(edit taken[at], address.site) > it.cap { is_blocked = true }
+    }
+
+    in_turn.push(is_blocked)
+  }
+
+  report.lineup.turns.map(turn => in_turn[turn])
 }
 
-// The pages that are blocked already, and those that this excludes.
-pub fn Exclusion.on_top_of(self, report: Report, take blocked: List<Bool>) -> List<Bool> {
-  proved require blocked.size == report.crawl.pages.size
-  claim result.size == report.crawl.pages.size and every page, is_blocked in result {
-    is_blocked == ((old blocked)[page] or place(report.crawl, report.lineup, @pattern, page) > @cap)
-  }
+// The pages that are blocked already, and those whose place is past the cap.
+pub spec fn capped(blocked: [Bool], places: [Size], cap: Int) -> [Bool] {
+  range_list(0, blocked.size).map(page => blocked[page] or (places.get(page) else 0) > cap)
+}
 
-  // An outright exclusion has no need of the places.
-  if @cap == 0 {
-    for page, address in report.crawl.pages {
-      if not blocked[page] and @pattern.matches(address) { blocked[page] = true }
-    }
-  } else {
-    for page, its_place in report.lineup.places(report.crawl, @pattern) {
-      if its_place > @cap { blocked[page] = true }
-    }
-  }
+pub fn with_cap(blocked: [Bool], places: [Size], cap: Cap) -> List<Bool> {
+  claim result == capped(blocked, places, cap)
 
-  blocked
+  List.filled_by(blocked.size, page => blocked[page] or places[page] > cap)
 }

@@ -1,11 +1,7 @@
 // For every cap at once, which pages have a route. That takes one walk of the links, where trying
 // the caps would take one for each.
+import ./exclusion { capped }
 import ./routes { Web, has_route }
-
-// The pages that are blocked already, and those whose place is past the cap.
-pub spec fn capped(blocked: [Bool], places: [Size], cap: Int) -> [Bool] {
-  range_list(0, blocked.size).map(page => blocked[page] or places.get(page) is some(it) and it > cap)
-}
 
 pub spec fn is_within(least: Size?, cap: Int) -> Bool { least is some(it) and it <= cap }
 
@@ -19,18 +15,32 @@ pub fn find(web: Web, blocked: [Bool], places: [Size]) -> List<Size?> {
     }
   }
 
-  // The walk raises the cap by one whenever it can get no further. A page that it has come to waits
-  // for the first cap that lets it through.
-  var found = List<Size?>.filled(blocked.size, none)
-  var waiting = List.filled((places.max() else 0) + 1, List<Size>())
-  for page in web.entrances { waiting[places[page]].push(page) }
-  for cap in 0..waiting.size {
-    while waiting[cap].pop() is some(page) {
-      if blocked[page] or found[page] is not none { continue }
+  // The walk stops at a page that's past the cap. It raises the cap as little as it can, and goes
+  // on from there.
+  var found = List<Size?>.filled(blocked.size, none), met = List.filled(blocked.size, false)
+  var waiting = List<Size>()
+  for page in web.entrances { met[page] = true }
+  for start in by_place(places) {
+    if not met[start] { continue }
+    cap = places[start]
+    waiting.push(start)
+    while waiting.pop() is some(page) {
+      met[page] = true
+      if blocked[page] or places[page] > cap or found[page] is not none { continue }
       found[page] = cap
-      for next in web.links[page] { waiting[max(cap, places[next])].push(next) }
+      waiting.extend(web.links[page])
     }
   }
 
   found
+}
+
+// Every page, in the order of their places. Most have none, and needn't be sorted.
+fn by_place(places: [Size]) -> List<Size> {
+  var unplaced = List<Size>(), placed = List<Size>()
+  for page, place in places {
+    if place == 0 { unplaced.push(page) } else { placed.push(page) }
+  }
+
+  unplaced + placed.sorted_by(page => places[page])
 }

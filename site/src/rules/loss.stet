@@ -1,10 +1,11 @@
 // What the crawl would lose if more of its addresses were excluded.
 import ./crawl { Crawl, Fetch }
-import ./exclusion { Exclusion, blocked_by, excluded }
+import ./exclusion { Exclusion, blocked_by, excluded, with_cap }
 import ./lost_content
 import ./places { place }
 import ./report { Report }
 import ./routes { Web, has_route, has_seed_route, is_web_of }
+import ./safe_cap { SafeCap, fetches_saved, is_safe_cap }
 
 // What becomes of a page. One that's `stranded` isn't excluded, but every route to it passes
 // through a page that is.
@@ -26,29 +27,37 @@ pub data Loss {
   in_doubt: Size,
 }
 
-// What adding an exclusion would lose, beyond what the others already do.
-pub fn preview(report: Report, others: [Exclusion], added: Exclusion) -> Loss {
+pub data Preview { loss: Loss, safe: SafeCap }
+
+// What adding an exclusion would lose, beyond what the others already do, and its pattern's safe
+// cap. They're worked out together, since matching the patterns is much of the work for both.
+pub fn preview(report: Report, others: [Exclusion], added: Exclusion) -> Preview {
   spec pages = report.crawl.pages
+  spec loss = result.loss
   claim is_loss(
-    result,
+    loss,
     report.crawl,
     report.web,
     excluded(report, others),
     excluded(report, others + [added]),
   )
 
+  spec safest = Exclusion { ..added, cap: result.safe.cap }
+  claim is_safe_cap(report, others, safest)
+  claim result.safe.fetches == fetches_saved(report, others, safest)
+
   // No page that an outright exclusion matches is shown as kept, and a pattern that matches none
   // costs nothing.
   claim every page, address in pages {
-    if added.cap == 0 and added.pattern.describes(address) { result.fates.get(page) != :kept }
+    if added.cap == 0 and added.pattern.describes(address) { loss.fates.get(page) != :kept }
   }
 
   claim if not pages.any(address => added.pattern.describes(address)) {
-    result.excluded + result.stranded + result.fetches + result.real_pages.size == 0
+    loss.excluded + loss.stranded + loss.fetches + loss.real_pages.size == 0
   }
 
   // Nor is a page that's past the cap, and only such a page is counted as matched.
-  claim every page, fate in result.fates {
+  claim every page, fate in loss.fates {
     if place(report.crawl, report.lineup, added.pattern, page) > added.cap {
       fate != :kept
     } else {
@@ -57,9 +66,13 @@ pub fn preview(report: Report, others: [Exclusion], added: Exclusion) -> Loss {
   }
 
   before = blocked_by(report, others)
-  after = added.on_top_of(report, before)
+  places = report.lineup.places(report.crawl, added.pattern)
+  after = with_cap(before, places, added.cap)
   prove if not pages.any(address => added.pattern.describes(address)) { before == after }
-  Loss.of(report.crawl, report.web, before, after)
+  Preview {
+    loss: Loss.of(report.crawl, report.web, before, after),
+    safe: safe_cap.find(report, before, places),
+  }
 }
 
 // What the exclusions lose together, which can be more than the sum of what each would alone.

@@ -35,7 +35,7 @@ test "pages behind an exclusion are stranded, unless another logged link leads t
 test "two exclusions can strand a page that neither does alone" {
   report = report_of(choir)
   [calendar, news] = patterns(["a/cal/*", "a/news"]) else panic("two patterns")
-  expect summary(report.crawl, preview(report, [calendar], news))
+  expect summary(report.crawl, preview(report, [calendar], news).loss)
     == "1+1 pages, 3 fetches: a/fair a/news"
 }
 

@@ -83,13 +83,18 @@ pub fn Lineup.places(self, crawl: Crawl, pattern: Pattern) -> List<Size> {
   claim result.size == crawl.pages.size
   claim every page in 0..result.size { result[page] == place(crawl, self, pattern, page) }
 
-  var taken = Map<Text, Size>(), in_turn = List.filled(@pages.size, Size(0))
-  for turn, page in @pages {
+  var taken = Map<Text, Size>(), in_turn = List<Size>()
+  for page in @pages {
     address = crawl.pages[page]
-    if not pattern.matches(address) { continue }
-    in_turn[turn] = (taken.get(address.site) else 0) + 1
-    taken[address.site] = in_turn[turn]
+    in_turn.push(if pattern.matches(address) { take_place(edit taken, address.site) } else { 0 })
   }
 
   @turns.map(turn => in_turn[turn])
+}
+
+// Gives out a site's next place. `taken` has how many each site has given out.
+pub fn take_place(edit taken: Map<Text, Size>, site: Text) -> Size {
+  edit count = taken.get_or_insert(site, 0)
+  count += 1
+  count
 }

@@ -164,9 +164,9 @@ test "previews, safe caps and totals agree with the plain rule" (seed: u32) {
       (text, matched) = exclusions[dice.below(exclusions.size)]
       cap = if dice.chance(0.5) { 0 } else { 1 + dice.below(3) }
       (added, pages) = (exclusion_of("{text} {cap}"), past_cap(lines, matched, cap))
-      expect figures(lines, loss.preview(report, chosen, added))
-        == plain_figures(lines, before, before + pages)
-      expect safe_cap.find(report, chosen, added.pattern) == plain_safe_cap(lines, before, matched)
+      preview = loss.preview(report, chosen, added)
+      expect figures(lines, preview.loss) == plain_figures(lines, before, before + pages)
+      expect preview.safe == plain_safe_cap(lines, before, matched)
       chosen.push(added)
       before += pages
       expect figures(lines, loss.total(report, chosen)) == plain_figures(lines, [], before)

@@ -1,21 +1,12 @@
 // The smallest cap that loses no real page.
 import ./crawl { Fetch }
-import ./exclusion { Cap, Exclusion, blocked_by, excluded }
+import ./exclusion { Cap, Exclusion, excluded }
 import ./least_caps
 import ./loss { loses_content, loses_route }
-import ./pattern { Pattern }
 import ./report { Report }
 
 // The cap, and how many fetches it would save.
 pub data SafeCap { cap: Cap, fetches: Size }
-
-// A pattern's safe cap, on top of the other exclusions.
-pub fn find(report: Report, others: [Exclusion], pattern: Pattern) -> SafeCap {
-  claim is_safe_cap(report, others, Exclusion { pattern, cap: result.cap })
-  claim result.fetches == fetches_saved(report, others, Exclusion { pattern, cap: result.cap })
-
-  on_top_of(report, blocked_by(report, others), pattern)
-}
 
 // It loses no real page, and every smaller cap loses at least one.
 pub spec fn is_safe_cap(report: Report, others: [Exclusion], added: Exclusion) -> Bool {
@@ -36,10 +27,10 @@ pub spec fn fetches_saved(report: Report, others: [Exclusion], added: Exclusion)
   report.crawl.fetches.count(fetch => loses_route(report.web, before, after, fetch.page))
 }
 
-// The same, given the pages that the others block.
-pub fn on_top_of(report: Report, blocked: [Bool], pattern: Pattern) -> SafeCap {
+// The safe cap of the pattern that gives these places, on top of the pages that are blocked.
+pub fn find(report: Report, blocked: [Bool], places: [Size]) -> SafeCap {
   fetches = report.crawl.fetches
-  least = least_caps.find(report.web, blocked, report.lineup.places(report.crawl, pattern))
+  least = least_caps.find(report.web, blocked, places)
   cap = cap_for_all_content(fetches, least)
   SafeCap { cap, fetches: fetches.count(fetch => least[fetch.page] is some(it) and it > cap) }
 }

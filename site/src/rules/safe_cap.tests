@@ -1,7 +1,7 @@
 import ./helpers { exclusion_of, report_of }
 
 fn safe_cap_of(lines: [Text], others: [Text], text: Str) -> Text {
-  safe = find(report_of(lines), others.map(it => exclusion_of(it)), exclusion_of(text).pattern)
+  safe = loss.preview(report_of(lines), others.map(it => exclusion_of(it)), exclusion_of(text)).safe
   "{safe.cap} saves {safe.fetches}"
 }
 

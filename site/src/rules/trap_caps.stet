@@ -1,5 +1,5 @@
 // Capping every trap at once.
-import ./exclusion { Exclusion, blocked_by, excluded }
+import ./exclusion { Exclusion, blocked_by, excluded, with_cap }
 import ./loss { loses_content }
 import ./pattern { Pattern }
 import ./report { Report }
@@ -41,11 +41,11 @@ pub fn cap_every_trap(report: Report, chosen: [Exclusion]) -> Capping {
       continue
     }
 
-    safe = safe_cap.on_top_of(report, blocked, pattern)
+    places = report.lineup.places(report.crawl, pattern)
+    safe = safe_cap.find(report, blocked, places)
     if safe.fetches == 0 { continue }
-    exclusion = Exclusion { pattern, cap: safe.cap }
-    blocked = exclusion.on_top_of(report, blocked)
-    added.push(exclusion)
+    blocked = with_cap(blocked, places, safe.cap)
+    added.push(Exclusion { pattern, cap: safe.cap })
   }
 
   Capping { skipped: traps.size - added.size, added }

@@ -5,7 +5,6 @@ import ../chart/spotlight { Spotlight }
 import ../rules/exclusion { Cap, Exclusion, read_cap }
 import ../rules/loss
 import ../rules/pattern { Pattern }
-import ../rules/safe_cap
 import ../rules/trap_caps { Capping }
 import ./inspector
 import ./log
@@ -76,11 +75,10 @@ live candidate: Exclusion? = match (@pattern, @cap) {
 pub live chosen_cap = cap_among(@chosen, @pattern)
 pub live others = @chosen.filter(it => it.pattern != @pattern)
 pub live preview = @candidate.map(it => loss.preview(log.report, @others, it))
-pub live safe = @pattern.map(it => safe_cap.find(log.report, @others, it))
 pub live total = loss.total(log.report, @chosen)
 
 pub live spotlight = if @preview is some(it) {
-  Spotlight.lost(it.fates)
+  Spotlight.lost(it.loss.fates)
 } else if @chosen.is_empty() {
   Spotlight.everything
 } else {

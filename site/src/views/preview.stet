@@ -38,13 +38,11 @@ pub view Preview(draft: Draft, on.edit: Draft) {
       />
       <small>"Addresses to let through on each site. Blank or 0 excludes them all."</small>
     </label>
-    if exclusions.preview is some(loss) {
-      <Figures loss={loss}/>
-      if exclusions.safe is some(safe) {
-        <Advice safe={safe} on.accept={on.edit(Draft { ..draft, cap: "{safe.cap}" })}/>
-      }
+    if exclusions.preview is some(preview) {
+      <Figures loss={preview.loss}/>
+      <Advice safe={preview.safe} on.accept={on.edit(Draft { ..draft, cap: "{preview.safe.cap}" })}/>
       <Decision/>
-      <RealPages loss={loss}/>
+      <RealPages loss={preview.loss}/>
     }
     if exclusions.pattern is none and not draft.pattern.is_blank() {
       <p class="mistake" role="status">
