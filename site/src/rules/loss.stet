@@ -46,15 +46,16 @@ pub fn preview(report: Report, others: [Exclusion], added: Exclusion) -> Preview
   claim is_safe_cap(report, others, safest)
   claim result.safe.fetches == fetches_saved(report, others, safest)
 
+  // The harm would be advice that the figures belie, even for a cap that's been rounded up.
+  claim loss.real_pages.is_empty() == (added.cap >= result.safe.cap)
+
   // No page that an outright exclusion matches is shown as kept, and a pattern that matches none
   // costs nothing.
   claim every page, address in pages {
     if added.cap == 0 and added.pattern.describes(address) { loss.fates.get(page) != :kept }
   }
 
-  claim if not pages.any(address => added.pattern.describes(address)) {
-    loss.excluded + loss.stranded + loss.fetches + loss.real_pages.size == 0
-  }
+  claim if not pages.any(address => added.pattern.describes(address)) { is_free(loss) }
 
   // Nor is a page that's past the cap, and only such a page is counted as matched.
   claim every page, fate in loss.fates {
@@ -68,11 +69,33 @@ pub fn preview(report: Report, others: [Exclusion], added: Exclusion) -> Preview
   before = blocked_by(report, others)
   places = report.lineup.places(report.crawl, added.pattern)
   after = with_cap(before, places, added.cap)
-  prove if not pages.any(address => added.pattern.describes(address)) { before == after }
-  Preview {
-    loss: Loss.of(report.crawl, report.web, before, after),
-    safe: safe_cap.find(report, before, places),
+  safe = safe_cap.find(report, before, places)
+  proof exclusion.one_more(report, others, added, places)
+  proof safe_cap.is_found(report, others, added.pattern, places, safe)
+  found = Loss.of(report.crawl, report.web, before, after)
+  proof lists_any_loss(found, report, before, after)
+  prove if not pages.any(address => added.pattern.describes(address)) { is_free(found) } by {
+    prove before == after
+    no_change_is_free(found, report.crawl, report.web, after)
   }
+
+  Preview { loss: found, safe }
+}
+
+proof fn lists_any_loss(loss: Loss, report: Report, before: [Bool], after: [Bool]) {
+  require are_real_pages(loss.real_pages, report.crawl.fetches, report.web, before, after)
+  claim loss.real_pages.is_empty() == not safe_cap.loses_real_page(report, before, after)
+
+  prove if not loss.real_pages.is_empty() { loss.real_pages[0] < report.crawl.fetches.size }
+}
+
+spec fn is_free(loss: Loss) -> Bool {
+  loss.excluded + loss.stranded + loss.fetches + loss.real_pages.size == 0
+}
+
+proof fn no_change_is_free(loss: Loss, crawl: Crawl, web: Web, blocked: [Bool]) {
+  require is_loss(loss, crawl, web, blocked, blocked)
+  claim is_free(loss)
 }
 
 // What the exclusions lose together, which can be more than the sum of what each would alone.
@@ -165,6 +188,9 @@ fn Loss.of(crawl: Crawl, web: Web, before: [Bool], after: [Bool]) -> Loss {
   require before.size == after.size and after.size == web.links.size
   proved require after.size == crawl.pages.size and is_web_of(crawl, web)
   claim is_loss(result, crawl, web, before, after)
+  claim every page, fate in result.fates {
+    (fate != :kept or not after[page]) and (fate != :excluded or (after[page] and not before[page]))
+  }
 
   // The harm would be to call an exclusion safe when it isn't. So any content that could be reached
   // before can still be reached at some address, or else is listed.

@@ -42,7 +42,23 @@ pub fn Lineup.of(crawl: Crawl) -> Lineup {
   claim is_lineup_of(crawl, result)
 
   var pages = List<Size>(), address_turns = List<Size?>.filled(crawl.pages.size, none)
-  for page in named_pages(crawl.fetches) {
+  named = named_pages(crawl.fetches)
+  for done, page in named {
+    invariant address_turns.size == crawl.pages.size and every address, it in address_turns {
+      if it is some(turn) {
+        turn < pages.size and crawl.addresses.get(pages[turn]) == address
+      }
+    }
+
+    invariant every turn, it in pages {
+      turn_of(crawl, address_turns, it) == turn and named[..done].has(it)
+    }
+
+    invariant every at in 0..done { turn_of(crawl, address_turns, named[at]) is not none }
+    invariant every later in 0..pages.size {
+      every earlier in 0..later { is_named_before(crawl, pages[earlier], pages[later]) }
+    }
+
     address = crawl.addresses[page]
     if address_turns[address] is none {
       address_turns[address] = pages.size
@@ -52,6 +68,10 @@ pub fn Lineup.of(crawl: Crawl) -> Lineup {
 
   turns = crawl.addresses.map(it => address_turns[it] else panic("the log names every page"))
   Lineup { pages, turns }
+}
+
+spec fn turn_of(crawl: Crawl, address_turns: [Size?], page: Size) -> Size? {
+  try address_turns.get(try crawl.addresses.get(page))
 }
 
 fn named_pages(fetches: [Fetch]) -> List<Size> {
@@ -69,24 +89,59 @@ fn named_pages(fetches: [Fetch]) -> List<Size> {
 // A page's place counts from 1, among its site's addresses that the pattern is for. It's 0 if the
 // pattern isn't for the page, so that no cap excludes it.
 pub spec fn place(crawl: Crawl, lineup: Lineup, pattern: Pattern, page: Int) -> Int {
-  if not pattern.describes(crawl.pages[page]) { return 0 }
-  1 + matches_on(crawl, lineup.pages[..lineup.turns[page]], pattern, crawl.pages[page].site)
+  address = crawl.pages.get(page) else return 0
+  turn = lineup.turns.get(page) else return 0
+  if not pattern.describes(address) { return 0 }
+  1 + matches_on(crawl, lineup.pages[..min(turn, lineup.pages.size)], pattern, address.site)
 }
 
 pub spec fn matches_on(crawl: Crawl, pages: [Size], pattern: Pattern, site: Text) -> Int {
-  pages.count(page => crawl.pages[page].site == site and pattern.describes(crawl.pages[page]))
+  pages.count(
+    page => crawl.pages.get(page) is some(it) and it.site == site and pattern.describes(it)
+  )
+}
+
+// Each site has given out a place for each of these pages that's on it, and that the pattern is
+// for.
+pub spec fn is_tally(
+  taken: Map<Text, Size>,
+  crawl: Crawl,
+  pages: [Size],
+  pattern: Pattern,
+) -> Bool {
+  every site: Text {
+    (taken.get(site) else 0) == matches_on(crawl, pages, pattern, site)
+  }
+}
+
+pub proof fn spellings_share_a_place(crawl: Crawl, lineup: Lineup, pattern: Pattern, page: Int) {
+  require is_lineup_of(crawl, lineup) and 0 <= page < crawl.pages.size
+  claim place(crawl, lineup, pattern, page)
+    == place(crawl, lineup, pattern, lineup.pages[lineup.turns[page]])
+}
+
+pub spec fn are_places(crawl: Crawl, lineup: Lineup, pattern: Pattern, places: [Size]) -> Bool {
+  places.size == crawl.pages.size
+    and every page in 0..places.size { places[page] == place(crawl, lineup, pattern, page) }
 }
 
 // For each page, its place.
 pub fn Lineup.places(self, crawl: Crawl, pattern: Pattern) -> List<Size> {
   proved require is_lineup_of(crawl, self)
-  claim result.size == crawl.pages.size
-  claim every page in 0..result.size { result[page] == place(crawl, self, pattern, page) }
+  claim are_places(crawl, self, pattern, result)
 
   var taken = Map<Text, Size>(), in_turn = List<Size>()
-  for page in @pages {
+  for done, page in @pages {
+    invariant is_tally(taken, crawl, @pages[..done], pattern)
+    invariant in_turn.size == done
+      and every turn, it in in_turn { it == place(crawl, self, pattern, @pages[turn]) }
+
     address = crawl.pages[page]
     in_turn.push(if pattern.matches(address) { take_place(edit taken, address.site) } else { 0 })
+  }
+
+  prove every page, turn in @turns { in_turn[turn] == place(crawl, self, pattern, page) } by {
+    spellings_share_a_place(crawl, self, pattern, page)
   }
 
   @turns.map(turn => in_turn[turn])

@@ -1,4 +1,4 @@
-// Facts about routes, for the proofs of `spread` and of the entrances.
+// Facts about routes, for the proofs of `spread`, the entrances and the least caps.
 part of routes
 
 pub spec fn leads_to_if_open(links: [List<Size>], blocked: [Bool], from: Size, to: Size) -> Bool {
@@ -37,7 +37,7 @@ pub proof fn route_goes_on(
 }
 
 // This is an induction along the route, which the prover finds by itself.
-proof fn every_route_is_reached(
+pub proof fn every_route_is_reached(
   links: [List<Size>],
   blocked: [Bool],
   reached: [Bool],

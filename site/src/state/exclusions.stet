@@ -26,8 +26,10 @@ fn Choices.remove(edit self, text: Text) {
 }
 
 fn Choices.exclusions(self) -> List<Exclusion> {
-  @patterns
-    .filter_map(text => Exclusion { pattern: try Pattern.read(text), cap: @caps.get(text) else 0 })
+  @patterns.filter_map(text => Exclusion {
+    pattern: try Pattern.read(text),
+    cap: @caps.get(text) else 0,
+  })
 }
 
 // The reader's own choices are saved, to try on next week's log. The sample has others.
@@ -67,6 +69,7 @@ live shown_draft = match inspector.tab {
 
 pub live pattern = Pattern.read(@shown_draft.pattern)
 pub live cap = read_cap(@shown_draft.cap)
+
 live candidate: Exclusion? = match (@pattern, @cap) {
   (some(pattern), some(cap)) => Exclusion { pattern, cap }
   else => none

@@ -31,7 +31,9 @@ view CapEveryTrap() {
     <small role="status">
       if @done is some(capping) {
         "Added {capping.added.size.with_commas()} and skipped {capping.skipped.with_commas()}."
-        if capping.skipped > 0 { " A trap is skipped if it's already chosen, or its safe cap would save no fetch." }
+        if capping.skipped > 0 {
+          " A trap is skipped if it's already chosen, or its safe cap would save no fetch."
+        }
       } else {
         "Adds each with its safe cap, so that no more real pages are lost."
       }

@@ -40,7 +40,10 @@ pub view Preview(draft: Draft, on.edit: Draft) {
     </label>
     if exclusions.preview is some(preview) {
       <Figures loss={preview.loss}/>
-      <Advice safe={preview.safe} on.accept={on.edit(Draft { ..draft, cap: "{preview.safe.cap}" })}/>
+      <Advice
+        safe={preview.safe}
+        on.accept={on.edit(Draft { ..draft, cap: "{preview.safe.cap}" })}
+      />
       <Decision/>
       <RealPages loss={preview.loss}/>
     }
@@ -90,7 +93,11 @@ view Decision() {
       <button class="primary small">"Add this exclusion"</button>
       if exclusions.chosen_cap is some(cap) {
         <small>
-          if cap == 0 { "This replaces its outright exclusion." } else { "This replaces its cap of {cap}." }
+          if cap == 0 {
+            "This replaces its outright exclusion."
+          } else {
+            "This replaces its cap of {cap}."
+          }
         </small>
       }
     }
