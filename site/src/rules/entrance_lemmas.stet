@@ -40,7 +40,6 @@ proof fn every_fetch_is_reached(
     } else if is_unfetched_before(crawl.fetches, count - 1, fetch.page)
         and not is_certain(crawl, fetch.page) {
       :redirect(source) = page_origins[fetch.page] else return
-      prove origins.is_assumed_redirect(crawl, crawl.fetches[source].page, fetch.page)
 
       // The redirect is from a fetch that comes before this one, and so has a route already.
       reached_by_link(links, starts, crawl.fetches[source].page, fetch.page)

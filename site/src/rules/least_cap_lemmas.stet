@@ -95,11 +95,8 @@ proof fn no_route_is_missed(
   claim if has_route(web, capped(blocked, places, cap), page) { is_within(found[page], cap) }
 
   (closed, reached) = (capped(blocked, places, cap), found.map(least => is_within(least, cap)))
-  prove routes.is_closed(web.links, closed, reached)
   prove every start in web.entrances {
     if routes.leads_to(web.links, closed, start, page) { reached[page] }
-  } by {
-    routes.every_route_is_reached(web.links, closed, reached, start, page)
   }
 }
 

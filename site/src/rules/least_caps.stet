@@ -34,20 +34,14 @@ pub fn find(web: Web, blocked: [Bool], places: [Size]) -> List<Size?> {
     invariant waiting.is_empty() and found.size == blocked.size and held.size == blocked.size
     invariant has_no_false_route(web, blocked, places, found, held)
     invariant forgets_no_link(web, blocked, found, held, [], 0)
-    invariant every page, least in found {
-      if least is some(it) {
-        (it <= places[page] or not held[page])
-          and every at in done..order.size { it <= places[order[at]] }
-      }
-    }
 
+    // The cap only rises, so no page that's had its turn is held up again.
     invariant every at in 0..done { is_released(blocked, found, held, order[at]) }
 
     if not held[start] { continue }
     cap = places[start]
     waiting.push(start)
     loop {
-      invariant found.size == blocked.size and held.size == blocked.size
       invariant has_no_false_route(web, blocked, places, found, held)
       invariant every page in waiting {
         opens_by(web, blocked, places, page, cap) or found.get(page) is some(some(_))
@@ -99,8 +93,6 @@ fn by_place(places: [Size]) -> List<Size> {
 
   var unplaced = List<Size>(), placed = List<Size>()
   for page, place in places {
-    invariant every it in unplaced { it < page and places[it] == 0 }
-    invariant every it in placed { it < page }
     invariant every it in 0..page { unplaced.has(it) or placed.has(it) }
 
     if place == 0 { unplaced.push(page) } else { placed.push(page) }

@@ -37,7 +37,7 @@ pub proof fn route_goes_on(
 }
 
 // This is an induction along the route, which the prover finds by itself.
-pub proof fn every_route_is_reached(
+proof fn every_route_is_reached(
   links: [List<Size>],
   blocked: [Bool],
   reached: [Bool],

@@ -77,11 +77,7 @@ pub proof fn is_found(
   prove every cap: Cap {
     excluded(report, others + [Exclusion { pattern, cap }])
       == capped(excluded(report, others), places, cap)
-  } by {
-    exclusion.one_more(report, others, Exclusion { pattern, cap }, places)
   }
-
-  exclusion.one_more(report, others, Exclusion { pattern, cap: safe.cap }, places)
 }
 
 // Each fingerprint needs just one of its pages, so it needs the least of their caps.
@@ -117,7 +113,6 @@ fn cap_for_all_content(fetches: [Fetch], least: [Size?]) -> Size {
 
   var most = Size(0)
   for done, need in needs {
-    invariant most == 0 or needs.has(some(most))
     invariant every at in 0..done { (needs[at] else 0) <= most }
 
     most = max(most, need else 0)
