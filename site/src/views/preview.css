@@ -1,8 +1,15 @@
 .preview { display: grid; grid-template-columns: minmax(0, 1fr); gap: 0.6rem; max-width: none }
 input { font: 0.78rem var(--font-address) }
 label small { font-size: 0.75rem }
-.cap { grid-template-columns: auto 6.5rem minmax(0, 1fr); align-items: center; gap: 0.5rem }
-.cap small { line-height: 1.25 }
+.cap {
+  display: grid;
+  grid-template-columns: auto 6.5rem minmax(0, 1fr);
+  align-items: center;
+  gap: 0.5rem;
+}
+
+.cap input { grid-area: 1 / 2 }
+.cap small { grid-area: 1 / 3; line-height: 1.25 }
 code { padding: 0; background: none; font-weight: 700 }
 .mistake { margin: 0; font-size: 0.85rem; color: var(--destructive) }
 
