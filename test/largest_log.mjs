@@ -1,6 +1,6 @@
 #!/usr/bin/env node
-// Opens a log of exactly 150 MB in the built page, and then one that's a byte longer. A page test
-// can't be handed a file that large, so this drives Chromium itself.
+// Opens a log of exactly 150 MB in the built page, previews a cap on it, and then opens one that's a
+// byte longer. A page test can't be handed a file that large, so this drives Chromium itself.
 import assert from "node:assert/strict";
 import { spawn } from "node:child_process";
 import { once } from "node:events";
@@ -86,6 +86,15 @@ async function openTab(call, url) {
   return {
     text: (selector) => until(textOf(selector)),
 
+    async preview(pattern, cap) {
+      await run(`document.querySelector("[role=tab]:last-of-type").click()`);
+      await until(textOf(".preview"));
+      for (const [label, text] of [["Cap", cap], ["Pattern to exclude", pattern]]) {
+        await run(`document.querySelector("[aria-label='${label}']").focus()`);
+        await call("Input.insertText", { text }, sessionId);
+      }
+    },
+
     // Waits until the page has opened the file or refused it, and gives the refusal or "".
     async open(file) {
       const { objectId } = await run(`document.querySelector("input[type=file]")`);
@@ -106,10 +115,19 @@ try {
   await tab.text(".headline");
 
   const [largest, larger] = [path.join(folder, "largest.csv"), path.join(folder, "larger.csv")];
-  const count = writeLog(largest).toLocaleString("en-US");
+  const fetches = writeLog(largest);
+  const count = fetches.toLocaleString("en-US");
   assert.equal(await tab.open(largest), "");
   const headline = await tab.text(".headline");
   assert.match(headline, new RegExp(`^${count} fetches in .* found ${count} new pages\\. No traps`));
+
+  // Ten days of each diary are let through, and it would take every day to keep every page.
+  await tab.preview("*/diary/**", "10");
+  assert.equal(await tab.text(".preview .figures dd"), (fetches - 1000).toLocaleString("en-US"));
+  assert.equal(
+    await tab.text(".safe-cap p"),
+    `The safe cap is ${Math.ceil(fetches / 100)}, and would save no fetch.`,
+  );
 
   fs.renameSync(largest, larger);
   fs.appendFileSync(larger, "\n");
