@@ -72,7 +72,8 @@ and `%7E`.
 follows logged links and assumed redirects from an entrance, and touches no excluded address. With
 nothing excluded, every logged page has one. A *real page* is lost when no address with its fingerprint
 keeps a route. A preview is on top of the other exclusions that you've chosen. That all holds with or
-without caps. A page that no exclusion excludes, but that loses its route, is *stranded*.
+without caps. A page that no exclusion excludes, but that loses its route, is *stranded*. The *matched*
+pages are those that are excluded themselves, so they leave out any that a cap lets through.
 
 Entrances are judged by the address, in all of its spellings. There are three kinds:
 
@@ -140,10 +141,15 @@ those, this is proved for every log and pattern:
   nothing excluded, every logged page has a route in. The links are just those in the log and the
   assumed redirects that the rule above gives.
 - **Previews and the total.** A pattern matches just the addresses that its site and wildcards
-  describe. The counts of matched pages, stranded pages, pages in doubt and fetches are exact. Each
-  fingerprint that's lost is listed once, and no other is listed. A matched page is never shown as
-  kept, and a pattern that matches nothing costs nothing. If no page is in doubt, every logged page
+  describe. They take their places as the rule above says, and a cap excludes just those past it. With
+  or without caps, the counts of matched pages, stranded pages, pages in doubt and fetches are exact.
+  Each fingerprint that's lost is listed once, and no other is listed. An excluded page is never shown
+  as kept, and a pattern that matches nothing costs nothing. If no page is in doubt, every logged page
   that's kept has a route from a seed.
+- **The safe cap.** It loses no real page, every smaller cap loses at least one, and its count of
+  fetches is exact. A preview lists a real page just if its cap is below the safe one.
+- **Cap every trap.** Each exclusion that it adds is for a pattern that wasn't chosen, has the safe cap
+  on top of all before it, and saves a fetch. No real page is lost afterward that wasn't before.
 - **Politeness.** A gap is the time since the site's latest fetch by any worker, and a fetch is
   flagged exactly when an earlier one of its site was within the polite gap.
 
@@ -159,7 +165,8 @@ that failed would stop that step with an error, and not give a wrong figure.
 The rest is only tested:
 
 - The rest of reading or refusing a log, and reading an address's site and path or a pattern's
-  wildcards.
+  wildcards, or a cap.
+- That “Cap every trap” takes each trap's shape, in order, and skips no more than it should.
 - Which addresses share a shape, a family's count of addresses, and the other verdicts.
 - That a trail goes back as far as the log can say, takes a logged link before an assumed redirect,
   and ends at the family's first link.
@@ -167,10 +174,12 @@ The rest is only tested:
 - The regular expressions. test/regexes.stet runs them in Node's engine, and compares them with the
   preview on every short pattern and path, on each printable character in each of its spellings, and
   on look-alike hosts.
-- That 150 MB does open, and what's said of a byte more, which test/largest_log.mjs tries in Chromium.
-- Gathering bursts and dry hours, saving exclusions, handing the chosen patterns and polite gap to the
-  rules, and all that's drawn or read out. The page tests read figures and drawings back from logs
-  that were worked out by hand.
+- That 150 MB does open and preview, and what's said of a byte more, which test/largest_log.mjs tries in Chromium.
+- Keeping the list of exclusions: saving it, replacing a cap, leaving your earlier choices as they were
+  when traps are added, and which file each goes in.
+- Gathering bursts and dry hours, handing the chosen exclusions and polite gap to the rules, and all
+  that's drawn or read out. The page tests read figures and drawings back from logs that were worked
+  out by hand.
 
 ## Limits
 
@@ -197,6 +206,8 @@ The rest is only tested:
   escape. A pattern can't have a fragment.
 - A log of 300,000 fetches took about 6 seconds and 600 MB to open. Files over 150 MB are refused.
   One of that size with 3.8 million short lines took 80 seconds and 3 GB, and 8 seconds for a preview.
+- “Cap every trap” walks the log once for each trap, and the page waits for it. On 300,000 fetches,
+  100 traps took about 3 seconds.
 - Of several files that are dropped together, only the first is opened.
 
 ## The code

@@ -69,6 +69,21 @@ pub view Help(on.close) {
         "skipped line, a worker's fast clock or a circle can leave it so, and the log can't settle "
         "those. It counts as kept, so the loss may be greater than a preview shows."
       </dd>
+      <dt>"Cap"</dt>
+      <dd>
+        "A cap of N lets a pattern's first N addresses on each site through, with all of their "
+        "fetches, and excludes the rest. They count in the order that the log first names them, as a "
+        "fetch or as a referrer, whatever else is excluded. Addresses that differ only in their "
+        "scheme, port or “www.” share a place. Blank or 0 excludes the pattern outright. Outright "
+        "exclusions download as exclusions.txt, and caps as caps.tsv."
+      </dd>
+      <dt>"Safe cap"</dt>
+      <dd>
+        "The smallest cap that loses no real page, on top of your other exclusions. It's only safe "
+        "for this log, since another crawl may meet the addresses in another order. “Cap every trap” "
+        "gives each trap its safe cap, from the one with the most fetches down. It skips one that's "
+        "already chosen, or whose safe cap would save no fetch."
+      </dd>
       <dt>"Burst"</dt>
       <dd>
         "Fetches of one site that came closer than your polite gap, whichever workers made them."
