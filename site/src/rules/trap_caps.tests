@@ -52,7 +52,7 @@ test "capping traps that share pages and link to each other loses no more" (seed
     .filter(_ => dice.chance(0.3))
     .map(it => exclusion_of(it))
   capping = cap_every_trap(report, chosen)
-  expect capping.added.size + capping.skipped == 3
+  expect capping.added.size + capping.skipped == report.families.count(it => it.verdict == :trap)
   (before, after) = (loss.total(report, chosen), loss.total(report, chosen + capping.added))
   expect after.real_pages.size == before.real_pages.size
   expect after.fetches >= before.fetches + capping.added.size
