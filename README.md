@@ -174,7 +174,8 @@ The rest is only tested:
 - The regular expressions. test/regexes.stet runs them in Node's engine, and compares them with the
   preview on every short pattern and path, on each printable character in each of its spellings, and
   on look-alike hosts.
-- That 150 MB does open and preview, and what's said of a byte more, which test/largest_log.mjs tries in Chromium.
+- That 150 MB does open and preview, and what's said of a byte more, which test/largest_log.mjs tries
+  in Chromium.
 - Keeping the list of exclusions: saving it, replacing a cap, leaving your earlier choices as they were
   when traps are added, and which file each goes in.
 - Gathering bursts and dry hours, handing the chosen exclusions and polite gap to the rules, and all
