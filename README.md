@@ -42,7 +42,10 @@ or object with anything in it serves as a fingerprint, but as a referrer it gets
 - **The chart.** New pages rise from each lane's line, and all other fetches hang below it. Drag to
   pan. Double-click, pinch, Ctrl-scroll or press + and - to zoom, down to single fetches by worker.
   Point at a bar or a dot to read it. In the lanes, Shift and the arrow keys do the same, and Enter
-  opens its family.
+  opens its family. A label that would be cut off at the end of the axis is left out.
+- **Worker** shows one worker's fetches, when the log has two or more. Workers are in order of name,
+  whatever its case, with `w2` before `w10`. Fetches with a blank worker are one worker, “No name”,
+  which comes last. Every log opens on “All workers”, and the choice isn't saved.
 - **Families** are addresses of one shape, such as `/calendar/{n}/{n}/{n}`. Pick one, in the list or
   the chart, to see the evidence, the trail to its first link, and what excluding it would cost.
 - **Bursts** and **Dry hours** list those, and zoom to the one that you pick.
@@ -118,6 +121,20 @@ that's already chosen, or whose safe cap would save no fetch, and says how many 
 **Politeness gaps are measured per site, across all workers.** A site is a host, whatever its scheme,
 its port or its `www.`. A fetch is too soon if any worker fetched that site less than the polite gap
 before it.
+
+**Every fetch is shown for exactly one worker, and “All workers” gives the whole log's figures.** With
+one picked, the headline, its bar, the legend from “New page” to “Too soon”, the lanes and their labels
+have only its fetches. A site that it never fetched has no lane, and the others keep their order.
+Pointing and the keys read only what's drawn.
+
+A fetch is still judged against the whole log. So it's no new page if another worker found that content
+first, and it's too soon if it follows another worker's too closely. From close up, its red line then
+goes back to where that worker's dot would be. A worker's bursts are those that it has any fetch in,
+even just the first, and each is listed whole. A site's name keeps its trap's color for every worker.
+
+**Picking a worker changes no preview, total, download or saved exclusion.** The curve, the dry hours,
+Families and Exclusions cover the whole log, and the page says so. Switching keeps the zoom, the polite
+gap, the open tab and family, and whatever you've typed.
 
 ## What's proved, and what's only tested
 
