@@ -109,8 +109,6 @@ pub fn Report.start(self) -> Int { @crawl.fetches[0].at }
 
 pub fn Report.end(self) -> Int { @crawl.fetches[@crawl.fetches.size - 1].at }
 
-pub fn Report.count(self, outcome: Outcome) -> Size { @outcomes.count(it => it == outcome) }
-
 // The numbers of the families that are traps, with the one that took the most fetches first.
 pub fn Report.traps(self) -> List<Size> {
   claim is_permutation(

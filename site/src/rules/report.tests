@@ -4,7 +4,7 @@ test "each fetch has one outcome, and a find in a trap is still a find" {
   calendar = List.filled_by(40, day => "{day + 10} b/cal/{day} a/ empty")
   lines = calendar + ["1 a/ - home", "2 a/copy a/ home", "3 a/gone a/ -"]
   report = report_of(lines)
-  expect Outcome.all.map(outcome => report.count(outcome)) == [2, 1, 1, 39]
+  expect Outcome.all.map(outcome => report.outcomes.count(it => it == outcome)) == [2, 1, 1, 39]
   expect report.finds == [0, 3]
   expect report.traps().map(number => report.families[number].shape) == [`b/cal/{n}`]
   expect report.lanes.map(it => (report.crawl.sites[it.site], it.new_pages, it.has_trap))

@@ -50,7 +50,7 @@ test "the workers' lanes and counts add up to the whole log's" (rows: List<(u8, 
   }
 
   for outcome in Outcome.all {
-    whole = report.count(outcome)
+    whole = report.outcomes.count(it => it == outcome)
     expect count(crawl, none, report.outcomes, outcome) == whole
     expect offered.sum(worker => count(crawl, worker, report.outcomes, outcome)) == whole
   }

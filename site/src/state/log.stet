@@ -3,6 +3,7 @@ import ../log/reader { Reading, Skipped }
 import ../rules/report { Report }
 import ../sample/recorder
 import ../sample/week
+import ./crew
 import ./inspector
 import ./pointing
 import ./viewport
@@ -47,6 +48,7 @@ fn show(name: Text?, take reading: Reading) {
   viewport.reset()
   inspector.reset()
   pointing.reset()
+  crew.pick(none)
   @opened_count += 1
   @file_name = name
   @problem = none

@@ -1,5 +1,12 @@
 .summary { display: grid; gap: 0.5rem; padding: 1rem 1.25rem 0.75rem }
-.headline { margin: 0; font: 1.45rem/1.25 var(--font-heading); text-wrap: pretty }
+
+.headline {
+  margin: 0;
+  font: 1.45rem/1.25 var(--font-heading);
+  text-wrap: pretty;
+  overflow-wrap: anywhere;
+}
+
 .headline strong { color: var(--ink); font-weight: 700 }
 .shares { display: flex; gap: 2px; height: 8px; border-radius: 4px; overflow: hidden }
 .shares span { min-width: 2px }

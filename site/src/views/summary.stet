@@ -1,31 +1,20 @@
-// The log in a sentence and a bar.
+// The log, or one worker's part of it, in a sentence and a bar.
 import ../rules/dry_hours
 import ../rules/report { Outcome }
+import ../state/crew
 import ../state/log
 import ../state/manners
 import ../words
+import ./worker_choice { WorkerChoice }
 
 pub view Summary() {
-  live total = log.report.crawl.fetches.size
-  live counts = Outcome.all.map(outcome => log.report.count(outcome))
-  live trap_count = log.report.traps().size
-
   <section class="summary" aria-label="Summary">
-    <p class="headline">
-      "{words.fetches(@total)} in {words.length(log.report.end() - log.report.start())} found "
-      <strong class="found">{words.new_pages(@counts[Int(Outcome.found)])}</strong>
-      ". "
-      if @trap_count == 0 {
-        "No traps were found."
-      } else {
-        <strong class="trapped">{@trap_count.with_noun("trap", "traps")}</strong>
-        " wasted {words.percent(@counts[Int(Outcome.trapped)], @total)} of the fetches."
-      }
-    </p>
+    <WorkerChoice/>
+    <Headline/>
     <div class="shares" aria-hidden="true">
       for outcome in Outcome.all {
-        if @counts[Int(outcome)] > 0 {
-          <span class="paint {outcome.name}" style.flex-grow={@counts[Int(outcome)]}></span>
+        if crew.counts[Int(outcome)] > 0 {
+          <span class="paint {outcome.name}" style.flex-grow={crew.counts[Int(outcome)]}></span>
         }
       }
     </div>
@@ -34,7 +23,7 @@ pub view Summary() {
         <li>
           <span class="swatch paint {outcome.name}"></span>
           "{outcome.label} "
-          <b>{@counts[Int(outcome)].with_commas()}</b>
+          <b>{crew.counts[Int(outcome)].with_commas()}</b>
         </li>
       }
       <li>
@@ -49,4 +38,31 @@ pub view Summary() {
       </li>
     </ul>
   </section>
+}
+
+view Headline() {
+  live total = crew.counts.sum()
+  live new_pages = words.new_pages(crew.counts[Int(Outcome.found)])
+  live wasted = words.percent(crew.counts[Int(Outcome.trapped)], @total)
+  live trap_count = log.report.traps().size
+
+  <p class="headline">
+    if crew.picked is some(worker) {
+      "{worker_choice.name_of(worker)}: {words.fetches(@total)} found "
+      <strong class="found">{@new_pages}</strong>
+      ". Traps wasted "
+      <strong class="trapped">{@wasted}</strong>
+      " of its fetches."
+    } else {
+      "{words.fetches(@total)} in {words.length(log.report.end() - log.report.start())} found "
+      <strong class="found">{@new_pages}</strong>
+      ". "
+      if @trap_count == 0 {
+        "No traps were found."
+      } else {
+        <strong class="trapped">{@trap_count.with_noun("trap", "traps")}</strong>
+        " wasted {@wasted} of the fetches."
+      }
+    }
+  </p>
 }

@@ -1,0 +1,129 @@
+import test_tabs { BrowserTab, css }
+import ../pages { drop_text, open_log, small_log }
+import ../rules/helpers { csv_of }
+
+with test_tabs
+
+const whole_log = "The curve, the dry hours, Families and Exclusions still cover the whole log."
+
+// Two named workers and a nameless one, on three sites.
+const crew_log: List<Text> = [
+  "2026-10-05T09:00:00Z a.example/ - f1 w2",
+  "2026-10-05T09:00:10Z a.example/news a.example/ f2 w2",
+  "2026-10-05T09:00:10.400Z a.example/about a.example/ f2 w2",
+  "2026-10-05T09:00:20Z b.example/ a.example/ g1 w10",
+  "2026-10-05T09:00:30Z b.example/gone b.example/ - w10",
+  "2026-10-05T09:00:31.500Z b.example/links b.example/ g2 w10",
+  "2026-10-05T09:00:40Z c.example/ b.example/links h1 -",
+  "2026-10-05T09:05:00Z a.example/now a.example/ f3 w10",
+]
+
+// The same, and then w3 spends ten minutes in a calendar.
+fn trapped_log() -> List<Text> {
+  crew_log + List.filled_by(60, n => {
+    from = if n == 0 { "a.example/" } else { "d.example/cal/{n}" }
+    "2026-10-05T09:{10 + n / 6}:{n % 6}0Z d.example/cal/{n + 1} {from} empty w3"
+  })
+}
+
+fn pick(tab: BrowserTab, worker: Str) { tab.type("Worker", worker) }
+
+fn offered(tab: BrowserTab) -> List<Text> { tab.texts(css(".worker-choice option")) }
+
+fn headline(tab: BrowserTab) -> Text { tab.texts(css(".headline"))[0] }
+
+// The counts of new pages, seen before, no content, wasted, too soon and dry hours.
+fn legend(tab: BrowserTab) -> Text { tab.texts(css(".legend b")).join(" ") }
+
+test "a log opens on all of its workers, which are offered in order of name" {
+  tab = open_log(crew_log)
+  expect offered(tab) == ["All workers", "w2", "w10", "No name"]
+  expect tab.texts(css(".worker-choice option:checked")) == ["All workers"]
+  expect headline(tab) == "8 fetches in 5 min found 6 new pages. No traps were found."
+  expect legend(tab) == "6 1 1 0 1 0" and not tab.is_visible(whole_log)
+  expect tab.count(css(".lane")) == 3 and tab.is_visible("Bursts 1")
+}
+
+test "the headline, its bar and the legend count one worker's fetches" {
+  tab = open_log(crew_log)
+  pick(tab, "w2")
+  expect headline(tab) == "w2: 3 fetches found 2 new pages. Traps wasted 0% of its fetches."
+  expect legend(tab) == "2 1 0 0 1 0" and tab.is_visible(whole_log)
+  shares = tab.bounding_boxes(css(".shares span")).map(box => box.width)
+  expect shares.map(width => (width / shares.sum() * 30.0).round()) == [20.0, 10.0]
+  expect tab.texts(css(".total")) == ["6", "0"]
+  pick(tab, "No name")
+  expect headline(tab) == "No name: 1 fetch found 1 new page. Traps wasted 0% of its fetches."
+  pick(tab, "w10")
+  expect headline(tab) == "w10: 4 fetches found 3 new pages. Traps wasted 0% of its fetches."
+  expect legend(tab) == "3 0 1 0 0 0"
+  pick(tab, "All workers")
+  expect legend(tab) == "6 1 1 0 1 0" and not tab.is_visible(whole_log)
+}
+
+test "the share that traps wasted is of the worker's own fetches" {
+  tab = open_log(trapped_log())
+  expect offered(tab) == ["All workers", "w2", "w3", "w10", "No name"]
+  pick(tab, "w3")
+  expect headline(tab) == "w3: 60 fetches found 1 new page. Traps wasted 98% of its fetches."
+  expect legend(tab) == "1 0 0 59 0 0"
+  pick(tab, "w2")
+  expect legend(tab) == "2 1 0 0 1 0"
+}
+
+// In the small log, w2's one fetch comes 400 ms after w1's.
+test "a fetch is too soon after another worker's, and the dry hours are the whole log's" {
+  tab = open_log(small_log())
+  pick(tab, "w2")
+  expect legend(tab) == "1 0 0 0 1 7" and tab.is_visible("Dry hours 7")
+  expect tab.texts(css(".caption")) == ["2 h of nothing new", "4 h of nothing new"]
+}
+
+test "each log opens on all workers, and the choice isn't saved" {
+  set_time_limit(2m)
+  tab = open_log(crew_log)
+  pick(tab, "w2")
+  tab.click("Show the sample")
+  expect offered(tab) == ["All workers", "worker-1", "worker-2", "worker-3", "worker-4"]
+  expect tab.texts(css(".worker-choice option:checked")) == ["All workers"]
+  expect headline(tab).starts_with("19,550 fetches in ")
+  pick(tab, "worker-4")
+  tab.reload()
+  expect headline(tab).starts_with("19,550 fetches in ")
+}
+
+test "a log with one worker, or no field for it, has no choice" {
+  tab = open_log(crew_log)
+  pick(tab, "No name")
+  drop_text(
+    tab,
+    "alone.csv",
+    each("time,url,referrer,fingerprint\n0,https://a/,,f1\n9,https://a/x,,f2\n", csv_of([
+      "0 a/ - f1 w2", "9 a/x - f2 w2",
+    ])),
+  )
+  expect tab.count(css(".worker-choice")) == 0
+  expect headline(tab) == "2 fetches in 9 s found 2 new pages. No traps were found."
+}
+
+test "a worker that's called “No name” isn't taken for the nameless one" {
+  tab = open_log(crew_log)
+  drop_text(
+    tab,
+    "odd.csv",
+    csv_of(["0 a/ - f -"]) + "1,https://a/,,f,No name\n2,https://a/,,f,All workers\n",
+  )
+  expect offered(tab) == ["All workers", "“All workers”", "“No name”", "No name"]
+  pick(tab, "“No name”")
+  expect headline(tab) == "“No name”: 1 fetch found 0 new pages. Traps wasted 0% of its fetches."
+}
+
+test "on a phone the choice needs no sideways scrolling, however long a name is" {
+  name = "crawler".repeat(30)
+  tab = open_log(crew_log + ["2026-10-05T09:06:00Z a.example/ - f1 {name}"])
+  tab.resize(390, 800)
+  pick(tab, name)
+  box = tab.bounding_box(css(".worker-choice select"))
+  expect 0.0 <= box.x and box.x + box.width <= 390.0 and not tab.overflows_horizontally(css("html"))
+  expect box.y < tab.bounding_box(css(".curve")).y
+}
