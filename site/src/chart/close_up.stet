@@ -30,11 +30,12 @@ pub fn dots(report: Report, fetches: [Size], span: Span) -> List<Mark> {
   marks.filter(mark => not mark.path.is_empty())
 }
 
-// A line from each hasty fetch back to the one before it. `lane` is all of the site's fetches,
-// since that one may be out of view.
-pub fn hasty_links(report: Report, lane: [Size], hasty: [Size], span: Span) -> Text {
+// A line from each hasty fetch back to the site's one before it, which may be out of view, or be by
+// a worker that isn't shown.
+pub fn hasty_links(report: Report, site: Size, hasty: [Size], span: Span) -> Text {
+  lane = report.lanes.first_where(it => it.site == site) else panic("a site has a lane")
   links = hasty.map(index => {
-    previous = lane[lane.partition_point(other => other < index) - 1]
+    previous = lane.fetches[lane.fetches.partition_point(other => other < index) - 1]
     "M{point(report, previous, span)}L{point(report, index, span)}"
   })
 

@@ -1,5 +1,5 @@
 // Moves through the chart's marks by key. A mark is a bar or a dot, and is named by a fetch in it.
-import ../rules/report { Report }
+import ../rules/report { Lane, Report }
 import ./columns
 import ./probe { Probe }
 import ./span { Span }
@@ -8,9 +8,16 @@ pub type Move = earlier | later | up | down
 
 // The mark beside `from`, in the lane of `site`. If that lane has no such mark in view, this is its
 // first, or else the first of the top lane that has any.
-pub fn moved(report: Report, span: Span, site: Size?, from: Size?, move: Move) -> Size? {
+pub fn moved(
+  report: Report,
+  lanes: [Lane],
+  span: Span,
+  site: Size?,
+  from: Size?,
+  move: Move,
+) -> Size? {
   all = report.crawl.fetches
-  rows = report.lanes
+  rows = lanes
     .map(lane => columns.between(report, lane.fetches, span.first(), span.last() + 1))
     .filter(fetches => not fetches.is_empty())
   number = rows.find_where(fetches => all[fetches[0]].site == site) else 0

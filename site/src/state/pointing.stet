@@ -2,6 +2,7 @@
 import ../chart/probe { Probe }
 import ../chart/span { width }
 import ../chart/stepping { Move }
+import ./crew
 import ./inspector
 import ./log
 import ./viewport
@@ -15,7 +16,7 @@ pub var spot: Spot? = none
 pub live probe = if @spot is some(it) { probe_at(it) } else { none }
 
 fn probe_at(place: Spot) -> Probe? {
-  lane = try log.report.lanes.first_where(it => it.site == place.site)
+  lane = try crew.lanes.first_where(it => it.site == place.site)
   Probe.at(log.report, lane.fetches, viewport.shown, place.across, place.down)
 }
 
@@ -30,7 +31,7 @@ pub data Step { site: Size, across: F64, probe: Probe }
 fn step_at(index: Size) -> Step? {
   (fetch, span) = (log.report.crawl.fetches[index], viewport.shown)
   if not span.first() <= fetch.at <= span.last() { return none }
-  lane = log.report.lanes.first_where(it => it.site == fetch.site) else panic("a site has a lane")
+  lane = crew.lanes.first_where(it => it.site == fetch.site) else panic("a site has a lane")
   Step {
     site: fetch.site,
     across: span.x_of(fetch.at) / width,
@@ -49,7 +50,7 @@ pub fn leave() { @spot = none }
 
 pub fn take_step(move: Move) {
   leave()
-  @stepped_to = stepping.moved(log.report, viewport.shown, inspector.marked_site, @stepped_to, move)
+  @stepped_to = stepping.moved(log.report, crew.lanes, viewport.shown, inspector.marked_site, @stepped_to, move)
   if @stepped_to is some(index) { inspector.reveal_lane(log.report.crawl.fetches[index].site) }
 }
 

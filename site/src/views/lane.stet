@@ -3,6 +3,7 @@ import ../chart/close_up
 import ../chart/columns { Column, lane_height, middle }
 import ../chart/span { width }
 import ../rules/report { Lane }
+import ../state/crew
 import ../state/exclusions
 import ../state/inspector
 import ../state/log
@@ -11,7 +12,7 @@ import ../state/viewport
 import ./track { Track }
 
 // The most fetches in any bar. All lanes share this scale, so that they can be compared.
-pub live tallest = log.report.lanes.map(lane => columns.peak(added_up(in_view(lane)))).max() else 0
+pub live tallest = crew.lanes.map(lane => columns.peak(added_up(in_view(lane)))).max() else 0
 
 fn in_view(lane: Lane) -> List<Size> { columns.in_view(log.report, lane.fetches, viewport.shown) }
 
@@ -46,7 +47,7 @@ pub view SiteLane(lane: Lane, shade: Str) {
         if viewport.shown.is_close_up() {
           <path
             class="links hasty"
-            d={close_up.hasty_links(log.report, lane.fetches, @hasty, viewport.shown)}
+            d={close_up.hasty_links(log.report, lane.site, @hasty, viewport.shown)}
           />
         }
         if @bright.size < @fetches.size { <g class="faded"><Marks fetches={@fetches}/></g> }

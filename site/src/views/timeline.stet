@@ -5,6 +5,7 @@ import ../chart/columns { lane_height }
 import ../chart/curve
 import ../chart/span { width }
 import ../chart/stepping { Move }
+import ../state/crew
 import ../state/exclusions
 import ../state/inspector
 import ../state/log
@@ -31,7 +32,7 @@ pub view Timeline() {
       on.keydown={press(event)}
       on.blur={pointing.stop_stepping()}
     >
-      for it in log.report.lanes row_height 44 { <SiteLane lane={it} shade={@lane_shade}/> }
+      for it in crew.lanes row_height 44 { <SiteLane lane={it} shade={@lane_shade}/> }
     </div>
     <Footer/>
     <Readout/>

@@ -1,5 +1,5 @@
 import test_tabs { BrowserTab, css }
-import ../pages { drop_text, open_log, small_log }
+import ../pages { bar_count, cost, drop_text, open_log, period, show_tab, small_log }
 import ../rules/helpers { csv_of }
 
 with test_tabs
@@ -34,6 +34,17 @@ fn headline(tab: BrowserTab) -> Text { tab.texts(css(".headline"))[0] }
 
 // The counts of new pages, seen before, no content, wasted, too soon and dry hours.
 fn legend(tab: BrowserTab) -> Text { tab.texts(css(".legend b")).join(" ") }
+
+fn lanes(tab: BrowserTab) -> List<Text> {
+  (sites, counts) = (tab.texts(css(".lane b")), tab.texts(css(".lane small")))
+  List.filled_by(sites.size, at => "{sites[at]} {counts[at]}")
+}
+
+fn readout(tab: BrowserTab) -> List<Text> { tab.texts(css(".readout p")) }
+
+fn drawing(tab: BrowserTab, site: Str, kind: Str) -> Text {
+  tab.attribute(css("[aria-label='Fetches from {site}'] {kind}"), "d") else ""
+}
 
 test "a log opens on all of its workers, which are offered in order of name" {
   tab = open_log(crew_log)
@@ -126,4 +137,99 @@ test "on a phone the choice needs no sideways scrolling, however long a name is"
   box = tab.bounding_box(css(".worker-choice select"))
   expect 0.0 <= box.x and box.x + box.width <= 390.0 and not tab.overflows_horizontally(css("html"))
   expect box.y < tab.bounding_box(css(".curve")).y
+}
+
+test "the lanes have only the worker's sites, in the log's order, and only its fetches" {
+  tab = open_log(crew_log)
+  pick(tab, "w2")
+  expect lanes(tab) == ["a.example 2 new of 3"] and bar_count(tab, "a.example", ".bright") == 3
+  pick(tab, "No name")
+  expect lanes(tab) == ["c.example 1 new of 1"]
+  pick(tab, "w10")
+  expect lanes(tab) == ["a.example 1 new of 1", "b.example 2 new of 3"]
+  expect bar_count(tab, "a.example", ".bright") == 1 and drawing(tab, "a.example", ".links") == ""
+  pick(tab, "All workers")
+  expect lanes(tab) == ["a.example 3 new of 4", "b.example 2 new of 3", "c.example 1 new of 1"]
+}
+
+// At the soloist's site, w1 has the first and last fetches of the four in one bar.
+test "a bar, its flag, its readout and the scale leave out other workers' fetches" {
+  tab = open_log(small_log())
+  pick(tab, "w1")
+  tab.point_at(css("[aria-label='Fetches from solo']"), 404.0, 20.0)
+  expect readout(tab) == ["Thu 1 Jan 04:00 – 04:05", "New page 1", "Seen before 1", "solo/"]
+  expect drawing(tab, "solo", ".flags") == ""
+  pick(tab, "w2")
+  expect drawing(tab, "solo", ".flags") == "M404.9 4h0"
+  expect tab.has_text(css(".scale"), "The tallest is 1 fetch,")
+}
+
+test "a dot keeps its row, and its red line goes back to a fetch that can't be pointed at" {
+  tab = open_log(small_log())
+  show_tab(tab, "Bursts")
+  tab.click("solo at Thu 1 Jan 04:01")
+  pick(tab, "w2")
+  expect drawing(tab, "solo", ".dots") == "M490.0 22.0h0"
+  expect drawing(tab, "solo", ".links") == "M450.0 10.0L490.0 22.0"
+  tab.point_at(css("[aria-label='Fetches from solo']"), 450.0, 10.0)
+  expect readout(tab) == []
+  tab.point_at(css("[aria-label='Fetches from solo']"), 490.0, 22.0)
+  expect readout(tab)
+    == ["Thu 1 Jan 04:01:40.400 by w2", "solo/a", "New page", "400 ms after the site's last fetch"]
+}
+
+test "the keys reach only the worker's fetches" {
+  tab = open_log(crew_log)
+  tab.press_in("Lanes", "shift+right")
+  expect readout(tab)[1] == "Mon 5 Oct 09:00:00.000 by w2"
+  pick(tab, "w10")
+  expect readout(tab) == []
+
+  var reached = List<Text>()
+  for key in [
+    "left", "left", "right", "down", "down", "right", "left", "left", "left", "up", "up",
+  ] {
+    tab.press_in("Lanes", "shift+{key}")
+    stop = readout(tab)[..2].join(" ")
+    if reached.last() != stop { reached.push(stop) }
+  }
+
+  expect reached == [
+    "a.example Mon 5 Oct 09:05:00.000 by w10",
+    "b.example Mon 5 Oct 09:00:31.500 by w10",
+    "b.example Mon 5 Oct 09:00:30.000 by w10",
+    "b.example Mon 5 Oct 09:00:20.000 by w10",
+    "a.example Mon 5 Oct 09:05:00.000 by w10",
+  ]
+}
+
+test "a family opens though its site has no lane, and stays open with what was typed" {
+  tab = open_log(trapped_log())
+  pick(tab, "w2")
+  expect lanes(tab) == ["a.example 2 new of 3"]
+  expect tab.texts(css("tbody tr:first-child .verdict")) == ["Trap"]
+  tab.click(`d.example/cal/{n}`)
+  expect tab.value("Pattern to exclude") == `d.example/cal/{n}`
+  expect tab.texts(css(".worker-choice option:checked")) == ["w2"]
+  expect lanes(tab) == ["a.example 2 new of 3"]
+  tab.type("Cap", "7")
+  family = tab.texts(css(".family"))
+  pick(tab, "w3")
+  expect tab.value("Cap") == "7" and tab.texts(css(".family")) == family
+  expect tab.texts(css(".marked b")) == ["d.example"]
+}
+
+test "switching keeps the zoom, the typed pattern and its preview" {
+  tab = open_log(crew_log)
+  whole = period(tab)
+  tab.click("Zoom in")
+  zoomed = period(tab)
+  show_tab(tab, "Exclusions")
+  tab.type("Pattern to exclude", "b.example/links")
+  for worker in ["All workers", "w2", "w10"] {
+    pick(tab, worker)
+    expect period(tab) == zoomed and zoomed != whole
+    expect tab.value("Pattern to exclude") == "b.example/links"
+    expect cost(tab, ".preview") == "2 fetches, 2 pages (1 matched, 1 stranded), 2 real"
+  }
 }
