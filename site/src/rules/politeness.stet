@@ -57,7 +57,8 @@ pub data Burst {
   end: Int,
   fetch_count: Size,
   shortest_gap: Int,
-  worker_count: Size,
+  // Each worker that has a fetch in it, even if that's only the first.
+  workers: List<Size>,
   // Whether each worker kept the gap by its own clock, so that only together were they impolite.
   is_collision: Bool,
 }
@@ -81,6 +82,11 @@ pub fn bursts_of(crawl: Crawl, least_gap: Int) -> List<Burst> {
   bursts
 }
 
+// Whether it's listed for this worker, where none stands for all of them.
+pub fn Burst.involves(self, worker: Size?) -> Bool {
+  if worker is some(number) { @workers.has(number) } else { true }
+}
+
 fn Burst.of(run: [Fetch], least_gap: Int) -> Burst {
   by_worker = run.group_by(fetch => fetch.worker)
   Burst {
@@ -89,7 +95,7 @@ fn Burst.of(run: [Fetch], least_gap: Int) -> Burst {
     end: run[run.size - 1].at,
     fetch_count: run.size,
     shortest_gap: shortest_gap(run) else panic("a burst has two fetches"),
-    worker_count: by_worker.size,
+    workers: by_worker.keys(),
     is_collision: by_worker.all((_, own) => (shortest_gap(own) else least_gap) >= least_gap),
   }
 }

@@ -5,7 +5,7 @@ fn bursts_in(lines: [Text], least_gap: Int) -> List<Text> {
   bursts_of(crawl, least_gap).map(it => {
     blame = if it.is_collision { "together" } else { "alone" }
     "{crawl.sites[it.site]} {it.start}-{it.end} ×{it.fetch_count} gap {it.shortest_gap}, "
-      + "{it.worker_count} {blame}"
+      + "{it.workers.size} {blame}"
   })
 }
 
@@ -15,6 +15,12 @@ test "workers that each wait two seconds are impolite together" {
   expect bursts_in(lines, 700) == ["a 1500-2000 ×2 gap 500, 2 together"]
   expect bursts_in(lines, 500) == []
   expect bursts_in(lines, 2001) == ["a 0-2000 ×4 gap 500, 3 alone"]
+}
+
+test "a burst is listed for each worker with a fetch in it, and for no other" {
+  crawl = crawl_of(["0 a/1 - f w1", "0.5 a/2 - f w2", "0.6 b/ - f w3", "9 a/3 - f w3"])
+  [burst] = bursts_of(crawl, 1000) else panic("one burst")
+  expect burst.involves(none) and burst.involves(0) and burst.involves(1) and not burst.involves(2)
 }
 
 test "one worker may go quickly from site to site" {

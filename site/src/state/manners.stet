@@ -13,5 +13,7 @@ pub fn set_least_gap(millis: Int) { @least_gap = millis }
 
 // Gaps are measured across all workers, whichever is picked.
 pub live is_hasty = politeness.hasty_fetches(log.report.crawl, @least_gap)
+live all_bursts = politeness.bursts_of(log.report.crawl, @least_gap)
+
 pub live hasty_count = workers.count(log.report.crawl, crew.picked, @is_hasty, true)
-pub live bursts = politeness.bursts_of(log.report.crawl, @least_gap)
+pub live bursts = @all_bursts.filter(burst => burst.involves(crew.picked))

@@ -2,10 +2,12 @@
 import fields
 import extra/data_table
 import ../rules/politeness { Burst }
+import ../state/crew
 import ../state/inspector
 import ../state/log
 import ../state/manners
 import ../words
+import ./worker_choice
 
 data Row { site_name: Text, burst: Burst }
 Row is fields.Fields
@@ -34,6 +36,9 @@ pub view BurstList() {
   <p class="lead">
     "{words.fetches(manners.hasty_count)} came too soon. "
     "Gaps are measured for each site across all workers, as its server felt them."
+    if crew.picked is some(worker) {
+      " Only the bursts that {worker_choice.name_of(worker)} took part in are listed, each in full."
+    }
   </p>
   if not @rows.is_empty() {
     <data_table.Table table={@table} label="Bursts" cards={false}>
@@ -60,9 +65,9 @@ view SiteCell(name: Str, burst: Burst) {
   <small class="under">
     <span>{words.moment(burst.start)}</span>
     if burst.is_collision {
-      <span class="hasty">"{burst.worker_count} workers, each polite alone"</span>
-    } else if burst.worker_count > 1 {
-      <span>"{burst.worker_count} workers"</span>
+      <span class="hasty">"{burst.workers.size} workers, each polite alone"</span>
+    } else if burst.workers.size > 1 {
+      <span>"{burst.workers.size} workers"</span>
     }
   </small>
 }

@@ -1,5 +1,5 @@
 import test_tabs { BrowserTab, css }
-import ../pages { bar_count, cost, drop_text, open_log, period, show_tab, small_log }
+import ../pages { add_exclusion, bar_count, cost, drop_text, open_log, period, show_tab, small_log }
 import ../rules/helpers { csv_of }
 
 with test_tabs
@@ -38,6 +38,13 @@ fn legend(tab: BrowserTab) -> Text { tab.texts(css(".legend b")).join(" ") }
 fn lanes(tab: BrowserTab) -> List<Text> {
   (sites, counts) = (tab.texts(css(".lane b")), tab.texts(css(".lane small")))
   List.filled_by(sites.size, at => "{sites[at]} {counts[at]}")
+}
+
+// Each listed burst's site, fetches and closest gap, which the tab's own count has to agree with.
+fn bursts(tab: BrowserTab) -> List<Text> {
+  (sites, cells) = (tab.texts(css("tbody .row-link")), tab.texts(css("tbody td:not(:first-child)")))
+  expect tab.is_visible("Bursts {sites.size}")
+  List.filled_by(sites.size, at => "{sites[at]} {cells[2 * at]} {cells[2 * at + 1]}")
 }
 
 fn readout(tab: BrowserTab) -> List<Text> { tab.texts(css(".readout p")) }
@@ -134,6 +141,8 @@ test "on a phone the choice needs no sideways scrolling, however long a name is"
   tab = open_log(crew_log + ["2026-10-05T09:06:00Z a.example/ - f1 {name}"])
   tab.resize(390, 800)
   pick(tab, name)
+  show_tab(tab, "Bursts")
+  expect not tab.overflows_horizontally(css(".panel"))
   box = tab.bounding_box(css(".worker-choice select"))
   expect 0.0 <= box.x and box.x + box.width <= 390.0 and not tab.overflows_horizontally(css("html"))
   expect box.y < tab.bounding_box(css(".curve")).y
@@ -232,4 +241,62 @@ test "switching keeps the zoom, the typed pattern and its preview" {
     expect tab.value("Pattern to exclude") == "b.example/links"
     expect cost(tab, ".preview") == "2 fetches, 2 pages (1 matched, 1 stranded), 2 real"
   }
+}
+
+test "the Bursts tab lists the worker's own, and switching keeps the polite gap" {
+  tab = open_log(crew_log)
+  show_tab(tab, "Bursts")
+  pick(tab, "w2")
+  expect bursts(tab) == ["a.example 2 400 ms"]
+  pick(tab, "No name")
+  expect bursts(tab) == []
+  pick(tab, "w10")
+  expect bursts(tab) == [] and tab.texts(css(".lead"))[0].starts_with("0 fetches came too soon.")
+  tab.type("A polite gap is at least", "2 s")
+  expect bursts(tab) == ["b.example 2 1.5 s"] and tab.is_visible("Too soon 1")
+  expect tab.texts(css(".lead"))[0].starts_with("1 fetch came too soon.")
+  pick(tab, "All workers")
+  expect tab.texts(css(".setting option:checked")) == ["2 s"] and tab.is_visible("Too soon 2")
+  expect bursts(tab) == ["a.example 2 400 ms", "b.example 2 1.5 s"]
+}
+
+// Each is polite by its own clock, and w1 only has the burst's first fetch.
+test "a burst that workers share is listed in full for each of them" {
+  tab = open_log(small_log())
+  show_tab(tab, "Bursts")
+  for (worker, too_soon) in [("w1", 0), ("w2", 1), ("w3", 1)] {
+    pick(tab, worker)
+    expect bursts(tab) == ["solo 3 400 ms"] and tab.is_visible("3 workers, each polite alone")
+    expect tab.is_visible("Too soon {too_soon}")
+  }
+}
+
+test "a worker's few bursts show, though the list was on a later page" {
+  pairs = List.filled_by(120, n => "{n / 2 * 10} a/{n} - f {if n < 2 { "w1" } else { "w2" }}")
+  tab = open_log(pairs)
+  show_tab(tab, "Bursts")
+  tab.click("Next page")
+  pick(tab, "w1")
+  expect bursts(tab) == ["a 2 0 ms"]
+}
+
+test "no worker changes a preview, the total, a download or what's saved" {
+  set_time_limit(2m)
+  tab = open_log(trapped_log())
+  show_tab(tab, "Exclusions")
+  add_exclusion(tab, "c.example/", "")
+  add_exclusion(tab, `d.example/cal/{n}`, "5")
+  tab.type("Pattern to exclude", "b.example/**")
+  (panel, saved) = (tab.texts(css(".panel")), tab.stored(:local, "exclusions"))
+  expect cost(tab, ".together") == "56 fetches, 56 pages (56 matched, 0 stranded), 1 real"
+  expect saved is not none
+  for worker in offered(tab) {
+    pick(tab, worker)
+    expect tab.texts(css(".panel")) == panel and tab.stored(:local, "exclusions") == saved
+    tab.click("Download for your crawler")
+    tab.click("Download the caps")
+  }
+
+  files = tab.downloads().map(file => file.text())
+  expect files.size == 10 and files.chunks(2).all(pair => pair == files[..2])
 }
