@@ -19,16 +19,22 @@
 
 .axis { font-size: 0.72rem; color: var(--muted-foreground) }
 .axis .label { font-size: inherit }
-.ticks { container-type: inline-size; position: relative; height: 1.5rem; overflow: hidden }
+.ticks { container-type: inline-size; position: relative; height: 1.5rem; overflow: clip }
 
-.ticks span {
+/* A tick's box ends where the axis does. A label that doesn't fit in it wraps below the spacer, and
+   so is left out whole, in any font. */
+.tick {
   position: absolute;
   inset-block: 0;
-  padding-left: 4px;
+  right: 0;
+  display: flex;
+  flex-wrap: wrap;
   border-left: 1px solid var(--border);
   line-height: 1.5rem;
   white-space: nowrap;
 }
+
+.tick::before { content: ""; width: 4px; height: 100% }
 
 .ticks .midnight { color: var(--foreground); font-weight: 600 }
 
@@ -59,7 +65,7 @@ footer p {
 b.hint { color: var(--foreground); font-weight: 400 }
 
 @container (width < 32rem) {
-  .ticks span:nth-child(even) { color: transparent }
+  .tick:nth-child(even) span { color: transparent }
 }
 
 @media (width < 60rem) {

@@ -113,7 +113,9 @@ view Axis() {
     <span class="label">"UTC"</span>
     <div class="ticks">
       for tick in @ticks {
-        <span class.midnight={tick.is_midnight} style.left="{tick.x / 10.0}%">{tick.label}</span>
+        <div class="tick" class.midnight={tick.is_midnight} style.left="{tick.x / 10.0}%">
+          <span>{tick.label}</span>
+        </div>
       }
     </div>
   </div>

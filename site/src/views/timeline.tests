@@ -1,4 +1,4 @@
-import test_tabs { BrowserTab, css }
+import test_tabs { BrowserTab, css, open_tab }
 import ../pages { open_log, small_log }
 
 with test_tabs
@@ -29,4 +29,34 @@ test "each lane draws its own site's fetches, on the one scale" {
   expect drawing(tab, "blog", ".bars.found") == "M963.0 21.5h6.8v-11.0h-6.8z"
   expect drawing(tab, "blog", ".bars.blank") == "M996.0 22.5h6.8v11.0h-6.8z"
   expect drawing(tab, "choir", ".bars.trapped").bytes.count(byte => byte == 'M') == 47
+}
+
+// The labels that lie on the axis, each of which has to be there whole. A narrow axis also makes
+// every other one transparent, which this doesn't see.
+fn axis_labels(tab: BrowserTab) -> List<Text> {
+  (axis, labels) = (tab.bounding_box(css(".ticks")), tab.texts(css(".ticks span")))
+  var shown = List<Text>()
+  for at, box in tab.bounding_boxes(css(".ticks span")) {
+    if box.y >= axis.y + axis.height { continue }
+    expect box.y == axis.y and axis.x <= box.x and box.x + box.width <= axis.x + axis.width
+    shown.push(labels[at])
+  }
+
+  shown
+}
+
+test "a label on the axis is shown whole, or left out" {
+  set_time_limit(2m)
+  tab = open_tab("/")
+  tab.resize(1400, 900)
+  expect axis_labels(tab).last() == "Sun 11 Oct"
+  tab.resize(390, 800)
+  expect axis_labels(tab).last() == "Sat 10 Oct"
+  choice = tab.bounding_box(css(".worker-choice select"))
+  expect 0.0 <= choice.x and choice.x + choice.width <= 390.0
+  expect not tab.overflows_horizontally(css("html"))
+  for _ in 0..8 {
+    tab.click("Zoom in")
+    expect axis_labels(tab).size >= 2
+  }
 }
