@@ -31,6 +31,7 @@ pub type Crawl {
   claim every fetch in @fetches {
     fetch.page < @pages.size and (fetch.referrer else 0) < @pages.size
   }
+  claim every fetch in @fetches { fetch.site < @sites.size and fetch.worker < @workers.size }
   claim @finds.size == @fetches.size
   claim every index in 0..@fetches.size { @finds[index] == is_find(@fetches, index) }
   claim are_distinct(@pages) and are_distinct(@sites) and are_distinct(@shapes)

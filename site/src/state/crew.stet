@@ -16,6 +16,8 @@ pub live counts =
 
 // The mark that was being read may no longer be drawn.
 pub fn pick(worker: Size?) {
+  claim never uses Storage
+
   pointing.reset()
   @picked = worker
 }

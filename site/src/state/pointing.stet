@@ -50,7 +50,8 @@ pub fn leave() { @spot = none }
 
 pub fn take_step(move: Move) {
   leave()
-  @stepped_to = stepping.moved(log.report, crew.lanes, viewport.shown, inspector.marked_site, @stepped_to, move)
+  @stepped_to =
+    stepping.moved(log.report, crew.lanes, viewport.shown, inspector.marked_site, @stepped_to, move)
   if @stepped_to is some(index) { inspector.reveal_lane(log.report.crawl.fetches[index].site) }
 }
 
