@@ -1,9 +1,7 @@
 // Lemmas for workers.stet, which show that the workers share out the fetches among them.
-import ./crawl { Crawl }
-import ./report { Lane, Report }
-import ./workers { are_parts_of, is_drawn, is_shown }
+part of workers
 
-pub proof fn lanes_hold_every_fetch(report: Report, index: Size) {
+proof fn lanes_hold_every_fetch(report: Report, index: Size) {
   claim is_drawn(report.lanes, index) == (index < report.crawl.fetches.size)
 
   if index >= report.crawl.fetches.size { return }
@@ -15,14 +13,13 @@ pub proof fn lanes_hold_every_fetch(report: Report, index: Size) {
   prove every lane in report.lanes { lane.site != site or lane.fetches.has(index) }
 }
 
-pub proof fn parts_hold_what_is_shown(report: Report, worker: Size?, parts: [Lane], index: Size) {
+proof fn parts_hold_what_is_shown(report: Report, worker: Size?, parts: [Lane], index: Size) {
   require are_parts_of(report, worker, parts)
   claim is_drawn(parts, index)
     == (is_drawn(report.lanes, index) and is_shown(report.crawl, worker, index))
 
   crawl = report.crawl
   visited = report.lanes.filter(lane => lane.fetches.any(it => is_shown(crawl, worker, it)))
-  proof filter_is(report.lanes, lane => lane.fetches.any(it => is_shown(crawl, worker, it)))
   prove every at, lane in visited {
     parts[at].fetches.has(index) == (lane.fetches.has(index) and is_shown(crawl, worker, index))
   } by {
@@ -30,12 +27,11 @@ pub proof fn parts_hold_what_is_shown(report: Report, worker: Size?, parts: [Lan
   }
 
   if is_shown(crawl, worker, index) {
-    prove every lane in report.lanes { not lane.fetches.has(index) or visited.has(lane) }
     prove is_drawn(visited, index) == is_drawn(report.lanes, index)
   }
 }
 
-pub proof fn one_worker_shows(crawl: Crawl, offered: [Size], index: Size) {
+proof fn one_worker_shows(crawl: Crawl, offered: [Size], index: Size) {
   require index < crawl.fetches.size, is_permutation(offered, range_list(0, crawl.workers.size))
   claim offered.count(worker => is_shown(crawl, worker, index)) == 1
 
@@ -44,6 +40,4 @@ pub proof fn one_worker_shows(crawl: Crawl, offered: [Size], index: Size) {
   proof count_differs_at(numbers, own, it => it == own, _ => false)
   prove numbers.count_of(own) == 1
   proof permutation_count_of(offered, numbers, own)
-  prove offered.count(worker => worker == own) == 1
-  proof count_same(offered, worker => worker == own, worker => is_shown(crawl, worker, index))
 }

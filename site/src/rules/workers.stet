@@ -3,7 +3,8 @@
 import extra/text_order
 import ./crawl { Crawl }
 import ./report { Lane, Report }
-import ./worker_lemmas { lanes_hold_every_fetch, one_worker_shows, parts_hold_what_is_shown }
+
+part worker_lemmas
 
 // The workers in order of name, with the nameless one last.
 pub fn in_order(crawl: Crawl) -> List<Size> {
