@@ -1,6 +1,7 @@
 #!/usr/bin/env node
-// Opens a log of exactly 150 MB in the built page, previews a cap on it, and then opens one that's a
-// byte longer. A page test can't be handed a file that large, so this drives Chromium itself.
+// Opens a log of exactly 150 MB in the built page, previews a cap on it, picks a worker, and then
+// opens one that's a byte longer. A page test can't be handed a file that large, so this drives
+// Chromium itself.
 import assert from "node:assert/strict";
 import { spawn } from "node:child_process";
 import { once } from "node:events";
@@ -14,14 +15,15 @@ const mostBytes = 150_000_000;
 const patience = 5 * 60_000;
 
 // Each of 100 sites has a diary, whose every page is new and is linked from the one before.
-// Returns how many fetches it wrote.
+// Seven workers take turns. Returns how many fetches it wrote.
 function writeLog(file) {
   const address = (n) => `https://site${n % 100}.example/diary/${Math.floor(n / 100)}/the-day-in-full`;
-  const lines = ["time,url,referrer,fingerprint\n"];
+  const lines = ["time,url,referrer,fingerprint,worker\n"];
   let size = lines[0].length;
   for (let n = 0; size < mostBytes - 1000; n++) {
     const referrer = n < 100 ? "" : address(n - 100);
-    lines.push(`${1791158400 + n},${address(n)},${referrer},${String(n).padStart(64, "0")}\n`);
+    const fingerprint = String(n).padStart(62, "0");
+    lines.push(`${1791158400 + n},${address(n)},${referrer},${fingerprint},${n % 7}\n`);
     size += lines.at(-1).length;
   }
 
@@ -95,6 +97,13 @@ async function openTab(call, url) {
       }
     },
 
+    // Waits until the headline names the worker, and gives it.
+    async pick(worker) {
+      await run(`document.querySelector(".worker-choice select").focus()`);
+      await call("Input.dispatchKeyEvent", { type: "char", text: worker }, sessionId);
+      return until(`${textOf(".headline")}.match(/^${worker}: .*/)?.[0]`);
+    },
+
     // Waits until the page has opened the file or refused it, and gives the refusal or "".
     async open(file) {
       const { objectId } = await run(`document.querySelector("input[type=file]")`);
@@ -129,6 +138,11 @@ try {
     `The safe cap is ${Math.ceil(fetches / 100)}, and would save no fetch.`,
   );
 
+  const own = Math.floor(fetches / 7).toLocaleString("en-US");
+  const ownHeadline = `6: ${own} fetches found ${own} new pages. Traps wasted 0% of its fetches.`;
+  assert.equal(await tab.pick("6"), ownHeadline);
+  assert.equal(await tab.text(".preview .figures dd"), (fetches - 1000).toLocaleString("en-US"));
+
   fs.renameSync(largest, larger);
   fs.appendFileSync(larger, "\n");
   assert.equal(
@@ -136,7 +150,7 @@ try {
     "larger.csv wasn't opened. It's over 150 MB, so split it into shorter stretches.",
   );
   assert.equal(await tab.text(".source"), "largest.csv");
-  assert.equal(await tab.text(".headline"), headline);
+  assert.equal(await tab.text(".headline"), ownHeadline);
   console.log(`150 MB opened, with ${count} fetches, and a byte more was refused.`);
 } finally {
   chromium.kill();
