@@ -48,7 +48,7 @@ function startChromium(profile) {
   const flags = ["--headless", "--remote-debugging-pipe", `--user-data-dir=${profile}`];
   if (process.getuid() === 0) flags.push("--no-sandbox"); // It won't start as root otherwise.
   const program = process.env.CHROME ?? process.env.CHROME_PATH ?? "chromium";
-  const stdio = ["ignore", "ignore", "ignore", "pipe", "pipe"];
+  const stdio = ["ignore", "ignore", "pipe", "pipe", "pipe"];
   return spawn(program, flags, { stdio, timeout: patience });
 }
 
@@ -116,7 +116,11 @@ async function openTab(call, url) {
 const folder = fs.mkdtempSync(path.join(os.tmpdir(), "largest-log-"));
 const server = serveSite();
 const chromium = startChromium(path.join(folder, "profile"));
-const hasExited = once(chromium, "exit");
+
+// Its helpers may write to the profile after it has exited. They share its stderr, so "close" waits
+// for them too.
+chromium.stderr.resume();
+const hasExited = once(chromium, "close");
 const call = connect(chromium);
 try {
   await once(server, "listening");
