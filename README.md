@@ -45,7 +45,8 @@ or object with anything in it serves as a fingerprint, but as a referrer it gets
   opens its family. A label that would be cut off at the end of the axis is left out.
 - **Worker** shows one worker's fetches, when the log has two or more. Workers are in order of name,
   whatever its case, with `w2` before `w10`. Fetches with a blank worker are one worker, “No name”,
-  which comes last. Every log opens on “All workers”, and the choice isn't saved.
+  which comes last. Every log opens on “All workers”, and the choice isn't saved. A worker that's
+  really called by one of those two labels is shown in quotes.
 - **Families** are addresses of one shape, such as `/calendar/{n}/{n}/{n}`. Pick one, in the list or
   the chart, to see the evidence, the trail to its first link, and what excluding it would cost.
 - **Bursts** and **Dry hours** list those, and zoom to the one that you pick.
@@ -169,6 +170,10 @@ those, this is proved for every log and pattern:
   on top of all before it, and saves a fetch. No real page is lost afterward that wasn't before.
 - **Politeness.** A gap is the time since the site's latest fetch by any worker, and a fetch is
   flagged exactly when an earlier one of its site was within the polite gap.
+- **Workers.** Each is offered once, and every fetch is shown for exactly one of them. A worker's lanes
+  are those of the sites that it fetched, in the same order, with just its own fetches and their count
+  of new pages. Its count of each kind in the legend is exact. “All workers” has the whole log's lanes
+  and counts.
 
 It's also proved that a line whose status says that it failed is read with no fingerprint, so by the
 above it's no new page or new address. Finding the status's number is only tested.
@@ -191,13 +196,15 @@ The rest is only tested:
 - The regular expressions. test/regexes.stet runs them in Node's engine, and compares them with the
   preview on every short pattern and path, on each printable character in each of its spellings, and
   on look-alike hosts.
-- That 150 MB does open and preview, and what's said of a byte more, which test/largest_log.mjs tries
-  in Chromium.
+- That 150 MB does open, preview and show one worker, and what's said of a byte more, which
+  test/largest_log.mjs tries in Chromium.
 - Keeping the list of exclusions: saving it, replacing a cap, leaving your earlier choices as they were
   when traps are added, and which file each goes in.
-- Gathering bursts and dry hours, handing the chosen exclusions and polite gap to the rules, and all
-  that's drawn or read out. The page tests read figures and drawings back from logs that were worked
-  out by hand.
+- The order of the workers, which bursts are a worker's, and that picking one changes no preview, total
+  or download. The compiler checks that picking one doesn't touch what's saved.
+- Gathering bursts and dry hours, handing the chosen exclusions, worker and polite gap to the rules,
+  and all that's drawn or read out. The page tests read figures and drawings back from logs that were
+  worked out by hand.
 
 ## Limits
 
@@ -226,6 +233,9 @@ The rest is only tested:
   One of that size with 3.8 million short lines took 80 seconds and 3 GB, and 8 seconds for a preview.
 - “Cap every trap” walks the log once for each trap, and the page waits for it. On 300,000 fetches,
   100 traps took about 3 seconds.
+- Switching workers took about 0.2 seconds on 300,000 fetches, and up to 1.6 on 2.1 million. Every
+  worker is listed, and 100,000 of them added 3 seconds to opening a log.
+- A trail covers the whole log, so its times may zoom to a fetch that the picked worker doesn't show.
 - Of several files that are dropped together, only the first is opened.
 
 ## The code
@@ -233,8 +243,8 @@ The rest is only tested:
 In site/src, log/ reads a file, rules/ has the rules and their proofs, and chart/ has the geometry.
 None of those has any state. state/ and views/ are the page, and sample/ makes up the week.
 
-The page uses Stet's look, data_table, gestures, zoomable's buttons, code_view, uploads, icons, tabs
-and dialog. These parts were left out:
+The page uses Stet's look, data_table, gestures, zoomable's buttons, code_view, uploads, icons, tabs,
+dialog and text_order. These parts were left out:
 
 - `Zoomable` itself magnifies a picture both ways. The chart zooms in time alone, and is redrawn.
 - range_slider would need 60,000 steps to pick ten seconds out of a week.
@@ -242,4 +252,5 @@ and dialog. These parts were left out:
 - panes stay side by side, and the sidebar has to go under the chart on a phone.
 - tree_view is for branches, and a trail has none.
 - toasts go away, and a file's problems should stay until they've been read.
+- combobox is for more options than can be scrolled through, and a crawler has few workers.
 - shortcuts isn't needed, since the chart's keys only apply while its lanes have the focus.

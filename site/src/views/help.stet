@@ -26,6 +26,13 @@ pub view Help(on.close) {
       " are optional, but a log with no field for the referrer, or none for the fingerprint, is "
       "refused."
     </p>
+    <h3>"One worker at a time"</h3>
+    <p>
+      "If a log has two or more workers, pick one under “Worker”. The headline, the legend and the "
+      "lanes then have only its fetches, and Bursts lists those that it took part in. Fetches with a "
+      "blank worker count as one, “No name”. What's new, wasted or too soon is still judged across all "
+      "workers. The curve, the dry hours, Families and Exclusions cover the whole log."
+    </p>
     <h3>"What the words mean"</h3>
     <dl>
       <dt>"New page"</dt>
