@@ -140,70 +140,77 @@ gap, the open tab and family, and whatever you've typed.
 ## What's proved, and what's only tested
 
 The proofs start once a log's lines have been read into times, addresses and fingerprints, and a
-pattern into its site and wildcards. They end at the figures that are handed to the views. Between
-those, this is proved for every log and pattern:
+pattern into its site and wildcards. They end before anything is drawn.
+
+What they say of a loss is about the routes in this log, and counts pages in doubt as kept. So if any
+are in doubt, even a safe cap or “Cap every trap” may cost your crawler a real page.
+
+This is proved for every log and pattern:
 
 - **The log.** There's one fetch for each line that was read, in order of time, with ties in the order
-  of their lines. Two fetches have the same site, page, referrer, worker or fingerprint just if their
-  lines do. A fetch counts as a new page just if its fingerprint is new, and the curve is given just
-  those. Each site has one lane, with just its own fetches and their count of new pages.
-- **Traps.** Every spelling of an address is in one family. A fetch counts as a new address just if
-  it's its family's first to bring content from that site and path. A family is called a trap, and
-  listed as one, exactly when the rule above holds of its fetches, and its quarters have the counts
-  that the rule used. So every trap has repeated some content, and none had a last quarter without a
-  new address. The fetches that count as wasted are just those in a trap that found no new page.
+  of their lines. No sites, pages, referrers, workers or fingerprints get mixed up. A fetch counts as a
+  new page exactly when its fingerprint is new, and the curve is given just those fetches. Each site
+  has one lane, with its own fetches and their count of new pages.
+- **Traps.** A family is called a trap exactly when its fetches meet the rule above, and its quarters
+  have the counts that the rule used. Every spelling of an address is in one family, and the address is
+  new just once, when it first brings content. Every trap has repeated some content, and still had new
+  addresses in its last quarter. The wasted fetches are those in a trap that found no new page.
 - **Trails.** Each step follows a logged link from the step before, or an assumed redirect, and
-  says which. Their fetches are in order of time, and the last is a fetch of the family.
+  says which. The steps are in order of time, and the last is a fetch of the family.
 - **Entrances.** Every seed is one, and so is every page that's a referrer at an earlier time than any
-  fetch of its address. Any other is named before its own line, and no other entrance leads to it. With
-  nothing excluded, every logged page has a route in. The links are just those in the log and the
-  assumed redirects that the rule above gives.
+  fetch of its address. The only others are pages that the log names as a referrer before it fetches
+  them, and that no other entrance leads to. With nothing excluded, every logged page has a route in.
+  Routes use all the logged links and assumed redirects, and nothing else.
 - **Previews and the total.** A pattern matches just the addresses that its site and wildcards
   describe. They take their places as the rule above says, and a cap excludes just those past it. With
   or without caps, the counts of matched pages, stranded pages, pages in doubt and fetches are exact.
-  Each fingerprint that's lost is listed once, and no other is listed. An excluded page is never shown
-  as kept, and a pattern that matches nothing costs nothing. If no page is in doubt, every logged page
+  Each real page that's lost is listed once, and no other is listed. An excluded page never counts as
+  kept, and a pattern that matches nothing costs nothing. If no page is in doubt, every logged page
   that's kept has a route from a seed.
 - **The safe cap.** It loses no real page, every smaller cap loses at least one, and its count of
-  fetches is exact. A preview lists a real page just if its cap is below the safe one.
-- **Cap every trap.** Each exclusion that it adds is for a pattern that wasn't chosen, has the safe cap
-  on top of all before it, and saves a fetch. No real page is lost afterward that wasn't before.
-- **Politeness.** A gap is the time since the site's latest fetch by any worker, and a fetch is
-  flagged exactly when an earlier one of its site was within the polite gap.
+  fetches is exact. A preview lists a lost real page exactly when its cap is below the safe one.
+- **Cap every trap.** Each exclusion that it adds has the safe cap on top of all before it, saves a
+  fetch, and is for a pattern that wasn't already chosen in that spelling. No real page is lost
+  afterward that wasn't before.
+- **Politeness.** A gap is the time since the site's latest fetch by any worker, in whole milliseconds.
+  A fetch is too soon exactly when that's less than the polite gap.
 - **Workers.** Each is offered once, and every fetch is shown for exactly one of them. A worker's lanes
   are those of the sites that it fetched, in the same order, with just its own fetches and their count
-  of new pages. Its count of each kind in the legend is exact. “All workers” has the whole log's lanes
-  and counts.
+  of new pages. Its counts from “New page” to “Too soon” are exact. “All workers” has the whole log's
+  lanes and counts.
 
-It's also proved that a line whose status says that it failed is read with no fingerprint, so by the
-above it's no new page or new address. Finding the status's number is only tested.
+Two things are proved about reading a log:
 
-And it's proved that the page never reads a file of over 150 MB. That relies on Stet's experimental
-model of a page.
+- A line whose status says that it failed gets no fingerprint, so it's no new page or new address.
+  Finding the status in a line, and whether it begins or ends with a number, is only tested.
+- The page never reads a file of over 150 MB. That relies on Stet's experimental model of a page. A
+  smaller file can still run the tab out of memory.
 
-A proof is about the calls that finish. Some indexes and sums are only checked at run time, and one
-that failed would stop that step with an error, and not give a wrong figure.
+A proof doesn't promise that the work will finish. Some indexes and sums are only checked at run time,
+and one that failed would stop that step with an error, and not give a wrong figure.
 
 The rest is only tested:
 
-- The rest of reading or refusing a log, and reading an address's site and path or a pattern's
-  wildcards, or a cap.
+- The rest of reading or refusing a log, including which field is which. Reading an address's site and
+  path, a pattern's wildcards, or a cap.
+- Which addresses make up a family, and so whether an endless one is noticed at all. That its shape
+  matches all of them, its count of addresses, and every verdict but “Trap”.
 - That “Cap every trap” takes each trap's shape, in order, and skips no more than it should.
-- Which addresses share a shape, a family's count of addresses, and the other verdicts.
 - That a trail goes back as far as the log can say, takes a logged link before an assumed redirect,
   and ends at the family's first link.
 - Which of a circle's pages is its entrance. A slow model of the whole preview rule checks that.
-- The regular expressions. test/regexes.stet runs them in Node's engine, and compares them with the
-  preview on every short pattern and path, on each printable character in each of its spellings, and
-  on look-alike hosts.
-- That 150 MB does open, preview and show one worker, and what's said of a byte more, which
-  test/largest_log.mjs tries in Chromium.
+- That the downloaded regular expressions match what a preview does. test/regexes.stet runs them in
+  Node's engine on every short pattern and path, on each printable character in each of its spellings,
+  and on look-alike hosts.
+- That one log of 150 MB opens in a fresh tab, previews and shows one worker, and that a byte more is
+  refused. test/largest_log.mjs tries that in Chromium.
 - Keeping the list of exclusions: saving it, replacing a cap, leaving your earlier choices as they were
   when traps are added, and which file each goes in.
 - The order of the workers, which bursts are a worker's, and that picking one changes no preview, total
   or download. The compiler checks that picking one doesn't touch what's saved.
-- Gathering bursts and dry hours, handing the chosen exclusions, worker and polite gap to the rules,
-  and all that's drawn or read out. The page tests read figures and drawings back from logs that were
+- Gathering bursts and dry hours, the curve's count “if excluded”, and that the rules are given the
+  exclusions, worker and polite gap that you chose.
+- All that's drawn or read out. The page tests read figures and drawings back from logs that were
   worked out by hand.
 
 ## Limits
