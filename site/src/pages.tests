@@ -57,6 +57,16 @@ pub const gig_log: List<Text> = [
   "80 a.example/cal/1 a.example/ empty",
 ]
 
+// A seed, and 60 pages in a folder that it links to. All but the first few are copies of the seed.
+pub fn folder_log(folder: Str, real_pages: Int) -> List<Text> {
+  pages = List.filled_by(60, at => {
+    fingerprint = if at < real_pages { "g{at}" } else { "f" }
+    "{1_791_190_805 + 5 * at} a.example/{folder}/{at + 1} a.example/ {fingerprint}"
+  })
+
+  ["1791190800 a.example/ - f"] + pages
+}
+
 pub fn drop_text(tab: BrowserTab, name: Str, text: Str) {
   tab.add_file(name, "text/csv", text.bytes)
   tab.drop_files(css(".app"), [name])
