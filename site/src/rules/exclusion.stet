@@ -16,6 +16,15 @@ pub fn read_cap(written: Str) -> Cap? {
   Cap(try digits.parse_digits(10))
 }
 
+// Were a pattern there twice, the smaller cap would block what the larger was meant to keep.
+pub spec fn has_each_pattern_once(exclusions: [Exclusion]) -> Bool {
+  every later in 0..exclusions.size {
+    every earlier in 0..later {
+      not exclusions[earlier].pattern.means_the_same(exclusions[later].pattern)
+    }
+  }
+}
+
 // For each page, whether its place is past the cap of any of the exclusions.
 pub spec fn excluded(report: Report, exclusions: [Exclusion]) -> [Bool] {
   range_list(0, report.crawl.pages.size).map(page => any_excludes(report, exclusions, page))

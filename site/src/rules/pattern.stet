@@ -87,6 +87,11 @@ pub spec fn Pattern.describes(self, address: Address) -> Bool {
     and spells(@pieces, address.path.bytes, address.path.size)
 }
 
+// They have the same site and pieces, however they were written.
+pub spec fn Pattern.means_the_same(self, other: Pattern) -> Bool {
+  @site == other.site and @pieces == other.pieces
+}
+
 // Whether the path up to `end` can be cut into runs, one for each piece.
 spec fn spells(pieces: [Piece], path: [u8], end: Int) -> Bool {
   last = pieces.last() else return end == 0

@@ -124,3 +124,41 @@ test "an address that's pasted as a pattern matches itself" (start: u8, path: Li
   expect Pattern.read(written).map(it => it.matches(address))
     == if written.has('#') { none } else { some(true) }
 }
+
+// Each row is one thing in all of its spellings. An escaped slash, star or `{n}` is another thing
+// than a plain one.
+const same_things: List<List<Text>> = [
+  ["a"],
+  ["A"],
+  ["/"],
+  ["?"],
+  ["*"],
+  [`{n}`],
+  [`%7Bn%7D`, `%7bn}`, `{n%7d`],
+  ["%2A", "%2a"],
+  ["%2F", "%2f"],
+  ["%E9", "%e9"],
+  ["~", "%7E", "%7e"],
+  ["|", "%7C", "%7c"],
+  ["é", "%C3%A9", "%c3%a9", "%C3%a9"],
+  ["日", "%E6%97%A5", "%e6%97%a5"],
+]
+
+// Everything that asks whether a pattern is already chosen goes by `==`.
+test "two patterns are one just if they spell the same things" (start: List<(u8, u8, u8)>) {
+  var one = each("a.example/", "*/"), other = copy one
+  for (thing, first, second) in start {
+    spellings = same_things[Int(thing) % same_things.size]
+    one.add(spellings[Int(first) % spellings.size])
+    other.add(spellings[Int(second) % spellings.size])
+  }
+
+  endings = List
+    .filled_by(same_things.size, thing => same_things[thing].map(it => (thing, it)))
+    .flat_map(row => row)
+  ones = endings.map(((thing, it)) => (thing, Pattern.read("{one}{it}") else panic("a pattern")))
+  for (other_thing, it) in endings {
+    second = Pattern.read("{other}{it}") else panic("a pattern")
+    for (thing, first) in ones { expect (first == second) == (thing == other_thing) }
+  }
+}

@@ -2,7 +2,7 @@
 import json { Json }
 import storage
 import ../chart/spotlight { Spotlight }
-import ../rules/exclusion { Cap, Exclusion, read_cap }
+import ../rules/exclusion { Cap, Exclusion, has_each_pattern_once, read_cap }
 import ../rules/loss
 import ../rules/pattern { Pattern }
 import ../rules/trap_caps { Capping }
@@ -26,6 +26,8 @@ fn Choices.remove(edit self, text: Text) {
 }
 
 fn Choices.exclusions(self) -> List<Exclusion> {
+  claim has_each_pattern_once(result)
+
   @patterns.filter_map(text => Exclusion {
     pattern: try Pattern.read(text),
     cap: @caps.get(text) else 0,
