@@ -105,9 +105,12 @@ address. Each site is counted by itself, and all spellings of an address share o
 no content takes a place like any other, and other exclusions never change the places.
 
 A cap is a whole number of up to nine digits, with no sign or commas. Blank or 0 means an outright
-exclusion, and anything else gets a message and no preview. A pattern is chosen once. Adding it with
-another cap replaces the old one, in its place in the list, and that preview leaves the old one out.
-Opening a family fills in its pattern's chosen cap, or else a blank.
+exclusion, and anything else gets a message and no preview.
+
+**A pattern is chosen once, however its escapes are spelled.** It's listed with its escapes tidied, as
+a family is. Adding it with another cap replaces the old one, in its place in the list, and that preview
+leaves the old one out. Opening a family fills in its pattern's chosen cap, or else a blank. If a saved
+list has a pattern twice, the cap that's further down stands, in the place that's further up.
 
 **The safe cap loses no real page, and every smaller cap loses at least one.** That's on top of your
 other exclusions. Every preview gives it, with the fetches that it would save and a button that fills
@@ -170,8 +173,10 @@ This is proved for every log and pattern:
 - **The safe cap.** It loses no real page, every smaller cap loses at least one, and its count of
   fetches is exact. A preview lists a lost real page exactly when its cap is below the safe one.
 - **Cap every trap.** Each exclusion that it adds has the safe cap on top of all before it, saves a
-  fetch, and is for a pattern that wasn't already chosen in that spelling. No real page is lost
-  afterward that wasn't before.
+  fetch, and is for a pattern that wasn't already chosen. No real page is lost afterward that wasn't
+  before.
+- **The list of exclusions.** Whatever was saved, no two of them have the same site, text and wildcards.
+  Where a pattern is given twice, it's kept with the later cap.
 - **Politeness.** A gap is the time since the site's latest fetch by any worker, in whole milliseconds.
   A fetch is too soon exactly when that's less than the polite gap.
 - **Workers.** Each is offered once, and every fetch is shown for exactly one of them. A worker's lanes
@@ -192,7 +197,7 @@ and one that failed would stop that step with an error, and not give a wrong fig
 The rest is only tested:
 
 - The rest of reading or refusing a log, including which field is which. Reading an address's site and
-  path, a pattern's wildcards, or a cap.
+  path, a pattern's wildcards, or a cap. That all the spellings of a pattern are read as one.
 - Which addresses make up a family, and so whether an endless one is noticed at all. That its shape
   matches all of them, its count of addresses, and every verdict but “Trap”.
 - That “Cap every trap” takes each trap's shape, in order, and skips no more than it should.
@@ -204,8 +209,8 @@ The rest is only tested:
   and on look-alike hosts.
 - That one log of 150 MB opens in a fresh tab, previews and shows one worker, and that a byte more is
   refused. test/largest_log.mjs tries that in Chromium.
-- Keeping the list of exclusions: saving it, replacing a cap, leaving your earlier choices as they were
-  when traps are added, and which file each goes in.
+- Keeping the list of exclusions: its order, saving it, replacing a cap, leaving your earlier choices as
+  they were when traps are added, and which file each goes in.
 - The order of the workers, which bursts are a worker's, and that picking one changes no preview, total
   or download. The compiler checks that picking one doesn't touch what's saved.
 - Gathering bursts and dry hours, the curve's count “if excluded”, and that the rules are given the

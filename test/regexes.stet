@@ -105,7 +105,7 @@ fn compare(title: Str, written: [Text], urls: [Text]) -> Bool {
       wrong += 1
       verb = if is_matched { "misses" } else { "wrongly takes" }
       if wrong <= 5 {
-        Console.print("{pattern.regex()} for {pattern.text} {verb} {urls[at]}")
+        Console.print("{pattern.regex()} for {pattern.text()} {verb} {urls[at]}")
       }
     }
   }

@@ -5,11 +5,11 @@ import ../log/escapes
 
 // A wildcard stands for a run of bytes. Its `regex` has to mean what `takes` and `may_be_empty` do,
 // and to stop at a fragment.
-table Wildcard | regex: Str | may_be_empty: Bool {
-  number       | "[0-9]+"   | false
-  name         | "[^/?#]+"  | false
-  value        | "[^&#]*"   | true
-  anything     | "[^#]*"    | true
+table Wildcard | text: Str | regex: Str | may_be_empty: Bool {
+  number       | `{n}`     | "[0-9]+"   | false
+  name         | "*"       | "[^/?#]+"  | false
+  value        | "*"       | "[^&#]*"   | true
+  anything     | "**"      | "[^#]*"    | true
 }
 
 fn Wildcard.takes(self, byte: u8) -> Bool {
@@ -23,8 +23,8 @@ fn Wildcard.takes(self, byte: u8) -> Bool {
 
 type Piece = exact(Text) | wild(Wildcard)
 
+// It doesn't keep how it was written, so all the spellings of a pattern are equal.
 pub type Pattern {
-  pub readonly text: Text,
   // This is none if the pattern is for every site.
   site: Text?,
   pieces: List<Piece>,
@@ -33,20 +33,26 @@ pub type Pattern {
 // Returns none unless the text starts with a site's name, or with `*` for every site. A site by
 // itself means all of that site. A fragment is refused, since no page has one.
 pub fn Pattern.read(written: Str) -> Pattern? {
-  text = written.trim()
-  rest = try without_scheme(text)
+  rest = try without_scheme(written.trim())
   (host, after_host) = rest.cut('/')
   if host.is_empty() or rest.bytes.any(byte => byte.is_space() or byte == '#') { return none }
 
   path = "/{after_host else "**"}"
-  if host == "*" {
-    return Pattern { text: "*{path}", site: none, pieces: read_pieces(path) }
-  }
-
+  if host == "*" { return Pattern { site: none, pieces: read_pieces(path) } }
   if host.has('?') { return none }
 
   site = (try Address.read("https://{host}/")).site
-  Pattern { text: "{site}{path}", site, pieces: read_pieces(path) }
+  Pattern { site, pieces: read_pieces(path) }
+}
+
+// How it's listed and saved. Its escapes are tidy, as a family's are.
+pub fn Pattern.text(self) -> Text {
+  parts = @pieces.map(piece => match piece {
+    :exact(text) => text
+    :wild(wildcard) => "{wildcard.text}"
+  })
+
+  "{@site else "*"}{parts.join("")}"
 }
 
 // Returns none if there's a scheme, and it isn't the web's.

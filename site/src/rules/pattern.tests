@@ -16,8 +16,9 @@ expect is_match("A.example", "https://a.example/any/thing?at=all")
 expect is_match("a.example/%7eann/caf%c3%a9", "https://a.example/~ann/café")
 
 test "a pattern is tidied as an address is" {
-  expect Pattern.read(" https://WWW.A.example/Cal/* ")?.text == "a.example/Cal/*"
-  expect Pattern.read("a.example")?.text == "a.example/**"
+  expect Pattern.read(" https://WWW.A.example/Cal/* ")?.text() == "a.example/Cal/*"
+  expect Pattern.read("a.example/%7eann/café")?.text() == "a.example/~ann/caf%C3%A9"
+  expect Pattern.read("a.example")?.text() == "a.example/**"
 }
 
 test "a pattern has to begin with a site" {
@@ -85,7 +86,7 @@ test "matching agrees with backtracking" (wanted: List<u8>, written: List<u8>) {
 
 // The proof of matching and the check of the regexes both start from the pieces.
 test "a pattern's pieces are those that were written" (choices: List<u8>) {
-  var text = "/", pieces: List<Piece> = [:exact("/")]
+  var text = "/", tidy_text = "/", pieces: List<Piece> = [:exact("/")]
   for choice in choices {
     written = spell([choice], ["*", "**", `{n}`, "a", "/", "?", "&", `{`, `{N}`], 1)
     if text.ends_with("*") and written.starts_with("*") { continue }  // They'd run together.
@@ -103,18 +104,20 @@ test "a pattern's pieces are those that were written" (choices: List<u8>) {
     }
 
     text.add(written)
+    tidy_text.add(if written == `{n}` { written } else { escaped })
   }
 
-  expect Pattern.read("www.a.example{text}")
-    == Pattern { text: "a.example{text}", site: "a.example", pieces }
+  pattern = Pattern.read("www.a.example{text}")
+  expect pattern == Pattern { site: "a.example", pieces }
+  expect pattern?.text() == "a.example{tidy_text}"
 }
 
 // An exclusion is saved as its text, so what's downloaded is only what was previewed if this holds.
 test "a pattern reads back from its own text" (host: List<u8>, path: List<u8>) {
   written = spell(host, ["a", "B.c", "*", "www.", ".", ":80", "https://", "ann@", "[::1]", " "], 3)
-    + spell(path, ["/", "/", "*", `{n}`, "?", "#", "é", "%", "A", " "], 5)
+    + spell(path, ["/", "/", "*", `{n}`, "?", "#", "é", "%", "7e", `{`, "A", " "], 5)
   pattern = Pattern.read(written) else return
-  expect Pattern.read(pattern.text) == pattern
+  expect Pattern.read(pattern.text()) == pattern
 }
 
 test "an address that's pasted as a pattern matches itself" (start: u8, path: List<u8>) {

@@ -68,7 +68,7 @@ test "every address matches its own shape" (spellings: List<List<u8>>) {
   addresses = addresses_at(paths + plants.map(name => "/{name}"))
   for index, shape in shapes_of(addresses) {
     pattern = Pattern.read(shape) else panic("a shape is a pattern")
-    expect pattern.text == shape and pattern.matches(addresses[index])
+    expect pattern.text() == shape and pattern.matches(addresses[index])
   }
 }
 

@@ -13,7 +13,7 @@ const seed_line: List<Text> = ["0 a/ - home"]
 
 fn capping_of(lines: [Text], chosen: [Text]) -> Text {
   capping = cap_every_trap(report_of(lines), chosen.map(text => exclusion_of(text)))
-  added = capping.added.map(it => "{it.pattern.text.cut('/').0} {it.cap}")
+  added = capping.added.map(it => "{it.pattern.text().cut('/').0} {it.cap}")
   "{added.join(", ")}; skipped {capping.skipped}"
 }
 

@@ -2,7 +2,7 @@
 import json { Json }
 import storage
 import ../chart/spotlight { Spotlight }
-import ../rules/exclusion { Cap, Exclusion, has_each_pattern_once, read_cap }
+import ../rules/exclusion { Cap, Exclusion, has_each_pattern_once, once_each, read_cap }
 import ../rules/loss
 import ../rules/pattern { Pattern }
 import ../rules/trap_caps { Capping }
@@ -13,25 +13,29 @@ import ./log
 data Choices { patterns: List<Text> = [], caps: Map<Text, Cap> = Map() }
 Choices is Json
 
-// A pattern that's there already keeps its place in the list.
-fn Choices.add(edit self, added: Exclusion) {
-  text = added.pattern.text
-  if not @patterns.has(text) { @patterns.push(text) }
-  if added.cap > 0 { @caps[text] = added.cap } else { _ = @caps.swap_remove(text) }
+fn Choices.of(exclusions: [Exclusion]) -> Choices {
+  Choices {
+    patterns: exclusions.map(it => it.pattern.text()),
+    caps: Map.of(exclusions.filter(it => it.cap > 0), it => (it.pattern.text(), it.cap)),
+  }
 }
 
-fn Choices.remove(edit self, text: Text) {
-  @patterns.retain(other => other != text)
-  _ = @caps.swap_remove(text)
-}
-
+// A saved list may have a pattern in several spellings.
 fn Choices.exclusions(self) -> List<Exclusion> {
   claim has_each_pattern_once(result)
 
-  @patterns.filter_map(text => Exclusion {
+  once_each(@patterns.filter_map(text => Exclusion {
     pattern: try Pattern.read(text),
     cap: @caps.get(text) else 0,
-  })
+  }))
+}
+
+fn Choices.add(edit self, added: [Exclusion]) {
+  self = Choices.of(once_each(@exclusions() + added))
+}
+
+fn Choices.remove(edit self, removed: Pattern) {
+  self = Choices.of(@exclusions().filter(it => it.pattern != removed))
 }
 
 // The reader's own choices are saved, to try on next week's log. The sample has others.
@@ -92,18 +96,18 @@ pub live spotlight = if @preview is some(it) {
 
 pub fn add_candidate() {
   added = @candidate else return
-  change(it => it.add(added))
+  change(it => it.add([added]))
   if inspector.tab == :exclusions { @own_draft = Draft {} }
 }
 
-pub fn remove(text: Text) { change(it => it.remove(text)) }
+pub fn remove(removed: Pattern) { change(it => it.remove(removed)) }
 
 // This works from the newest choices, which another tab may have just changed.
 pub fn cap_every_trap() -> Capping {
   report = copy log.report
   change(it => {
     capping = trap_caps.cap_every_trap(report, it.exclusions())
-    for added in capping.added { it.add(added) }
+    it.add(capping.added)
     capping
   })
 }

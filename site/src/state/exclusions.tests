@@ -42,11 +42,11 @@ test "whatever was saved, added or removed, a pattern is listed once, with its l
   for step in steps {
     match step {
       :add(pick) => {
-        kept.add(Exclusion { pattern: pick.pattern(), cap: pick.cap })
+        kept.add([Exclusion { pattern: pick.pattern(), cap: pick.cap }])
         choose(edit model, pick)
       }
       :remove(pick) => {
-        kept.remove(pick.pattern().text)
+        kept.remove(pick.pattern())
         model.retain(it => it.row != pick.row)
       }
     }

@@ -47,14 +47,14 @@ view Chosen() {
       for at, exclusion in exclusions.chosen key at {
         pattern = exclusion.pattern
         <li>
-          <Shape text={pattern.text}/>
+          <Shape text={pattern.text()}/>
           <small>
             if exclusion.cap == 0 { "outright" } else { "cap {exclusion.cap}" }
           </small>
           <button
             class="ghost icon small"
-            aria-label="Remove {pattern.text}"
-            on.click={exclusions.remove(pattern.text)}
+            aria-label="Remove {pattern.text()}"
+            on.click={exclusions.remove(pattern)}
           >
             <Icon name={icons.x}/>
           </button>

@@ -82,7 +82,8 @@ pub view Help(on.close) {
         "fetches, and excludes the rest. They count in the order that the log first names them, as a "
         "fetch or as a referrer, whatever else is excluded. Addresses that differ only in their "
         "scheme, port or “www.” share a place. Blank or 0 excludes the pattern outright. Outright "
-        "exclusions download as exclusions.txt, and caps as caps.tsv."
+        "exclusions download as exclusions.txt, and caps as caps.tsv. A pattern is chosen once, however "
+        "its escapes are spelled, so a new cap replaces the old."
       </dd>
       <dt>"Safe cap"</dt>
       <dd>

@@ -85,7 +85,7 @@ view Decision() {
       <button
         type="button"
         class="link"
-        on.click={exclusions.remove(exclusions.pattern?.text else return)}
+        on.click={exclusions.remove(exclusions.pattern else return)}
       >
         "Take it out"
       </button>
