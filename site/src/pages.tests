@@ -67,8 +67,10 @@ pub fn folder_log(folder: Str, real_pages: Int) -> List<Text> {
   ["1791190800 a.example/ - f"] + pages
 }
 
-pub fn drop_text(tab: BrowserTab, name: Str, text: Str) {
-  tab.add_file(name, "text/csv", text.bytes)
+pub fn drop_text(tab: BrowserTab, name: Str, text: Str) { drop_bytes(tab, name, text.bytes) }
+
+pub fn drop_bytes(tab: BrowserTab, name: Str, bytes: [u8]) {
+  tab.add_file(name, "text/csv", bytes)
   tab.drop_files(css(".app"), [name])
   expect becomes_true(20s, () => not tab.is_visible("Reading the log…"))
 }
