@@ -26,6 +26,13 @@ table Column  | names: Str                                   | is_needed: Bool {
   status      | "status status_code"                         | false
 }
 
+// One stray byte in an address shouldn't cost the whole log.
+pub fn decode(bytes: [u8]) -> Text {
+  claim if bytes.utf8() is some(text) { result == text }
+
+  bytes.utf8_lossy()
+}
+
 // A line that can't be read is skipped and reported, so one torn write doesn't lose a week.
 pub fn read(text: Str) -> Reading {
   reading = read_any_format(text.strip_prefix("\u{feff}") else text)

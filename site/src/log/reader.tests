@@ -191,3 +191,35 @@ test "in any format and order of columns, each line is read as written" (
 fn numbered(site: Str, page: u8) -> Address {
   Address { text: "https://{site}/{page}", site, path: "/{page}" }
 }
+
+// Were any byte lost, two addresses or fingerprints could be taken for one.
+test "a file's bytes can all be told from its text" (bytes: List<u8>) {
+  expect decode(bytes).bytes.percent_decode_lenient() == bytes.percent_decode_lenient()
+}
+
+// These are lone bytes, characters that are cut short or too long, and a surrogate.
+const strays: List<Text> = [
+  "", "%E9", "%E8", "%80", "%FF", "%E4%EE%EC", "%E6%97", "%F0%9F%8C", "%C0%AF", "%ED%A0%80",
+]
+
+const characters: List<Text> = ["a", "9", "%", "é", "日", "🌿", "\u{fffd}"]
+
+test "in any field and format, a byte that isn't UTF-8 is read as its escape" (
+  parts: List<(u8, u8)>,
+) {
+  var raw = List<u8>(), escaped = ""
+  for (first, second) in parts {
+    (character, stray) =
+      (characters[Int(first) % characters.size], strays[Int(second) % strays.size])
+    raw += concat([character, stray.bytes.percent_decode_lenient()])
+    escaped += character + stray
+  }
+
+  csv_log = "time,url,referrer,fingerprint,worker\n1,https://a/@,https://a/?q=@,f@,w@"
+  log = each(
+    csv_log,
+    csv_log.replace(",", "\t"),
+    `{"time":1,"url":"https://a/@","via":"https://a/?q=@","hash":"f@","worker":"w@"}`,
+  )
+  expect read(decode(log.bytes.replace("@", raw))) == read(log.replace("@", escaped))
+}
