@@ -24,6 +24,9 @@ A time is ISO 8601, or Unix seconds or milliseconds, and is shown in UTC. `worke
 optional. A blank may be written as `-`, `null`, `\N`, `None`, `NaN`, `NA`, `<NA>`, `N/A`, `nil` or
 `undefined`, in any case. Lines that can't be read are skipped and reported.
 
+A log is read as UTF-8, and no other encoding is guessed. In any field, a byte that isn't valid UTF-8 is
+read as its escape, so E9 is `%E9`. Addresses or fingerprints that differ in such a byte stay apart.
+
 A blank fingerprint, or a status that says that the fetch failed, means that there was no content. The
 first of these that fits a status decides, and any other status is ignored:
 
@@ -184,8 +187,9 @@ This is proved for every log and pattern:
   of new pages. Its counts from “New page” to “Too soon” are exact. “All workers” has the whole log's
   lanes and counts.
 
-Two things are proved about reading a log:
+Three things are proved about reading a log:
 
+- A file that's valid UTF-8 gives just its own text. Escaping the bytes of any other is only tested.
 - A line whose status says that it failed gets no fingerprint, so it's no new page or new address.
   Finding the status in a line, and whether it begins or ends with a number, is only tested.
 - The page never reads a file of over 150 MB. That relies on Stet's experimental model of a page. A
@@ -241,6 +245,8 @@ The rest is only tested:
   user name, fragment or escapes. They may still differ from the preview on a `%` that begins no
   escape, which a pattern and a crawler should both write as `%25`, or where a wildcard ends inside an
   escape. A pattern can't have a fragment.
+- The regular expressions only take a byte that isn't UTF-8 as its escape. So the one for `/journ%E9e`
+  matches neither the raw byte nor `/journée`, and your crawler has to escape the address first.
 - A log of 300,000 fetches took about 6 seconds and 600 MB to open. Files over 150 MB are refused.
   One of that size with 3.8 million short lines took 80 seconds and 3 GB, and 8 seconds for a preview.
 - “Cap every trap” walks the log once for each trap, and the page waits for it. On 300,000 fetches,

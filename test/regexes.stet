@@ -69,7 +69,7 @@ fn check_hosts() -> Bool {
 fn check_untidy() -> Bool {
   compare(
     "untidy",
-    ["a.example/cal/\{n}", "a.example/café/**", "a.example/~ann/*"],
+    ["a.example/cal/\{n}", "a.example/café/**", "a.example/~ann/*", "a.example/journ%E9e/\{n}"],
     [
       "https://a.example/cal/1",
       "HTTP://A.Example/cal/1",
@@ -78,6 +78,10 @@ fn check_untidy() -> Bool {
       "https://a.example/café/1",
       "https://a.example/%7Eann/1",
       "https://a.example/~ann/#top",
+      "https://a.example/journ%E9e/7",
+      "https://a.example/journ%e9e/7",
+      "https://a.example/journ%E8e/7",
+      "https://a.example/journée/7",
     ],
   )
 }

@@ -26,11 +26,29 @@ table Column  | names: Str                                   | is_needed: Bool {
   status      | "status status_code"                         | false
 }
 
-// One stray byte in an address shouldn't cost the whole log.
+const hex_digits = "0123456789ABCDEF"
+
+// A byte that isn't UTF-8 becomes its escape, such as "%E9", which is how a crawler would send it.
 pub fn decode(bytes: [u8]) -> Text {
   claim if bytes.utf8() is some(text) { result == text }
 
-  bytes.utf8_lossy()
+  if bytes.utf8() is some(text) { return text }
+
+  // In a browser, this is much quicker than a call of find_invalid_utf8 for each such byte.
+  var decoded = List<u8>(), at = 0
+  while at < bytes.size {
+    if bytes.decode_char(at) is some((_, size)) {
+      for byte in bytes[at..at + size] { decoded.push(byte) }
+      at += size
+    } else {
+      decoded.push('%')
+      decoded.push(hex_digits[bytes[at] / 16])
+      decoded.push(hex_digits[bytes[at] % 16])
+      at += 1
+    }
+  }
+
+  decoded.into_text() else panic("only whole characters are left")
 }
 
 // A line that can't be read is skipped and reported, so one torn write doesn't lose a week.

@@ -14,7 +14,8 @@ pub view Help(on.close) {
     <h3>"Your log"</h3>
     <p>
       "Open or drop a file with one fetch to a line, as CSV, TSV or JSON Lines. It's read in your "
-      "browser, and isn't sent anywhere."
+      "browser, and isn't sent anywhere. A byte that isn't UTF-8 is read as its escape, such as “%E9”, "
+      "and the downloaded regular expressions only match it that way."
     </p>
     <code_view.Code text={example} title="crawl.csv" line_numbers={false}/>
     <p>
