@@ -12,6 +12,7 @@ test "the sample's traps are found, and its diary and its outage are let off" {
   verdicts = Map.of(report.families, family => (family.shape, family.verdict))
   expect verdicts.get(`inkwell.example/diary/{n}/{n}/{n}`) == :fruitful
   expect verdicts.get(`solarpi.example/readings/{n}`) == :failing
+  expect report.families.count(family => family.verdict == :fruitful) == 9
 }
 
 test "the sample reads back from its own download" {

@@ -164,3 +164,29 @@ test "a calendar under two spellings is judged by its days" {
   expect tab.texts(css(".finding"))[0].starts_with("{2 * days} fetches of {days} addresses")
   expect tab.texts(css(".quarters b")) == [bar, "1", bar, "0", bar, "0", bar, "0"]
 }
+
+// 1,000 pages that each link to the next. After the first few, they're all one empty page.
+fn drying_log(own: Int) -> List<Text> {
+  List.filled_by(1000, at => {
+    from = if at == 0 { "-" } else { "a.example/p/{at}" }
+    "{1_791_190_800 + 5 * at} a.example/p/{at + 1} {from} {if at < own { "p{at}" } else { "empty" }}"
+  })
+}
+
+// The empty page is new once, so 774 pages of their own leave 25 new ones in the last 250 fetches.
+test "a family that has dried up isn't said to have gone on bringing new pages" {
+  set_time_limit(2m)
+  tab = open_log(small_log())
+  for (own, label, last_pages) in [
+    (560, "Little new", "0"),
+    (774, "Little new", "25"),
+    (775, "Finding pages", "26"),
+    (500, "Trap", "0"),
+  ] {
+    drop_text(tab, "{own}.csv", csv_of(drying_log(own)))
+    tab.click(`a.example/p/{n}`)
+    expect tab.texts(css(".family .verdict")) == [label]
+    expect tab.texts(css(".quarters b")).last() == last_pages
+    expect tab.has_text(css(".finding"), "went on bringing new pages") == (own == 775)
+  }
+}
