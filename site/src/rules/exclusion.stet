@@ -28,7 +28,10 @@ pub spec fn has_each_pattern_once(exclusions: [Exclusion]) -> Bool {
 // A pattern that's given again takes the later cap, and keeps its earlier place.
 pub fn once_each(given: [Exclusion]) -> List<Exclusion> {
   claim has_each_pattern_once(result)
-  claim every it in given { any kept in result { kept.pattern == it.pattern } }
+  claim every it in given {
+    any kept in result { kept.pattern == it.pattern }
+  }
+
   claim every kept in result { given.last_where(it => it.pattern == kept.pattern) == kept }
 
   var caps = Map<Pattern, Cap>()

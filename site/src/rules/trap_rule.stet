@@ -18,6 +18,9 @@ pub spec fn are_families_of(crawl: Crawl, families: [Family]) -> Bool {
 pub spec fn is_judged(crawl: Crawl, family: Family) -> Bool {
   (fetches, size) = (family.fetches, family.fetches.size)
   (family.verdict == :trap) == is_trap(crawl, fetches)
+    and (if family.verdict == :fruitful {
+      10 * new_pages(crawl, fetches, size * 3 / 4, size) > size - size * 3 / 4
+    })
     and family.new_pages == new_pages(crawl, fetches, 0, size)
     and family.quarters.size == 4
     and every number, quarter in family.quarters {

@@ -43,15 +43,30 @@ spec fn multiplies_while_dry(visits: [Visit]) -> Bool {
   addresses >= 10 and 4 * addresses >= visits.size and 10 * pages <= addresses
 }
 
+spec fn finds_pages(visits: [Visit]) -> Bool {
+  10 * visits.count(visit => visit.is_new_page) > visits.size
+}
+
 pub fn judge(visits: [Visit]) -> Verdict {
   spec third = visits[visits.size / 2..visits.size * 3 / 4]
   spec last = visits[visits.size * 3 / 4..]
+  spec half = visits[visits.size / 2..]
+  spec is_outage = 2 * half.count(visit => not visit.has_content) > half.size
   claim (result == :trap) == (multiplies_while_dry(third) and multiplies_while_dry(last))
+  claim if result != :trap {
+    (result == :small) == (visits.size < 40)
+      and (result == :failing) == (visits.size >= 40 and is_outage)
+      and (result == :fruitful)
+        == (visits.size >= 40 and not is_outage and finds_pages(half) and finds_pages(last))
+  }
 
   // Someone may block a trap on our word, so these must never be called one: a large archive in
   // which every address is a new page, and a few old addresses that are fetched again and again.
   claim if visits.all(it => it.is_new_page or not it.is_new_address) { result != :trap }
   claim if last.all(visit => not visit.is_new_address) { result != :trap }
+
+  // And someone may pass over a family on our word, so one that has dried up isn't finding pages.
+  claim if last.all(visit => not visit.is_new_page) { result != :fruitful }
 
   late = [quarter(visits, 2), quarter(visits, 3)]
   if late.all(it => it.is_multiplying() and it.is_dry()) { return :trap }
