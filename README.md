@@ -69,6 +69,15 @@ them. A new page is a fingerprint that no earlier fetch had, on any site. An add
 has answered with content, so an outage isn't a trap. **A fetch whose status says that it failed is
 never a new page or a new address.**
 
+**A family whose last quarter found no new page is never marked “Finding pages”.** One that's no trap
+gets the first of these marks that fits:
+
+1. “Too few to tell”, if it has fewer than 40 fetches.
+2. “No content”, if more than half of the fetches in its last two quarters brought none.
+3. “Finding pages”, if those two quarters together have more than one new page for every ten of their
+   fetches, and so has the last quarter by itself.
+4. “Little new”.
+
 Addresses that differ only in their scheme, their port or `www.` are one address when families are
 formed, counted and judged. It's new once, when any spelling of it first answers with content, though
 every fetch counts as a fetch. Routes, trails and previews take each spelling for a page of its own.
@@ -161,6 +170,9 @@ This is proved for every log and pattern:
   have the counts that the rule used. Every spelling of an address is in one family, and the address is
   new just once, when it first brings content. Every trap has repeated some content, and still had new
   addresses in its last quarter. The wasted fetches are those in a trap that found no new page.
+- **The other marks.** Each follows the list above, given which of a family's fetches had content and
+  which were new pages. A family that's “Finding pages” has more than one new page for every ten fetches
+  in its last quarter.
 - **Trails.** Each step follows a logged link from the step before, or an assumed redirect, and
   says which. The steps are in order of time, and the last is a fetch of the family.
 - **Entrances.** Every seed is one, and so is every page that's a referrer at an earlier time than any
@@ -203,7 +215,7 @@ The rest is only tested:
 - The rest of reading or refusing a log, including which field is which. Reading an address's site and
   path, a pattern's wildcards, or a cap. That all the spellings of a pattern are read as one.
 - Which addresses make up a family, and so whether an endless one is noticed at all. That its shape
-  matches all of them, its count of addresses, and every verdict but “Trap”.
+  matches all of them, its count of addresses, and which of its fetches count toward “No content”.
 - That “Cap every trap” takes each trap's shape, in order, and skips no more than it should.
 - That a trail goes back as far as the log can say, takes a logged link before an assumed redirect,
   and ends at the family's first link.

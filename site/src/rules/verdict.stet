@@ -74,5 +74,6 @@ pub fn judge(visits: [Visit]) -> Verdict {
 
   fetches = late.sum(it => Int(it.fetches))
   if late.sum(it => Int(it.failures)) * 2 > fetches { return :failing }
-  if late.sum(it => Int(it.new_pages)) * addresses_per_page > fetches { :fruitful } else { :stale }
+  if late.sum(it => Int(it.new_pages)) * addresses_per_page <= fetches { return :stale }
+  if late[1].new_pages * addresses_per_page > late[1].fetches { :fruitful } else { :stale }
 }

@@ -18,7 +18,7 @@ test "one page in ten addresses is dry, but two aren't" {
 
 test "a family that comes back to life isn't a trap, nor one that has only just dried up" {
   expect verdict_of("C".repeat(30) + "P".repeat(10)) == :fruitful
-  expect verdict_of("P".repeat(30) + "C".repeat(10)) == :fruitful
+  expect verdict_of("P".repeat(30) + "C".repeat(10)) == :stale
 }
 
 test "a family that has stopped growing isn't a trap" {
@@ -35,6 +35,12 @@ test "an outage isn't a trap, and nor is a handful of copies" {
 test "a family is failing if over half its later fetches fail, and fruitful if over a tenth find" {
   expect verdict_of("P".repeat(20) + "E".repeat(11) + "R".repeat(9)) == :failing
   expect verdict_of("P".repeat(20) + "E".repeat(10) + "R".repeat(10)) == :stale
-  expect verdict_of("P".repeat(23) + "R".repeat(17)) == :fruitful
+  expect verdict_of("P".repeat(21) + "R".repeat(17) + "PP") == :fruitful
+  expect verdict_of("P".repeat(20) + "R".repeat(18) + "PP") == :stale
   expect verdict_of("P".repeat(22) + "R".repeat(18)) == :stale
+}
+
+test "a family is only fruitful if over a tenth of its last quarter finds, too" {
+  expect verdict_of("P".repeat(each(23, 30, 31)).pad_end(40, fill: 'R')) == :stale
+  expect verdict_of("P".repeat(32).pad_end(40, fill: 'R')) == :fruitful
 }

@@ -51,6 +51,12 @@ pub view Help(on.close) {
         "fetches, and got no more than one new page for every ten of them. Addresses that differ only "
         "in their scheme, port or “www.” count as one."
       </dd>
+      <dt>"Other families"</dt>
+      <dd>
+        "One with under 40 fetches is “Too few to tell”. Otherwise it's “No content” if most fetches in "
+        "its last half had none. It's “Finding pages” if its last half and its last quarter each got "
+        "more than one new page for every ten fetches, and “Little new” if not."
+      </dd>
       <dt>"Seed"</dt>
       <dd>
         "A page whose first fetch has no referrer, and is the first of its address under any scheme, "
