@@ -176,3 +176,19 @@ test "empty pages whose status doesn't say that they failed are a trap" {
       == ["100 fetches in 16 min found 41 new pages. 1 trap wasted 59% of the fetches."]
   }
 }
+
+test "a null in JSON Lines isn't filled in from another field" {
+  tab = open_tab("/")
+  drop_text(
+    tab,
+    "nulls.jsonl",
+    """
+      \{"time":1791190800,"url":"https://a.example/","referrer":null,"via":"seed","fingerprint":"f","hash":"1a"}
+      \{"time":1791190805,"url":"https://a.example/gone","referrer":"https://a.example/","via":"link","fingerprint":null,"hash":"2b"}
+      \{"time":1791190810,"url":"https://a.example/lost","referrer":"https://a.example/","via":"link","fingerprint":null,"hash":"3c"}
+      \{"time":1791190815,"url":"https://a.example/now","via":"https://a.example/","hash":"4d"}
+      """,
+  )
+  expect tab.texts(css(".summary li"))[..3] == ["New page 2", "Seen before 0", "No content 2"]
+  expect tab.texts(css(".lane small")) == ["2 new of 4"] and tab.count(css(".skipped")) == 0
+}
