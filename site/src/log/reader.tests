@@ -223,3 +223,60 @@ test "in any field and format, a byte that isn't UTF-8 is read as its escape" (
   )
   expect read(decode(log.bytes.replace("@", raw))) == read(log.replace("@", escaped))
 }
+
+// Each field's names in their order, and how a value that suits the field begins.
+const field_names: List<(Text, Text)> = [
+  ("time timestamp ts fetched_at datetime date", "1"),
+  ("url address uri", "https://a.example/"),
+  (referrer_names, "https://b.example/"),
+  (fingerprint_names, "f"),
+  ("worker worker_id thread", "w"),
+  ("status status_code", "20"),
+]
+
+// Each value as JSON, beside the cell that a CSV would have for it.
+const odd_values: List<(Text, Text)> = [
+  ("null", ""),
+  ("false", ""),
+  (`""`, ""),
+  ("[]", ""),
+  ("[7]", "[7]"),
+  ("404", "404"),
+  (`"seed"`, "seed"),
+]
+
+// One field has any of its names with any values, and the others just have their first.
+test "in JSON Lines as in a CSV, the first of a field's names decides, whatever its value" (
+  choices: List<(u8, u8)>,
+) {
+  varied = each(0..6)
+  var cells = Map<Text, (Text, Text)>(), deciding = Map<Text, Text>()
+  for field, (spaced, start) in field_names {
+    names = spaced.words().list()
+    plain = (u8(0), u8(odd_values.size))
+    given = if field == varied and not choices.is_empty() { choices } else { [plain] }
+    for (name, value) in given {
+      (at, kind) = (Int(name) % names.size, Int(value) % (odd_values.size + 2))
+      cells[names[at]] = odd_values.get(kind) else ("\"{start}{at}\"", "{start}{at}")
+    }
+
+    first = names.first_where(name => cells.has(name)) else panic("it has a name")
+    deciding[names[0]] = cells[first].1
+  }
+
+  expected = outcome_of("{deciding.keys().join(",")}\n{deciding.values().join(",")}")
+  members = cells.map((name, cell) => "\"{name}\":{cell.0}")
+  expect outcome_of("\{{members.join(",")}}") == expected
+  expect outcome_of("{cells.keys().join(",")}\n{cells.values().map(it => it.1).join(",")}")
+    == expected
+}
+
+// What a log of one line is read as, or what's wrong with that line.
+fn outcome_of(text: Str) -> Text {
+  reading = read(text) catch refusal {
+    :all_flawed(first) = refusal else panic("every field is named")
+    return first.flaw.name
+  }
+
+  summary(reading.entries[0])
+}
