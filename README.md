@@ -38,9 +38,20 @@ first of these that fits a status decides, and any other status is ignored:
 
 A log is refused if it has no field for the referrer, or none for the fingerprint. The page says
 which (the referrer, if both), and keeps the log that was open. In JSON Lines, it's enough that one
-line has the field, even if it's null or empty. A referrer may also go by `referer`, `via`, `parent`
-or `from`, and a fingerprint by `content_hash`, `hash`, `digest`, `checksum` or `simhash`. A JSON list
-or object with anything in it serves as a fingerprint, but as a referrer it gets its line skipped.
+line has the field, even if it's null or empty. A JSON list or object with anything in it serves as a
+fingerprint, but as a referrer it gets its line skipped.
+
+A field may go by other names. The first of them that a header or a JSON line has decides, whatever its
+value, so a null `fingerprint` isn't filled in from `hash`. They're tried in this order:
+
+- `time`, `timestamp`, `ts`, `fetched_at`, `datetime`, `date`
+- `url`, `address`, `uri`
+- `referrer`, `referer`, `via`, `parent`, `from`
+- `fingerprint`, `content_hash`, `hash`, `digest`, `checksum`, `simhash`
+- `worker`, `worker_id`, `thread`
+- `status`, `status_code`
+
+On the page:
 
 - **The chart.** New pages rise from each lane's line, and all other fetches hang below it. Drag to
   pan. Double-click, pinch, Ctrl-scroll or press + and - to zoom, down to single fetches by worker.

@@ -132,7 +132,7 @@ fn read_json(text: Str) -> Reading {
       document = json.parse(line) catch _ { fail Flaw.malformed }
       object = document.root()
       if object.value() is :object(_) { has_object = true }
-      unseen.retain(column => not has_field(object, column))
+      unseen.retain(column => json_field(object, column) is none)
       entry_from(Column.all.map(column => json_cell(object, column)))
     })
   }
@@ -142,24 +142,22 @@ fn read_json(text: Str) -> Reading {
   reading
 }
 
-// A field that's null or empty is there too.
-fn has_field(object: json.Node, column: Column) -> Bool {
-  column.names.words().list().any(name => object.get(name) is not none)
+// The first of the column's names that the line has decides, even if it's null or empty.
+fn json_field(object: json.Node, column: Column) -> json.Node? {
+  for name in column.names.words() {
+    if object.get(name) is some(field) { return field }
+  }
+
+  none
 }
 
 fn json_cell(object: json.Node, column: Column) -> Text {
-  for name in column.names.words() {
-    if object.at(name).value() is :text(written) | :number(written) { return written }
-  }
+  field = json_field(object, column) else return ""
+  if field.value() is :text(written) | :number(written) { return written }
 
   // A list or an object isn't a blank. It serves as a fingerprint, and is a flaw in a referrer.
-  for name in column.names.words() {
-    field = object.get(name) else continue
-    written = if field.value() is :list(_) | :object(_) { field.json() } else { "" }
-    return if written is "[]" | "\{}" { "" } else { written }
-  }
-
-  ""
+  nested = if field.value() is :list(_) | :object(_) { field.json() } else { "" }
+  if nested is "[]" | "\{}" { "" } else { nested }
 }
 
 // `cells` is in the order of `Column.all`.

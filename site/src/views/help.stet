@@ -25,7 +25,11 @@ pub view Help(on.close) {
       " and "
       <code>"status"</code>
       " are optional, but a log with no field for the referrer, or none for the fingerprint, is "
-      "refused."
+      "refused. If a line has a field under two names, such as "
+      <code>"fingerprint"</code>
+      " and "
+      <code>"hash"</code>
+      ", the usual one decides, even if it's null or blank."
     </p>
     <h3>"One worker at a time"</h3>
     <p>
