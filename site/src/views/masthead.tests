@@ -1,0 +1,52 @@
+// The notice that a log's times may have been misread.
+import test_tabs { BrowserTab, css, open_tab }
+import ../pages { drop_text, open_log }
+import ../rules/helpers { csv_of }
+
+with test_tabs
+
+fn notices(tab: BrowserTab) -> List<Text> { tab.texts(css(".early")) }
+
+fn notice_of(year: Int) -> List<Text> {
+  [
+    "This log's earliest fetch is in {year}, so its times may have been misread. "
+      + "A number is read as Unix seconds or milliseconds.",
+  ]
+}
+
+test "a date's digits that are run together are read as before, and get a notice" {
+  tab = open_log(["202610050900 a/ - f1", "202610051000 a/x a/ f2", "202610051100 a/y a/ f3"])
+  expect tab.texts(css(".headline"))
+    == ["3 fetches in 200 ms found 3 new pages. No traps were found."]
+  expect tab.texts(css(".summary li"))[4] == "Too soon 2"
+  expect notices(tab) == notice_of(1976)
+}
+
+test "durations get a notice, for as long as their log is open" {
+  tab = open_tab("/")
+  expect notices(tab) == []
+  drop_text(
+    tab,
+    "durations.csv",
+    """
+      time,timestamp,url,referrer,fingerprint
+      0.2,2026-10-05T09:00:00Z,https://a/,,f1
+      0.4,2026-10-05T10:00:00Z,https://a/x,https://a/,f2
+      0.6,2026-10-05T11:00:00Z,https://a/y,https://a/,f3
+      """,
+  )
+  expect notices(tab) == notice_of(1970)
+  drop_text(tab, "notes.txt", "buy milk")
+  expect tab.count(css(".alert")) == 1 and notices(tab) == notice_of(1970)
+  tab.click("Dismiss")
+  expect notices(tab) == notice_of(1970)
+  tab.click("Show the sample")
+  expect notices(tab) == []
+}
+
+test "the notice is for a log that begins before the year 2000" {
+  tab = open_log(["946684799 a/ - f"])
+  expect notices(tab) == notice_of(1999)
+  drop_text(tab, "later.csv", csv_of(["946684800 a/ - f"]))
+  expect tab.is_visible("later.csv") and notices(tab) == []
+}
