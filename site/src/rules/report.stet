@@ -105,7 +105,11 @@ fn lanes_of(crawl: Crawl, all_families: [Family]) -> List<Lane> {
   lanes.sorted_by(lane => -Int(lane.fetches.size))
 }
 
-pub fn Report.start(self) -> Int { @crawl.fetches[0].at }
+pub fn Report.start(self) -> Int {
+  claim @crawl.fetches.map(fetch => fetch.at).min() == result
+
+  @crawl.fetches[0].at
+}
 
 pub fn Report.end(self) -> Int { @crawl.fetches[@crawl.fetches.size - 1].at }
 

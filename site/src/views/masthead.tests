@@ -50,3 +50,35 @@ test "the notice is for a log that begins before the year 2000" {
   drop_text(tab, "later.csv", csv_of(["946684800 a/ - f"]))
   expect tab.is_visible("later.csv") and notices(tab) == []
 }
+
+// Each time as it may be written, beside its year in UTC, from the earliest to the latest.
+const times: List<(Text, Int)> = [
+  ("0", 1970),
+  ("20261005", 1970),
+  ("202610050900", 1976),
+  ("1985-06-01T12:00:00Z", 1985),
+  ("2000-01-01T00:30:00+01:00", 1999),
+  ("946684799999", 1999),
+  ("946684800000", 2000),
+  ("1999-12-31T23:30:00-01:00", 2000),
+  ("1791190800", 2026),
+]
+
+// The time that's tried is on the middle line, and is all that the second worker fetched.
+test "the notice goes by the whole log's earliest fetch, however and wherever that's written" {
+  set_time_limit(3m)
+  tab = open_tab("/")
+  for at, (earliest, year) in times[..times.size - 1] {
+    lines = [
+      "{times[times.size - 1].0} a/ - f1 w1",
+      "{earliest} b/ - f2 w2",
+      "{times[at + 1].0} a/x a/ f3 w1",
+    ]
+    drop_text(tab, "{at}.csv", csv_of(lines))
+    expect tab.is_visible("{at}.csv") and tab.count(css(".skipped")) == 0
+    expected = if year < 2000 { notice_of(year) } else { [] }
+    expect notices(tab) == expected
+    tab.type("Worker", "w1")
+    expect notices(tab) == expected
+  }
+}
