@@ -24,6 +24,9 @@ A time is ISO 8601, or Unix seconds or milliseconds, and is shown in UTC. `worke
 optional. A blank may be written as `-`, `null`, `\N`, `None`, `NaN`, `NA`, `<NA>`, `N/A`, `nil` or
 `undefined`, in any case. Lines that can't be read are skipped and reported.
 
+If a log's earliest fetch is before the year 2000, in UTC, a notice gives that year for as long as the
+log is open, since its times may have been misread.
+
 A log is read as UTF-8, and no other encoding is guessed. In any field, a byte that isn't valid UTF-8 is
 read as its escape, so E9 is `%E9`. Addresses or fingerprints that differ in such a byte stay apart.
 
@@ -174,9 +177,9 @@ are in doubt, even a safe cap or “Cap every trap” may cost your crawler a re
 This is proved for every log and pattern:
 
 - **The log.** There's one fetch for each line that was read, in order of time, with ties in the order
-  of their lines. No sites, pages, referrers, workers or fingerprints get mixed up. A fetch counts as a
-  new page exactly when its fingerprint is new, and the curve is given just those fetches. Each site
-  has one lane, with its own fetches and their count of new pages.
+  of their lines. It starts at its earliest fetch. No sites, pages, referrers, workers or fingerprints
+  get mixed up. A fetch counts as a new page exactly when its fingerprint is new, and the curve is given
+  just those fetches. Each site has one lane, with its own fetches and their count of new pages.
 - **Traps.** A family is called a trap exactly when its fetches meet the rule above, and its quarters
   have the counts that the rule used. Every spelling of an address is in one family, and the address is
   new just once, when it first brings content. Every trap has repeated some content, and still had new
@@ -242,8 +245,8 @@ The rest is only tested:
   or download. The compiler checks that picking one doesn't touch what's saved.
 - Gathering bursts and dry hours, the curve's count “if excluded”, and that the rules are given the
   exclusions, worker and polite gap that you chose.
-- All that's drawn or read out. The page tests read figures and drawings back from logs that were
-  worked out by hand.
+- All that's drawn or read out, including the notice of early times. The page tests read figures and
+  drawings back from logs that were worked out by hand.
 
 ## Limits
 
@@ -260,6 +263,9 @@ The rest is only tested:
   was first fetched under another spelling is taken for a redirect too.
 - Fingerprints are compared exactly. A calendar whose empty days each hash differently looks like new
   pages, so fingerprint the main text. A placeholder that's repeated counts as one real page.
+- A log can't settle what its numbers mean. A time below 100,000,000,000 is read as Unix seconds, and
+  any other number as milliseconds, even a duration or a date such as `202610050900`. That only gets
+  the notice if it puts a fetch before 2000, and the figures are still those of the misread times.
 - A status that words a failure in another way, such as `reset` or `Not Found`, is ignored. So is a
   number in the middle of one.
 - A family stays within one host and one list of query fields, so endless subdomains aren't grouped,

@@ -19,8 +19,10 @@ pub fn date(millis: Int) -> Text {
   "{weekdays[found.weekday() - 1]} {found.day} {time.month_names[found.month - 1][..3]}"
 }
 
+pub fn year(millis: Int) -> Int { date_of(millis).year }
+
 // "Mon 5 Oct 2026"
-pub fn full_date(millis: Int) -> Text { "{date(millis)} {date_of(millis).year}" }
+pub fn full_date(millis: Int) -> Text { "{date(millis)} {year(millis)}" }
 
 // "09:30"
 pub fn clock(millis: Int) -> Text {

@@ -19,8 +19,9 @@ pub view Help(on.close) {
     </p>
     <code_view.Code text={example} title="crawl.csv" line_numbers={false}/>
     <p>
-      "A time is ISO 8601, or Unix seconds or milliseconds. Leave the referrer blank for a seed or a "
-      "revisit, and the fingerprint blank if there was no content. "
+      "A time is ISO 8601, or Unix seconds or milliseconds. Any number is read that way, so a log that "
+      "begins before the year 2000 gets a notice. Leave the referrer blank for a seed or a revisit, and "
+      "the fingerprint blank if there was no content. "
       <code>"worker"</code>
       " and "
       <code>"status"</code>

@@ -27,7 +27,7 @@ h1 :global(svg) { color: var(--primary-text) }
 .alert { display: flex; align-items: center; justify-content: space-between; gap: 1rem }
 .alert button { flex: none }
 
-.skipped {
+.early, .skipped {
   padding: 0.4rem 0.75rem;
   border: 0;
   border-radius: var(--radius);

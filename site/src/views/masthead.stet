@@ -2,9 +2,13 @@
 import icons { Icon }
 import uploads
 import ../state/log
+import ../words
 import ./help { Help }
 
 const most_skipped_shown = 8
+
+// A duration, or a date's digits run together, is read as a time before this.
+const first_likely_year = 2000
 
 pub fn open_first(files: [File]) {
   if files.first() is some(file) { log.open(file) }
@@ -36,11 +40,19 @@ pub view Masthead() {
 }
 
 pub view Notices() {
+  live first_year = words.year(log.report.start())
+
   if log.problem is some(problem) {
     <div class="notice alert danger" role="alert">
       <span>{problem}</span>
       <button class="ghost small" on.click={log.dismiss_problem()}>"Dismiss"</button>
     </div>
+  }
+  if @first_year < first_likely_year {
+    <p class="notice early" role="status">
+      "This log's earliest fetch is in {@first_year}, so its times may have been misread. "
+      "A number is read as Unix seconds or milliseconds."
+    </p>
   }
   if not log.skipped.is_empty() {
     <details class="notice skipped">
