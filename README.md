@@ -204,8 +204,8 @@ This is proved for every log and pattern:
 - **Cap every trap.** Each exclusion that it adds has the safe cap on top of all before it, saves a
   fetch, and is for a pattern that wasn't already chosen. No real page is lost afterward that wasn't
   before.
-- **The list of exclusions.** Whatever was saved, no two of them have the same site, text and wildcards.
-  Where a pattern is given twice, it's kept with the later cap.
+- **The list of exclusions.** Whatever was saved, no two of its patterns are read as the same site, text
+  and wildcards. Merging a list keeps every pattern, with the last cap that it was given.
 - **Politeness.** A gap is the time since the site's latest fetch by any worker, in whole milliseconds.
   A fetch is too soon exactly when that's less than the polite gap.
 - **Workers.** Each is offered once, and every fetch is shown for exactly one of them. A worker's lanes
@@ -264,8 +264,8 @@ The rest is only tested:
 - Fingerprints are compared exactly. A calendar whose empty days each hash differently looks like new
   pages, so fingerprint the main text. A placeholder that's repeated counts as one real page.
 - A log can't settle what its numbers mean. A time below 100,000,000,000 is read as Unix seconds, and
-  any other number as milliseconds, even a duration or a date such as `202610050900`. That only gets
-  the notice if it puts a fetch before 2000, and the figures are still those of the misread times.
+  one up to 100 times that as milliseconds, even if it's a duration or a date such as `202610050900`.
+  That only gets the notice if it puts a fetch before 2000, and the figures are still the misread ones.
 - A status that words a failure in another way, such as `reset` or `Not Found`, is ignored. So is a
   number in the middle of one.
 - A family stays within one host and one list of query fields, so endless subdomains aren't grouped,
@@ -276,6 +276,8 @@ The rest is only tested:
   escape. A pattern can't have a fragment.
 - The regular expressions only take a byte that isn't UTF-8 as its escape. So the one for `/journ%E9e`
   matches neither the raw byte nor `/journée`, and your crawler has to escape the address first.
+- A JSON log that writes such a byte as half of a surrogate pair, as in `\udce9`, is valid UTF-8. Every
+  such half is read as `�`, so addresses or fingerprints that differ only there are taken for one.
 - A log of 300,000 fetches took about 6 seconds and 600 MB to open. Files over 150 MB are refused.
   One of that size with 3.8 million short lines took 80 seconds and 3 GB, and 8 seconds for a preview.
 - “Cap every trap” walks the log once for each trap, and the page waits for it. On 300,000 fetches,

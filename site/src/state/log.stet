@@ -34,8 +34,10 @@ pub action open(file: File) {
   bytes = await Files.read_bytes(file) else return refuse(name, "The browser couldn't read it.")
   if bytes.starts_with([0x1f, 0x8b]) { return refuse(name, "It's compressed, so unzip it first.") }
 
-  text = reader.decode(bytes)
-  reading = reader.read(text) catch refusal { return refuse(name, refusal.message()) }
+  reading = reader.read(reader.decode(bytes)) catch refusal {
+    return refuse(name, refusal.message())
+  }
+
   show(name, reading)
 }
 
