@@ -1,6 +1,6 @@
-import test_tabs { becomes_true, css, open_tab, role }
-import ./pages { bar_count, calendar, drop_text, figures, open_log, show_tab, small_log }
-import ./rules/helpers { csv_of }
+import test_tabs { becomes_true, css, open_tab }
+import ./helpers/browser { bar_count, drop_text, figures, open_log, show_tab }
+import ./helpers/logs { calendar, csv_of, small_log }
 
 with test_tabs
 

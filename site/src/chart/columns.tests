@@ -1,4 +1,4 @@
-import ../rules/helpers { report_of }
+import ../helpers/reports { report_of }
 
 // A hundred columns of one second each.
 const hundred_seconds = Span { start: 0.0, length: 100_000.0 }

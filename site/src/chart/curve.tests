@@ -1,4 +1,4 @@
-import ../rules/helpers { report_of }
+import ../helpers/reports { report_of }
 
 test "the curve steps up at each find, and starts from the total so far" {
   report = report_of(["1 a/ - f1", "20 a/ - f2", "30 a/ - f2", "60 a/ - f3", "200 a/ - f4"])

@@ -1,4 +1,4 @@
-import ../rules/helpers { report_of }
+import ../helpers/reports { report_of }
 import ./close_up
 
 test "a column is read out with its commonest family, even if the pointer just misses it" {

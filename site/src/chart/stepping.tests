@@ -1,4 +1,4 @@
-import ../rules/helpers { report_of }
+import ../helpers/reports { report_of }
 import ../rules/workers
 
 // Each row is a time, a site and a worker. Some fetches share an instant, and some are out of view.

@@ -1,4 +1,4 @@
-import ./helpers { crawl_of }
+import ../helpers/reports { crawl_of }
 
 test "a page is new the first time that its fingerprint is seen, by the clock and on any site" {
   crawl = crawl_of([

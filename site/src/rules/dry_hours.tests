@@ -1,4 +1,4 @@
-import ./helpers { crawl_of }
+import ../helpers/reports { crawl_of }
 
 test "a spell ends at an hour with a find, or with no fetches" {
   crawl = crawl_of([

@@ -1,17 +1,13 @@
 import random
+import ../helpers/logs { chain, fingerprints }
+import ../helpers/reports { crawl_of }
 import ../log/reader
-import ./helpers { crawl_of }
 import ./routes { Web, reach_from }
 
-// Forty numbered pages in a folder, each linked from the one before.
-fn chain(folder: Str, fingerprint_of: fn(Int) -> Text) -> List<Text> {
-  List.filled_by(40, n => "{n + 1} {folder}/{n + 1} {folder}/{n} {fingerprint_of(n)}")
-}
-
 test "a calendar, a diary and an outage have the same shape of address, and one is a trap" {
-  lines = chain("a/calendar", n => if n < 5 { "event{n}" } else { "empty" })
-    + chain("b/diary", n => "entry{n}")
-    + chain("c/down", _ => "-")
+  lines = chain("a/calendar", 40, "a/calendar/0", start: 1, first: fingerprints("event", 5))
+    + chain("b/diary", 40, "b/diary/0", start: 1, first: fingerprints("entry", 40))
+    + chain("c/down", 40, "c/down/0", start: 1, rest: "-")
     + ["99 a/calendar/1 - event0"]
   found = families_of(crawl_of(lines))
   expect found.map(it => "{it.verdict.name} {it.fetches.size} {it.address_count} {it.new_pages}")

@@ -1,5 +1,5 @@
 import random
-import ./helpers { exclusion_of, report_of }
+import ../helpers/reports { exclusion_of, report_of }
 
 const choir: List<Text> = [
   "1 a/ - home",

@@ -1,4 +1,4 @@
-import ./helpers { crawl_of }
+import ../helpers/reports { crawl_of }
 
 // Each page that has a place, in the order of their places.
 fn places_in(lines: [Text], text: Str) -> Text {

@@ -1,8 +1,8 @@
 // The preview rule as README.md words it, worked out slowly on the pages' names. It shares no code
 // with the rules, and is compared with them from a log's text to a preview's figures.
 import random
+import ../helpers/reports { exclusion_of, report_of }
 import ./exclusion { Exclusion }
-import ./helpers { exclusion_of, report_of }
 import ./loss
 import ./safe_cap { SafeCap }
 

@@ -1,4 +1,4 @@
-import ./helpers { crawl_of }
+import ../helpers/reports { crawl_of }
 
 fn bursts_in(lines: [Text], least_gap: Int) -> List<Text> {
   crawl = crawl_of(lines)

@@ -1,4 +1,4 @@
-import ./helpers { report_of }
+import ../helpers/reports { report_of }
 
 test "each fetch has one outcome, and a find in a trap is still a find" {
   calendar = List.filled_by(40, day => "{day + 10} b/cal/{day} a/ empty")

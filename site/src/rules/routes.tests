@@ -1,4 +1,4 @@
-import ./helpers { crawl_of }
+import ../helpers/reports { crawl_of }
 
 fn entrance_names(lines: [Text]) -> List<Text> {
   crawl = crawl_of(lines)

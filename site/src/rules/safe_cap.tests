@@ -1,4 +1,4 @@
-import ./helpers { exclusion_of, report_of }
+import ../helpers/reports { exclusion_of, report_of }
 
 fn safe_cap_of(lines: [Text], others: [Text], text: Str) -> Text {
   safe = loss.preview(report_of(lines), others.map(it => exclusion_of(it)), exclusion_of(text)).safe

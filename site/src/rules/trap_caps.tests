@@ -1,13 +1,6 @@
 import random
-import ./helpers { exclusion_of, report_of }
-
-// A calendar that the seed links to, with these fingerprints on its first days and then empty ones.
-fn calendar(site: Str, start: Int, days: Int, first: [Text]) -> List<Text> {
-  List.filled_by(days, day => {
-    from = if day == 0 { "a/" } else { "{site}/cal/{day}" }
-    "{start + day} {site}/cal/{day + 1} {from} {first.get(day) else "empty"}"
-  })
-}
+import ../helpers/logs { chain }
+import ../helpers/reports { exclusion_of, report_of }
 
 const seed_line: List<Text> = ["0 a/ - home"]
 
@@ -18,14 +11,16 @@ fn capping_of(lines: [Text], chosen: [Text]) -> Text {
 }
 
 test "the trap with the most fetches goes first, and the last copy of a page is kept" {
-  both = seed_line + calendar("a", 100, 60, ["p"]) + calendar("b", 200, 80, ["p"])
+  both = seed_line
+    + chain("a/cal", 60, "a/", start: 100, first: ["p"])
+    + chain("b/cal", 80, "a/", start: 200, first: ["p"])
   expect capping_of(both, []) == "b 0, a 2; skipped 0"
   expect capping_of(both, [`a/cal/{n} 1`]) == "b 2; skipped 1"
   expect capping_of(seed_line, []) == "; skipped 0"
 }
 
 test "a trap is skipped if its safe cap would save no fetch" {
-  lines = seed_line + calendar("a", 100, 60, [])
+  lines = seed_line + chain("a/cal", 60, "a/", start: 100)
   expect capping_of(lines, []) == "a 1; skipped 0"
   expect capping_of(lines + ["200 a/gig a/cal/60 gig"], []) == "; skipped 1"
   expect capping_of(lines, ["a/cal/*"]) == "; skipped 1"
@@ -36,7 +31,7 @@ test "capping traps that share pages and link to each other loses no more" (seed
   sites = ["a", "b", "c"]
   for at, site in sites {
     first = List.filled_by(dice.below(5), _ => "p{dice.below(6)}")
-    lines += calendar(site, 100 * (at + 1), 45 + dice.below(10), first)
+    lines += chain("{site}/cal", 45 + dice.below(10), "a/", start: 100 * (at + 1), first: first)
   }
 
   for at in 0..dice.below(6) {

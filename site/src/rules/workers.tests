@@ -1,4 +1,4 @@
-import ./helpers { crawl_of, report_of }
+import ../helpers/reports { crawl_of, report_of }
 import ./report { Outcome }
 
 fn ordered(names: [Text]) -> List<Text> {

@@ -1,10 +1,9 @@
 // Giving a pattern a cap, from its preview to the files that are downloaded.
 import test_tabs { css }
-import ../pages {
-  add_exclusion, bar_count, calendar, cost, drop_text, gig_log, listed, open_log, short_calendar,
-  show_tab, small_log, try_exclusion,
+import ../helpers/browser {
+  add_exclusion, bar_count, cost, drop_text, listed, open_log, show_tab, try_exclusion,
 }
-import ../rules/helpers { csv_of }
+import ../helpers/logs { calendar, csv_of, gig_log, short_calendar, small_log }
 import ../rules/pattern { Pattern }
 
 with test_tabs

@@ -1,7 +1,7 @@
 // Logs that aren't in UTF-8.
 import test_tabs { css, open_tab }
-import ../pages { cost, drop_bytes, folder_log, show_tab, try_exclusion }
-import ../rules/helpers { csv_of }
+import ../helpers/browser { cost, drop_bytes, show_tab, try_exclusion }
+import ../helpers/logs { csv_of, folder_log }
 
 with test_tabs
 

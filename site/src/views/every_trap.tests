@@ -1,9 +1,7 @@
 // The button that caps every trap.
 import test_tabs { BrowserTab, css, open_tab }
-import ../pages {
-  add_exclusion, cost, figures, gig_log, listed, open_log, sample_calendar, short_calendar,
-  show_tab, try_exclusion,
-}
+import ../helpers/browser { add_exclusion, figures, listed, open_log, show_tab, try_exclusion }
+import ../helpers/logs { chain, fingerprints, gig_log, sample_calendar, short_calendar }
 
 with test_tabs
 
@@ -61,16 +59,10 @@ test "a trap that's already chosen stays as it is, until it's given another cap"
 
 // Two calendars with the same five pages on their first days.
 fn twin_log() -> List<Text> {
-  var lines: List<Text> = ["0 a.example/ - f1"]
-  for (site, days) in [("a.example", 80), ("b.example", 60)] {
-    for day in 1..=days {
-      from = if day == 1 { "a.example/" } else { "{site}/cal/{day - 1}" }
-      fingerprint = if day <= 5 { "p{day}" } else { "empty" }
-      lines.push("{10 * lines.size} {site}/cal/{day} {from} {fingerprint}")
-    }
-  }
-
-  lines
+  shared = fingerprints("p", 5)
+  ["0 a.example/ - f1"]
+    + chain("a.example/cal", 80, "a.example/", start: 10, seconds_apart: 10, first: shared)
+    + chain("b.example/cal", 60, "a.example/", start: 810, seconds_apart: 10, first: shared)
 }
 
 const twin_calendar = `b.example/cal/{n}`

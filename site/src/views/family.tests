@@ -1,6 +1,6 @@
 import test_tabs { becomes_true, css }
-import ../pages { calendar, drop_text, figures, open_log, period, redirect_log, small_log }
-import ../rules/helpers { csv_of }
+import ../helpers/browser { drop_text, figures, open_log, period }
+import ../helpers/logs { calendar, chain, csv_of, fingerprints, redirect_log, small_log }
 
 with test_tabs
 
@@ -94,8 +94,7 @@ test "a long trail is folded in the middle" {
 }
 
 test "a trail of any length is drawn only as far as it's scrolled" {
-  days = List.filled_by(2000, day => "{day} a/cal/{day + 1} a/cal/{day} empty")
-  tab = open_log(days + ["2000 a/concert a/cal/2000 concert"])
+  tab = open_log(chain("a/cal", 2000, "a/cal/0") + ["2000 a/concert a/cal/2000 concert"])
   tab.click("a/concert")
   tab.click("1,996 more links")
   expect tab.texts(css(".trail .address"))[2..5] == ["a/cal/2", "a/cal/3", "a/cal/4"]
@@ -167,10 +166,14 @@ test "a calendar under two spellings is judged by its days" {
 
 // 1,000 pages that each link to the next. After the first few, they're all one empty page.
 fn drying_log(own: Int) -> List<Text> {
-  List.filled_by(1000, at => {
-    from = if at == 0 { "-" } else { "a.example/p/{at}" }
-    "{1_791_190_800 + 5 * at} a.example/p/{at + 1} {from} {if at < own { "p{at}" } else { "empty" }}"
-  })
+  chain(
+    "a.example/p",
+    1000,
+    "-",
+    start: 1_791_190_800,
+    seconds_apart: 5,
+    first: fingerprints("p", own),
+  )
 }
 
 // The empty page is new once, so 774 pages of their own leave 25 new ones in the last 250 fetches.

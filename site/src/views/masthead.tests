@@ -1,7 +1,7 @@
 // The notice that a log's times may have been misread.
 import test_tabs { BrowserTab, css, open_tab }
-import ../pages { drop_text, open_log }
-import ../rules/helpers { csv_of }
+import ../helpers/browser { drop_text, open_log }
+import ../helpers/logs { csv_of }
 
 with test_tabs
 

@@ -1,5 +1,6 @@
 import test_tabs { css }
-import ../pages { bar_count, calendar, figures, open_log, redirect_log, show_tab, small_log }
+import ../helpers/browser { bar_count, figures, open_log, show_tab }
+import ../helpers/logs { calendar, redirect_log, small_log }
 
 with test_tabs
 

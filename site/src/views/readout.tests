@@ -1,5 +1,6 @@
 import test_tabs { BrowserTab, css, wait }
-import ../pages { add_exclusion, calendar, open_log, period, show_tab, small_log }
+import ../helpers/browser { add_exclusion, open_log, period, show_tab }
+import ../helpers/logs { calendar, small_log }
 
 with test_tabs
 

@@ -1,8 +1,7 @@
 // The safe cap that a preview gives.
 import test_tabs { BrowserTab, css, open_tab }
-import ../pages {
-  add_exclusion, cost, gig_log, open_log, sample_calendar, short_calendar, show_tab, try_exclusion,
-}
+import ../helpers/browser { add_exclusion, cost, open_log, show_tab, try_exclusion }
+import ../helpers/logs { gig_log, sample_calendar, short_calendar }
 
 with test_tabs
 

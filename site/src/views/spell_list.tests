@@ -1,5 +1,6 @@
 import test_tabs { css }
-import ../pages { open_log, period, show_tab, small_log }
+import ../helpers/browser { open_log, period, show_tab }
+import ../helpers/logs { small_log }
 
 with test_tabs
 

@@ -1,7 +1,7 @@
 // A pattern is chosen once, however its escapes are spelled.
 import test_tabs { BrowserTab, css }
-import ../pages { add_exclusion, cost, drop_text, folder_log, listed, open_log, show_tab }
-import ../rules/helpers { csv_of }
+import ../helpers/browser { add_exclusion, cost, drop_text, listed, open_log, show_tab }
+import ../helpers/logs { csv_of, folder_log }
 
 with test_tabs
 

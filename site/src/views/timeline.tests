@@ -1,5 +1,6 @@
 import test_tabs { BrowserTab, css, open_tab }
-import ../pages { open_log, small_log }
+import ../helpers/browser { open_log }
+import ../helpers/logs { small_log }
 
 with test_tabs
 

@@ -1,6 +1,6 @@
 import test_tabs { BrowserTab, css }
-import ../pages { drop_text, open_log, period, small_log }
-import ../rules/helpers { csv_of }
+import ../helpers/browser { drop_text, open_log, period }
+import ../helpers/logs { csv_of, small_log }
 
 with test_tabs
 

@@ -1,6 +1,6 @@
 import test_tabs { BrowserTab, css }
-import ../pages { add_exclusion, bar_count, cost, drop_text, open_log, period, show_tab, small_log }
-import ../rules/helpers { csv_of }
+import ../helpers/browser { add_exclusion, bar_count, cost, drop_text, open_log, period, show_tab }
+import ../helpers/logs { chain, csv_of, small_log }
 
 with test_tabs
 
@@ -20,10 +20,15 @@ const crew_log: List<Text> = [
 
 // The same, and then w3 spends ten minutes in a calendar.
 fn trapped_log() -> List<Text> {
-  crew_log + List.filled_by(60, n => {
-    from = if n == 0 { "a.example/" } else { "d.example/cal/{n}" }
-    "2026-10-05T09:{10 + n / 6}:{n % 6}0Z d.example/cal/{n + 1} {from} empty w3"
-  })
+  ten_past_nine = 1_791_191_400
+  crew_log + chain(
+    "d.example/cal",
+    60,
+    "a.example/",
+    start: ten_past_nine,
+    seconds_apart: 10,
+    worker: "w3",
+  )
 }
 
 fn pick(tab: BrowserTab, worker: Str) { tab.type("Worker", worker) }
