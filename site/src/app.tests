@@ -1,5 +1,7 @@
 import test_tabs { becomes_true, css, open_tab }
-import ./helpers/browser { bar_count, drop_text, figures, open_log, show_tab }
+import ./helpers/browser {
+  Legend, bar_count, cost, drop_text, headline, legend, open_log, show_tab,
+}
 import ./helpers/logs { calendar, csv_of, small_log }
 
 with test_tabs
@@ -14,15 +16,9 @@ test "the page opens on the sample, with the busiest site first" {
 
 test "a log's totals and lanes are shown, until the sample is asked for again" {
   tab = open_log(small_log())
-  expect tab.texts(css(".headline")) == [small_headline]
-  expect tab.texts(css(".summary li")) == [
-    "New page 9",
-    "Seen before 2",
-    "No content 1",
-    "Wasted in a trap 47",
-    "Too soon 2",
-    "Dry hours 7",
-  ]
+  expect headline(tab) == small_headline
+  expect legend(tab)
+    == Legend { new_pages: 9, seen_before: 2, no_content: 1, wasted: 47, too_soon: 2, dry_hours: 7 }
   expect tab.texts(css(".lane b")) == ["choir", "solo", "blog"]
   expect tab.texts(css(".lane small")) == ["5 new of 53", "3 new of 4", "1 new of 2"]
   shares = tab.bounding_boxes(css(".shares span")).map(box => box.width)
@@ -36,7 +32,7 @@ test "a file that isn't a log is refused, and the open log stays" {
   drop_text(tab, "notes.txt", "buy milk")
   expect tab.texts(css(".alert span"))
     == ["notes.txt wasn't opened. Its first line doesn't name a “time” column."]
-  expect tab.is_visible("week.csv") and tab.texts(css(".headline")) == [small_headline]
+  expect tab.is_visible("week.csv") and headline(tab) == small_headline
   tab.click("Dismiss")
   expect tab.count(css(".alert")) == 0
 }
@@ -46,7 +42,7 @@ test "lines that were skipped are owned up to" {
   drop_text(tab, "torn.csv", csv_of(["1 a/ - f"]) + "2,https://a/to")
   tab.click(css("summary", text: "1 line couldn't be read, and is left out"))
   expect tab.texts(css(".skipped li")) == ["Line 3 isn't a whole row."]
-  expect tab.texts(css(".headline")) == ["1 fetch in 0 ms found 1 new page. No traps were found."]
+  expect headline(tab) == "1 fetch in 0 ms found 1 new page. No traps were found."
   drop_text(tab, "whole.csv", csv_of(["1 a/ - f"]))
   expect tab.count(css(".skipped")) == 0
 }
@@ -54,12 +50,12 @@ test "lines that were skipped are owned up to" {
 test "the sample can be downloaded, and opens to the same figures" {
   set_time_limit(2m)
   tab = open_tab("/")
-  legend = tab.texts(css(".summary li"))
+  before = legend(tab)
   tab.click("How it works")
   tab.click("Download the sample log")
   tab.click("Close")
   drop_text(tab, "sample-week.csv", tab.downloads()[0].text())
-  expect tab.is_visible("sample-week.csv") and tab.texts(css(".summary li")) == legend
+  expect tab.is_visible("sample-week.csv") and legend(tab) == before
 }
 
 test "on a phone nothing overflows, and what's picked scrolls into sight" {
@@ -127,21 +123,21 @@ test "JSON Lines that never name a referrer or a fingerprint are refused, and th
   drop_text(tab, "other.jsonl", concert_json(referrer, fingerprint))
   expect tab.texts(css(".alert span"))
     == ["other.jsonl wasn't opened. No line has a “{missing}” field."]
-  expect tab.is_visible("week.csv") and tab.texts(css(".headline")) == [small_headline]
+  expect tab.is_visible("week.csv") and headline(tab) == small_headline
 }
 
 test "a field may be null, or left out of some lines" {
   tab = open_tab("/")
   drop_text(tab, "concert.jsonl", concert_json("referrer", "fingerprint"))
-  expect tab.texts(css(".summary li"))[0] == "New page 3"
+  expect legend(tab).new_pages == 3
   tab.click(`a.example/cal/{n}`)
-  expect figures(tab, ".preview")[..5] == ["2", "67% of the log", "2", "1 matched, 1 stranded", "2"]
+  expect cost(tab, ".preview") == "2 fetches (67%), 2 pages (1 matched, 1 stranded), 2 real"
   drop_text(
     tab,
     "home.jsonl",
     `{"time": 1791158400, "url": "https://a.example/", "referrer": null, "fingerprint": "home"}`,
   )
-  expect tab.is_visible("home.jsonl") and tab.texts(css(".summary li"))[0] == "New page 1"
+  expect tab.is_visible("home.jsonl") and legend(tab).new_pages == 1
 }
 
 // A blog's 40 posts, and then 60 more that have this status and an empty body's fingerprint.
@@ -160,10 +156,8 @@ test "an outage whose status is a word for failure is no trap" {
   for status in ["timeout", "ConnectionError", "FETCH_FAILED", "ETIMEDOUT"] {
     drop_text(tab, "{status}.csv", outage_csv(status))
     expect tab.is_visible("{status}.csv")
-    expect tab.texts(css(".headline"))
-      == ["100 fetches in 16 min found 40 new pages. No traps were found."]
-    expect tab.texts(css(".summary li"))[..4]
-      == ["New page 40", "Seen before 0", "No content 60", "Wasted in a trap 0"]
+    expect headline(tab) == "100 fetches in 16 min found 40 new pages. No traps were found."
+    expect legend(tab) == Legend { new_pages: 40, no_content: 60 }
   }
 }
 
@@ -172,8 +166,8 @@ test "empty pages whose status doesn't say that they failed are a trap" {
   for status in ["ok", "fetched", "200 no error"] {
     drop_text(tab, "{status}.csv", outage_csv(status))
     expect tab.is_visible("{status}.csv")
-    expect tab.texts(css(".headline"))
-      == ["100 fetches in 16 min found 41 new pages. 1 trap wasted 59% of the fetches."]
+    expect headline(tab)
+      == "100 fetches in 16 min found 41 new pages. 1 trap wasted 59% of the fetches."
   }
 }
 
@@ -189,6 +183,6 @@ test "a null in JSON Lines isn't filled in from another field" {
       \{"time":1791190815,"url":"https://a.example/now","via":"https://a.example/","hash":"4d"}
       """,
   )
-  expect tab.texts(css(".summary li"))[..3] == ["New page 2", "Seen before 0", "No content 2"]
+  expect legend(tab) == Legend { new_pages: 2, no_content: 2 }
   expect tab.texts(css(".lane small")) == ["2 new of 4"] and tab.count(css(".skipped")) == 0
 }

@@ -20,17 +20,48 @@ pub fn open_log(lines: [Text]) -> BrowserTab {
   tab
 }
 
+pub fn show_tab(tab: BrowserTab, name: Str) { tab.click(css("[role=tab]", showing: name)) }
+
+pub fn headline(tab: BrowserTab) -> Text { tab.texts(css(".headline")).join("\n") }
+
+pub data Legend {
+  new_pages: Int = 0,
+  seen_before: Int = 0,
+  no_content: Int = 0,
+  wasted: Int = 0,
+  too_soon: Int = 0,
+  dry_hours: Int = 0,
+}
+
+pub fn legend(tab: BrowserTab) -> Legend {
+  items = tab.texts(css(".legend li"))
+  expect items.size == 6
+  Legend {
+    new_pages: count_after("New page", items[0]),
+    seen_before: count_after("Seen before", items[1]),
+    no_content: count_after("No content", items[2]),
+    wasted: count_after("Wasted in a trap", items[3]),
+    too_soon: count_after("Too soon", items[4]),
+    dry_hours: count_after("Dry hours", items[5]),
+  }
+}
+
+fn count_after(label: Str, item: Str) -> Int {
+  count = item.strip_prefix("{label} ")?.replace(",", "").to_int() else panic("a label and a count")
+  expect item == "{label} {count.with_commas()}"
+  count
+}
+
 // The stretch of time that the chart says it's showing.
 pub fn period(tab: BrowserTab) -> Text { tab.texts(css(".period"))[0] }
 
-pub fn figures(tab: BrowserTab, within: Str) -> List<Text> {
-  tab.texts(css("{within} .figures dd"))
-}
-
-// The fetches, the pages and the real pages of a preview or the total, on one line.
+// All the figures of a preview or the total on one line, with the fetches' share of the log.
 pub fn cost(tab: BrowserTab, within: Str) -> Text {
-  [fetches, _, pages, kinds, real, ..] = figures(tab, within) else return "no figures"
-  "{fetches} fetches, {pages} pages ({kinds}), {real} real"
+  figures = tab.texts(css("{within} .figures dd"))
+  if figures.is_empty() { return "no figures" }
+  [fetches, share, pages, kinds, real, "with no copy left"] = figures else panic("six figures")
+  percent = share.strip_suffix(" of the log") else panic("a share of the log")
+  "{fetches} fetches ({percent}), {pages} pages ({kinds}), {real} real"
 }
 
 // Each exclusion in the list, with its cap.
@@ -49,13 +80,20 @@ pub fn add_exclusion(tab: BrowserTab, pattern: Str, cap: Str) {
   tab.click("Add this exclusion")
 }
 
-// How many bars one layer of a site's lane has, of every outcome.
-pub fn bar_count(tab: BrowserTab, site: Str, layer: Str) -> Int {
-  Outcome.all.sum(outcome => {
-    target = css("[aria-label='Fetches from {site}'] {layer} .{outcome.name}")
-    path = if tab.count(target) == 0 { "" } else { tab.attribute(target, "d") else "" }
-    path.bytes.count(byte => byte == 'M')
-  })
+fn in_lane(site: Str, part: Str) -> Text { css("[aria-label='Fetches from {site}'] {part}") }
+
+// The path that a part of a site's lane is drawn with.
+pub fn drawing(tab: BrowserTab, site: Str, part: Str) -> Text {
+  tab.attribute(in_lane(site, part), "d") else ""
 }
 
-pub fn show_tab(tab: BrowserTab, name: Str) { tab.click(css("[role=tab]", showing: name)) }
+// How many bars one layer of a site's lane has, of every outcome.
+pub fn bar_count(tab: BrowserTab, site: Str, layer: Str) -> Int {
+  Outcome.all
+    .map(outcome => "{layer} .{outcome.name}")
+    .filter(part => tab.count(in_lane(site, part)) > 0)
+    .sum(part => drawing(tab, site, part).bytes.count(byte => byte == 'M'))
+}
+
+// The lines of the card that the pointer or the keys bring up.
+pub fn readout(tab: BrowserTab) -> List<Text> { tab.texts(css(".readout p")) }

@@ -1,14 +1,10 @@
-import test_tabs { BrowserTab, css, wait }
-import ../helpers/browser { open_log, period, show_tab }
+import test_tabs { css, wait }
+import ../helpers/browser { drawing, legend, open_log, period, show_tab }
 import ../helpers/logs { small_log }
 
 with test_tabs
 
 const gap = "A polite gap is at least"
-
-fn solo_drawing(tab: BrowserTab, kind: Str) -> Text {
-  tab.attribute(css("[aria-label='Fetches from solo'] {kind}"), "d") else ""
-}
 
 // The soloist's site was fetched at 0, 0.4, 1 and 3 seconds, by workers 1, 2, 3 and 1.
 test "a burst is found across workers, and follows the chosen gap" {
@@ -16,17 +12,17 @@ test "a burst is found across workers, and follows the chosen gap" {
   show_tab(tab, "Bursts")
   expect tab.texts(css("tbody .under span")) == ["Thu 1 Jan 04:01", "3 workers, each polite alone"]
   expect tab.texts(css("tbody td:not(:first-child)")) == ["3", "400 ms"]
-  expect solo_drawing(tab, ".flags") == "M404.9 4h0"
+  expect drawing(tab, "solo", ".flags") == "M404.9 4h0"
   tab.type(gap, "2 s")
-  expect tab.is_visible("Too soon 2")  // A gap of just 2 seconds is polite.
+  expect legend(tab).too_soon == 2  // A gap of just 2 seconds is polite.
   expect tab.texts(css("tbody td:not(:first-child)")) == ["3", "400 ms"]
   tab.type(gap, "5 s")
   expect tab.texts(css("tbody .under span"))[1] == "3 workers"
   expect tab.texts(css("tbody td:not(:first-child)")) == ["4", "400 ms"]
-  expect tab.is_visible("Too soon 3") and tab.is_visible("Bursts 1")
+  expect legend(tab).too_soon == 3 and tab.is_visible("Bursts 1")
   tab.type(gap, "250 ms")
-  expect tab.count(css("table")) == 0 and tab.is_visible("Too soon 0")
-  expect solo_drawing(tab, ".flags") == ""
+  expect tab.count(css("table")) == 0 and legend(tab).too_soon == 0
+  expect drawing(tab, "solo", ".flags") == ""
 }
 
 test "picking a burst shows its fetches on their workers' rows" {
@@ -35,9 +31,9 @@ test "picking a burst shows its fetches on their workers' rows" {
   tab.click("solo at Thu 1 Jan 04:01")
   expect period(tab) == "Thu 1 Jan 04:01:35 – 04:01:45"
   expect tab.texts(css(".marked b")) == ["solo"]
-  expect solo_drawing(tab, ".dots.found") == "M450.0 10.0h0M490.0 22.0h0M550.0 34.0h0"
-  expect solo_drawing(tab, ".dots.repeated") == "M750.0 10.0h0"
-  expect solo_drawing(tab, ".links") == "M450.0 10.0L490.0 22.0M490.0 22.0L550.0 34.0"
+  expect drawing(tab, "solo", ".dots.found") == "M450.0 10.0h0M490.0 22.0h0M550.0 34.0h0"
+  expect drawing(tab, "solo", ".dots.repeated") == "M750.0 10.0h0"
+  expect drawing(tab, "solo", ".links") == "M450.0 10.0L490.0 22.0M490.0 22.0L550.0 34.0"
 }
 
 test "a glide arrives, unless the reader takes over" {

@@ -15,9 +15,9 @@ test "a cap is previewed, and is still there after a reload" {
   tab.click(short_calendar)
   expect tab.value("Cap") == ""
   tab.type("Cap", "2")
-  expect cost(tab, ".preview") == "4 fetches, 4 pages (3 matched, 1 stranded), 1 real"
+  expect cost(tab, ".preview") == "4 fetches (44%), 4 pages (3 matched, 1 stranded), 1 real"
   tab.type("Cap", "1")
-  expect cost(tab, ".preview") == "6 fetches, 6 pages (4 matched, 2 stranded), 1 real"
+  expect cost(tab, ".preview") == "6 fetches (67%), 6 pages (4 matched, 2 stranded), 1 real"
   tab.type("Cap", "4")
   tab.press_in("Cap", "enter")
   tab.reload()
@@ -29,7 +29,7 @@ test "a cap is previewed, and is still there after a reload" {
   expect tab.value("Cap") == ""
   show_tab(tab, "Exclusions")
   expect listed(tab) == ["{short_calendar} cap 4"]
-  expect cost(tab, ".together") == "1 fetches, 1 pages (1 matched, 0 stranded), 0 real"
+  expect cost(tab, ".together") == "1 fetches (11%), 1 pages (1 matched, 0 stranded), 0 real"
 }
 
 test "a garbled cap gets a message, and no preview or way to add it" {
@@ -44,7 +44,7 @@ test "a garbled cap gets a message, and no preview or way to add it" {
   }
 
   tab.type("Cap", "999999999")
-  expect cost(tab, ".preview") == "0 fetches, 0 pages (0 matched, 0 stranded), 0 real"
+  expect cost(tab, ".preview") == "0 fetches (0%), 0 pages (0 matched, 0 stranded), 0 real"
   show_tab(tab, "Exclusions")
   expect listed(tab) == []
 }
@@ -67,7 +67,7 @@ test "another cap replaces the old one in its place, and is previewed without it
   expect tab.value("Cap") == ""
   add_exclusion(tab, "b.example", "0")
   try_exclusion(tab, short_calendar, "2")
-  expect cost(tab, ".preview") == "4 fetches, 4 pages (3 matched, 1 stranded), 1 real"
+  expect cost(tab, ".preview") == "4 fetches (44%), 4 pages (3 matched, 1 stranded), 1 real"
   expect tab.is_visible("This replaces its cap of 1.")
   tab.click("Add this exclusion")
   expect listed(tab) == ["{short_calendar} cap 2", "b.example/** outright"]

@@ -1,6 +1,6 @@
 // The button that caps every trap.
 import test_tabs { BrowserTab, css, open_tab }
-import ../helpers/browser { add_exclusion, figures, listed, open_log, show_tab, try_exclusion }
+import ../helpers/browser { add_exclusion, cost, listed, open_log, show_tab, try_exclusion }
 import ../helpers/logs { chain, fingerprints, gig_log, sample_calendar, short_calendar }
 
 with test_tabs
@@ -13,16 +13,12 @@ const other_traps: List<Text> = [
   "lichenwiki.example/wiki/*?diff=*&oldid=* cap 1",
 ]
 
+const all_capped = "16,797 fetches (86%), 16,797 pages (16,797 matched, 0 stranded), 0 real"
+
 // Presses the button, and gives the first sentence of what it says.
 fn cap_every_trap(tab: BrowserTab) -> Text {
   tab.click(button)
   tab.texts(css(".every-trap [role=status]"))[0].cut('.').0
-}
-
-// The fetches that are saved, and the real pages that are lost.
-fn outcome(tab: BrowserTab, within: Str) -> (Text, Text) {
-  shown = figures(tab, within)
-  (shown[0], shown[4])
 }
 
 test "the sample's four traps are capped with no real page lost, and only once" {
@@ -32,7 +28,7 @@ test "the sample's four traps are capped with no real page lost, and only once" 
   for said in ["Added 4 and skipped 0", "Added 0 and skipped 4"] {
     expect cap_every_trap(tab) == said
     expect listed(tab) == ["{sample_calendar} cap 343"] + other_traps
-    expect outcome(tab, ".together") == ("16,797", "0")
+    expect cost(tab, ".together") == all_capped
   }
 
   tab.click("Download for your crawler")
@@ -49,12 +45,14 @@ test "a trap that's already chosen stays as it is, until it's given another cap"
   add_exclusion(tab, sample_calendar, "")
   expect cap_every_trap(tab) == "Added 3 and skipped 1"
   expect listed(tab) == ["{sample_calendar} outright"] + other_traps
-  expect outcome(tab, ".together") == ("17,171", "44")
+  expect cost(tab, ".together")
+    == "17,171 fetches (88%), 17,171 pages (17,140 matched, 31 stranded), 44 real"
   try_exclusion(tab, sample_calendar, "343")
-  expect outcome(tab, ".preview") == ("7,057", "0")
+  expect cost(tab, ".preview")
+    == "7,057 fetches (36%), 7,057 pages (7,057 matched, 0 stranded), 0 real"
   tab.click("Add this exclusion")
   expect listed(tab) == ["{sample_calendar} cap 343"] + other_traps
-  expect outcome(tab, ".together") == ("16,797", "0")
+  expect cost(tab, ".together") == all_capped
 }
 
 // Two calendars with the same five pages on their first days.
@@ -77,7 +75,7 @@ test "of two traps that could each go outright, the second keeps the pages that 
 
   expect cap_every_trap(tab) == "Added 2 and skipped 0"
   expect listed(tab) == ["{short_calendar} outright", "{twin_calendar} cap 6"]
-  expect outcome(tab, ".together") == ("134", "0")
+  expect cost(tab, ".together") == "134 fetches (95%), 134 pages (134 matched, 0 stranded), 0 real"
 }
 
 test "it builds on what another tab has just chosen" {

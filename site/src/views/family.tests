@@ -1,5 +1,5 @@
 import test_tabs { becomes_true, css }
-import ../helpers/browser { drop_text, figures, open_log, period }
+import ../helpers/browser { Legend, cost, drop_text, headline, legend, open_log, period }
 import ../helpers/logs { calendar, chain, csv_of, fingerprints, redirect_log, small_log }
 
 with test_tabs
@@ -142,22 +142,19 @@ fn spelled_twice(
 
 test "a finished blog that's fetched again under another spelling is no trap" {
   tab = open_log(spelled_twice("post", 30, n => (10 * n, 300 + 10 * n), n => "p{n}"))
-  expect tab.texts(css(".headline"))
-    == ["61 fetches in 10 min found 31 new pages. No traps were found."]
-  expect tab.texts(css(".summary li"))[..4]
-    == ["New page 31", "Seen before 30", "No content 0", "Wasted in a trap 0"]
+  expect headline(tab) == "61 fetches in 10 min found 31 new pages. No traps were found."
+  expect legend(tab) == Legend { new_pages: 31, seen_before: 30 }
   tab.click(`a.example/post/{n}`)
   expect tab.texts(css(".family .verdict")) == ["Little new"]
   expect tab.texts(css(".finding"))[0].starts_with("60 fetches of 30 addresses found 30 new pages.")
   expect tab.texts(css(".quarters b")) == ["15", "15", "15", "15", "0", "0", "0", "0"]
-  expect figures(tab, ".preview")[..5]
-    == ["60", "98% of the log", "60", "60 matched, 0 stranded", "30"]
+  expect cost(tab, ".preview") == "60 fetches (98%), 60 pages (60 matched, 0 stranded), 30 real"
 }
 
 test "a calendar under two spellings is judged by its days" {
   (days, label, bar, wasted) = each((40, "Trap", "10", 79), (36, "Little new", "9", 0))
   tab = open_log(spelled_twice("cal", days, n => (20 * n, 20 * n + 10), _ => "empty"))
-  expect tab.texts(css(".summary li"))[3] == "Wasted in a trap {wasted}"
+  expect legend(tab).wasted == wasted
   tab.click(`a.example/cal/{n}`)
   expect tab.texts(css(".family .verdict")) == [label]
   expect tab.texts(css(".finding"))[0].starts_with("{2 * days} fetches of {days} addresses")

@@ -1,6 +1,6 @@
 // The notice that a log's times may have been misread.
 import test_tabs { BrowserTab, css, open_tab }
-import ../helpers/browser { drop_text, open_log }
+import ../helpers/browser { drop_text, headline, legend, open_log }
 import ../helpers/logs { csv_of }
 
 with test_tabs
@@ -16,9 +16,8 @@ fn notice_of(year: Int) -> List<Text> {
 
 test "a date's digits that are run together are read as before, and get a notice" {
   tab = open_log(["202610050900 a/ - f1", "202610051000 a/x a/ f2", "202610051100 a/y a/ f3"])
-  expect tab.texts(css(".headline"))
-    == ["3 fetches in 200 ms found 3 new pages. No traps were found."]
-  expect tab.texts(css(".summary li"))[4] == "Too soon 2"
+  expect headline(tab) == "3 fetches in 200 ms found 3 new pages. No traps were found."
+  expect legend(tab).too_soon == 2
   expect notices(tab) == notice_of(1976)
 }
 

@@ -1,5 +1,5 @@
 import test_tabs { css }
-import ../helpers/browser { bar_count, figures, open_log, show_tab }
+import ../helpers/browser { bar_count, cost, open_log, show_tab }
 import ../helpers/logs { calendar, redirect_log, small_log }
 
 with test_tabs
@@ -11,8 +11,7 @@ test "a family's preview counts the pages behind it, and lists the real ones" {
   tab = open_log(small_log())
   tab.click(calendar)
   expect tab.value(field) == calendar
-  expect figures(tab, ".preview")
-    == ["53", "90% of the log", "53", "48 matched, 5 stranded", "5", "with no copy left"]
+  expect cost(tab, ".preview") == "53 fetches (90%), 53 pages (48 matched, 5 stranded), 5 real"
   expect tab.texts(css(".real-pages .address")) == ["/", "/a", "/b", "/concert", "/cal/1"]
   expect tab.texts(css(".real-pages .site")) == ["solo · all of it is cut off", "choir"]
   expect tab.count(css(".real-pages small")) == 4
@@ -34,14 +33,13 @@ test "a narrower pattern spares the concert, and a garbled one shows no figures"
   tab = open_log(small_log())
   tab.click(calendar)
   tab.type(field, `choir/cal/1{n}`)
-  expect figures(tab, ".preview")[..5]
-    == ["39", "66% of the log", "39", "10 matched, 29 stranded", "0"]
+  expect cost(tab, ".preview") == "39 fetches (66%), 39 pages (10 matched, 29 stranded), 0 real"
   tab.type(field, "/cal/*")
-  expect figures(tab, ".preview") == [] and tab.count(css(".mistake")) == 1
+  expect cost(tab, ".preview") == "no figures" and tab.count(css(".mistake")) == 1
   tab.click("All families")
   tab.click("choir/fair")
   expect tab.value(field) == "choir/fair"
-  expect figures(tab, ".preview")[..5] == ["2", "3% of the log", "1", "1 matched, 0 stranded", "1"]
+  expect cost(tab, ".preview") == "2 fetches (3%), 1 pages (1 matched, 0 stranded), 1 real"
 }
 
 // The concert is found through the calendar at 20, and is also fetched with no referrer.
@@ -54,41 +52,44 @@ test "a revisit with no referrer hides no loss, but a seed is kept" {
   revisit: List<Text> = ["1791167400 a.example/concert - concert"]
   seed: List<Text> = ["1791158405 a.example/concert - concert"]
   (lines, expected) = each(
-    (found + revisit, "3 | 75% of the log | 2 | 1 matched, 1 stranded | 2"),
-    (revisit + found, "3 | 75% of the log | 2 | 1 matched, 1 stranded | 2"),
-    (found + seed, "1 | 25% of the log | 1 | 1 matched, 0 stranded | 1"),
+    (found + revisit, "3 fetches (75%), 2 pages (1 matched, 1 stranded), 2 real"),
+    (revisit + found, "3 fetches (75%), 2 pages (1 matched, 1 stranded), 2 real"),
+    (found + seed, "1 fetches (25%), 1 pages (1 matched, 0 stranded), 1 real"),
   )
   tab = open_log(lines)
   tab.click(`a.example/cal/{n}`)
-  expect figures(tab, ".preview")[..5].join(" | ") == expected
+  expect cost(tab, ".preview") == expected
 }
 
 test "a pattern that's typed as the log spells an address shows what it would lose" {
   tab = open_log(["1 a/ - home", "2 a/café/1 a/ menu", "3 a/recipes a/café/1 recipes"])
   tab.click("a/recipes")
   tab.type(field, each("a/café/**", "HTTPS://a/caf*/1"))
-  expect figures(tab, ".preview")[..5] == ["2", "67% of the log", "2", "1 matched, 1 stranded", "2"]
+  expect cost(tab, ".preview") == "2 fetches (67%), 2 pages (1 matched, 1 stranded), 2 real"
 
   // No page has a fragment, so figures of 0 would only make this look safe.
   tab.type(field, "a/recipes#soup")
-  expect figures(tab, ".preview") == [] and tab.count(css(".mistake")) == 1
+  expect cost(tab, ".preview") == "no figures" and tab.count(css(".mistake")) == 1
 }
 
 test "a redirect or a revisit under a new spelling hides no loss, but a link to it keeps it" {
   set_time_limit(2m)
   same_instant: List<Text> = ["20 b.example/one b.example/ f4", redirect_log[2], redirect_log[4]]
   (lines, expected) = each(
-    (redirect_log, "4 | 80% of the log | 4 | 1 matched, 3 stranded | 4"),
-    (redirect_log[..2] + same_instant, "4 | 80% of the log | 4 | 1 matched, 3 stranded | 4"),
-    (redirect_log + ["25 b.example/ - f3"], "5 | 83% of the log | 5 | 1 matched, 4 stranded | 4"),
+    (redirect_log, "4 fetches (80%), 4 pages (1 matched, 3 stranded), 4 real"),
+    (redirect_log[..2] + same_instant, "4 fetches (80%), 4 pages (1 matched, 3 stranded), 4 real"),
+    (
+      redirect_log + ["25 b.example/ - f3"],
+      "5 fetches (83%), 5 pages (1 matched, 4 stranded), 4 real",
+    ),
     (
       redirect_log + ["25 b.example/ a.example/ f3"],
-      "2 | 33% of the log | 2 | 1 matched, 1 stranded | 1",
+      "2 fetches (33%), 2 pages (1 matched, 1 stranded), 1 real",
     ),
   )
   tab = open_log(lines)
   tab.click("a.example/links")
-  expect figures(tab, ".preview")[..5].join(" | ") == expected
+  expect cost(tab, ".preview") == expected
   expect tab.count(css(".doubt")) == 0
 }
 
@@ -100,27 +101,28 @@ test "a preview says how many pages rest on a fast clock, or on a circle" {
   late: List<Text> = ["35 http://b.example/ a.example/links f3", redirect_log[3], redirect_log[4]]
   circle: List<Text> = ["20 b.example/one b.example/two f4", "20 b.example/two b.example/one f5"]
   (rest, expected) = each(
-    (late, "2 | 40% of the log | 2 | 1 matched, 1 stranded | 2"),
-    (circle, "1 | 25% of the log | 1 | 1 matched, 0 stranded | 1"),
+    (late, "2 fetches (40%), 2 pages (1 matched, 1 stranded), 2 real"),
+    (circle, "1 fetches (25%), 1 pages (1 matched, 0 stranded), 1 real"),
   )
   tab = open_log(redirect_log[..2] + rest)
   tab.click("a.example/links")
-  expect figures(tab, ".preview")[..5].join(" | ") == expected
+  expect cost(tab, ".preview") == expected
   expect tab.texts(css(".preview .doubt")) == doubt("2 pages are")
 }
 
 test "a preview and the total each count what's in doubt once their exclusions apply" {
   tab = open_log(redirect_log[..3] + ["30 b.example/one b.example/home f4", redirect_log[4]])
   tab.click("a.example/links")
-  expect figures(tab, ".preview")[..5] == ["2", "40% of the log", "2", "1 matched, 1 stranded", "2"]
+  expect cost(tab, ".preview") == "2 fetches (40%), 2 pages (1 matched, 1 stranded), 2 real"
   expect tab.texts(css(".preview .doubt")) == doubt("2 pages are")
   tab.click("Add this exclusion")
   show_tab(tab, "Exclusions")
   tab.type(field, "b.example/two")
-  expect figures(tab, ".preview")[..5] == ["1", "20% of the log", "1", "1 matched, 0 stranded", "1"]
+  expect cost(tab, ".preview") == "1 fetches (20%), 1 pages (1 matched, 0 stranded), 1 real"
   expect tab.texts(css(".preview .doubt")) == doubt("1 page is")
   expect tab.texts(css(".together .doubt")) == doubt("2 pages are")
   tab.type(field, "b.example/home")
   tab.click("Add this exclusion")
-  expect figures(tab, ".together")[0] == "4" and tab.count(css(".doubt")) == 0
+  expect cost(tab, ".together") == "4 fetches (80%), 4 pages (1 matched, 3 stranded), 4 real"
+  expect tab.count(css(".doubt")) == 0
 }

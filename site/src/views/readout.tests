@@ -1,5 +1,5 @@
 import test_tabs { BrowserTab, css, wait }
-import ../helpers/browser { add_exclusion, open_log, period, show_tab }
+import ../helpers/browser { add_exclusion, open_log, period, readout, show_tab }
 import ../helpers/logs { calendar, small_log }
 
 with test_tabs
@@ -8,8 +8,6 @@ with test_tabs
 fn point(tab: BrowserTab, label: Str, across: F64) {
   tab.point_at(css("[aria-label='{label}']"), 1000.0 * across, 20.0)
 }
-
-fn readout(tab: BrowserTab) -> List<Text> { tab.texts(css(".readout p")) }
 
 fn click(tab: BrowserTab) {
   tab.pointer_down()

@@ -24,12 +24,12 @@ test "a family's cap replaces an exclusion that was typed without its escapes" {
   show_tab(tab, "Families")
   tab.click(cafe)
   tab.type("Cap", "4")
-  expect cost(tab, ".preview") == "56 fetches, 56 pages (56 matched, 0 stranded), 0 real"
+  expect cost(tab, ".preview") == "56 fetches (92%), 56 pages (56 matched, 0 stranded), 0 real"
   expect tab.texts(css(".safe-cap b")) == ["The safe cap is 4,"]
   tab.click("Add this exclusion")
   show_tab(tab, "Exclusions")
   expect listed(tab) == ["{cafe} cap 4", "a.example/other outright"]
-  expect cost(tab, ".together") == "56 fetches, 56 pages (56 matched, 0 stranded), 0 real"
+  expect cost(tab, ".together") == "56 fetches (92%), 56 pages (56 matched, 0 stranded), 0 real"
   tab.click("Download for your crawler")
   tab.click("Download the caps")
   [outright, caps] = tab.downloads().map(file => file.text()) else panic("two files")
@@ -47,7 +47,7 @@ test "a trap that's chosen in another spelling has its cap filled in, and isn't 
   show_tab(tab, "Exclusions")
   tab.click("Cap every trap")
   expect tab.texts(css(".every-trap [role=status]"))[0].starts_with("Added 0 and skipped 1.")
-  expect cost(tab, ".together") == "50 fetches, 50 pages (50 matched, 0 stranded), 0 real"
+  expect cost(tab, ".together") == "50 fetches (82%), 50 pages (50 matched, 0 stranded), 0 real"
 }
 
 test "two saved spellings are one exclusion, with the lower one's cap in the higher one's place" {
@@ -60,7 +60,7 @@ test "two saved spellings are one exclusion, with the lower one's cap in the hig
   )
   reopen(tab)
   expect listed(tab) == ["{cafe} cap 4", "a.example/other outright"]
-  expect cost(tab, ".together") == "56 fetches, 56 pages (56 matched, 0 stranded), 0 real"
+  expect cost(tab, ".together") == "56 fetches (92%), 56 pages (56 matched, 0 stranded), 0 real"
   tab.click("Remove {cafe}")
   reopen(tab)
   expect listed(tab) == ["a.example/other outright"]

@@ -1,12 +1,8 @@
 import test_tabs { BrowserTab, css, open_tab }
-import ../helpers/browser { open_log }
+import ../helpers/browser { drawing, open_log }
 import ../helpers/logs { small_log }
 
 with test_tabs
-
-fn drawing(tab: BrowserTab, site: Str, kind: Str) -> Text {
-  tab.attribute(css("[aria-label='Fetches from {site}'] {kind}"), "d") else ""
-}
 
 // The small log's 10 hours have 0.4% to spare on each side, so second s is at (s + 144) / 36.288.
 test "the curve and the dry hours are drawn from the log" {

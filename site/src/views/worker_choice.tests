@@ -1,5 +1,8 @@
 import test_tabs { BrowserTab, css }
-import ../helpers/browser { add_exclusion, bar_count, cost, drop_text, open_log, period, show_tab }
+import ../helpers/browser {
+  Legend, add_exclusion, bar_count, cost, drawing, drop_text, headline, legend, open_log, period,
+  readout, show_tab,
+}
 import ../helpers/logs { chain, csv_of, small_log }
 
 with test_tabs
@@ -35,11 +38,6 @@ fn pick(tab: BrowserTab, worker: Str) { tab.type("Worker", worker) }
 
 fn offered(tab: BrowserTab) -> List<Text> { tab.texts(css(".worker-choice option")) }
 
-fn headline(tab: BrowserTab) -> Text { tab.texts(css(".headline"))[0] }
-
-// The counts of new pages, seen before, no content, wasted, too soon and dry hours.
-fn legend(tab: BrowserTab) -> Text { tab.texts(css(".legend b")).join(" ") }
-
 fn lanes(tab: BrowserTab) -> List<Text> {
   (sites, counts) = (tab.texts(css(".lane b")), tab.texts(css(".lane small")))
   List.filled_by(sites.size, at => "{sites[at]} {counts[at]}")
@@ -52,18 +50,13 @@ fn bursts(tab: BrowserTab) -> List<Text> {
   List.filled_by(sites.size, at => "{sites[at]} {cells[2 * at]} {cells[2 * at + 1]}")
 }
 
-fn readout(tab: BrowserTab) -> List<Text> { tab.texts(css(".readout p")) }
-
-fn drawing(tab: BrowserTab, site: Str, kind: Str) -> Text {
-  tab.attribute(css("[aria-label='Fetches from {site}'] {kind}"), "d") else ""
-}
-
 test "a log opens on all of its workers, which are offered in order of name" {
   tab = open_log(crew_log)
   expect offered(tab) == ["All workers", "w2", "w10", "No name"]
   expect tab.texts(css(".worker-choice option:checked")) == ["All workers"]
   expect headline(tab) == "8 fetches in 5 min found 6 new pages. No traps were found."
-  expect legend(tab) == "6 1 1 0 1 0" and not tab.is_visible(whole_log)
+  expect legend(tab) == Legend { new_pages: 6, seen_before: 1, no_content: 1, too_soon: 1 }
+    and not tab.is_visible(whole_log)
   expect tab.count(css(".lane")) == 3 and tab.is_visible("Bursts 1")
 }
 
@@ -71,7 +64,8 @@ test "the headline, its bar and the legend count one worker's fetches" {
   tab = open_log(crew_log)
   pick(tab, "w2")
   expect headline(tab) == "w2: 3 fetches found 2 new pages. Traps wasted 0% of its fetches."
-  expect legend(tab) == "2 1 0 0 1 0" and tab.is_visible(whole_log)
+  expect legend(tab) == Legend { new_pages: 2, seen_before: 1, too_soon: 1 }
+    and tab.is_visible(whole_log)
   shares = tab.bounding_boxes(css(".shares span")).map(box => box.width)
   expect shares.map(width => (width / shares.sum() * 30.0).round()) == [20.0, 10.0]
   expect tab.texts(css(".total")) == ["6", "0"]
@@ -79,9 +73,10 @@ test "the headline, its bar and the legend count one worker's fetches" {
   expect headline(tab) == "No name: 1 fetch found 1 new page. Traps wasted 0% of its fetches."
   pick(tab, "w10")
   expect headline(tab) == "w10: 4 fetches found 3 new pages. Traps wasted 0% of its fetches."
-  expect legend(tab) == "3 0 1 0 0 0"
+  expect legend(tab) == Legend { new_pages: 3, no_content: 1 }
   pick(tab, "All workers")
-  expect legend(tab) == "6 1 1 0 1 0" and not tab.is_visible(whole_log)
+  expect legend(tab) == Legend { new_pages: 6, seen_before: 1, no_content: 1, too_soon: 1 }
+    and not tab.is_visible(whole_log)
 }
 
 test "the share that traps wasted is of the worker's own fetches" {
@@ -89,16 +84,17 @@ test "the share that traps wasted is of the worker's own fetches" {
   expect offered(tab) == ["All workers", "w2", "w3", "w10", "No name"]
   pick(tab, "w3")
   expect headline(tab) == "w3: 60 fetches found 1 new page. Traps wasted 98% of its fetches."
-  expect legend(tab) == "1 0 0 59 0 0"
+  expect legend(tab) == Legend { new_pages: 1, wasted: 59 }
   pick(tab, "w2")
-  expect legend(tab) == "2 1 0 0 1 0"
+  expect legend(tab) == Legend { new_pages: 2, seen_before: 1, too_soon: 1 }
 }
 
 // In the small log, w2's one fetch comes 400 ms after w1's.
 test "a fetch is too soon after another worker's, and the dry hours are the whole log's" {
   tab = open_log(small_log())
   pick(tab, "w2")
-  expect legend(tab) == "1 0 0 0 1 7" and tab.is_visible("Dry hours 7")
+  expect legend(tab) == Legend { new_pages: 1, too_soon: 1, dry_hours: 7 }
+    and tab.is_visible("Dry hours 7")
   expect tab.texts(css(".caption")) == ["2 h of nothing new", "4 h of nothing new"]
 }
 
@@ -244,7 +240,7 @@ test "switching keeps the zoom, the typed pattern and its preview" {
     pick(tab, worker)
     expect period(tab) == zoomed and zoomed != whole
     expect tab.value("Pattern to exclude") == "b.example/links"
-    expect cost(tab, ".preview") == "2 fetches, 2 pages (1 matched, 1 stranded), 2 real"
+    expect cost(tab, ".preview") == "2 fetches (25%), 2 pages (1 matched, 1 stranded), 2 real"
   }
 }
 
@@ -258,10 +254,10 @@ test "the Bursts tab lists the worker's own, and switching keeps the polite gap"
   pick(tab, "w10")
   expect bursts(tab) == [] and tab.texts(css(".lead"))[0].starts_with("0 fetches came too soon.")
   tab.type("A polite gap is at least", "2 s")
-  expect bursts(tab) == ["b.example 2 1.5 s"] and tab.is_visible("Too soon 1")
+  expect bursts(tab) == ["b.example 2 1.5 s"] and legend(tab).too_soon == 1
   expect tab.texts(css(".lead"))[0].starts_with("1 fetch came too soon.")
   pick(tab, "All workers")
-  expect tab.texts(css(".setting option:checked")) == ["2 s"] and tab.is_visible("Too soon 2")
+  expect tab.texts(css(".setting option:checked")) == ["2 s"] and legend(tab).too_soon == 2
   expect bursts(tab) == ["a.example 2 400 ms", "b.example 2 1.5 s"]
 }
 
@@ -272,7 +268,7 @@ test "a burst that workers share is listed in full for each of them" {
   for (worker, too_soon) in [("w1", 0), ("w2", 1), ("w3", 1)] {
     pick(tab, worker)
     expect bursts(tab) == ["solo 3 400 ms"] and tab.is_visible("3 workers, each polite alone")
-    expect tab.is_visible("Too soon {too_soon}")
+    expect legend(tab).too_soon == too_soon
   }
 }
 
@@ -293,7 +289,7 @@ test "no worker changes a preview, the total, a download or what's saved" {
   add_exclusion(tab, `d.example/cal/{n}`, "5")
   tab.type("Pattern to exclude", "b.example/**")
   (panel, saved) = (tab.texts(css(".panel")), tab.stored(:local, "exclusions"))
-  expect cost(tab, ".together") == "56 fetches, 56 pages (56 matched, 0 stranded), 1 real"
+  expect cost(tab, ".together") == "56 fetches (82%), 56 pages (56 matched, 0 stranded), 1 real"
   expect saved is not none
   for worker in offered(tab) {
     pick(tab, worker)
