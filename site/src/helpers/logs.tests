@@ -68,6 +68,8 @@ pub fn small_log() -> List<Text> {
   ]
 }
 
+pub const small_headline = "59 fetches in 10 h found 9 new pages. 1 trap wasted 80% of the fetches."
+
 // The only link to b is logged as "http://b.example/". The crawler followed that page's redirect
 // without logging it, and gave "https://b.example/" as the referrer of what it found there.
 pub const redirect_log: List<Text> = [

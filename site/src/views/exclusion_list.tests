@@ -1,8 +1,9 @@
-import test_tabs { becomes_true }
+import test_tabs { BrowserTab, becomes_true, css }
 import ../helpers/browser {
   add_exclusion, bar_count, cost, drop_text, listed, open_log, show_tab, try_exclusion,
 }
-import ../helpers/logs { calendar, csv_of, small_log }
+import ../helpers/logs { calendar, csv_of, folder_log, gig_log, short_calendar, small_log }
+import ../rules/pattern { Pattern }
 
 with test_tabs
 
@@ -90,4 +91,116 @@ test "two tabs add to one list" {
   second.press_in(field, "enter")
   expect becomes_true(2s, () => listed(first) == ["blog/** outright", "solo/** outright"])
   expect listed(second) == listed(first)
+}
+
+fn regex_of(text: Str) -> Text { (Pattern.read(text) else panic("a pattern")).regex() }
+
+test "another cap replaces the old one in its place, and is previewed without it" {
+  tab = open_log(gig_log)
+  show_tab(tab, "Exclusions")
+  add_exclusion(tab, short_calendar, "1")
+  expect tab.value("Cap") == ""
+  add_exclusion(tab, "b.example", "0")
+  try_exclusion(tab, short_calendar, "2")
+  expect cost(tab, ".preview") == "4 fetches (44%), 4 pages (3 matched, 1 stranded), 1 real"
+  expect tab.is_visible("This replaces its cap of 1.")
+  tab.click("Add this exclusion")
+  expect listed(tab) == ["{short_calendar} cap 2", "b.example/** outright"]
+  add_exclusion(tab, short_calendar, "")
+  expect listed(tab) == ["{short_calendar} outright", "b.example/** outright"]
+}
+
+test "caps are shown and downloaded apart, and neither file is offered empty" {
+  tab = open_log(gig_log)
+  show_tab(tab, "Exclusions")
+  add_exclusion(tab, "b.example", "7400")
+  expect tab.is_visible("caps.tsv") and not tab.is_visible("exclusions.txt")
+  expect not tab.is_visible("Download for your crawler")
+  add_exclusion(tab, "a.example/gig", "")
+  add_exclusion(tab, short_calendar, "3")
+  add_exclusion(tab, "b.example", "1000")
+  tab.click("Download for your crawler")
+  tab.click("Download the caps")
+  expect tab.downloads().map(file => (file.name, file.text())) == [
+    ("exclusions.txt", "{regex_of("a.example/gig")}\n"),
+    ("caps.tsv", "1000\t{regex_of("b.example")}\n3\t{regex_of(short_calendar)}\n"),
+  ]
+
+  tab.click("Remove b.example/**")
+  tab.click("Remove {short_calendar}")
+  expect tab.is_visible("exclusions.txt") and not tab.is_visible("caps.tsv")
+  expect not tab.is_visible("Download the caps")
+}
+
+test "exclusions that were saved before there were caps are outright" {
+  tab = open_log(gig_log)
+  tab.store(:local, "exclusions", `{"patterns":["a.example/gig","b.example/**"]}`)
+  show_tab(tab, "Exclusions")
+  add_exclusion(tab, short_calendar, "4")
+  expect listed(tab)
+    == ["a.example/gig outright", "b.example/** outright", "{short_calendar} cap 4"]
+}
+
+const cafe = `a.example/caf%C3%A9/{n}`
+
+fn cafe_log() -> List<Text> { folder_log("café", 4) }
+
+// Loads the page afresh, as a later visit does.
+fn reopen(tab: BrowserTab) {
+  tab.reload()
+  drop_text(tab, "week.csv", csv_of(cafe_log()))
+  show_tab(tab, "Exclusions")
+}
+
+test "a family's cap replaces an exclusion that was typed without its escapes" {
+  tab = open_log(cafe_log())
+  show_tab(tab, "Exclusions")
+  add_exclusion(tab, `a.example/café/{n}`, "")
+  add_exclusion(tab, "a.example/other", "")
+  show_tab(tab, "Families")
+  tab.click(cafe)
+  tab.type("Cap", "4")
+  expect cost(tab, ".preview") == "56 fetches (92%), 56 pages (56 matched, 0 stranded), 0 real"
+  expect tab.texts(css(".safe-cap b")) == ["The safe cap is 4,"]
+  tab.click("Add this exclusion")
+  show_tab(tab, "Exclusions")
+  expect listed(tab) == ["{cafe} cap 4", "a.example/other outright"]
+  expect cost(tab, ".together") == "56 fetches (92%), 56 pages (56 matched, 0 stranded), 0 real"
+  tab.click("Download for your crawler")
+  tab.click("Download the caps")
+  [outright, caps] = tab.downloads().map(file => file.text()) else panic("two files")
+  expect outright.lines().size == 1 and outright.contains("/other")
+  expect caps.lines().size == 1 and caps.starts_with("4\t") and caps.contains("/caf")
+}
+
+test "a trap that's chosen in another spelling has its cap filled in, and isn't capped again" {
+  tab = open_log(cafe_log())
+  show_tab(tab, "Exclusions")
+  add_exclusion(tab, `a.example/caf%c3%a9/{n}`, "10")
+  show_tab(tab, "Families")
+  tab.click(cafe)
+  expect tab.value("Cap") == "10"
+  show_tab(tab, "Exclusions")
+  tab.click("Cap every trap")
+  expect tab.texts(css(".every-trap [role=status]"))[0].starts_with("Added 0 and skipped 1.")
+  expect cost(tab, ".together") == "50 fetches (82%), 50 pages (50 matched, 0 stranded), 0 real"
+}
+
+test "two saved spellings are one exclusion, with the lower one's cap in the higher one's place" {
+  tab = open_log(cafe_log())
+  tab.store(
+    :local,
+    "exclusions",
+    `{"patterns":["a.example/café/{n}","a.example/other","a.example/caf%C3%A9/{n}"],`
+      + `"caps":{"a.example/caf%C3%A9/{n}":4}}`,
+  )
+  reopen(tab)
+  expect listed(tab) == ["{cafe} cap 4", "a.example/other outright"]
+  expect cost(tab, ".together") == "56 fetches (92%), 56 pages (56 matched, 0 stranded), 0 real"
+  tab.click("Remove {cafe}")
+  reopen(tab)
+  expect listed(tab) == ["a.example/other outright"]
+  add_exclusion(tab, "a.example/~ann/**", "")
+  add_exclusion(tab, "a.example/%7Eann/**", "3")
+  expect listed(tab) == ["a.example/other outright", "a.example/~ann/** cap 3"]
 }

@@ -1,9 +1,19 @@
-// The notice that a log's times may have been misread.
+// The notices about the open log: its skipped lines, and times that may have been misread.
 import test_tabs { BrowserTab, css, open_tab }
 import ../helpers/browser { drop_text, headline, legend, open_log }
 import ../helpers/logs { csv_of }
 
 with test_tabs
+
+test "lines that were skipped are owned up to" {
+  tab = open_tab("/")
+  drop_text(tab, "torn.csv", csv_of(["1 a/ - f"]) + "2,https://a/to")
+  tab.click(css("summary", text: "1 line couldn't be read, and is left out"))
+  expect tab.texts(css(".skipped li")) == ["Line 3 isn't a whole row."]
+  expect headline(tab) == "1 fetch in 0 ms found 1 new page. No traps were found."
+  drop_text(tab, "whole.csv", csv_of(["1 a/ - f"]))
+  expect tab.count(css(".skipped")) == 0
+}
 
 fn notices(tab: BrowserTab) -> List<Text> { tab.texts(css(".early")) }
 

@@ -1,6 +1,6 @@
 import test_tabs { css }
-import ../helpers/browser { bar_count, cost, open_log, show_tab }
-import ../helpers/logs { calendar, redirect_log, small_log }
+import ../helpers/browser { bar_count, cost, drop_text, listed, open_log, show_tab }
+import ../helpers/logs { calendar, csv_of, gig_log, redirect_log, short_calendar, small_log }
 
 with test_tabs
 
@@ -125,4 +125,54 @@ test "a preview and the total each count what's in doubt once their exclusions a
   tab.click("Add this exclusion")
   expect cost(tab, ".together") == "4 fetches (80%), 4 pages (1 matched, 3 stranded), 4 real"
   expect tab.count(css(".doubt")) == 0
+}
+
+test "a cap is previewed, and is still there after a reload" {
+  tab = open_log(gig_log)
+  tab.click(short_calendar)
+  expect tab.value("Cap") == ""
+  tab.type("Cap", "2")
+  expect cost(tab, ".preview") == "4 fetches (44%), 4 pages (3 matched, 1 stranded), 1 real"
+  tab.type("Cap", "1")
+  expect cost(tab, ".preview") == "6 fetches (67%), 6 pages (4 matched, 2 stranded), 1 real"
+  tab.type("Cap", "4")
+  tab.press_in("Cap", "enter")
+  tab.reload()
+  drop_text(tab, "week.csv", csv_of(gig_log))
+  tab.click(short_calendar)
+  expect tab.value("Cap") == "4" and tab.is_visible("It's among your exclusions.")
+  tab.click("All families")
+  tab.click("a.example/gig")
+  expect tab.value("Cap") == ""
+  show_tab(tab, "Exclusions")
+  expect listed(tab) == ["{short_calendar} cap 4"]
+  expect cost(tab, ".together") == "1 fetches (11%), 1 pages (1 matched, 0 stranded), 0 real"
+}
+
+test "a garbled cap gets a message, and no preview or way to add it" {
+  tab = open_log(gig_log)
+  tab.click(short_calendar)
+  for cap in ["-1", "2.5", "ten", "1000000000"] {
+    tab.type("Cap", cap)
+    expect tab.texts(css(".mistake"))
+      == ["A cap is a whole number of up to nine digits, with no sign or commas."]
+    expect cost(tab, ".preview") == "no figures" and tab.count(css(".preview button")) == 0
+    tab.press_in("Cap", "enter")
+  }
+
+  tab.type("Cap", "999999999")
+  expect cost(tab, ".preview") == "0 fetches (0%), 0 pages (0 matched, 0 stranded), 0 real"
+  show_tab(tab, "Exclusions")
+  expect listed(tab) == []
+}
+
+// Day 2 leads to the concert and the soloist, and the news to the fair, so only 46 days go.
+test "the chart follows a cap" {
+  tab = open_log(small_log())
+  tab.click(calendar)
+  tab.type("Cap", "2")
+  expect bar_count(tab, "solo", ".bright") == 0 and bar_count(tab, "choir", ".bright") == 46
+  expect tab.count(css(".forecast")) == 0
+  tab.type("Cap", "1")
+  expect bar_count(tab, "solo", ".bright") == 2 and tab.is_visible("╌ 5 in all, if excluded")
 }
