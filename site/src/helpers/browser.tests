@@ -64,6 +64,13 @@ pub fn cost(tab: BrowserTab, within: Str) -> Text {
   "{fetches} fetches ({percent}), {pages} pages ({kinds}), {real} real"
 }
 
+// Each listed burst's site, fetches and closest gap, which the tab's own count has to agree with.
+pub fn bursts(tab: BrowserTab) -> List<Text> {
+  (sites, cells) = (tab.texts(css("tbody .row-link")), tab.texts(css("tbody td:not(:first-child)")))
+  expect tab.is_visible("Bursts {sites.size}")
+  List.filled_by(sites.size, at => "{sites[at]} {cells[2 * at]} {cells[2 * at + 1]}")
+}
+
 // Each exclusion in the list, with its cap.
 pub fn listed(tab: BrowserTab) -> List<Text> {
   (patterns, caps) = (tab.texts(css(".chosen .shape")), tab.texts(css(".chosen small")))

@@ -104,3 +104,6 @@ pub fn folder_log(folder: Str, real_pages: Int) -> List<Text> {
 
   ["1791190800 a.example/ - f"] + pages
 }
+
+// Its days are a trap, and only the first four are real pages.
+pub fn calendar_log() -> List<Text> { folder_log("cal", 4) }

@@ -1,6 +1,6 @@
 import test_tabs { css, wait }
-import ../helpers/browser { drawing, legend, open_log, period, show_tab }
-import ../helpers/logs { small_log }
+import ../helpers/browser { bursts, drawing, drop_text, legend, open_log, period, show_tab }
+import ../helpers/logs { calendar_log, csv_of, small_log }
 
 with test_tabs
 
@@ -48,4 +48,27 @@ test "a glide arrives, unless the reader takes over" {
   tab.press_in("Lanes", "0")
   wait(1s)
   expect period(tab) == "Thu 1 Jan 00:00 – 10:00"
+}
+
+test "the polite gap lasts from log to log until a reload, and a gap is rounded down" {
+  tab = open_log(calendar_log())
+  show_tab(tab, "Bursts")
+  tab.type(gap, "10 s")
+  expect legend(tab).too_soon == 60 and bursts(tab) == ["a.example 61 5 s"]
+  drop_text(tab, "four.csv", csv_of([
+    "1791190800 a.example/ - f1 w1",
+    "1791190804 a.example/x a.example/ f2 w2",
+    "1791190814 a.example/y a.example/ f3 w1",
+    "1791190823.999 a.example/z a.example/ f4 w1",
+  ]))
+  show_tab(tab, "Bursts")
+  expect tab.texts(css(".setting option:checked")) == ["10 s"] and legend(tab).too_soon == 2
+  expect bursts(tab) == ["a.example 2 4 s", "a.example 2 9.9 s"]
+  tab.type("Worker", "w2")
+  expect bursts(tab) == ["a.example 2 4 s"]
+  expect tab.texts(css(".lead"))[0]
+    .ends_with(" Only the bursts that w2 took part in are listed, each in full.")
+  tab.reload()
+  show_tab(tab, "Bursts")
+  expect tab.texts(css(".setting option:checked")) == ["1 s"]
 }

@@ -1,8 +1,10 @@
-import test_tabs { BrowserTab, becomes_true, css }
+import test_tabs { BrowserTab, becomes_true, css, open_tab }
 import ../helpers/browser {
   add_exclusion, bar_count, cost, drop_text, listed, open_log, show_tab, try_exclusion,
 }
-import ../helpers/logs { calendar, csv_of, folder_log, gig_log, short_calendar, small_log }
+import ../helpers/logs {
+  calendar, calendar_log, csv_of, folder_log, gig_log, short_calendar, small_log,
+}
 import ../rules/pattern { Pattern }
 
 with test_tabs
@@ -146,9 +148,9 @@ const cafe = `a.example/caf%C3%A9/{n}`
 fn cafe_log() -> List<Text> { folder_log("café", 4) }
 
 // Loads the page afresh, as a later visit does.
-fn reopen(tab: BrowserTab) {
+fn reopen(tab: BrowserTab, lines: [Text]) {
   tab.reload()
-  drop_text(tab, "week.csv", csv_of(cafe_log()))
+  drop_text(tab, "week.csv", csv_of(lines))
   show_tab(tab, "Exclusions")
 }
 
@@ -194,13 +196,30 @@ test "two saved spellings are one exclusion, with the lower one's cap in the hig
     `{"patterns":["a.example/café/{n}","a.example/other","a.example/caf%C3%A9/{n}"],`
       + `"caps":{"a.example/caf%C3%A9/{n}":4}}`,
   )
-  reopen(tab)
+  reopen(tab, cafe_log())
   expect listed(tab) == ["{cafe} cap 4", "a.example/other outright"]
   expect cost(tab, ".together") == "56 fetches (92%), 56 pages (56 matched, 0 stranded), 0 real"
   tab.click("Remove {cafe}")
-  reopen(tab)
+  reopen(tab, cafe_log())
   expect listed(tab) == ["a.example/other outright"]
   add_exclusion(tab, "a.example/~ann/**", "")
   add_exclusion(tab, "a.example/%7Eann/**", "3")
   expect listed(tab) == ["a.example/other outright", "a.example/~ann/** cap 3"]
+}
+
+test "what's saved but isn't an exclusion is passed over, and only dropped at the next change" {
+  untidy = `{"patterns":["/cal/*","a.example/other","a.example/cal/{n}"],`
+    + `"caps":{"/cal/*":2,"a.example/cal/{n}":4,"b.example/**":9}}`
+  tab = open_tab("/")
+  tab.store(:local, "exclusions", untidy)
+  reopen(tab, calendar_log())
+  expect listed(tab) == ["a.example/other outright", "{short_calendar} cap 4"]
+  expect cost(tab, ".together") == "56 fetches (92%), 56 pages (56 matched, 0 stranded), 0 real"
+  expect tab.stored(:local, "exclusions") == untidy
+  add_exclusion(tab, "b.example", "")
+  expect listed(tab)
+    == ["a.example/other outright", "{short_calendar} cap 4", "b.example/** outright"]
+  expect tab.stored(:local, "exclusions")
+    == `{"patterns":["a.example/other","a.example/cal/{n}","b.example/**"],`
+      + `"caps":{"a.example/cal/{n}":4}}`
 }

@@ -1,6 +1,11 @@
-import test_tabs { becomes_true, css }
-import ../helpers/browser { Legend, cost, drop_text, headline, legend, open_log, period }
-import ../helpers/logs { calendar, chain, csv_of, fingerprints, redirect_log, small_log }
+import test_tabs { BrowserTab, becomes_true, css, wait }
+import ../helpers/browser {
+  Legend, add_exclusion, cost, drop_text, headline, legend, open_log, period, show_tab,
+  try_exclusion,
+}
+import ../helpers/logs {
+  calendar, calendar_log, chain, csv_of, fingerprints, redirect_log, short_calendar, small_log,
+}
 
 with test_tabs
 
@@ -189,4 +194,56 @@ test "a family that has dried up isn't said to have gone on bringing new pages" 
     expect tab.texts(css(".quarters b")).last() == last_pages
     expect tab.has_text(css(".finding"), "went on bringing new pages") == (own == 775)
   }
+}
+
+fn draft(tab: BrowserTab) -> (Text, Text) { (tab.value("Pattern to exclude"), tab.value("Cap")) }
+
+test "what's typed under a family lasts while it's open, and the chart fills in the chosen cap" {
+  narrower = `a.example/cal/1{n}`
+  tab = open_log(calendar_log())
+  tab.click(short_calendar)
+  tab.click("Add this exclusion")
+  tab.type("Cap", "4")
+  expect cost(tab, ".preview") == "56 fetches (92%), 56 pages (56 matched, 0 stranded), 0 real"
+  expect tab.is_visible("This replaces its outright exclusion.")
+  try_exclusion(tab, narrower, "9")
+  show_tab(tab, "Exclusions")
+  add_exclusion(tab, narrower, "3")
+  show_tab(tab, "Families")
+  expect draft(tab) == (narrower, "9")
+  show_tab(tab, "Exclusions")
+  tab.click(css("[aria-label='Fetches from a.example']"))
+  wait(1s)
+  expect tab.is_focused(css("#family-title")) and draft(tab) == (narrower, "3")
+  tab.click("All families")
+  tab.click(short_calendar)
+  expect draft(tab) == (short_calendar, "")
+}
+
+// A seed, and this many pages that brought no content.
+fn empty_handed_log(count: Size) -> List<Text> {
+  calendar_log()[..1]
+    + chain("a.example/p", count, "a.example/", start: 1_791_190_805, seconds_apart: 5, rest: "-")
+}
+
+test "a family of 39 fetches is too few to tell, and only says so once it's opened" {
+  tab = open_log(empty_handed_log(39))
+  expect tab.count(css("tbody .verdict")) == 0
+  tab.click(`a.example/p/{n}`)
+  expect tab.texts(css(".family .verdict")) == ["Too few to tell"]
+  expect tab.texts(css(".finding"))
+    == ["39 fetches of 39 addresses found 0 new pages. It has too few fetches to judge."]
+  expect tab.count(css(".quarters")) == 0
+}
+
+test "a family of 40 fetches that brought nothing is marked “No content”" {
+  tab = open_log(empty_handed_log(40))
+  expect tab.texts(css("tbody .verdict")) == ["No content"]
+  tab.click(`a.example/p/{n}`)
+  expect tab.texts(css(".family .verdict")) == ["No content"]
+  expect tab.texts(css(".finding")) == [
+    "40 fetches of 40 addresses found 0 new pages. Most of its later fetches brought no content. "
+      + "That may be an outage, so it isn't called a trap.",
+  ]
+  expect tab.texts(css(".quarters b")) == List.filled(8, "0")
 }

@@ -1,7 +1,7 @@
 // The notices about the open log: its skipped lines, and times that may have been misread.
 import test_tabs { BrowserTab, css, open_tab }
 import ../helpers/browser { drop_text, headline, legend, open_log }
-import ../helpers/logs { csv_of }
+import ../helpers/logs { calendar_log, csv_of }
 
 with test_tabs
 
@@ -13,6 +13,22 @@ test "lines that were skipped are owned up to" {
   expect headline(tab) == "1 fetch in 0 ms found 1 new page. No traps were found."
   drop_text(tab, "whole.csv", csv_of(["1 a/ - f"]))
   expect tab.count(css(".skipped")) == 0
+}
+
+test "the first eight skipped lines are listed, and the rest are counted" {
+  tab = open_tab("/")
+  first_eight = List.filled_by(8, at => "Line {at + 3} has a time that can't be read.")
+  for (count, expected) in [(11, first_eight + ["And 3 more."]), (8, first_eight)] {
+    drop_text(
+      tab,
+      "{count}.csv",
+      csv_of(calendar_log()[..1] + List.filled(count, "soon a.example/x - f")),
+    )
+    expect tab.texts(css(".skipped summary"))
+      == ["{count} lines couldn't be read, and are left out"]
+    if not tab.is_visible(first_eight[0]) { tab.click(css(".skipped summary")) }
+    expect tab.texts(css(".skipped li")) == expected
+  }
 }
 
 fn notices(tab: BrowserTab) -> List<Text> { tab.texts(css(".early")) }

@@ -1,6 +1,6 @@
 import test_tabs { BrowserTab, css, open_tab }
 import ../helpers/browser { drawing, open_log }
-import ../helpers/logs { small_log }
+import ../helpers/logs { calendar_log, short_calendar, small_log }
 
 with test_tabs
 
@@ -56,4 +56,16 @@ test "a label on the axis is shown whole, or left out" {
     tab.click("Zoom in")
     expect axis_labels(tab).size >= 2
   }
+}
+
+test "the chart says whether it shows a preview or the exclusions that are chosen" {
+  tab = open_log(calendar_log())
+  tab.click(short_calendar)
+  expect tab.texts(css(".hint"))
+    == ["The bright fetches are those that this exclusion would remove."]
+  expect tab.is_visible("╌ 1 in all, if excluded")
+  tab.click("Add this exclusion")
+  tab.click("All families")
+  expect tab.texts(css(".hint")) == ["The faded fetches are those that your exclusions remove."]
+  expect tab.is_visible("╌ 1 in all, if excluded")
 }

@@ -1,7 +1,7 @@
 import test_tabs { BrowserTab, css }
 import ../helpers/browser {
-  Legend, add_exclusion, bar_count, cost, drawing, drop_text, headline, legend, open_log, period,
-  readout, show_tab,
+  Legend, add_exclusion, bar_count, bursts, cost, drawing, drop_text, headline, legend, open_log,
+  period, readout, show_tab,
 }
 import ../helpers/logs { chain, csv_of, small_log }
 
@@ -41,13 +41,6 @@ fn offered(tab: BrowserTab) -> List<Text> { tab.texts(css(".worker-choice option
 fn lanes(tab: BrowserTab) -> List<Text> {
   (sites, counts) = (tab.texts(css(".lane b")), tab.texts(css(".lane small")))
   List.filled_by(sites.size, at => "{sites[at]} {counts[at]}")
-}
-
-// Each listed burst's site, fetches and closest gap, which the tab's own count has to agree with.
-fn bursts(tab: BrowserTab) -> List<Text> {
-  (sites, cells) = (tab.texts(css("tbody .row-link")), tab.texts(css("tbody td:not(:first-child)")))
-  expect tab.is_visible("Bursts {sites.size}")
-  List.filled_by(sites.size, at => "{sites[at]} {cells[2 * at]} {cells[2 * at + 1]}")
 }
 
 test "a log opens on all of its workers, which are offered in order of name" {
