@@ -1,7 +1,7 @@
 // Gives the downloaded regular expressions to a real engine, which is Node's, and checks that they
 // take just the addresses that a preview matches.
 import exec
-import /site/src/log/address { Address }
+import /site/src/log/page { Page }
 import /site/src/rules/pattern { Pattern }
 
 fn main() -> u8 {
@@ -38,8 +38,8 @@ fn check_characters() -> Bool {
 
 // A percent sign that begins no escape has to be written as %25, as README.md says.
 fn as_logged(url: Str) -> Text? {
-  address = try Address.read(url)
-  if url.percent_decode() is none { address.text } else { url.trim() }
+  page = try Page.read(url)
+  if url.percent_decode() is none { page.url } else { url.trim() }
 }
 
 // A site is taken under any scheme, port, "www.", user name or capitals, and a host that only looks
@@ -94,7 +94,7 @@ fn spellings(parts: [Str], most: Int) -> List<Text> {
 
 fn compare(title: Str, written: [Text], urls: [Text]) -> Bool {
   patterns = written.map(text => Pattern.read(text) else panic("{text} is a pattern"))
-  addresses = urls.map(url => Address.read(url) else panic("{url} is an address"))
+  pages = urls.map(url => Page.read(url) else panic("{url} is a URL"))
   input = "{patterns.map(pattern => pattern.regex()).join("\n")}\n\n{urls.join("\n")}"
   options = exec.Start { input_permit: exec.any_input() }
   output = exec.output("node test/engine/finds.mjs", options, timeout: 2m, input: input.bytes)
@@ -102,8 +102,8 @@ fn compare(title: Str, written: [Text], urls: [Text]) -> Bool {
 
   var matched = 0, wrong = 0
   for number, pattern in patterns {
-    for at, address in addresses {
-      is_matched = pattern.matches(address)
+    for at, page in pages {
+      is_matched = pattern.matches(page)
       if is_matched { matched += 1 }
       if is_matched == (rows[number][at] == '1') { continue }
       wrong += 1

@@ -14,7 +14,7 @@ pub fn Spotlight.pick(self, report: Report, fetches: [Size]) -> List<Size> {
   }
 }
 
-// The finds whose content would still be reached at some address, if that's not all of them.
+// The finds whose content would still be reached on some page, if that's not all of them.
 pub fn Spotlight.surviving_finds(self, report: Report) -> List<Size>? {
   fates = match self {
     :everything => return none

@@ -1,16 +1,16 @@
 // One line of a log, and how its cells are read.
 import time
 import zone
-import ./address { Address }
+import ./page { Page }
 
 // Milliseconds since 1970 began in UTC, up to the end of the year 9999.
 pub type Millis = Int where 0 <= it <= time.max_millis
 
 pub data Entry {
   at: Millis,
-  address: Address,
+  page: Page,
   // This is none if the crawler followed no link, as with a seed or a revisit.
-  referrer: Address?,
+  referrer: Page?,
   // This is none if the fetch brought no content, as with an error or a redirect.
   fingerprint: Text?,
   worker: Text,
@@ -31,15 +31,15 @@ pub fn Entry.read(cells: Cells) -> Entry {
   claim if succeeds and says_it_failed(cells.status) { result.fingerprint is none }
 
   at = read_time(cells.time.trim()) else fail Flaw.bad_time
-  address = Address.read(cells.url) else fail Flaw.bad_url
-  var referrer: Address? = none
+  page = Page.read(cells.url) else fail Flaw.bad_url
+  var referrer: Page? = none
   if filled(cells.referrer) is some(written) {
-    referrer = Address.read(written) else fail Flaw.bad_referrer
+    referrer = Page.read(written) else fail Flaw.bad_referrer
   }
 
   // An error page has a fingerprint too, but it's no find.
   fingerprint = if has_failed(cells.status) { none } else { filled(cells.fingerprint) }
-  Entry { at, address, referrer, fingerprint, worker: filled(cells.worker) else "" }
+  Entry { at, page, referrer, fingerprint, worker: filled(cells.worker) else "" }
 }
 
 // The rule with its own words, so that a slip in the list below can't change it too.

@@ -1,8 +1,8 @@
-import ./address { Address }
+import ./page { Address, Page }
 
 fn summary(entry: Entry) -> Text {
   referrer = entry.referrer?.path else "seed"
-  "{entry.at} {entry.address.path} {referrer} {entry.fingerprint else "nothing"} {entry.worker}"
+  "{entry.at} {entry.page.path} {referrer} {entry.fingerprint else "nothing"} {entry.worker}"
 }
 
 const as_csv = """
@@ -36,7 +36,7 @@ test "flawed lines are skipped, and reported by their numbers" {
     4,a.example,,f1
     5,https://a.example/kept,,f1
     """)
-  expect reading.entries.map(entry => entry.address.path) == ["/kept"]
+  expect reading.entries.map(entry => entry.page.path) == ["/kept"]
   expect reading.skipped.map(it => (it.line, it.flaw))
     == [(3, Flaw.malformed), (4, Flaw.bad_time), (5, Flaw.malformed), (6, Flaw.bad_url)]
 }
@@ -181,15 +181,15 @@ test "in any format and order of columns, each line is read as written" (
   expect reading.skipped.is_empty()
   expect reading.entries == rows.map(row => Entry {
     at: row.millis,
-    address: numbered("a.example", row.page),
+    page: numbered("a.example", row.page),
     referrer: row.from.map(from => numbered("b.example", from)),
     fingerprint: if row.has_failed { none } else { row.fingerprint.map(number => "f{number}") },
     worker: "w{row.worker}",
   })
 }
 
-fn numbered(site: Str, page: u8) -> Address {
-  Address { text: "https://{site}/{page}", site, path: "/{page}" }
+fn numbered(site: Str, page: u8) -> Page {
+  Page { url: "https://{site}/{page}", site, path: "/{page}" }
 }
 
 // Were any byte lost, two addresses or fingerprints could be taken for one.

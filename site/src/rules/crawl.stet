@@ -1,6 +1,6 @@
 // A log in the form that the rules work on: in order of time, with a number for everything named.
-import ../log/address { Address }
 import ../log/entry { Entry, Millis }
+import ../log/page { Address, Page }
 import ./numbering { Numbering }
 import ./shapes
 
@@ -19,10 +19,10 @@ pub type Crawl {
   pub readonly fetches: List<Fetch>,
   // For each fetch, whether it found a new page, which is a fingerprint that no earlier fetch had.
   pub readonly finds: List<Bool>,
-  // Every address as the log spells it, including those that are only ever named as a referrer.
-  pub readonly pages: List<Address>,
-  // For each page, the number of its address, which is the same under any scheme, port or "www.".
-  pub readonly addresses: List<Size>,
+  // These include the pages that are only ever named as a referrer.
+  pub readonly pages: List<Page>,
+  // For each page, the number of its address.
+  pub readonly address_numbers: List<Size>,
   pub readonly sites: List<Text>,
   pub readonly shapes: List<Text>,
   pub readonly workers: List<Text>,
@@ -35,10 +35,11 @@ pub type Crawl {
   claim @finds.size == @fetches.size
   claim every index in 0..@fetches.size { @finds[index] == is_find(@fetches, index) }
   claim are_distinct(@pages) and are_distinct(@sites) and are_distinct(@shapes)
-  claim @addresses.size == @pages.size
+  claim @address_numbers.size == @pages.size
   claim every a, one in @pages {
     every b, other in @pages {
-      (@addresses[a] == @addresses[b]) == (one.site == other.site and one.path == other.path)
+      (@address_numbers[a] == @address_numbers[b])
+        == (one.site == other.site and one.path == other.path)
     }
   }
 
@@ -83,18 +84,18 @@ pub spec fn is_record_of(crawl: Crawl, lines: [Entry]) -> Bool {
 pub spec fn says_the_same(
   fetch: Fetch,
   line: Entry,
-  pages: [Address],
+  pages: [Page],
   sites: [Text],
   workers: [Text],
 ) -> Bool {
   fetch.at == line.at
-    and pages.get(fetch.page) == line.address
+    and pages.get(fetch.page) == line.page
     and (if fetch.referrer is some(from) {
       from < pages.size and line.referrer == pages[from]
     } else {
       line.referrer is none
     })
-    and sites.get(fetch.site) == line.address.site
+    and sites.get(fetch.site) == line.page.site
     and workers.get(fetch.worker) == line.worker
     and (fetch.content is none) == (line.fingerprint is none)
 }
@@ -102,11 +103,11 @@ pub spec fn says_the_same(
 // Two fetches share a number just if their lines share the thing. Were a site to have two numbers,
 // its bursts would be missed, and were two fingerprints to have one, a blog could be called a trap.
 pub spec fn share_the_same(one: Fetch, other: Fetch, a: Entry, b: Entry) -> Bool {
-  is_one_address = a.address.site == b.address.site and a.address.path == b.address.path
-  (one.page == other.page) == (a.address == b.address)
-    and (one.referrer == other.page) == (a.referrer == b.address)
+  is_one_address = a.page.site == b.page.site and a.page.path == b.page.path
+  (one.page == other.page) == (a.page == b.page)
+    and (one.referrer == other.page) == (a.referrer == b.page)
     and (one.referrer == other.referrer) == (a.referrer == b.referrer)
-    and (one.site == other.site) == (a.address.site == b.address.site)
+    and (one.site == other.site) == (a.page.site == b.page.site)
     and (one.worker == other.worker) == (a.worker == b.worker)
     and (one.content == other.content) == (a.fingerprint == b.fingerprint)
     and (one.family == other.family or not is_one_address)
@@ -119,33 +120,34 @@ pub fn Crawl.new(take entries: List<Entry>) -> Crawl {
   var builder = Builder {}, fetched = List<Size>()
   for index, line in lines {
     invariant fetched.size == index
-      and every done, page in fetched { builder.pages.get(page) == lines[done].address }
+      and every done, page in fetched { builder.pages.names.get(page) == lines[done].page }
 
-    fetched.push(builder.page_number(line.address))
+    fetched.push(builder.page_number(line.page))
   }
 
-  address_shapes = shapes.shapes_of(builder.first_spellings)
+  // No referrer has been numbered yet, so only the addresses that were fetched shape the families.
+  address_shapes = shapes.shapes_of(builder.addresses.names)
 
   var fetches = List<Fetch>()
   for index, line in lines {
-    invariant every at, page in fetched { builder.pages.get(page) == lines[at].address }
+    invariant every at, page in fetched { builder.pages.names.get(page) == lines[at].page }
     invariant fetches.size == index
       and every done, fetch in fetches { builder.has_numbered(fetch, lines[done]) }
     invariant every fetch in fetches {
-      builder.addresses.get(fetch.page) is some(address)
+      builder.address_numbers.get(fetch.page) is some(address)
         and address < address_shapes.size
         and builder.shapes.names.get(fetch.family) == address_shapes[address]
     }
 
     page = fetched[index]
-    fetches.push(builder.fetch(line, page, address_shapes[builder.addresses[page]]))
+    fetches.push(builder.fetch(line, page, address_shapes[builder.address_numbers[page]]))
   }
 
   Crawl {
     finds: finds_of(fetches),
     fetches,
-    pages: builder.pages,
-    addresses: builder.addresses,
+    pages: builder.pages.names,
+    address_numbers: builder.address_numbers,
     sites: builder.sites.names,
     shapes: builder.shapes.names,
     workers: builder.workers.names,
@@ -153,49 +155,32 @@ pub fn Crawl.new(take entries: List<Entry>) -> Crawl {
 }
 
 type Builder {
-  pages: List<Address> = [],
-  page_numbers: Map<Address, Size> = Map(),
-  addresses: List<Size> = [],
-  // Each address's number by its site and path, and its first spelling by its number.
-  address_numbers: Map<(Text, Text), Size> = Map(),
-  first_spellings: List<Address> = [],
-  sites: Numbering = Numbering(),
-  shapes: Numbering = Numbering(),
-  workers: Numbering = Numbering(),
-  fingerprints: Numbering = Numbering(),
+  pages: Numbering<Page> = Numbering(),
+  addresses: Numbering<Address> = Numbering(),
+  sites: Numbering<Text> = Numbering(),
+  shapes: Numbering<Text> = Numbering(),
+  workers: Numbering<Text> = Numbering(),
+  fingerprints: Numbering<Text> = Numbering(),
+  address_numbers: List<Size> = [],
 }
-  claim every page, number in @page_numbers { @pages.get(number) == page }
-  claim every number, page in @pages { @page_numbers.get(page) == number }
-  claim @addresses.size == @pages.size
-  claim every at, page in @pages {
-    @address_numbers.get((page.site, page.path)) == @addresses[at]
-  }
-  claim every (site, path), number in @address_numbers {
-    @first_spellings.get(number) is some(first) and first.site == site and first.path == path
+  claim @address_numbers.size == @pages.names.size
+  claim every at, page in @pages.names {
+    @addresses.names.get(@address_numbers[at]) == page.address()
   }
 
-fn Builder.page_number(edit self, address: Address) -> Size {
-  if @page_numbers.get(address) is some(number) { return number }
-  number = @pages.size
-  @addresses.push(@address_number(address))
-  @pages.push(address)
-  @page_numbers[address] = number
+fn Builder.page_number(edit self, page: Page) -> Size {
+  number = @pages.number_of(page)
+  is_new = number == @address_numbers.size
+  if is_new { @address_numbers.push(@addresses.number_of(page.address())) }
   number
 }
 
-fn Builder.address_number(edit self, address: Address) -> Size {
-  next = @first_spellings.size
-  number = copy @address_numbers.get_or_insert((address.site, address.path), next)
-  if number == next { @first_spellings.push(address) }
-  number
-}
-
-fn Builder.fetch(edit self, entry: Entry, page: Size, shape: Str) -> Fetch {
+fn Builder.fetch(edit self, entry: Entry, page: Size, shape: Text) -> Fetch {
   Fetch {
     at: entry.at,
     page,
-    referrer: entry.referrer.map(address => @page_number(address)),
-    site: @sites.number_of(entry.address.site),
+    referrer: entry.referrer.map(from => @page_number(from)),
+    site: @sites.number_of(entry.page.site),
     family: @shapes.number_of(shape),
     worker: @workers.number_of(entry.worker),
     content: entry.fingerprint.map(fingerprint => @fingerprints.number_of(fingerprint)),
@@ -203,7 +188,7 @@ fn Builder.fetch(edit self, entry: Entry, page: Size, shape: Str) -> Fetch {
 }
 
 spec fn Builder.has_numbered(self, fetch: Fetch, line: Entry) -> Bool {
-  says_the_same(fetch, line, @pages, @sites.names, @workers.names)
+  says_the_same(fetch, line, @pages.names, @sites.names, @workers.names)
     and if fetch.content is some(number) { @fingerprints.names.get(number) == line.fingerprint }
 }
 

@@ -4,14 +4,14 @@ test "a page is new the first time that its fingerprint is seen, by the clock an
   crawl = crawl_of([
     "30 a/copy a/ home", "10 a/ - home", "20 a/gone a/ -", "40 b/ a/ home", "50 a/ - edited",
   ])
-  expect crawl.fetches.map(fetch => crawl.pages[fetch.page].short())
+  expect crawl.fetches.map(fetch => crawl.pages[fetch.page].address().text())
     == ["a/", "a/gone", "a/copy", "b/", "a/"]
   expect crawl.finds == [true, false, false, false, true]
 }
 
-test "a referrer is the same page as the address that it names" {
+test "a referrer is the same page as the fetch that it names" {
   crawl = crawl_of(["1 a/x elsewhere/ f1", "2 a/y A/x#part f2"])
-  expect crawl.pages.map(page => page.short()) == ["a/x", "a/y", "elsewhere/"]
+  expect crawl.pages.map(page => page.address().text()) == ["a/x", "a/y", "elsewhere/"]
   expect crawl.fetches.map(fetch => fetch.referrer) == [some(2), some(0)]
   expect crawl.sites == ["a"]
 }

@@ -64,8 +64,8 @@ pub fn blocked_by(report: Report, exclusions: [Exclusion]) -> List<Bool> {
     invariant in_turn.size == done
       and every turn, it in in_turn { it == any_excludes(report, exclusions, pages[turn]) }
 
-    address = report.crawl.pages[page]
-    var is_blocked = outright.any(it => it.pattern.matches(address))
+    spelling = report.crawl.pages[page]
+    var is_blocked = outright.any(it => it.pattern.matches(spelling))
     for at, it in with_caps {
       invariant taken.size == with_caps.size and every other, tally in taken {
         is_tally(
@@ -79,7 +79,7 @@ pub fn blocked_by(report: Report, exclusions: [Exclusion]) -> List<Bool> {
       invariant is_blocked
         == (any_excludes(report, outright, page) or any_excludes(report, with_caps[..at], page))
 
-      if it.pattern.matches(address) and take_place(edit taken[at], address.site) > it.cap {
+      if it.pattern.matches(spelling) and take_place(edit taken[at], spelling.site) > it.cap {
         is_blocked = true
       }
     }

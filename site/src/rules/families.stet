@@ -35,7 +35,9 @@ fn Family.of(crawl: Crawl, shape: Str, fetches: [Size]) -> Family {
   Family {
     shape,
     fetches,
-    address_count: Set.of(fetches.map(index => crawl.addresses[crawl.fetches[index].page])).size,
+    address_count: Set.of(
+      fetches.map(index => crawl.address_numbers[crawl.fetches[index].page])
+    ).size,
     new_pages: visits.count(visit => visit.is_new_page),
     quarters: List.filled_by(4, number => verdict.quarter(visits, number)),
     verdict: verdict.judge(visits),
@@ -70,7 +72,7 @@ fn visits_of(crawl: Crawl, fetches: [Size]) -> List<Visit> {
 }
 
 fn answering_address(crawl: Crawl, fetch: Fetch) -> Size? {
-  if fetch.content is none { none } else { crawl.addresses[fetch.page] }
+  if fetch.content is none { none } else { crawl.address_numbers[fetch.page] }
 }
 
 // A page on the way to a family, and its first fetch, if it had one by the time of the next step.

@@ -65,7 +65,7 @@ fn trail_of(lines: [Text], shape: Str) -> List<Text> {
   crawl = crawl_of(lines)
   found = families_of(crawl)
   family = found.first_where(it => it.shape == shape) else panic("no such family")
-  family.trail(crawl, Web.of(crawl).origins).map(step => crawl.pages[step.page].short())
+  family.trail(crawl, Web.of(crawl).origins).map(step => crawl.pages[step.page].address().text())
 }
 
 test "a trail follows the first link to each page, and not a later one" {

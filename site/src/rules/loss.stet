@@ -51,11 +51,11 @@ pub fn preview(report: Report, others: [Exclusion], added: Exclusion) -> Preview
 
   // No page that an outright exclusion matches is shown as kept, and a pattern that matches none
   // costs nothing.
-  claim every page, address in pages {
-    if added.cap == 0 and added.pattern.describes(address) { loss.fates.get(page) != :kept }
+  claim every page, it in pages {
+    if added.cap == 0 and added.pattern.describes(it) { loss.fates.get(page) != :kept }
   }
 
-  claim if not pages.any(address => added.pattern.describes(address)) { is_free(loss) }
+  claim if not pages.any(it => added.pattern.describes(it)) { is_free(loss) }
 
   // Nor is a page that's past the cap, and only such a page is counted as matched.
   claim every page, fate in loss.fates {
@@ -74,7 +74,7 @@ pub fn preview(report: Report, others: [Exclusion], added: Exclusion) -> Preview
   proof safe_cap.is_found(report, others, added.pattern, places, safe)
   found = Loss.of(report.crawl, report.web, before, after)
   proof lists_any_loss(found, report, before, after)
-  prove if not pages.any(address => added.pattern.describes(address)) { is_free(found) } by {
+  prove if not pages.any(it => added.pattern.describes(it)) { is_free(found) } by {
     prove before == after
     no_change_is_free(found, report.crawl, report.web, after)
   }
@@ -170,7 +170,7 @@ spec fn are_real_pages(
     and lost_content.have_different_content(fetches, listed)
 }
 
-// The fetch's page had a route, and no address with its fingerprint keeps one.
+// The fetch's page had a route, and no page with its fingerprint keeps one.
 pub spec fn loses_content(
   fetches: [Fetch],
   web: Web,
@@ -193,7 +193,7 @@ fn Loss.of(crawl: Crawl, web: Web, before: [Bool], after: [Bool]) -> Loss {
   }
 
   // The harm would be to call an exclusion safe when it isn't. So any content that could be reached
-  // before can still be reached at some address, or else is listed.
+  // before can still be reached on some page, or else is listed.
   claim every fetch in crawl.fetches {
     if fetch.content is not none and has_route(web, before, fetch.page) {
       crawl.fetches.any(it => it.content == fetch.content and has_route(web, after, it.page))

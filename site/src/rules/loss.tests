@@ -17,7 +17,7 @@ const choir: List<Text> = [
 fn patterns(texts: [Text]) -> List<Exclusion> { texts.map(text => exclusion_of(text)) }
 
 fn summary(crawl: Crawl, loss: Loss) -> Text {
-  real = loss.real_pages.map(index => crawl.pages[crawl.fetches[index].page].short())
+  real = loss.real_pages.map(index => crawl.pages[crawl.fetches[index].page].address().text())
   "{loss.excluded}+{loss.stranded} pages, {loss.fetches} fetches: {real.join(" ")}"
 }
 

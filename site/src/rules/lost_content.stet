@@ -1,4 +1,4 @@
-// The real pages that an exclusion would cost. A copy that survives at another address is no loss.
+// The real pages that an exclusion would cost. A copy that survives on another page is no loss.
 import ./crawl { Fetch }
 import ./loss { Fate }
 

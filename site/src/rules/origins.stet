@@ -51,7 +51,7 @@ pub spec fn turns_up_unlinked(fetches: [Fetch], page: Int) -> Bool {
 }
 
 pub spec fn is_of_address(crawl: Crawl, fetch: Fetch, page: Int) -> Bool {
-  crawl.addresses.get(fetch.page) == crawl.addresses.get(page)
+  crawl.address_numbers.get(fetch.page) == crawl.address_numbers.get(page)
 }
 
 pub spec fn is_first_of_address(crawl: Crawl, index: Int, page: Int) -> Bool {
@@ -76,11 +76,11 @@ pub fn origins_of(crawl: Crawl) -> List<Origin> {
 
   (fetches, count) = (crawl.fetches, crawl.pages.size)
   of_page = crawl.first_fetches()
-  of_address = first_positions(fetches.map(it => some(crawl.addresses[it.page])), count)
+  of_address = first_positions(fetches.map(it => some(crawl.address_numbers[it.page])), count)
   namings = first_positions(fetches.map(it => it.referrer), count)
   List.filled_by(
     count,
-    page => origin(fetches, of_page[page], of_address[crawl.addresses[page]], namings[page]),
+    page => origin(fetches, of_page[page], of_address[crawl.address_numbers[page]], namings[page]),
   )
 }
 

@@ -1,6 +1,6 @@
 // A pattern picks out addresses, as in "moss.example/calendar/{n}/**". A family's shape is one, and
 // so is an exclusion.
-import ../log/address { Address }
+import ../log/page { Page }
 import ../log/escapes
 
 // A wildcard stands for a run of bytes. Its `regex` has to mean what `takes` and `may_be_empty` do,
@@ -41,7 +41,7 @@ pub fn Pattern.read(written: Str) -> Pattern? {
   if host == "*" { return Pattern { site: none, pieces: read_pieces(path) } }
   if host.has('?') { return none }
 
-  site = (try Address.read("https://{host}/")).site
+  site = (try Page.read("https://{host}/")).site
   Pattern { site, pieces: read_pieces(path) }
 }
 
@@ -87,10 +87,9 @@ fn wildcard_at_start(text: Str, is_in_query: Bool) -> (Wildcard, Int)? {
   (if is_in_query { Wildcard.value } else { Wildcard.name }, 1)
 }
 
-// What a pattern means: it's for the address's site, and its pieces spell out the whole path.
-pub spec fn Pattern.describes(self, address: Address) -> Bool {
-  (@site is none or @site == address.site)
-    and spells(@pieces, address.path.bytes, address.path.size)
+// What a pattern means: it's for the page's site, and its pieces spell out the whole path.
+pub spec fn Pattern.describes(self, page: Page) -> Bool {
+  (@site is none or @site == page.site) and spells(@pieces, page.path.bytes, page.path.size)
 }
 
 // They have the same site and pieces, however they were written.
@@ -124,11 +123,11 @@ spec fn ascends(places: [Int], limit: Int) -> Bool {
 }
 
 // This follows every way to match at once, so no pattern can make it backtrack for long.
-pub fn Pattern.matches(self, address: Address) -> Bool {
-  claim result == @describes(address)
+pub fn Pattern.matches(self, page: Page) -> Bool {
+  claim result == @describes(page)
 
-  if @site is some(site) and site != address.site { return false }
-  path = address.path.bytes
+  if @site is some(site) and site != page.site { return false }
+  path = page.path.bytes
   var ends: List<Int> = [0]
   for done, piece in @pieces {
     invariant every end in 0..=path.size { ends.has(end) == spells(@pieces[..done], path, end) }

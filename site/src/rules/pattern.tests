@@ -1,7 +1,5 @@
-fn is_match(pattern: Str, address: Str) -> Bool {
-  (Pattern.read(pattern) else panic("a pattern")).matches(
-    Address.read(address) else panic("an address")
-  )
+fn is_match(pattern: Str, url: Str) -> Bool {
+  (Pattern.read(pattern) else panic("a pattern")).matches(Page.read(url) else panic("a URL"))
 }
 
 expect is_match(`a.example/cal/{n}`, "http://www.a.example:8080/cal/2031")
@@ -80,8 +78,8 @@ test "matching agrees with backtracking" (wanted: List<u8>, written: List<u8>) {
   text = spell(wanted, ["*", "**", `{n}`, "a", "1", "/", "?", "&"], 4)
   pattern = Pattern.read("*/{text}") else panic("a pattern")
   path = "/{spell(written, ["a", "1", "1", "/", "?", "&"], 6)}"
-  address = Address { text: "", site: "a.example", path }
-  expect pattern.matches(address) == backtracks(pattern.pieces, path)
+  page = Page { url: "", site: "a.example", path }
+  expect pattern.matches(page) == backtracks(pattern.pieces, path)
 }
 
 // The proof of matching and the check of the regexes both start from the pieces.
@@ -120,11 +118,11 @@ test "a pattern reads back from its own text" (host: List<u8>, path: List<u8>) {
   expect Pattern.read(pattern.text()) == pattern
 }
 
-test "an address that's pasted as a pattern matches itself" (start: u8, path: List<u8>) {
+test "a URL that's pasted as a pattern matches itself" (start: u8, path: List<u8>) {
   written = spell([start], ["http://a.example/", "HTTPS://ann@WWW.A.example.:8080/"], 1)
     + spell(path, ["/", "?", "#", "a", "é", "日", "|", `{`, `"`, "~", "%7e", "%c3%a9", "%2F"], 6)
-  address = Address.read(written) else panic("an address")
-  expect Pattern.read(written).map(it => it.matches(address))
+  page = Page.read(written) else panic("a URL")
+  expect Pattern.read(written).map(it => it.matches(page))
     == if written.has('#') { none } else { some(true) }
 }
 

@@ -17,7 +17,7 @@ pub spec fn is_lineup_of(crawl: Crawl, lineup: Lineup) -> Bool {
     and every turn, page in pages { turns.get(page) == turn }
     and every a, one in turns {
       one < pages.size and every b, other in turns {
-        (one == other) == (crawl.addresses[a] == crawl.addresses[b])
+        (one == other) == (crawl.address_numbers[a] == crawl.address_numbers[b])
           and if one < other { is_named_before(crawl, a, b) }
       }
     }
@@ -27,9 +27,10 @@ pub spec fn is_lineup_of(crawl: Crawl, lineup: Lineup) -> Bool {
 pub spec fn is_named_before(crawl: Crawl, first: Int, second: Int) -> Bool {
   named = namings(crawl.fetches)
   any at in 0..named.size {
-    crawl.addresses.get(named[at]) == crawl.addresses.get(first) and every it in 0..=at {
-      crawl.addresses.get(named[it]) != crawl.addresses.get(second)
-    }
+    crawl.address_numbers.get(named[at]) == crawl.address_numbers.get(first)
+      and every it in 0..=at {
+        crawl.address_numbers.get(named[it]) != crawl.address_numbers.get(second)
+      }
   }
 }
 
@@ -46,7 +47,7 @@ pub fn Lineup.of(crawl: Crawl) -> Lineup {
   for done, page in named {
     invariant address_turns.size == crawl.pages.size and every address, it in address_turns {
       if it is some(turn) {
-        turn < pages.size and crawl.addresses.get(pages[turn]) == address
+        turn < pages.size and crawl.address_numbers.get(pages[turn]) == address
       }
     }
 
@@ -59,19 +60,19 @@ pub fn Lineup.of(crawl: Crawl) -> Lineup {
       every earlier in 0..later { is_named_before(crawl, pages[earlier], pages[later]) }
     }
 
-    address = crawl.addresses[page]
+    address = crawl.address_numbers[page]
     if address_turns[address] is none {
       address_turns[address] = pages.size
       pages.push(page)
     }
   }
 
-  turns = crawl.addresses.map(it => address_turns[it] else panic("the log names every page"))
+  turns = crawl.address_numbers.map(it => address_turns[it] else panic("the log names every page"))
   Lineup { pages, turns }
 }
 
 spec fn turn_of(crawl: Crawl, address_turns: [Size?], page: Size) -> Size? {
-  try address_turns.get(try crawl.addresses.get(page))
+  try address_turns.get(try crawl.address_numbers.get(page))
 }
 
 fn named_pages(fetches: [Fetch]) -> List<Size> {
@@ -89,10 +90,10 @@ fn named_pages(fetches: [Fetch]) -> List<Size> {
 // A page's place counts from 1, among its site's addresses that the pattern is for. It's 0 if the
 // pattern isn't for the page, so that no cap excludes it.
 pub spec fn place(crawl: Crawl, lineup: Lineup, pattern: Pattern, page: Int) -> Int {
-  address = crawl.pages.get(page) else return 0
+  it = crawl.pages.get(page) else return 0
   turn = lineup.turns.get(page) else return 0
-  if not pattern.describes(address) { return 0 }
-  1 + matches_on(crawl, lineup.pages[..min(turn, lineup.pages.size)], pattern, address.site)
+  if not pattern.describes(it) { return 0 }
+  1 + matches_on(crawl, lineup.pages[..min(turn, lineup.pages.size)], pattern, it.site)
 }
 
 pub spec fn matches_on(crawl: Crawl, pages: [Size], pattern: Pattern, site: Text) -> Int {
@@ -136,8 +137,8 @@ pub fn Lineup.places(self, crawl: Crawl, pattern: Pattern) -> List<Size> {
     invariant in_turn.size == done
       and every turn, it in in_turn { it == place(crawl, self, pattern, @pages[turn]) }
 
-    address = crawl.pages[page]
-    in_turn.push(if pattern.matches(address) { take_place(edit taken, address.site) } else { 0 })
+    spelling = crawl.pages[page]
+    in_turn.push(if pattern.matches(spelling) { take_place(edit taken, spelling.site) } else { 0 })
   }
 
   prove every page, turn in @turns { in_turn[turn] == place(crawl, self, pattern, page) } by {

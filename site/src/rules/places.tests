@@ -4,7 +4,7 @@ import ../helpers/reports { crawl_of }
 fn places_in(lines: [Text], text: Str) -> Text {
   crawl = crawl_of(lines)
   places = Lineup.of(crawl).places(crawl, Pattern.read(text) else panic("a pattern"))
-  named = List.filled_by(places.size, page => (places[page], crawl.pages[page].text))
+  named = List.filled_by(places.size, page => (places[page], crawl.pages[page].url))
   placed = named.filter(it => it.0 > 0).sorted()
   placed.map(it => "{it.0} {it.1.replace("https://", "")}").join(", ")
 }

@@ -156,7 +156,7 @@ test "previews, safe caps and totals agree with the plain rule" (seed: u32) {
     written = draw_log(edit dice)
     report = report_of(written.map(it => "{it.at} {it.page} {it.from} {it.content}"))
     lines = written.sorted_by(line => line.at)
-    expect report.web.entrances.map(page => report.crawl.pages[page].text).sorted()
+    expect report.web.entrances.map(page => report.crawl.pages[page].url).sorted()
       == Set.of(entrances(lines)).keys().map(name => "https://{name}").sorted()
 
     var chosen = List<Exclusion>(), before = List<Text>()

@@ -1,4 +1,4 @@
-// The links that a log shows, and which pages they lead to when some addresses are blocked.
+// The links that a log shows, and which pages they lead to when some are blocked.
 import ./crawl { Crawl, Fetch }
 import ./entrances
 import ./origins { Origin, are_origins, is_assumed_redirect, is_seed }

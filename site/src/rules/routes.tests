@@ -2,7 +2,7 @@ import ../helpers/reports { crawl_of }
 
 fn entrance_names(lines: [Text]) -> List<Text> {
   crawl = crawl_of(lines)
-  Web.of(crawl).entrances.map(page => crawl.pages[page].short()).sorted()
+  Web.of(crawl).entrances.map(page => crawl.pages[page].address().text()).sorted()
 }
 
 test "seeds are entrances, and so are referrers from before the log began" {
@@ -37,10 +37,10 @@ test "a circle that another circle leads to needs no way in of its own" {
 fn ways_in(lines: [Text]) -> List<Text> {
   crawl = crawl_of(lines)
   web = Web.of(crawl)
-  var found = web.entrances.map(page => crawl.pages[page].text).sorted()
+  var found = web.entrances.map(page => crawl.pages[page].url).sorted()
   for page, origin in web.origins {
     :redirect(source) = origin else continue
-    found.push("{crawl.pages[crawl.fetches[source].page].text} to {crawl.pages[page].text}")
+    found.push("{crawl.pages[crawl.fetches[source].page].url} to {crawl.pages[page].url}")
   }
 
   found

@@ -1,5 +1,5 @@
 // Groups addresses by their shape. A shape is the text of a pattern that its addresses all match.
-import ../log/address { Address }
+import ../log/page { Address }
 
 // It takes this many different names in one place before they're seen as one kind of thing.
 const least_siblings = 8
@@ -13,8 +13,8 @@ const least_id_size = 12
 // A shape in the making, with numbers, ids and query values already blanked out.
 data Draft { site: Text, segments: List<Text>, query: Text }
 
-// Returns each address's shape, in the same order. Give each address under just one spelling, since
-// shapes depend on how many there are.
+// Returns each address's shape, in the same order. Give each address just once, since shapes depend
+// on how many there are.
 pub fn shapes_of(addresses: [Address]) -> List<Text> {
   var numbers = Map<Draft, Int>()
   draft_numbers = addresses.map(address => {

@@ -1,8 +1,9 @@
+import ../log/page { Page }
 import ./pattern { Pattern }
 
-fn addresses_at(paths: [Text]) -> List<Address> {
-  paths.map(path => Address.read("https://a.example{path}") else panic("an address"))
-}
+fn page_at(path: Str) -> Page { Page.read("https://a.example{path}") else panic("a URL") }
+
+fn addresses_at(paths: [Text]) -> List<Address> { paths.map(path => page_at(path).address()) }
 
 // The different shapes of these paths, without their site.
 fn distinct_shapes(paths: [Text]) -> List<Text> {
@@ -39,7 +40,7 @@ test "a large folder isn't lumped in with its small neighbors" {
 }
 
 test "sites never share a shape" {
-  addresses = plants.filter_map(name => Address.read("https://{name}.example/{name}"))
+  addresses = plants.filter_map(name => Page.read("https://{name}.example/{name}")?.address())
   expect shapes_of(addresses) == plants.map(name => "{name}.example/{name}")
 }
 
@@ -65,10 +66,10 @@ const scraps: List<Text> = [
 
 test "every address matches its own shape" (spellings: List<List<u8>>) {
   paths = spellings.map(choices => "/" + choices.map(it => scraps[Int(it) % scraps.size]).join(""))
-  addresses = addresses_at(paths + plants.map(name => "/{name}"))
-  for index, shape in shapes_of(addresses) {
+  all_paths = paths + plants.map(name => "/{name}")
+  for index, shape in shapes_of(addresses_at(all_paths)) {
     pattern = Pattern.read(shape) else panic("a shape is a pattern")
-    expect pattern.text() == shape and pattern.matches(addresses[index])
+    expect pattern.text() == shape and pattern.matches(page_at(all_paths[index]))
   }
 }
 

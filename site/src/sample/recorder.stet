@@ -2,8 +2,8 @@
 import csv
 import random
 import time
-import ../log/address { Address }
 import ../log/entry { Entry }
+import ../log/page { Address, Page }
 
 // Monday, 5 October 2026, at midnight in UTC.
 const monday = 1_791_158_400_000
@@ -20,7 +20,7 @@ pub type Recorder { pub readonly entries: List<Entry> = [], pub dice: random.Rng
 
 pub fn Recorder.new() -> Recorder { Recorder { dice: random.new(7) } }
 
-// Addresses are written without their scheme. Fetches with the same `content` get the same
+// Pages are given by their addresses. Fetches with the same `content` get the same
 // fingerprint, and an empty `from` or `content` means that there was none.
 pub fn Recorder.fetch(
   edit self,
@@ -35,8 +35,8 @@ pub fn Recorder.fetch(
   number = worker else @dice.below(worker_count)
   @entries.push(Entry {
     at: monday + millis,
-    address: address_of(page),
-    referrer: if from.is_empty() { none } else { address_of(from) },
+    page: page_of(page),
+    referrer: if from.is_empty() { none } else { page_of(from) },
     fingerprint: if content.is_empty() { none } else { fingerprint_of(content) },
     worker: "worker-{number + 1}",
   })
@@ -60,9 +60,9 @@ pub fn Recorder.hours(edit self, count: Size, start: F64, end: F64, bend: F64 = 
   hours.map(it => start + (end - start) * (it / total).pow(bend))
 }
 
-fn address_of(page: Str) -> Address {
-  (site, path) = page.cut('/')
-  Address { text: "https://{page}", site, path: "/{path else ""}" }
+fn page_of(address: Str) -> Page {
+  (site, path) = address.cut('/')
+  Page { url: "https://{address}", site, path: "/{path else ""}" }
 }
 
 // This is FNV-1a, which is enough to make the log look like a real one.
@@ -77,10 +77,10 @@ pub fn to_csv(entries: [Entry]) -> Text {
   writer.write_row(["time", "url", "referrer", "fingerprint", "worker"])
   for entry in entries.sorted_by(it => it.at) {
     moment = Moment.checked_from_ms(entry.at) else panic("an entry's time is a moment")
-    referrer = entry.referrer?.text else ""
+    referrer = entry.referrer?.url else ""
     writer.write_row([
       time.format_ms(moment),
-      entry.address.text,
+      entry.page.url,
       referrer,
       entry.fingerprint else "",
       entry.worker,

@@ -116,11 +116,11 @@ view TrailStep(step: Step, is_start: Bool, is_end: Bool, is_redirected: Bool) {
   live page = log.report.crawl.pages[step.page]
   live origin = log.report.web.origins[step.page]
 
-  // The two ends of a redirect only differ in what the short form leaves out.
-  live address = if step.redirects or is_redirected { @page.text } else { @page.short() }
+  // The two ends of a redirect only differ in what an address leaves out.
+  live name = if step.redirects or is_redirected { @page.url } else { @page.address().text() }
 
   <li class.end-of-trail={is_end}>
-    <span class="address">{@address}</span>
+    <span class="address">{@name}</span>
     if step.fetch is some(index) {
       fetch = log.report.crawl.fetches[index]
       <small>

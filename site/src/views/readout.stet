@@ -87,7 +87,7 @@ view OneFetch(index: Size) {
     <b>"{words.date(@fetch.at)} {words.exact_clock(@fetch.at)}.{(@fetch.at % 1000).zero_pad(3)}"</b>
     if not @worker.is_empty() { " by {@worker}" }
   </p>
-  <p class="address">{log.report.crawl.pages[@fetch.page].short()}</p>
+  <p class="address">{log.report.crawl.pages[@fetch.page].address().text()}</p>
   <p><span class="swatch paint {@outcome.name}"></span>{@outcome.label}</p>
   if log.report.gaps[index] is some(gap) {
     <p class.hasty={manners.is_hasty[index]}>"{words.length(gap)} after the site's last fetch"</p>

@@ -1,30 +1,30 @@
-test "spellings of one address are the same page" {
-  expect Address.read("HTTPS://Moss.Example.:443#top")?.text == "https://moss.example/"
-  expect Address.read(" http://moss.example:80/a b?c=D ")?.text == "http://moss.example/a%20b?c=D"
+test "URLs that only differ in how tidy they are make the same page" {
+  expect Page.read("HTTPS://Moss.Example.:443#top")?.url == "https://moss.example/"
+  expect Page.read(" http://moss.example:80/a b?c=D ")?.url == "http://moss.example/a%20b?c=D"
 }
 
-test "a scheme, www or a port makes another page of the same site" {
-  expect Address.read("http://www.moss.example:8080/Ferns?page=2") == Address {
-    text: "http://www.moss.example:8080/Ferns?page=2",
+test "a scheme, www or a port makes another page with the same address" {
+  expect Page.read("http://www.moss.example:8080/Ferns?page=2") == Page {
+    url: "http://www.moss.example:8080/Ferns?page=2",
     site: "moss.example",
     path: "/Ferns?page=2",
   }
 
-  expect Address.read("https://notes.moss.example/")?.site == "notes.moss.example"
+  expect Page.read("https://notes.moss.example/")?.site == "notes.moss.example"
 }
 
-test "only whole web addresses are read" {
+test "only whole http and https URLs are read" {
   written = each("", "/ferns", "moss.example/ferns", "mailto:ann@moss.example", "https:///ferns")
-  expect Address.read(written) is none
+  expect Page.read(written) is none
 }
 
 // A family's shape begins with its site, and is read back as a pattern.
 test "a site's name reads back as itself" {
-  expect Address.read("https://www.www.moss.example/")?.site == "moss.example"
-  expect Address.read(each("https://*/", "https://moss.example../")) is none
+  expect Page.read("https://www.www.moss.example/")?.site == "moss.example"
+  expect Page.read(each("https://*/", "https://moss.example../")) is none
 }
 
-// Each part of an address as it may be written, beside what that means.
+// Each part of a URL as it may be written, beside what that means.
 const schemes: List<(Text, Text)> = [("http", "http"), ("https", "https"), ("HTTPS", "https")]
 
 const hosts: List<(Text, Text, Text)> = [
@@ -45,7 +45,7 @@ const paths: List<(Text, Text)> = [
   ("/é?q=A b", "/%C3%A9?q=A%20b"),
 ]
 
-// Pages are told apart by the whole Address, so its text has to settle its site and its path.
+// Pages are told apart by the whole Page, so its URL has to settle its address.
 test "every spelling gives the page, the site and the path that its parts mean" {
   for (written_scheme, scheme) in schemes {
     usual_port = if scheme == "http" { ":80" } else { ":443" }
@@ -53,10 +53,10 @@ test "every spelling gives the page, the site and the path that its parts mean" 
       for written_port in ["", ":", ":80", ":443", ":8080"] {
         port = if written_port == ":" or written_port == usual_port { "" } else { written_port }
         for (written_path, path) in paths {
-          expected = Address { text: "{scheme}://{host}{port}{path}", site, path }
-          expect Address.read("{written_scheme}://{written_host}{written_port}{written_path}")
+          expected = Page { url: "{scheme}://{host}{port}{path}", site, path }
+          expect Page.read("{written_scheme}://{written_host}{written_port}{written_path}")
             == expected
-          expect Address.read(expected.text) == expected
+          expect Page.read(expected.url) == expected
         }
       }
     }
@@ -78,7 +78,7 @@ const characters: List<List<Text>> = [
   ["%E6%97%A5", "%e6%97%a5", "日"],
 ]
 
-test "however its characters are escaped, an address is read as one" (choices: List<(u8, u8)>) {
+test "however its characters are escaped, a URL is read as one page" (choices: List<(u8, u8)>) {
   var tidy = each("https://a.example/", "https://a.example/?q="), written = copy tidy
   for (character, spelling) in choices {
     spellings = characters[Int(character) % characters.size]
@@ -86,6 +86,6 @@ test "however its characters are escaped, an address is read as one" (choices: L
     written.add(spellings[Int(spelling) % spellings.size])
   }
 
-  expect Address.read(written)?.text == tidy
-  expect Address.read(written) == Address.read(tidy)
+  expect Page.read(written)?.url == tidy
+  expect Page.read(written) == Page.read(tidy)
 }
