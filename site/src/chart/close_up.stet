@@ -8,7 +8,7 @@ const most_rows = 6
 const margin = 4.0
 
 // Where a fetch's dot is, in the drawing's own units.
-pub fn place(report: Report, index: Size, span: Span) -> (F64, F64) {
+pub fn dot_center(report: Report, index: Size, span: Span) -> (F64, F64) {
   fetch = report.crawl.fetches[index]
   rows = min(report.crawl.workers.size, most_rows)
   y = margin + (lane_height - 2.0 * margin) * (F64(fetch.worker % rows) + 0.5) / F64(rows)
@@ -16,7 +16,7 @@ pub fn place(report: Report, index: Size, span: Span) -> (F64, F64) {
 }
 
 fn point(report: Report, index: Size, span: Span) -> Text {
-  (x, y) = place(report, index, span)
+  (x, y) = dot_center(report, index, span)
   "{x.to_fixed(1)} {y.to_fixed(1)}"
 }
 

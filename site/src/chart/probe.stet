@@ -23,7 +23,7 @@ pub fn Probe.at(report: Report, lane: [Size], span: Span, across: F64, down: F64
   near = columns.between(report, lane, span.time_at(across - slack), span.time_at(across + slack))
   if span.is_close_up() {
     index = try near.min_by(it => {
-      (x, y) = close_up.place(report, it, span)
+      (x, y) = close_up.dot_center(report, it, span)
       (x - across * width).hypot(y - down * lane_height)
     })
 

@@ -9,7 +9,7 @@ test "a column is read out with its commonest family, even if the pointer just m
   expect Probe.at(report, [0, 1, 2, 3], span, 0.49, 0.5) is none
 }
 
-// Each row is a time, in steps of 20 ms, and a worker. The dots' places are read from the drawing.
+// Each row is a time, in steps of 20 ms, and a worker. The dots' centers are read from the drawing.
 test "from close up, a pointer on a dot finds a fetch that's drawn there" (rows: List<(u8, u8)>) {
   report = report_of(
     rows.map(row => "5.{Int(row.0 % 8 * 2).zero_pad(2)} a/ - f w{row.1 % 8}") + ["5 a/ - f"]

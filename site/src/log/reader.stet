@@ -102,24 +102,24 @@ fn split_line(line: Str, separator: csv.Separator) -> List<Text> {
 }
 
 // Where each column is in a row, in the order of `Column.all`.
-type Header { places: List<Int?>, width: Int }
+type Header { positions: List<Int?>, width: Int }
 
 fn Header.read(cells: [Text]) -> Header {
   names = cells.map(cell => cell.trim().lower_ascii())
-  var places = List<Int?>()
+  var positions = List<Int?>()
   for column in Column.all {
-    place = column.names.words().list().filter_map(name => names.find("{name}")).first()
-    if place is none and column.is_needed { fail Refusal.no_column(column.name) }
-    places.push(place)
+    position = column.names.words().list().filter_map(name => names.find("{name}")).first()
+    if position is none and column.is_needed { fail Refusal.no_column(column.name) }
+    positions.push(position)
   }
 
-  Header { places, width: cells.size }
+  Header { positions, width: cells.size }
 }
 
 fn Header.entry(self, row: [Text]) -> Entry {
   // A row of another width was torn, or split at a comma in an address, so its cells have slipped.
   if row.size != @width { fail Flaw.malformed }
-  entry_from(@places.map(place => if place is some(at) { row[at] } else { "" }))
+  entry_from(@positions.map(position => if position is some(at) { row[at] } else { "" }))
 }
 
 fn read_json(text: Str) -> Reading {

@@ -25,7 +25,7 @@ pub spec fn has_each_pattern_once(exclusions: [Exclusion]) -> Bool {
   }
 }
 
-// A pattern that's given again takes the later cap, and keeps its earlier place.
+// A pattern that's given again takes the later cap, and keeps its earlier position.
 pub fn once_each(given: [Exclusion]) -> List<Exclusion> {
   claim has_each_pattern_once(result)
   claim every it in given {

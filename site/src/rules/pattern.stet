@@ -116,9 +116,10 @@ spec fn stands_for(piece: Piece, path: [u8], start: Int, end: Int) -> Bool {
   }
 }
 
-spec fn ascends(places: [Int], limit: Int) -> Bool {
-  every later in 0..places.size {
-    0 <= places[later] <= limit and every earlier in 0..later { places[earlier] < places[later] }
+spec fn ascends(positions: [Int], limit: Int) -> Bool {
+  every later in 0..positions.size {
+    0 <= positions[later] <= limit
+      and every earlier in 0..later { positions[earlier] < positions[later] }
   }
 }
 
@@ -141,7 +142,7 @@ pub fn Pattern.matches(self, page: Page) -> Bool {
   ends.last() == path.size
 }
 
-// Every place where the text ends, if it begins at one of `starts`.
+// Every position where the text ends, if it begins at one of `starts`.
 fn text_ends(text: Text, path: [u8], starts: [Int]) -> List<Int> {
   proved require ascends(starts, path.size)
   claim ascends(result, path.size)
@@ -152,7 +153,7 @@ fn text_ends(text: Text, path: [u8], starts: [Int]) -> List<Int> {
   starts.filter(at => path[at..].starts_with(text)).map(at => at + text.size)
 }
 
-// Every place where the wildcard can end, if it begins at one of `starts`.
+// Every position where the wildcard can end, if it begins at one of `starts`.
 fn Wildcard.ends(self, path: [u8], starts: [Int]) -> List<Int> {
   proved require ascends(starts, path.size)
   claim ascends(result, path.size)

@@ -1,7 +1,7 @@
 // Groups addresses by their shape. A shape is the text of a pattern that its addresses all match.
 import ../log/page { Address }
 
-// It takes this many different names in one place before they're seen as one kind of thing.
+// It takes this many different names at one depth before they're seen as one kind of thing.
 const least_siblings = 8
 
 // Whatever lies deeper than this many folders has one shape.

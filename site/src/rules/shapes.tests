@@ -27,7 +27,7 @@ test "an address that keeps growing keeps one shape" {
   expect distinct_shapes(["/a/b/c/d/e/f/g/h", "/a/b/c/d/e/f/g/h/i"]) == ["/a/b/c/d/e/f/g/**"]
 }
 
-test "eight names in one place are a family, but seven aren't, and the index stays apart" {
+test "eight names at one depth are a family, but seven aren't, and the index stays apart" {
   expect distinct_shapes(plants.map(name => "/posts/{name}") + ["/posts/"])
     == ["/posts/*", "/posts/"]
   expect distinct_shapes(plants[1..].map(name => "/posts/{name}")).size == 7

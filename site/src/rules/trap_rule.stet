@@ -1,5 +1,5 @@
 // The trap rule as it's stated of a crawl's own fetches, for the claims on families and reports.
-// Here `fetches` are a family's positions in the crawl, and `at`, `from` and `to` are places in
+// Here `fetches` are a family's positions in the crawl, and `at`, `from` and `to` count along
 // those.
 import ./crawl { Crawl, Fetch, is_find }
 import ./families { Family }

@@ -15,9 +15,9 @@ pub var spot: Spot? = none
 
 pub live probe = if @spot is some(it) { probe_at(it) } else { none }
 
-fn probe_at(place: Spot) -> Probe? {
-  lane = try crew.lanes.first_where(it => it.site == place.site)
-  Probe.at(log.report, lane.fetches, viewport.shown, place.across, place.down)
+fn probe_at(spot: Spot) -> Probe? {
+  lane = try crew.lanes.first_where(it => it.site == spot.site)
+  Probe.at(log.report, lane.fetches, viewport.shown, spot.across, spot.down)
 }
 
 // A fetch in the mark that the keys are on.
@@ -41,8 +41,8 @@ fn step_at(index: Size) -> Step? {
 
 pub live hairline = @spot?.across else @step?.across
 
-pub fn point_at(place: Spot) {
-  @spot = place
+pub fn point_at(spot: Spot) {
+  @spot = spot
   stop_stepping()
 }
 
@@ -64,10 +64,10 @@ pub fn reset() {
 }
 
 // This waits to see whether the click is the first of two, which zoom instead.
-pub action pick(place: Spot) {
+pub action pick(spot: Spot) {
   restart if running
 
-  family = probe_at(place)?.family else return
+  family = probe_at(spot)?.family else return
   await sleep(300ms)
   inspector.open_family(family)
 }

@@ -1,4 +1,4 @@
-// The exclusions that have been chosen, what they do together, and a place to write another.
+// The exclusions that have been chosen, what they do together, and a form to write another.
 import icons { Icon }
 import extra/code_view
 import ../rules/trap_caps { Capping }

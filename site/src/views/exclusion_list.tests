@@ -97,7 +97,7 @@ test "two tabs add to one list" {
 
 fn regex_of(text: Str) -> Text { (Pattern.read(text) else panic("a pattern")).regex() }
 
-test "another cap replaces the old one in its place, and is previewed without it" {
+test "another cap replaces the old one where it stands, and is previewed without it" {
   tab = open_log(gig_log)
   show_tab(tab, "Exclusions")
   add_exclusion(tab, short_calendar, "1")
@@ -188,7 +188,7 @@ test "a trap that's chosen in another spelling has its cap filled in, and isn't 
   expect cost(tab, ".together") == "50 fetches (82%), 50 pages (50 matched, 0 stranded), 0 real"
 }
 
-test "two saved spellings are one exclusion, with the lower one's cap in the higher one's place" {
+test "two saved spellings are one exclusion, listed where the first is, with the second's cap" {
   tab = open_log(cafe_log())
   tab.store(
     :local,
