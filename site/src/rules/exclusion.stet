@@ -16,29 +16,6 @@ pub fn read_cap(written: Str) -> Cap? {
   Cap(try digits.parse_digits(10))
 }
 
-// Were a pattern there twice, the smaller cap would block what the larger was meant to keep.
-pub spec fn has_each_pattern_once(exclusions: [Exclusion]) -> Bool {
-  every later in 0..exclusions.size {
-    every earlier in 0..later {
-      not exclusions[earlier].pattern.means_the_same(exclusions[later].pattern)
-    }
-  }
-}
-
-// A pattern that's given again takes the later cap, and keeps its earlier position.
-pub fn once_each(given: [Exclusion]) -> List<Exclusion> {
-  claim has_each_pattern_once(result)
-  claim every it in given {
-    any kept in result { kept.pattern == it.pattern }
-  }
-
-  claim every kept in result { given.last_where(it => it.pattern == kept.pattern) == kept }
-
-  var caps = Map<Pattern, Cap>()
-  for it in given { caps[it.pattern] = it.cap }
-  caps.map((pattern, cap) => Exclusion { pattern, cap })
-}
-
 // For each page, whether its place is past the cap of any of the exclusions.
 pub spec fn excluded(report: Report, exclusions: [Exclusion]) -> [Bool] {
   range_list(0, report.crawl.pages.size).map(page => any_excludes(report, exclusions, page))

@@ -10,12 +10,12 @@ import ./real_pages { RealPages }
 
 pub view ExclusionList() {
   if not log.report.traps().is_empty() { <CapEveryTrap/> }
-  if exclusions.chosen.is_empty() {
+  if exclusions.chosen.list.is_empty() {
     <p class="lead">
       "Nothing is excluded yet. Pick a family and add it, or try a pattern of your own here."
     </p>
   } else {
-    <Chosen/>
+    <Together/>
   }
   <section>
     <h3>"Try a pattern"</h3>
@@ -41,10 +41,10 @@ view CapEveryTrap() {
   </div>
 }
 
-view Chosen() {
+view Together() {
   <section class="together">
     <ul class="chosen" aria-label="Your exclusions" tabindex="-1">
-      for at, exclusion in exclusions.chosen key at {
+      for at, exclusion in exclusions.chosen.list key at {
         pattern = exclusion.pattern
         <li>
           <Shape text={pattern.text()}/>

@@ -17,7 +17,7 @@ fn count_on(tab: Tab) -> Int {
     :families => log.report.families.size
     :bursts => manners.bursts.size
     :dry_hours => dry_hours.total_hours(log.report.spells)
-    :exclusions => exclusions.chosen.size
+    :exclusions => exclusions.chosen.list.size
   }
 }
 

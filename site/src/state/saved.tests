@@ -21,8 +21,8 @@ fn choose(edit model: List<Pick>, pick: Pick) {
   }
 }
 
-fn is_list_of(kept: Choices, model: [Pick]) -> Bool {
-  kept.exclusions().map(it => (it.pattern.regex(), Int(it.cap)))
+fn is_list_of(kept: Chosen, model: [Pick]) -> Bool {
+  kept.list.map(it => (it.pattern.regex(), Int(it.cap)))
     == model.map(it => (it.pattern().regex(), Int(it.cap)))
 }
 
@@ -30,19 +30,20 @@ test "whatever was saved, added or removed, a pattern is listed once, with its l
   stored: List<Pick>,
   steps: List<Step>,
 ) {
-  var kept = Choices {}, model = List<Pick>()
+  var saved = SavedList {}, model = List<Pick>()
   for pick in stored {
-    if kept.patterns.has(pick.text()) { continue }
-    kept.patterns.push(pick.text())
-    if pick.cap > 0 { kept.caps[pick.text()] = pick.cap }
+    if saved.patterns.has(pick.text()) { continue }
+    saved.patterns.push(pick.text())
+    if pick.cap > 0 { saved.caps[pick.text()] = pick.cap }
     choose(edit model, pick)
   }
 
+  var kept = saved.read()
   expect is_list_of(kept, model)
   for step in steps {
     match step {
       :add(pick) => {
-        kept.add([Exclusion { pattern: pick.pattern(), cap: pick.cap }])
+        kept.add(Exclusion { pattern: pick.pattern(), cap: pick.cap })
         choose(edit model, pick)
       }
       :remove(pick) => {
@@ -51,6 +52,6 @@ test "whatever was saved, added or removed, a pattern is listed once, with its l
       }
     }
 
-    expect is_list_of(kept, model)
+    expect is_list_of(kept, model) and is_list_of(SavedList.of(kept).read(), model)
   }
 }
