@@ -1,6 +1,6 @@
 // What the panel beside the chart is showing.
 import ../chart/span { Span }
-import ./exclusions
+import ./drafts
 import ./log
 import ./viewport
 
@@ -34,11 +34,12 @@ pub fn reset() {
 pub fn select(chosen: Tab) { @tab = chosen }
 
 pub fn open_family(number: Size) {
-  // Picking the family that's already in sight leaves what's been typed under it.
   if @family_number != number {
-    exclusions.start_family_draft(log.report.families[number].shape)
+    drafts.start_under_family(log.report.families[number].shape)
   } else if @tab != :families {
-    exclusions.start_family_draft(copy exclusions.family_draft.pattern)
+    // It was left open behind another tab, so it keeps the pattern that was typed under it. That
+    // pattern may have been given a cap in Exclusions meanwhile, so the cap is filled in afresh.
+    drafts.start_under_family(copy drafts.under_family.pattern)
   }
 
   @tab = :families

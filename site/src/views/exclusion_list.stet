@@ -2,6 +2,7 @@
 import icons { Icon }
 import extra/code_view
 import ../rules/trap_caps { Capping }
+import ../state/drafts
 import ../state/exclusions
 import ../state/log
 import ./parts { Shape }
@@ -19,7 +20,7 @@ pub view ExclusionList() {
   }
   <section>
     <h3>"Try a pattern"</h3>
-    <Preview draft={exclusions.own_draft} on.edit={exclusions.set_own_draft(value)}/>
+    <Preview draft={drafts.under_list} on.edit={drafts.set_under_list(value)}/>
   </section>
 }
 

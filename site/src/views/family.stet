@@ -2,7 +2,7 @@
 import icons { Icon }
 import ../rules/families { Family, Step }
 import ../rules/verdict { Quarter, Verdict }
-import ../state/exclusions
+import ../state/drafts
 import ../state/inspector
 import ../state/log
 import ../words { minute }
@@ -41,7 +41,7 @@ pub view FamilyPanel(family: Family) {
     <Trail steps={family.trail(log.report.crawl, log.report.web.origins)}/>
     <section>
       <h3>"If you excluded it"</h3>
-      <Preview draft={exclusions.family_draft} on.edit={exclusions.set_family_draft(value)}/>
+      <Preview draft={drafts.under_family} on.edit={drafts.set_under_family(value)}/>
     </section>
   </article>
 }

@@ -4,10 +4,10 @@ import ../chart/columns { Column, lane_height, middle }
 import ../chart/span { width }
 import ../rules/report { Lane }
 import ../state/crew
-import ../state/exclusions
 import ../state/inspector
 import ../state/log
 import ../state/manners
+import ../state/spotlight
 import ../state/viewport
 import ./track { Track }
 
@@ -24,7 +24,7 @@ fn added_up(fetches: [Size]) -> List<Column> {
 pub view SiteLane(lane: Lane, shade: Str) {
   live name = log.report.crawl.sites[lane.site]
   live fetches = in_view(lane)
-  live bright = exclusions.spotlight.pick(log.report, @fetches)
+  live bright = spotlight.shown.pick(log.report, @fetches)
   live hasty = @fetches.filter(index => manners.is_hasty[index])
 
   <div class="band lane" class.marked={inspector.marked_site == lane.site}>

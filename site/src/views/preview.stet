@@ -1,13 +1,15 @@
 // A pattern and a cap to edit, and what excluding it would save and cost.
 import ../rules/loss { Loss }
 import ../rules/safe_cap { SafeCap }
-import ../state/exclusions { Draft }
+import ../state/drafts { Draft }
+import ../state/exclusions
 import ../state/log
+import ../state/trial
 import ../words
 import ./real_pages { RealPages }
 
 pub view Preview(draft: Draft, on.edit: Draft) {
-  <form class="preview" on.submit={exclusions.add_candidate()}>
+  <form class="preview" on.submit={trial.add()}>
     <label>
       <input
         value={draft.pattern}
@@ -38,7 +40,7 @@ pub view Preview(draft: Draft, on.edit: Draft) {
       />
       <small>"Addresses to let through on each site. Blank or 0 excludes them all."</small>
     </label>
-    if exclusions.preview is some(preview) {
+    if trial.preview is some(preview) {
       <Figures loss={preview.loss}/>
       <Advice
         safe={preview.safe}
@@ -47,12 +49,12 @@ pub view Preview(draft: Draft, on.edit: Draft) {
       <Decision/>
       <RealPages loss={preview.loss}/>
     }
-    if exclusions.pattern is none and not draft.pattern.is_blank() {
+    if trial.pattern is none and not draft.pattern.is_blank() {
       <p class="mistake" role="status">
         "Begin with a site's name, or with * for every site, and leave out spaces and any #."
       </p>
     }
-    if exclusions.cap is none {
+    if trial.cap is none {
       <p class="mistake" role="status">
         "A cap is a whole number of up to nine digits, with no sign or commas."
       </p>
@@ -80,18 +82,14 @@ view Advice(safe: SafeCap, on.accept) {
 
 view Decision() {
   <div class="decision">
-    if exclusions.chosen_cap == exclusions.cap {
+    if trial.chosen_cap == trial.cap {
       <p role="status">"It's among your exclusions."</p>
-      <button
-        type="button"
-        class="link"
-        on.click={exclusions.remove(exclusions.pattern else return)}
-      >
+      <button type="button" class="link" on.click={exclusions.remove(trial.pattern else return)}>
         "Take it out"
       </button>
     } else {
       <button class="primary small">"Add this exclusion"</button>
-      if exclusions.chosen_cap is some(cap) {
+      if trial.chosen_cap is some(cap) {
         <small>
           if cap == 0 {
             "This replaces its outright exclusion."
@@ -101,9 +99,9 @@ view Decision() {
         </small>
       }
     }
-    if not exclusions.others.is_empty() {
+    if not trial.others.is_empty() {
       <small>
-        "The figures are on top of {exclusions.others.size.with_noun("other exclusion", "other exclusions")}."
+        "The figures are on top of {trial.others.size.with_noun("other exclusion", "other exclusions")}."
       </small>
     }
   </div>

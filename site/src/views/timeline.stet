@@ -6,10 +6,10 @@ import ../chart/curve
 import ../chart/span { width }
 import ../chart/stepping { Move }
 import ../state/crew
-import ../state/exclusions
 import ../state/inspector
 import ../state/log
 import ../state/pointing
+import ../state/spotlight
 import ../state/viewport
 import ../words
 import ./lane { SiteLane }
@@ -89,7 +89,7 @@ view Footer() {
           "The tallest is {words.fetches(lane.tallest)}, on a square-root scale."
         }
       </span>
-      match exclusions.spotlight {
+      match spotlight.shown {
         :everything => <span class="hint wide-only">
           "Drag to pan. Double-click, pinch or Ctrl-scroll to zoom. "
           "In the lanes, Shift and the arrow keys read each bar or dot."

@@ -1,15 +1,15 @@
 // The running total of new pages, over the dry hours.
 import ../chart/curve { Band, Scale, height }
 import ../chart/span { width }
-import ../state/exclusions
 import ../state/log
+import ../state/spotlight
 import ../state/viewport
 import ./track { Track }
 
 // A dry spell has to be this wide in the drawing to hold its caption.
 const least_captioned = 110.0
 
-live surviving = exclusions.spotlight.surviving_finds(log.report)
+live surviving = spotlight.shown.surviving_finds(log.report)
 
 pub view Curve(bands: List<Band>) {
   live found = Scale.of(log.report, log.report.finds, viewport.shown)
