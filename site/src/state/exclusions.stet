@@ -30,19 +30,3 @@ pub fn cap_every_trap() -> Capping {
 fn change<R: Owned>(make_change: pure fn(edit Chosen) -> R) -> R {
   if log.file_name is none { make_change(edit @for_sample) } else { saved.change(make_change) }
 }
-
-// One regular expression to a line, which is what most crawlers' filters take. A capped pattern is
-// left out, since a filter would block all of it.
-pub live as_regexes =
-  @chosen.list.filter(it => it.cap == 0).map(it => "{it.pattern.regex()}\n").join("")
-
-pub live as_caps =
-  @chosen.list.filter(it => it.cap > 0).map(it => "{it.cap}\t{it.pattern.regex()}\n").join("")
-
-pub fn download() {
-  Files.download(Files.from_bytes("exclusions.txt", "text/plain", @as_regexes))
-}
-
-pub fn download_caps() {
-  Files.download(Files.from_bytes("caps.tsv", "text/tab-separated-values", @as_caps))
-}

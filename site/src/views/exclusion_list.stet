@@ -2,6 +2,7 @@
 import icons { Icon }
 import extra/code_view
 import ../rules/trap_caps { Capping }
+import ../state/downloads { Download }
 import ../state/drafts
 import ../state/exclusions
 import ../state/log
@@ -64,30 +65,24 @@ view Together() {
     </ul>
     <Figures loss={exclusions.total}/>
     <RealPages loss={exclusions.total}/>
-    if not exclusions.as_regexes.is_empty() { <OutrightFile/> }
-    if not exclusions.as_caps.is_empty() { <CapsFile/> }
+    for download in downloads.offered { <OfferedFile download={download}/> }
   </section>
 }
 
-view OutrightFile() {
-  <code_view.Code text={exclusions.as_regexes.trim()} title="exclusions.txt" line_numbers={false}/>
+view OfferedFile(download: Download) {
+  <code_view.Code text={download.text.trim()} title={download.kind.file_name} line_numbers={false}/>
   <small>
-    "These regular expressions are the outright exclusions. "
-    "Match them against whole addresses, as your log has them."
+    if download.kind == :outright {
+      "These regular expressions are the outright exclusions. "
+      "Match them against whole addresses, as your log has them."
+    } else {
+      "On each site, have your crawler fetch only the first addresses it meets that match a line's "
+      "regular expression, up to that line's cap, counting an address once whatever its scheme, "
+      "port or “www.”."
+    }
   </small>
-  <button on.click={exclusions.download()}>
-    <Icon name={icons.download}/>"Download for your crawler"
-  </button>
-}
-
-view CapsFile() {
-  <code_view.Code text={exclusions.as_caps.trim()} title="caps.tsv" line_numbers={false}/>
-  <small>
-    "On each site, have your crawler fetch only the first addresses it meets that match a line's "
-    "regular expression, up to that line's cap, counting an address once whatever its scheme, port "
-    "or “www.”."
-  </small>
-  <button on.click={exclusions.download_caps()}>
-    <Icon name={icons.download}/>"Download the caps"
+  <button on.click={downloads.start(download)}>
+    <Icon name={icons.download}/>
+    if download.kind == :outright { "Download for your crawler" } else { "Download the caps" }
   </button>
 }
