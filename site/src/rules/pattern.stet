@@ -53,12 +53,32 @@ pub fn Pattern.read(written: Str) -> Pattern? {
 
 // How it's listed and saved. Its escapes are tidy, as a family's are.
 pub fn Pattern.text(self) -> Text {
-  parts = @pieces.map(piece => match piece {
+  "{@site else "*"}{@pieces.map(piece => piece.text()).join("")}"
+}
+
+fn Piece.text(self) -> Text {
+  match self {
     :exact(text) => text
     :wild(wildcard) => "{wildcard.text}"
-  })
+  }
+}
 
-  "{@site else "*"}{parts.join("")}"
+pub data Run { text: Text, is_wild: Bool }
+
+// Cuts the text of a pattern, or of its path, into the runs that are and aren't wildcards, to be
+// shown. Stars that touch are one run, as the eye takes them to be.
+pub fn runs_of(written: Str) -> List<Run> {
+  var runs = List<Run>()
+  for piece in cut_at_wildcards(written) {
+    text = piece.text()
+    if text.starts_with("*") and runs.last() is some(last) and last.text.ends_with("*") {
+      runs[runs.size - 1].text.add(text)
+    } else {
+      runs.push(Run { text, is_wild: piece is :wild(_) })
+    }
+  }
+
+  runs
 }
 
 // Returns none if there's a scheme, and it isn't the web's.
@@ -69,7 +89,15 @@ fn without_scheme(text: Str) -> Str? {
 }
 
 fn read_pieces(path: Str) -> List<Piece> {
-  var pieces = List<Piece>(), rest = path, is_in_query = false
+  cut_at_wildcards(path).map(piece => match piece {
+    :exact(text) => Piece.exact(escapes.tidy(escapes.encode(text)))
+    :wild(_) => piece
+  })
+}
+
+// What's between the wildcards is left as it's written.
+fn cut_at_wildcards(written: Str) -> List<Piece> {
+  var pieces = List<Piece>(), rest = written, is_in_query = false
   while not rest.is_empty() {
     if wildcard_at_start(rest, is_in_query) is some((wildcard, size)) {
       pieces.push(:wild(wildcard))
@@ -78,7 +106,7 @@ fn read_pieces(path: Str) -> List<Piece> {
     }
 
     end = min(rest.find('*') else rest.size, rest.find_bytes("\{n}") else rest.size)
-    pieces.push(:exact(escapes.tidy(escapes.encode(rest[..end]))))
+    pieces.push(:exact(rest[..end]))
     if rest[..end].has('?') { is_in_query = true }
     rest = rest[end..]
   }

@@ -1,25 +1,14 @@
 // Small pieces that several panels draw.
+import ../rules/pattern
 import ../rules/verdict { Verdict }
 
 // A shape or a pattern, in which the wildcards stand out.
 pub view Shape(text: Str) {
   <code class="shape">
-    for index, (piece, is_wild) in pieces_of(text) key index {
-      if is_wild { <mark>{piece}</mark> } else { {piece} }
+    for index, run in pattern.runs_of(text) key index {
+      if run.is_wild { <mark>{run.text}</mark> } else { {run.text} }
     }
   </code>
-}
-
-fn pieces_of(text: Str) -> List<(Text, Bool)> {
-  var pieces = List<(Text, Bool)>()
-  for index, between_numbers in text.split_text(`{n}`).list() {
-    if index > 0 { pieces.push((`{n}`, true)) }
-    for run in between_numbers.bytes.chunks_by(byte => byte == '*') {
-      pieces.push((run.utf8_lossy(), run[0] == '*'))
-    }
-  }
-
-  pieces
 }
 
 pub view VerdictBadge(verdict: Verdict) {
