@@ -2,7 +2,7 @@
 import ../log/entry { Entry, Millis }
 import ../log/page { Address, Page }
 import ./numbering { Numbering }
-import ./shapes
+import ./shapes { Shape }
 
 pub data Fetch {
   at: Millis,
@@ -24,7 +24,7 @@ pub type Crawl {
   // For each page, the number of its address.
   pub readonly address_numbers: List<Size>,
   pub readonly sites: List<Text>,
-  pub readonly shapes: List<Text>,
+  pub readonly shapes: List<Shape>,
   pub readonly workers: List<Text>,
 }
   claim is_in_order(@fetches)
@@ -126,7 +126,8 @@ pub fn Crawl.new(take entries: List<Entry>) -> Crawl {
   }
 
   // No referrer has been numbered yet, so only the addresses that were fetched shape the families.
-  address_shapes = shapes.shapes_of(builder.addresses.names)
+  var families = Numbering<Shape>()
+  address_families = shapes.shapes_of(builder.addresses.names).map(it => families.number_of(it))
 
   var fetches = List<Fetch>()
   for index, line in lines {
@@ -135,12 +136,11 @@ pub fn Crawl.new(take entries: List<Entry>) -> Crawl {
       and every done, fetch in fetches { builder.has_numbered(fetch, lines[done]) }
     invariant every fetch in fetches {
       builder.address_numbers.get(fetch.page) is some(address)
-        and address < address_shapes.size
-        and builder.shapes.names.get(fetch.family) == address_shapes[address]
+        and address_families.get(address) == fetch.family
     }
 
     page = fetched[index]
-    fetches.push(builder.fetch(line, page, address_shapes[builder.address_numbers[page]]))
+    fetches.push(builder.fetch(line, page, address_families[builder.address_numbers[page]]))
   }
 
   Crawl {
@@ -149,7 +149,7 @@ pub fn Crawl.new(take entries: List<Entry>) -> Crawl {
     pages: builder.pages.names,
     address_numbers: builder.address_numbers,
     sites: builder.sites.names,
-    shapes: builder.shapes.names,
+    shapes: families.names,
     workers: builder.workers.names,
   }
 }
@@ -158,7 +158,6 @@ type Builder {
   pages: Numbering<Page> = Numbering(),
   addresses: Numbering<Address> = Numbering(),
   sites: Numbering<Text> = Numbering(),
-  shapes: Numbering<Text> = Numbering(),
   workers: Numbering<Text> = Numbering(),
   fingerprints: Numbering<Text> = Numbering(),
   address_numbers: List<Size> = [],
@@ -175,13 +174,13 @@ fn Builder.page_number(edit self, page: Page) -> Size {
   number
 }
 
-fn Builder.fetch(edit self, entry: Entry, page: Size, shape: Text) -> Fetch {
+fn Builder.fetch(edit self, entry: Entry, page: Size, family: Size) -> Fetch {
   Fetch {
     at: entry.at,
     page,
     referrer: entry.referrer.map(from => @page_number(from)),
     site: @sites.number_of(entry.page.site),
-    family: @shapes.number_of(shape),
+    family,
     worker: @workers.number_of(entry.worker),
     content: entry.fingerprint.map(fingerprint => @fingerprints.number_of(fingerprint)),
   }

@@ -19,6 +19,6 @@ test "a referrer is the same page as the fetch that it names" {
 test "fetches are grouped by site and by family" {
   crawl = crawl_of(["1 a/p/1 - f1", "2 b/p/1 - f2", "3 www.a/p/2 - f3", "4 a/ - f4"])
   expect crawl.grouped(crawl.sites.size, fetch => fetch.site) == [[0, 2, 3], [1]]
-  expect crawl.shapes == [`a/p/{n}`, `b/p/{n}`, "a/"]
+  expect crawl.shapes.map(shape => shape.text()) == [`a/p/{n}`, `b/p/{n}`, "a/"]
   expect crawl.grouped(crawl.shapes.size, fetch => fetch.family) == [[0, 2], [1], [3]]
 }

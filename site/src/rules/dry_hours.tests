@@ -15,7 +15,8 @@ test "a spell ends at an hour with a find, or with no fetches" {
   spells = spells_of(crawl)
   expect spells.map(it => (it.start / hour, it.end() / hour, it.fetch_count))
     == [(1, 3, 3), (4, 5, 1), (6, 7, 1)]
-  expect crawl.shapes[spells[0].busiest_family] == `a/cal/{n}` and spells[0].busiest_count == 2
+  expect crawl.shapes[spells[0].busiest_family].text() == `a/cal/{n}`
+    and spells[0].busiest_count == 2
 }
 
 test "a crawl that finds something every hour has no spells" {

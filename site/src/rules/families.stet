@@ -1,11 +1,12 @@
 // The addresses of one shape, what they brought, and how the crawler first got to them.
 import ./crawl { Crawl, Fetch, first_sightings }
 import ./origins { Origin, are_origins, is_first_of_address, is_redirected }
+import ./shapes { Shape }
 import ./trap_rule { are_families_of, is_judged, is_new_address, is_new_page }
 import ./verdict { Quarter, Verdict, Visit }
 
 pub data Family {
-  shape: Text,
+  shape: Shape,
   // The positions of its fetches in the crawl, of which there's at least one.
   fetches: List<Size>,
   address_count: Size,
@@ -22,7 +23,7 @@ pub fn families_of(crawl: Crawl) -> List<Family> {
   List.filled_by(groups.size, number => Family.of(crawl, crawl.shapes[number], groups[number]))
 }
 
-fn Family.of(crawl: Crawl, shape: Str, fetches: [Size]) -> Family {
+fn Family.of(crawl: Crawl, shape: Shape, fetches: [Size]) -> Family {
   claim result.shape == shape and result.fetches == fetches
   claim is_judged(crawl, result)
 

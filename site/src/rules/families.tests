@@ -26,7 +26,7 @@ test "posts that are fetched again under another spelling aren't lumped in with 
     }
   }
 
-  expect families_of(crawl_of(lines)).map(it => "{it.shape} {it.verdict.name}")
+  expect families_of(crawl_of(lines)).map(it => "{it.shape.text()} {it.verdict.name}")
     == [`a/*/{n} stale`, `a/calendar/{n} trap`]
 }
 
@@ -64,7 +64,7 @@ test "however its addresses are spelled, a log has the same families" (seed: u16
 fn trail_of(lines: [Text], shape: Str) -> List<Text> {
   crawl = crawl_of(lines)
   found = families_of(crawl)
-  family = found.first_where(it => it.shape == shape) else panic("no such family")
+  family = found.first_where(it => it.shape.text() == shape) else panic("no such family")
   family.trail(crawl, Web.of(crawl).origins).map(step => crawl.pages[step.page].address().text())
 }
 

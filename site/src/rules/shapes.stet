@@ -1,5 +1,11 @@
-// Groups addresses by their shape. A shape is the text of a pattern that its addresses all match.
+// Groups addresses by their shape.
 import ../log/page { Address }
+
+// A site, and a path with wildcards in it.
+pub data Shape { site: Text, path: Text }
+
+// It reads as a pattern that the shape's addresses all match.
+pub fn Shape.text(self) -> Text { "{@site}{@path}" }
 
 // It takes this many different names at one depth before they're seen as one kind of thing.
 const least_siblings = 8
@@ -15,7 +21,7 @@ data Draft { site: Text, segments: List<Text>, query: Text }
 
 // Returns each address's shape, in the same order. Give each address just once, since shapes depend
 // on how many there are.
-pub fn shapes_of(addresses: [Address]) -> List<Text> {
+pub fn shapes_of(addresses: [Address]) -> List<Shape> {
   var numbers = Map<Draft, Int>()
   draft_numbers = addresses.map(address => {
     next = numbers.size
@@ -26,7 +32,11 @@ pub fn shapes_of(addresses: [Address]) -> List<Text> {
   for number in draft_numbers { address_counts[number] += 1 }
   for depth in reverse 0..most_segments { merge_siblings(edit drafts, address_counts, depth) }
 
-  shapes = drafts.map(draft => "{draft.site}/{draft.segments.join("/")}{draft.query}")
+  shapes = drafts.map(draft => Shape {
+    site: draft.site,
+    path: "/{draft.segments.join("/")}{draft.query}",
+  })
+
   draft_numbers.map(number => shapes[number])
 }
 

@@ -7,7 +7,7 @@ fn addresses_at(paths: [Text]) -> List<Address> { paths.map(path => page_at(path
 
 // The different shapes of these paths, without their site.
 fn distinct_shapes(paths: [Text]) -> List<Text> {
-  shapes = shapes_of(addresses_at(paths)).map(shape => shape.replace("a.example", ""))
+  shapes = shapes_of(addresses_at(paths)).map(shape => shape.path)
   Set.of(shapes).keys()
 }
 
@@ -41,7 +41,7 @@ test "a large folder isn't lumped in with its small neighbors" {
 
 test "sites never share a shape" {
   addresses = plants.filter_map(name => Page.read("https://{name}.example/{name}")?.address())
-  expect shapes_of(addresses) == plants.map(name => "{name}.example/{name}")
+  expect shapes_of(addresses).map(it => it.text()) == plants.map(name => "{name}.example/{name}")
 }
 
 const scraps: List<Text> = [
@@ -68,8 +68,8 @@ test "every address matches its own shape" (spellings: List<List<u8>>) {
   paths = spellings.map(choices => "/" + choices.map(it => scraps[Int(it) % scraps.size]).join(""))
   all_paths = paths + plants.map(name => "/{name}")
   for index, shape in shapes_of(addresses_at(all_paths)) {
-    pattern = Pattern.read(shape) else panic("a shape is a pattern")
-    expect pattern.text() == shape and pattern.matches(page_at(all_paths[index]))
+    pattern = Pattern.read(shape.text()) else panic("a shape is a pattern")
+    expect pattern.text() == shape.text() and pattern.matches(page_at(all_paths[index]))
   }
 }
 

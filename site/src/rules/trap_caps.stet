@@ -29,7 +29,7 @@ pub fn cap_every_trap(report: Report, chosen: [Exclusion]) -> Capping {
       if is_lost_to(report, all, fetch) { is_lost_to(report, chosen, fetch) }
     }
 
-    pattern = Pattern.read(report.families[number].shape) else panic("a shape is a pattern")
+    pattern = Pattern.read(report.families[number].shape.text()) else panic("a shape is a pattern")
     if all.any(it => it.pattern == pattern) { continue }
     places = report.lineup.places(report.crawl, pattern)
     safe = safe_cap.find(report, blocked, places)

@@ -35,7 +35,7 @@ pub fn select(chosen: Tab) { @tab = chosen }
 
 pub fn open_family(number: Size) {
   if @family_number != number {
-    drafts.start_under_family(log.report.families[number].shape)
+    drafts.start_under_family(log.report.families[number].shape.text())
   } else if @tab != :families {
     // It was left open behind another tab, so it keeps the pattern that was typed under it. That
     // pattern may have been given a cap in Exclusions meanwhile, so the cap is filled in afresh.

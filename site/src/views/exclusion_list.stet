@@ -6,7 +6,7 @@ import ../state/downloads { Download }
 import ../state/drafts
 import ../state/exclusions
 import ../state/log
-import ./parts { Shape }
+import ./parts { Highlighted }
 import ./preview { Figures, Preview }
 import ./real_pages { RealPages }
 
@@ -49,7 +49,7 @@ view Together() {
       for at, exclusion in exclusions.chosen.list key at {
         pattern = exclusion.pattern
         <li>
-          <Shape text={pattern.text()}/>
+          <Highlighted text={pattern.text()}/>
           <small>
             if exclusion.cap == 0 { "outright" } else { "cap {exclusion.cap}" }
           </small>

@@ -6,7 +6,7 @@ import ../state/drafts
 import ../state/inspector
 import ../state/log
 import ../words { minute }
-import ./parts { Shape, VerdictBadge }
+import ./parts { Highlighted, VerdictBadge }
 import ./preview { Preview }
 
 table explain(verdict: Verdict) -> Str {
@@ -18,14 +18,14 @@ table explain(verdict: Verdict) -> Str {
 }
 
 pub view FamilyPanel(family: Family) {
-  (site, path) = family.shape.cut('/')
-
   <article class="family">
     <header>
       <button class="link back" on.click={inspector.close_family()}>
         <Icon name={icons.arrow_left}/>"All families"
       </button>
-      <h2 id="family-title" tabindex="-1"><small>{site}</small><Shape text="/{path else ""}"/></h2>
+      <h2 id="family-title" tabindex="-1">
+        <small>{family.shape.site}</small><Highlighted text={family.shape.path}/>
+      </h2>
       <p>
         <VerdictBadge verdict={family.verdict}/>
         " "

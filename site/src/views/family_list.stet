@@ -5,7 +5,7 @@ import ../rules/families { Family }
 import ../rules/verdict { Verdict }
 import ../state/inspector
 import ../state/log
-import ./parts { Shape, VerdictBadge }
+import ./parts { Highlighted, VerdictBadge }
 
 data Row { number: Size, shape: Text, verdict: Verdict, fetches: Size, new_pages: Size }
 Row is fields.Fields
@@ -15,7 +15,7 @@ fn rows_of(families: [Family]) -> List<Row> {
     family = families[number]
     Row {
       number,
-      shape: family.shape,
+      shape: family.shape.text(),
       verdict: family.verdict,
       fetches: family.fetches.size,
       new_pages: family.new_pages,
@@ -54,7 +54,7 @@ pub view FamilyList(edit query: Query) {
 }
 
 view ShapeCell(row: Row) {
-  (site, path) = row.shape.cut('/')
+  shape = log.report.families[row.number].shape
 
   <button
     id="family-{row.number}"
@@ -62,10 +62,10 @@ view ShapeCell(row: Row) {
     aria-label={row.shape}
     on.click={inspector.open_family(row.number)}
   >
-    <Shape text="/{path else ""}"/>
+    <Highlighted text={shape.path}/>
   </button>
   <small class="under">
-    <span>{site}</span>
+    <span>{shape.site}</span>
     if row.verdict != :small { <VerdictBadge verdict={row.verdict}/> }
   </small>
 }

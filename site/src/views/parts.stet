@@ -3,7 +3,7 @@ import ../rules/pattern
 import ../rules/verdict { Verdict }
 
 // A shape or a pattern, in which the wildcards stand out.
-pub view Shape(text: Str) {
+pub view Highlighted(text: Str) {
   <code class="shape">
     for index, run in pattern.runs_of(text) key index {
       if run.is_wild { <mark>{run.text}</mark> } else { {run.text} }

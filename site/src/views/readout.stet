@@ -7,7 +7,7 @@ import ../state/manners
 import ../state/pointing
 import ../state/viewport
 import ../words
-import ./parts { Shape }
+import ./parts { Highlighted }
 
 pub view Readout() {
   spot = pointing.spot else return
@@ -75,7 +75,7 @@ view Column(probe: Probe) {
       <span class="swatch round paint hasty"></span>"Too soon "<b>{@hasty_count.with_commas()}</b>
     </p>
   }
-  <p><Shape text={log.report.families[probe.family].shape}/></p>
+  <p><Highlighted text={log.report.families[probe.family].shape.text()}/></p>
 }
 
 view OneFetch(index: Size) {

@@ -5,7 +5,7 @@ import ../rules/dry_hours { Spell }
 import ../state/inspector
 import ../state/log
 import ../words
-import ./parts { Shape }
+import ./parts { Highlighted }
 
 data Row { start: Moment, spell: Spell }
 Row is fields.Fields
@@ -45,13 +45,13 @@ pub view SpellList() {
 }
 
 view StartCell(spell: Spell) {
-  (site, path) = log.report.families[spell.busiest_family].shape.cut('/')
+  shape = log.report.families[spell.busiest_family].shape
 
   <button class="plain row-link" on.click={inspector.look_at(spell.start, spell.end())}>
     {words.moment(spell.start)}
   </button>
   <small class="under">
-    <span>"{words.percent(spell.busiest_count, spell.fetch_count)} went to {site}"</span>
-    <Shape text="/{path else ""}"/>
+    <span>"{words.percent(spell.busiest_count, spell.fetch_count)} went to {shape.site}"</span>
+    <Highlighted text={shape.path}/>
   </small>
 }
