@@ -1,10 +1,10 @@
-// The trap rule. A family's fetches are cut into four equal quarters, in order of time. It's a trap
-// only if its addresses multiply while new content dries up, in each of the last two.
+// Which of the five marks a family gets. Its fetches are cut into four equal quarters, in order of
+// time, and it's judged on the last two. trap_rule.stet restates the first mark for the claims.
 
 // What one fetch of a family brought.
 pub data Visit { has_content: Bool, is_new_address: Bool, is_new_page: Bool }
 
-pub data Quarter { fetches: Size, failures: Size, new_addresses: Size, new_pages: Size }
+pub data Quarter { fetches: Size, without_content: Size, new_addresses: Size, new_pages: Size }
 
 pub table Verdict | label: Str {
   trap            | "Trap"
@@ -14,9 +14,13 @@ pub table Verdict | label: Str {
   small           | "Too few to tell"
 }
 
-pub const least_new_addresses = 10
-pub const addresses_per_page = 10
-pub const least_fetches = 4 * least_new_addresses
+// The trap rule's numbers.
+const least_new_addresses = 10
+const addresses_per_page = 10
+
+// The other marks' numbers.
+const least_fetches = 40
+const fetches_per_page = 10
 
 pub fn quarter(visits: [Visit], number: Int) -> Quarter {
   require 0 <= number < 4
@@ -24,7 +28,7 @@ pub fn quarter(visits: [Visit], number: Int) -> Quarter {
   part = visits[visits.size * number / 4..visits.size * (number + 1) / 4]
   Quarter {
     fetches: part.size,
-    failures: part.count(visit => not visit.has_content),
+    without_content: part.count(visit => not visit.has_content),
     new_addresses: part.count(visit => visit.is_new_address),
     new_pages: part.count(visit => visit.is_new_page),
   }
@@ -36,7 +40,17 @@ pub fn Quarter.is_multiplying(self) -> Bool {
 
 pub fn Quarter.is_dry(self) -> Bool { @new_pages * addresses_per_page <= @new_addresses }
 
-// The rule in full, with its own numbers, so that a slip above can't change it too.
+fn mostly_lack_content(quarters: [Quarter]) -> Bool {
+  quarters.sum(it => Int(it.without_content)) * 2 > fetches_in(quarters)
+}
+
+fn are_finding_pages(quarters: [Quarter]) -> Bool {
+  quarters.sum(it => Int(it.new_pages)) * fetches_per_page > fetches_in(quarters)
+}
+
+fn fetches_in(quarters: [Quarter]) -> Int { quarters.sum(it => Int(it.fetches)) }
+
+// These two have the rules in full, with their own numbers, so that a slip above can't change them.
 spec fn multiplies_while_dry(visits: [Visit]) -> Bool {
   addresses = visits.count(visit => visit.is_new_address)
   pages = visits.count(visit => visit.is_new_page)
@@ -71,9 +85,6 @@ pub fn judge(visits: [Visit]) -> Verdict {
   late = [quarter(visits, 2), quarter(visits, 3)]
   if late.all(it => it.is_multiplying() and it.is_dry()) { return :trap }
   if visits.size < least_fetches { return :small }
-
-  fetches = late.sum(it => Int(it.fetches))
-  if late.sum(it => Int(it.failures)) * 2 > fetches { return :failing }
-  if late.sum(it => Int(it.new_pages)) * addresses_per_page <= fetches { return :stale }
-  if late[1].new_pages * addresses_per_page > late[1].fetches { :fruitful } else { :stale }
+  if mostly_lack_content(late) { return :failing }
+  if are_finding_pages(late) and are_finding_pages([late[1]]) { :fruitful } else { :stale }
 }

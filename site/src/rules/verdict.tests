@@ -32,7 +32,7 @@ test "an outage isn't a trap, and nor is a handful of copies" {
   expect verdict_of("C".repeat(each(0, 1, 38))) == :small
 }
 
-test "a family is failing if over half its later fetches fail, and fruitful if over a tenth find" {
+test "a family is failing if most later fetches have no content, and fruitful if over a tenth find" {
   expect verdict_of("P".repeat(20) + "E".repeat(11) + "R".repeat(9)) == :failing
   expect verdict_of("P".repeat(20) + "E".repeat(10) + "R".repeat(10)) == :stale
   expect verdict_of("P".repeat(21) + "R".repeat(17) + "PP") == :fruitful
