@@ -46,7 +46,7 @@ pub fn preview(report: Report, others: [Exclusion], added: Exclusion) -> Preview
   claim is_safe_cap(report, others, safest)
   claim result.safe.fetches == fetches_saved(report, others, safest)
 
-  // The harm would be advice that the figures belie, even for a cap that's been rounded up.
+  // The harm would be advice that the figures belie, whichever cap is being tried.
   claim loss.real_pages.is_empty() == (added.cap >= result.safe.cap)
 
   // No page that an outright exclusion matches is shown as kept, and a pattern that matches none

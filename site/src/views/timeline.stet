@@ -12,9 +12,9 @@ import ../state/pointing
 import ../state/spotlight
 import ../state/viewport
 import ../words
+import ./curve_row { Curve }
 import ./lane { SiteLane }
 import ./readout { Readout, StepReadout }
-import ./totals { Curve }
 
 live ticks = viewport.shown.ticks()
 live bands = curve.bands(log.report.spells, viewport.shown)

@@ -1,4 +1,4 @@
-// The running total of new pages, over the dry hours.
+// The chart's top row: the curve of new pages found, drawn over the dry hours.
 import ../chart/curve { Band, Scale, height }
 import ../chart/span { width }
 import ../state/log
