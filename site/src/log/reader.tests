@@ -1,4 +1,8 @@
-import ./page { Address, Page }
+import json
+import ./encoding
+import ./entry { Entry, Flaw }
+import ./page { Page }
+import ./reading { Skipped }
 
 fn summary(entry: Entry) -> Text {
   referrer = entry.referrer?.path else "seed"
@@ -192,11 +196,6 @@ fn numbered(site: Str, page: u8) -> Page {
   Page { url: "https://{site}/{page}", site, path: "/{page}" }
 }
 
-// Were any byte lost, two addresses or fingerprints could be taken for one.
-test "a file's bytes can all be told from its text" (bytes: List<u8>) {
-  expect decode(bytes).bytes.percent_decode_lenient() == bytes.percent_decode_lenient()
-}
-
 // These are lone bytes, characters that are cut short or too long, and a surrogate.
 const strays: List<Text> = [
   "", "%E9", "%E8", "%80", "%FF", "%E4%EE%EC", "%E6%97", "%F0%9F%8C", "%C0%AF", "%ED%A0%80",
@@ -221,7 +220,7 @@ test "in any field and format, a byte that isn't UTF-8 is read as its escape" (
     csv_log.replace(",", "\t"),
     `{"time":1,"url":"https://a/@","via":"https://a/?q=@","hash":"f@","worker":"w@"}`,
   )
-  expect read(decode(log.bytes.replace("@", raw))) == read(log.replace("@", escaped))
+  expect read(encoding.decode(log.bytes.replace("@", raw))) == read(log.replace("@", escaped))
 }
 
 // Each field's names in their order, and how a value that suits the field begins.

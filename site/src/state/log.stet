@@ -1,5 +1,7 @@
 // The log that's open. The page starts with the sample.
-import ../log/reader { Reading, Skipped }
+import ../log/encoding
+import ../log/reader
+import ../log/reading { Reading, Skipped }
 import ../rules/report { Report }
 import ../sample/recorder
 import ../sample/week
@@ -34,7 +36,7 @@ pub action open(file: File) {
   bytes = await Files.read_bytes(file) else return refuse(name, "The browser couldn't read it.")
   if bytes.starts_with([0x1f, 0x8b]) { return refuse(name, "It's compressed, so unzip it first.") }
 
-  reading = reader.read(reader.decode(bytes)) catch refusal {
+  reading = reader.read(encoding.decode(bytes)) catch refusal {
     return refuse(name, refusal.message())
   }
 
