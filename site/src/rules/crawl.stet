@@ -1,6 +1,7 @@
 // A log in the form that the rules work on: in order of time, with a number for everything named.
-import ../log/entry { Entry, Millis }
+import ../log/entry { Entry }
 import ../log/page { Address, Page }
+import ../log/times { Millis }
 import ./numbering { Numbering }
 import ./shapes { Shape }
 
