@@ -1,6 +1,6 @@
 import test_tabs { css, open_tab }
-import ./helpers/browser { Legend, bar_count, headline, legend, open_log, show_tab }
-import ./helpers/logs { calendar, small_headline, small_log }
+import ./helpers/browser { Legend, bar_count, cost, headline, legend, open_log, show_tab }
+import ./helpers/logs { calendar, sample_calendar, small_headline, small_log }
 
 with test_tabs
 
@@ -8,6 +8,39 @@ test "the page opens on the sample, with the busiest site first" {
   tab = open_tab("/")
   expect tab.is_visible("A made-up sample week")
   expect tab.texts(css(".lane b"))[0] == "stjudes-choir.example"
+}
+
+test "README.md's steps through the sample give the figures that it says" {
+  set_time_limit(2m)
+  tab = open_tab("/")
+  expect headline(tab)
+    == "19,550 fetches in 7 days found 1,571 new pages. 4 traps wasted 88% of the fetches."
+  tab.click(css("tbody tr:first-child .row-link"))
+  expect tab.value("Pattern to exclude") == sample_calendar
+  expect tab.texts(css(".family .verdict")) == ["Trap"]
+  expect tab.texts(css(".quarters b")) == ["1,850", "13", "1,850", "0", "1,850", "0", "1,850", "0"]
+  expect tab.texts(css(".trail .address")) == [
+    "ringroad.example/",
+    "ringroad.example/members",
+    "stjudes-choir.example/",
+    "stjudes-choir.example/news/",
+    "stjudes-choir.example/calendar/2026/10/05",
+  ]
+  expect cost(tab, ".preview")
+    == "7,431 fetches (38%), 7,431 pages (7,400 matched, 31 stranded), 44 real"
+  expect tab.texts(css(".real-pages .site"))[0] == "ada-plays-cello.example · all of it is cut off"
+  tab.click("Use the safe cap")
+  expect cost(tab, ".preview")
+    == "7,057 fetches (36%), 7,057 pages (7,057 matched, 0 stranded), 0 real"
+  tab.click("Add this exclusion")
+  show_tab(tab, "Exclusions")
+  tab.click("Download the caps")
+  [file] = tab.downloads() else panic("one file")
+  expect file.name == "caps.tsv" and file.text().lines().size == 1
+  expect file.text().starts_with("343\t") and file.text().contains("/calendar/")
+  tab.click("Cap every trap")
+  expect cost(tab, ".together")
+    == "16,797 fetches (86%), 16,797 pages (16,797 matched, 0 stranded), 0 real"
 }
 
 test "a log's totals and lanes are shown, until the sample is asked for again" {
